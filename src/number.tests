@@ -1,0 +1,37 @@
+fn roundings(digits: Digits, exponent: Int) -> Text {
+  var all = List<Text>()
+  Number { digits, exponent }.each_rounding(rounding => {
+    all.push("{rounding.number.digits}e{rounding.number.exponent}")
+  })
+
+  all.join(" ")
+}
+
+test "a number may be cut off or rounded to the nearest, at every place" {
+  expect roundings(473, -2) == "473e-2 47e-1 4e0 5e0"
+  expect roundings(1278, 3) == "1278e3 127e4 128e4 12e5 13e5 1e6"
+}
+
+test "a tie goes both ways, and a nine carries" {
+  expect roundings(45, -1) == "45e-1 4e0 5e0"
+  expect roundings(997, -2) == "997e-2 99e-1 100e-1 9e0 10e0"
+}
+
+test "only a fraction loses its first digit" {
+  expect roundings(6, -1) == "6e-1 0e0 1e0"
+  expect roundings(6, 0) == "6e0"
+  expect roundings(0, -1) == "0e-1 0e0"
+}
+
+test "a very long number keeps its size and its first eighteen digits" {
+  var number = Number {}
+  for _ in 0..20 { number.push_whole(9) }
+  number.push_decimal(9)
+  expect number == Number { digits: 999_999_999_999_999_999, exponent: 2 }
+  expect roundings(number.digits, 2).ends_with("9e19 10e19")
+}
+
+test "the powers of ten are right" {
+  places = each(0..=18)
+  expect power_of_ten(places) == 10.pow(places)
+}
