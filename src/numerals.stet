@@ -1,0 +1,119 @@
+// Finds the numbers that are written in digits.
+//
+// "1,234" may be a thousand and more, a little over one, or two cells of a CSV file. Guessing wrong
+// would let a figure out, so this reports every reading.
+import ./number { Number, scale_of }
+
+// One way to read the bytes from `start` up to `end`.
+pub data Reading { number: Number, start: Size, end: Size }
+
+const digits = ascii_set("0123456789")
+const letters = ascii_set_where(c => c is 'a'..='z')
+const group_separators = ascii_set(",. '_")
+
+// A Number is full after this many groups. Stopping there keeps a long row of cells from taking
+// quadratic time.
+const max_groups = 9
+
+// `text` is in lower case, with single spaces.
+pub fn each_reading(text: [u8], visit: fn(Reading)) {
+  var at: Size = 0
+  while text[at..].find_in(digits) is some(gap) {
+    start = at + gap
+    at = text.skip(start, digits)
+    if is_decimal_point(text, start - 1) { continue }
+
+    if text.get(start - 1) == '.' and not is_digit_at(text, start - 2) {
+      read_decimals(text, Reading { number: Number {}, start: start - 1, end: start - 1 }, visit)
+    }
+
+    first = Reading { number: with_whole_digits(Number {}, text[start..at]), start, end: at }
+    read_ending(text, first, none, visit)
+    if at - start <= 3 { read_groups(text, first, visit) }
+  }
+}
+
+fn is_digit_at(text: [u8], at: Int) -> Bool { text.get(at) is some(byte) and byte.is_digit() }
+
+fn is_dot_between_digits(text: [u8], at: Int) -> Bool {
+  text.get(at) == '.' and is_digit_at(text, at - 1) and is_digit_at(text, at + 1)
+}
+
+// The dot in 4.7 never stands between two numbers, as those in 4.7.2027 may.
+fn is_decimal_point(text: [u8], at: Int) -> Bool {
+  if not is_dot_between_digits(text, at) { return false }
+
+  var before = at - 1
+  while is_digit_at(text, before) { before -= 1 }
+  not is_dot_between_digits(text, before)
+    and not is_dot_between_digits(text, text.skip(at + 1, digits))
+}
+
+fn with_whole_digits(take number: Number, group: [u8]) -> Number {
+  for byte in group { number.push_whole(Int(byte - '0')) }
+  number
+}
+
+// Reads on through groups of three digits. Groups of two may come first, as in India's 12,34,567.
+fn read_groups(text: [u8], take reading: Reading, visit: fn(Reading)) {
+  separator = text.get(reading.end) else return
+  if not group_separators.has(separator) { return }
+
+  var allows_pairs = true
+  for _ in 1..max_groups {
+    if text.get(reading.end) != separator { return }
+    end = text.skip(reading.end + 1, digits)
+    group = text[reading.end + 1..end]
+    if not (group.size == 3 or (group.size == 2 and allows_pairs)) { return }
+
+    reading = Reading { ..reading, number: with_whole_digits(reading.number, group), end }
+    if group.size == 3 {
+      allows_pairs = false
+      read_ending(text, reading, separator, visit)
+    }
+  }
+}
+
+// Reports a whole number as it stands, and with any decimals that follow it.
+fn read_ending(text: [u8], whole: Reading, separator: u8?, visit: fn(Reading)) {
+  read_scale(text, whole, visit)
+
+  mark = text.get(whole.end) else return
+  if mark is '.' | ',' and separator != mark and is_digit_at(text, whole.end + 1) {
+    read_decimals(text, whole, visit)
+  }
+}
+
+// The decimal mark is at `reading.end`.
+fn read_decimals(text: [u8], take reading: Reading, visit: fn(Reading)) {
+  end = text.skip(reading.end + 1, digits)
+  for byte in text[reading.end + 1..end] { reading.number.push_decimal(Int(byte - '0')) }
+  read_scale(text, Reading { ..reading, end }, visit)
+}
+
+// Reports the number by itself, since the m of 1.2m may mean metres, and then with its scale.
+fn read_scale(text: [u8], reading: Reading, visit: fn(Reading)) {
+  if is_decimal_point(text, reading.end) { return }
+
+  visit(reading)
+  if (exponent_at(text, reading.end) else scale_word_at(text, reading.end)) is some((power, end)) {
+    visit(Reading { ..reading, number: reading.number.scaled(power), end })
+  }
+}
+
+// Reads the e+06 of 1.2e+06, and returns its power of ten and its end.
+fn exponent_at(text: [u8], at: Size) -> (Int, Size)? {
+  if text.get(at) != 'e' { return none }
+
+  first_digit = if text.get(at + 1) is some('+' | '-') { at + 2 } else { at + 1 }
+  end = text.skip(first_digit, digits)
+  if end - first_digit > 3 { return none }  // It's part of a hash or an id.
+  (try text[at + 1..end].to_int(), end)
+}
+
+// Reads the " million" of 1.2 million, and returns its power of ten and its end.
+fn scale_word_at(text: [u8], at: Size) -> (Int, Size)? {
+  start = if text.get(at) is some(' ' | '-') { at + 1 } else { at }
+  end = text.skip(start, letters)
+  (try scale_of(try text[start..end].utf8()), end)
+}
