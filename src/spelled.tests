@@ -1,0 +1,46 @@
+fn readings(text: Str) -> Text {
+  var all = List<Text>()
+  each_reading(text, reading => all.push("{reading.number.digits}e{reading.number.exponent}"))
+  all.join(" ")
+}
+
+fn can_be(text: Str, expected: Str) -> Bool { readings(text).split(' ').has(expected) }
+
+test "whole numbers" {
+  expect readings("twenty-three boats") == "20e0 23e0 3e0"
+  expect readings("one two") == "1e0 2e0"
+  expect readings("a million") == "1000000e0"
+  expect can_be("twelve hundred", "1200e0")
+  expect can_be("one million two hundred thirty-four thousand and sixty-seven", "1234067e0")
+  expect can_be("between two hundred and three hundred", "300e0")
+}
+
+test "decimals" {
+  expect readings("four point seven three per cent") == "473e-2"
+  expect readings("nought point six") == "6e-1"
+  expect readings("one point two million") == "12e-1 12e5"
+  expect readings("a four point plan") == "4e0"
+}
+
+test "other words aren't numbers" { expect readings("a tenant, someone, a café é often") == "" }
+
+table Piece | text: Str {
+  article   | "a "
+  zero      | "zero "
+  nine      | "nine "
+  ninety    | "ninety-"
+  hundred   | "hundred "
+  thousand  | "thousand "
+  trillion  | "trillion "
+  point     | "point "
+  joiner    | "and "
+  accent    | "é"
+}
+
+test "whatever words surround a number that stands apart, it's read" (
+  before: List<Piece>,
+  after: List<Piece>,
+) {
+  (left, right) = (before.map(piece => piece.text), after.map(piece => piece.text))
+  expect can_be("{left.join("")}: four point seven, {right.join("")}", "47e-1")
+}
