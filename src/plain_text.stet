@@ -1,0 +1,114 @@
+// Reduces the many ways to encode and type a text to one, so that it can be searched.
+import unicode
+
+// Reads UTF-8, or UTF-16 with a byte-order mark. A byte that isn't UTF-8 is taken as Windows-1252,
+// so a page that mixes the two still has its no-break spaces and apostrophes.
+pub fn decode(bytes: [u8]) -> Text {
+  if bytes.strip_prefix([0xff, 0xfe]) is some(rest) {
+    return Text.from_utf16(List.filled_by(rest.size / 2, i => unit(rest[2 * i + 1], rest[2 * i])))
+  }
+
+  if bytes.strip_prefix([0xfe, 0xff]) is some(rest) {
+    return Text.from_utf16(List.filled_by(rest.size / 2, i => unit(rest[2 * i], rest[2 * i + 1])))
+  }
+
+  if bytes.utf8() is some(valid) { return valid }
+
+  var text = "", at = 0
+  while at < bytes.size {
+    (char, size) = bytes.decode_char(at) else (from_windows_1252(bytes[at]), 1)
+    text.push_char(char)
+    at += size
+  }
+
+  text
+}
+
+fn unit(high: u8, low: u8) -> u16 { u16(high) * 256 + u16(low) }
+
+// Only the characters that can be part of a number are told apart from Latin-1's.
+table from_windows_1252(byte: u8) -> Char {
+  0x91 or 0x92 => '\''
+  0x96 or 0x97 => '-'
+  else         => Char(byte)
+}
+
+// Undoes the %20 of a URL, and the \u00a0 and \xa0 of a script.
+pub fn unescape(text: [u8]) -> Text {
+  var bytes = List<u8>(), at = 0
+  while at < text.size {
+    if text[at] == '%' and hex_at(text, at + 1, 2) is some(code) {
+      bytes.push(u8(code))
+      at += 3
+    } else if text[at] == '\\' and script_escape(text, at) is some((char, size)) {
+      bytes.extend("{char}")
+      at += size
+    } else {
+      bytes.push(text[at])
+      at += 1
+    }
+  }
+
+  decode(bytes)
+}
+
+fn script_escape(text: [u8], at: Size) -> (Char, Int)? {
+  size = match try text.get(at + 1) {
+    'u' => 4
+    'x' => 2
+    else => return none
+  }
+
+  (try Char.of(try hex_at(text, at + 2, size)), size + 2)
+}
+
+fn hex_at(text: [u8], at: Int, size: Int) -> u32? {
+  u32.of(try (try text.slice(at, at + size)).parse_digits(16))
+}
+
+// Makes digits and separators ASCII, turns each run of spaces into one, and drops accents and
+// invisible characters. ASCII letters keep their case, so that a note can quote the result.
+pub fn simplify(text: Str) -> Text {
+  var simple = ""
+  for char in text.chars {
+    if Int(char) < 128 {
+      add_char(edit simple, char)
+    } else if unicode.digit_value(char) is some(digit) {
+      simple.add_int(digit)
+    } else if stand_in(char) is some(ascii) {
+      simple.add(ascii)
+    } else if unicode.category(char) is :other_number {
+      simple.push_char(char)  // A footnote's ¹ mustn't become one more digit.
+    } else {
+      for part in unicode.nfkd(unicode.fold_full("{char}")).chars { add_char(edit simple, part) }
+    }
+  }
+
+  simple
+}
+
+fn add_char(edit simple: Text, char: Char) {
+  if char is '!'..='~' {
+    simple.push_char(char)
+  } else if char is ' ' | '\t'..='\r' | '\u{85}' | '\u{2028}' | '\u{2029}' {
+    if not simple.is_empty() and not simple.ends_with(" ") { simple.push(' ') }
+  } else if not is_dropped(char) {
+    simple.push_char(char)
+  }
+}
+
+fn is_dropped(char: Char) -> Bool {
+  is_accent = char is '\u{300}'..='\u{36f}'
+  is_accent or unicode.category(char) is :control or unicode.is_default_ignorable(char)
+}
+
+// U+066B and U+066C are Arabic's decimal mark and thousands separator.
+table stand_in(char: Char) -> Str? {
+  '‘' or '’' or 'ʼ' or '´' or '′' or '\u{66c}' => "'"
+  '·' or '∙' or '⋅' or '\u{66b}'        => "."
+  '\u{2010}'..='\u{2015}' or '\u{2212}' => "-"
+  '¼'                                   => ".25"
+  '½'                                   => ".5"
+  '¾'                                   => ".75"
+  else                                  => none
+}
