@@ -1,0 +1,101 @@
+// Turns a file into the passages of text that anyone who fetches it could read.
+import html
+import ./plain_text
+
+pub type Page {
+  pub readonly passages: List<Passage> = [],
+  // There's more in it than the passages, such as a picture or compressed data.
+  pub readonly is_opaque: Bool = false,
+}
+
+pub data Passage {
+  text: Text,       // as `plain_text.simplify` leaves it
+  is_markup: Bool,  // It still has its tags, which are full of digits, as in <h1 colspan=2>.
+}
+
+// A page's name is public too, so it's one of the passages.
+pub fn Page.new(name: Str, bytes: [u8]) -> Page {
+  source = plain_text.decode(bytes)
+  is_binary = source.has('\0') or source.first_bytes(1024).contains("%PDF-")
+  var page = Page { is_opaque: is_binary or has_encoded_data(source) }
+  if not is_binary {
+    if source.has('<') { page.add_html(source) }
+
+    // The source has whatever a browser would drop, such as a repeated attribute.
+    is_markup = source.trim_prefix("\u{feff}").trim_start().starts_with("<")
+    page.add(html.unescape(source), is_markup)
+  }
+
+  page.add(name)
+  page
+}
+
+const control_characters = ascii_set_where(c => c < ' ' and c is not '\t'..='\r')
+
+fn has_encoded_data(source: Str) -> Bool {
+  source.find_in(control_characters) is not none or source.lower_ascii().contains(";base64,")
+}
+
+// What looks like an escape may not be one, as in "4.7%2027", so both forms are kept.
+fn Page.add(edit self, text: Str, is_markup: Bool = false) {
+  @passages.push(Passage { text: plain_text.simplify(text), is_markup })
+  if text.has('%') or text.has('\\') {
+    unescaped = plain_text.unescape(text)
+    if unescaped != text {
+      @passages.push(Passage { text: plain_text.simplify(unescaped), is_markup })
+    }
+  }
+}
+
+// A style sheet decides whether <span>4</span><span>7</span> is one number or two. So the visible
+// text is added twice: joined across such tags, and with a space for each.
+fn Page.add_html(edit self, source: Str) {
+  var joined = "", apart = "", hidden = List<Text>(), open_tag = ""
+  for token in html.tokenizer(source) {
+    match token {
+      :start(tag) => {
+        for (name, value) in tag.attributes {
+          if holds_content(name) { hidden.push(value) }
+        }
+
+        if starts_new_line(tag.name) { joined.push(' ') }
+        open_tag = copy tag.name
+      }
+      :end(name) => {
+        if starts_new_line(name) { joined.push(' ') }
+        open_tag.clear()
+      }
+      :text(_) if open_tag == "style" => {}
+      :text(script) if open_tag == "script" => hidden.push(script)
+      :text(text) => {
+        joined.add(text)
+        apart.add(text)
+        continue
+      }
+      :comment(comment) => hidden.push(comment)
+    }
+
+    apart.push(' ')
+  }
+
+  @add(joined)
+  if plain_text.simplify(apart).trim() != @passages[0].text.trim() { @add(apart) }
+  for text in hidden { @add(text) }
+}
+
+fn holds_content(attribute: Str) -> Bool {
+  attribute is "alt" | "title" | "content" | "value" | "placeholder" | "label" | "summary"
+    or attribute.starts_with("data-")
+    or attribute.starts_with("aria-")
+}
+
+const block_tags: Set<Text> = Set.of(
+  """
+    address article aside blockquote br caption dd details div dl dt figcaption figure footer form
+    h1 h2 h3 h4 h5 h6 header hr li main nav ol option p pre section summary table td text th title
+    tr ul
+    """.words()
+    .map(word => Text(word))
+)
+
+fn starts_new_line(tag: Str) -> Bool { block_tags.has(tag) }

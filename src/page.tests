@@ -1,0 +1,48 @@
+// The passages of the page's contents, without its markup and its name.
+fn prose(source: Str) -> Text {
+  passages = Page("a", source).passages.filter(passage => not passage.is_markup)
+  passages[..passages.size - 1].map(passage => passage.text.trim()).join("|")
+}
+
+test "plain text is one passage, and the name is another" {
+  expect Page("cpi-4.7.csv", "a,1\nb,2").passages == [
+    Passage { text: "a,1 b,2", is_markup: false },
+    Passage { text: "cpi-4.7.csv", is_markup: false },
+  ]
+}
+
+test "tags and comments inside a number don't hide it" {
+  expect prose("<p>4<b>.</b><!--x-->7</p>") == "4.7|4 . 7|x"
+}
+
+test "cells stay apart" { expect prose("<tr><td>4</td><td>7</td></tr>") == "4 7" }
+
+test "entities and escapes are undone" {
+  expect prose("<p>1&nbsp;234&#44;5</p>") == "1 234,5"
+  expect prose(`{"n": "1\u00a0234"}`) == `{"n": "1\u00a0234"}|{"n": "1 234"}`
+}
+
+test "scripts and descriptions are passages of their own, and layout isn't" {
+  source = `<p class="col-5">Up<img alt="by 5"><script>n = 6</script><style>p{top:7}</style>`
+  expect prose(source) == "Up|by 5|n = 6"
+}
+
+test "the whole source is kept, even what a browser would drop" {
+  expect Page("a", "<p id=1 id=4.7").passages
+    .has(Passage { text: "<p id=1 id=4.7", is_markup: true })
+}
+
+test "pictures, archives and PDFs are opaque, even inside a page" {
+  source = each("PK\u{3}\u{4}\0", "%PDF-1.4 plain", `<img src="data:image/png;base64,AAAA">`)
+  expect Page("a", source).is_opaque
+}
+
+test "text isn't opaque, whatever its encoding" {
+  expect not Page("a", "").is_opaque
+  expect not Page("a", "a\tb\r\n").is_opaque
+  expect not Page("a", [0xff, 0xfe, '4', 0]).is_opaque
+}
+
+test "any file can be read" (name: Text, bytes: List<u8>) {
+  expect not Page(name, bytes).passages.is_empty()
+}
