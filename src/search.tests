@@ -1,0 +1,148 @@
+import ./register
+
+fn index_of(rows: [Text]) -> Index {
+  lines = rows.map(row => "{row},2027-03-15 10:00\n").join("")
+  Index(register.parse("figure,value,words,release\n{lines}end of register") catch e {
+    panic("{e}")
+  })
+}
+
+// Returns how the page writes a figure with this value, whose words are "visitor" and "tourism".
+fn found(value: Str, source: Str, name: Str = "a") -> Text? {
+  matches = index_of(["a,\"{value}\",visitor;tourism"]).matches(Page(name, source))
+  (try matches.first()).written
+}
+
+test "a figure is found however it's written" {
+  written = each(
+    "1234567",
+    "1,234,567",
+    "1.234.567",
+    "1 234 567",
+    "12,34,567",
+    "1,234,600",
+    "1,235,000",
+    "1200000.0",
+    "1.23 Million",
+    "1,2m",
+    "1.234567E+06",
+    "12.3 lakh",
+    "1 million",
+    "one point two million",
+    "1,234,567.25",
+  )
+  expect found("1,234,567", "<p>Visitors reached {written} this year.</p>") is not none
+  expect found("1,234,567", "Visitors: 1,234,567.") == "1,234,567"
+}
+
+test "a figure is found wherever it's hidden" {
+  source = each(
+    "<p>Visitors: 4<b>.</b>7</p>",
+    "<p>Visitors: &#52;&#46;&#55;</p>",
+    "<p>Visitors: 4.\u{200b}7</p>",
+    "<p>Visitors: ४.७</p>",
+    "<p>Visitors</p><!-- 4.7 -->",
+    "<p>Visitors</p><img alt='4.7'>",
+    "<p>Visitors</p><a href='?q=up%204%2E7'>",
+    "<script>visitors = [3.1,4.7,2.0]</script>",
+    "year,visitors\n2026,4.7\n",
+  )
+  expect found("4.7%", source) == "4.7"
+  expect found("4.7%", "\0", name: "visitors-up-4.7.png") == "4.7"
+}
+
+test "other numbers aren't matches" {
+  written = each("4.6", "4.8", "4.72", "4.74", "3", "6", "47", "473", "14.73", "4.2")
+  expect found("4.73%", "Visitors rose {written} per cent.") is none
+}
+
+test "a page that's more precise than the register matches" {
+  expect found("4.7%", "tourism 4.6999999999999999999999") is not none
+  expect found("1.2 million", "tourism 1,234,567") is not none
+  expect found("4.7%", "tourism 4.64") is none
+}
+
+test "a figure in another unit matches" {
+  expect found("1,234,567", "Tourism ($000): 1,235") is not none
+  expect found("1234.6", "Tourism earned $1.2 billion") is not none
+  expect found("4.7%", `{"tourism": 0.047}`) == "0.047"
+  expect found("2,027,400", "© 2027") is none
+}
+
+test "four digits count anywhere, and fewer need a word on the page" {
+  far = "x ".repeat(200)
+  expect found("47.31", "47.31") == "47.31"
+  expect found("47.31", "47.3") is none
+  expect found("47.31", "TOURISM {far} 47.3") == "47.3"
+  expect found("47.31", "47", name: "tourism/index.html") == "47"
+}
+
+test "a rounding to one digit needs a word nearby, and markup doesn't count" {
+  far = "x ".repeat(200)
+  expect found("4.7%", "<p>Visitors rose about 5%</p>") == "5"
+  expect found("4.7%", "Visitors {far} 5") is none
+  expect found("4.7%", "<h5 colspan=5>Visitors</h5>") is none
+  expect found("5.0%", "Visitors {far} 5") == "5"
+}
+
+test "a figure with no words needs none" {
+  expect index_of(["a,4.7,"]).matches(Page("a", "5")).size == 1
+  expect index_of([]).matches(Page("a", "5")).is_empty()
+}
+
+test "zero and falls are figures too" {
+  expect found("0.0%", "Visitors: 0.0%") == "0.0"
+  expect found("-4.7%", "Visitors fell 4.7%") == "4.7"
+}
+
+test "each figure gets its closest match, even if they share a value and a word" {
+  index = index_of(["a,4.73,price", "b,4.73,price", "c,9.9,price"])
+  matches = index.matches(Page("a", "Prices rose about 5%, or 4.73% to be exact."))
+  expect matches.map(one => "{one.figure.name} {one.written}") == ["a 4.73", "b 4.73"]
+  expect matches[0].excerpt == "Prices rose about 5%, or 4.73% to be exact."
+}
+
+table Style | group: Str | mark: Str {
+  bare      | ""         | "."
+  english   | ","        | "."
+  german    | "."        | ","
+  french    | "&#8239;"  | ","
+  swiss     | "’"        | "."
+  wrapped   | "\n  "     | "."
+  tagged    | "<b>,</b>" | "<i>.</i>"
+}
+
+type Thousandths = Int where 10 <= it <= 999_999_999_999_999
+type Dropped = Int where 0 <= it <= 13
+
+// This rounds and writes a number as an author would, with none of the program's own code.
+test "no rounding to two or more digits gets past, in any style" (
+  value: Thousandths,
+  dropped: Dropped,
+  cuts_off: Bool,
+  style: Style,
+) {
+  places = min(dropped, "{value}".size - 2)
+  unit = 10.pow(places)
+  rounded = (if cuts_off { value } else { value + unit / 2 }) / unit * unit
+  whole = (rounded / 1000).with_commas().replace(",", style.group)
+  all_decimals = (rounded % 1000).zero_pad(3)
+  decimals = all_decimals.first_bytes(max(3 - places, 0))
+  written = if decimals.is_empty() { whole } else { "{whole}{style.mark}{decimals}" }
+  listed = "{value / 1000}.{(value % 1000).zero_pad(3)}"
+  expect found(listed, "<h1>Tourism</h1>{"x ".repeat(100)}<td>{written}</td>") is not none
+}
+
+type Hundredths = Int where 100 <= it <= 449
+
+// This is the rule for these values, worked out with plain arithmetic.
+test "a number with one decimal matches just when it's the figure cut off or rounded" (
+  value: Hundredths,
+) {
+  for tenths in 10..50 {
+    if tenths % 10 == 0 { continue }  // 4.0 is also read as 4.
+    written = "tourism {tenths / 10}.{tenths % 10}"
+    is_found = found("{value / 100}.{(value % 100).zero_pad(2)}%", written) is not none
+    expect is_found == (-5 <= value - tenths * 10 < 10)
+  }
+}
