@@ -39,7 +39,7 @@ data Entry {
 }
 
 pub type Index {
-  figures: List<Figure>,
+  pub readonly figures: List<Figure>,
   entries: Map<Number, List<Entry>>,
   words: multi_search.Searcher,
   figure_of_word: List<Size>,
