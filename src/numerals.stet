@@ -55,11 +55,11 @@ fn with_whole_digits(take number: Number, group: [u8]) -> Number {
 }
 
 // Reads on through groups of three digits. Groups of two may come first, as in India's 12,34,567.
-fn read_groups(text: [u8], take reading: Reading, visit: fn(Reading)) {
-  separator = text.get(reading.end) else return
+fn read_groups(text: [u8], first: Reading, visit: fn(Reading)) {
+  separator = text.get(first.end) else return
   if not group_separators.has(separator) { return }
 
-  var allows_pairs = true
+  var reading = first, allows_pairs = true
   for _ in 1..max_groups {
     if text.get(reading.end) != separator { return }
     end = text.skip(reading.end + 1, digits)
@@ -84,11 +84,11 @@ fn read_ending(text: [u8], whole: Reading, separator: u8?, visit: fn(Reading)) {
   }
 }
 
-// The decimal mark is at `reading.end`.
-fn read_decimals(text: [u8], take reading: Reading, visit: fn(Reading)) {
-  end = text.skip(reading.end + 1, digits)
-  for byte in text[reading.end + 1..end] { reading.number.push_decimal(Int(byte - '0')) }
-  read_scale(text, Reading { ..reading, end }, visit)
+// The decimal mark is at `whole.end`.
+fn read_decimals(text: [u8], whole: Reading, visit: fn(Reading)) {
+  var reading = Reading { ..whole, end: text.skip(whole.end + 1, digits) }
+  for byte in text[whole.end + 1..reading.end] { reading.number.push_decimal(Int(byte - '0')) }
+  read_scale(text, reading, visit)
 }
 
 // Reports the number by itself, since the m of 1.2m may mean metres, and then with its scale.

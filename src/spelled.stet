@@ -55,8 +55,8 @@ fn read_whole(text: Str, start: Size, visit: fn(Reading)) -> Size? {
 }
 
 // Reads the "two million" of "one point two million", and returns where the digits end.
-fn read_decimals(text: Str, take reading: Reading, point: Word, visit: fn(Reading)) -> Size? {
-  reading.end = point.end
+fn read_decimals(text: Str, whole: Reading, point: Word, visit: fn(Reading)) -> Size? {
+  var reading = Reading { ..whole, end: point.end }
   while next_word(text, reading.end) is some(word) and value_of(word.text) is some(n) and n <= 9 {
     reading.number.push_decimal(n)
     reading.end = word.end
