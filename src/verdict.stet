@@ -9,7 +9,7 @@ pub type Cleared {
   pub readonly name: Str,
   pub readonly bytes: [u8],
   pub readonly at: Moment,
-  index: read Index,
+  pub readonly index: read Index,
 }
   // No figure that's found in these bytes is still under embargo.
   claim every found in @index.matches(Page(@name, @bytes)) { found.figure.release <= @at }

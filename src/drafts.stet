@@ -1,0 +1,102 @@
+// Follows each draft in the staging folder, until it's published.
+import io
+import system { Stat }
+import ./public { Public }
+import ./register_file { Edition }
+import ./tree { Listing }
+import ./verdict { Hold }
+
+pub type Drafts { staging: io.Folder, by_name: Map<Text, Draft> = Map() }
+
+// What was decided, which stands while the draft and its public page stay as they were.
+data Draft { stat: Stat, public_stat: Stat?, state: State }
+
+type State = unchecked | published | held(Hold) | stuck(reason: Text, retry_at: MonotonicTime)
+
+// The register is no longer the one that a draft was checked against.
+pub data RegisterChanged {}
+
+const retry_delay = 10s
+
+pub fn Drafts.open(path: Path) -> Drafts { Drafts { staging: io.Folder.open_to_read(path) } }
+
+// Editors and upload tools use such names for files that aren't meant to be pages.
+pub fn is_ignored(path: Str) -> Bool {
+  name = tree.file_name(path)
+  name.starts_with(".")
+    or name.starts_with("~$")
+    or (name.starts_with("#") and name.ends_with("#"))
+    or ["~", ".tmp", ".part", ".filepart", ".crdownload"].any(ending => name.ends_with(ending))
+}
+
+// A published draft needs nothing, since its bytes are out whatever the register now says.
+pub fn Drafts.register_changed(edit self) {
+  for _, edit draft in @by_name {
+    if draft.state is :held(_) { draft.state = :unchecked }
+  }
+}
+
+// Publishes or holds each draft that's new, has changed or is due.
+pub fn Drafts.update(edit self, edition: Edition, site: Public, pages: Listing) {
+  @take_stock(pages)
+  for name, edit draft in @by_name {
+    if not draft.is_due() { continue }
+
+    draft.state = examine(@staging, name, edition, site) catch io.Error(e) {
+      reason = "{e}"
+      if not (draft.state is :stuck(known, _) and known == reason) {
+        Log.line("can't publish {name}: {e}")
+      }
+
+      :stuck(reason, Clock.monotonic() + retry_delay)
+    }
+
+    if draft.state is :published {
+      draft.public_stat = site.stat(name) catch _ { none }
+    }
+  }
+}
+
+fn Drafts.take_stock(edit self, pages: Listing) {
+  listing = tree.list(@staging, is_ignored)
+  @by_name.retain((name, _) => listing.files.has(name))
+  for name, stat in listing.files {
+    public_stat = pages.files.get(name)
+    if @by_name.get(name) is some(known)
+        and known.stat == stat
+        and known.public_stat == public_stat {
+      continue
+    }
+
+    @by_name[name] = Draft { stat, public_stat, state: :unchecked }
+  }
+}
+
+fn Draft.is_due(self) -> Bool {
+  match @state {
+    :unchecked => true
+    :published => false
+    :held(hold) => Clock.now() >= hold.until
+    :stuck(_, retry_at) => Clock.monotonic() >= retry_at
+  }
+}
+
+fn examine(staging: io.Folder, name: Str, edition: Edition, site: Public) -> State {
+  bytes = staging.read(name)
+  if site.has(name, bytes) { return :published }
+
+  match verdict.judge(edition.index, name, bytes, Clock.now()) {
+    :held(hold) => {
+      Log.line("held {name} until {hold.until}")
+      :held(hold)
+    }
+    :cleared(cleared) => {
+      // A round can be long, and someone may have listed a figure since it began.
+      if not edition.is_current() { fail RegisterChanged {} }
+
+      site.publish(cleared)
+      Log.line("published {name}")
+      :published
+    }
+  }
+}

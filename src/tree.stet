@@ -1,0 +1,33 @@
+// Lists the files in the staging folder or the public one.
+import io
+import system { Stat }
+
+pub data Listing {
+  files: Map<Text, Stat>,  // everything but folders, by its path below the top
+  unreadable_folders: List<Text>,
+}
+
+// Leaves out each file or folder whose path `skips` accepts. No link is followed.
+pub fn list(top: io.Folder, skips: fn(Str) -> Bool) -> Listing {
+  var listing = Listing { files: Map(), unreadable_folders: [] }
+  entries = top.walk(
+    enter: path => not skips(path),
+    on_failure: (path, _) => listing.unreadable_folders.push(path),
+  )
+  for entry in entries {
+    if entry.stat.kind is not :folder and not skips(entry.name) {
+      listing.files[entry.name] = entry.stat
+    }
+  }
+
+  listing
+}
+
+pub fn file_name(path: Str) -> Str { path.cut_last('/').1 else path }
+
+// Makes the folders that `path` is in.
+pub fn make_parents(top: io.Folder, path: Str, mode: Int? = none) {
+  require if mode is some(bits) { 0 <= bits <= 0x1ff }
+
+  if path.cut_last('/') is (parent, some(_)) { top.make_folders(parent, mode) }
+}
