@@ -82,6 +82,24 @@ fn Draft.is_due(self) -> Bool {
 }
 
 fn examine(staging: io.Folder, name: Str, edition: Edition, site: Public) -> State {
+  // What's published is this draft, as it was read and then cleared by the real clock.
+  claim before Public.publish(_, cleared) {
+    cleared.name == name and last Clock.now returned cleared.at
+  }
+
+  claim before Public.publish(_, cleared) {
+    any io.Folder.read(folder, path, _) returned bytes {
+      folder.name == staging.name and path == name and bytes == cleared.bytes
+    }
+  }
+
+  // After the check, the register was read again and found to be the one that the check used.
+  claim before Public.publish(_, cleared) {
+    identical(cleared.index, edition.index) and after verdict.judge returned _ {
+      any Edition.is_current(asked) returned true { identical(asked, edition) }
+    }
+  }
+
   bytes = staging.read(name)
   if site.has(name, bytes) { return :published }
 

@@ -6,7 +6,13 @@ import cli
 import error
 import io
 import tasks
+import ./drafts
 import ./gate { Gate }
+import ./public
+
+// Nothing is published but through `examine`, whose claims say when it may be.
+claim never uses public.Public.publish except [drafts.examine]
+claim never uses files except [files.read, public.Public.open, public.Public.publish]
 
 // Copies drafts to the public folder, once no figure in them is under embargo.
 data Options {
