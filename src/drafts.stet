@@ -1,17 +1,27 @@
 // Follows each draft in the staging folder, until it's published.
 import io
 import system { Stat }
+import ./notes { Section, Wanted }
 import ./public { Public }
 import ./register_file { Edition }
 import ./tree { Listing }
-import ./verdict { Hold }
+import ./verdict
+import ./wording
 
-pub type Drafts { staging: io.Folder, by_name: Map<Text, Draft> = Map() }
+pub type Drafts {
+  staging: io.Folder,
+  by_name: Map<Text, Draft> = Map(),
+  unreadable_folders: List<Text> = [],
+}
 
 // What was decided, which stands while the draft and its public page stay as they were.
 data Draft { stat: Stat, public_stat: Stat?, state: State }
 
-type State = unchecked | published | held(Hold) | stuck(reason: Text, retry_at: MonotonicTime)
+type State =
+  | unchecked
+  | published
+  | held(until: Moment, note: Text)
+  | stuck(reason: Text, retry_at: MonotonicTime)
 
 // The register is no longer the one that a draft was checked against.
 pub data RegisterChanged {}
@@ -32,7 +42,7 @@ pub fn is_ignored(path: Str) -> Bool {
 // A published draft needs nothing, since its bytes are out whatever the register now says.
 pub fn Drafts.register_changed(edit self) {
   for _, edit draft in @by_name {
-    if draft.state is :held(_) { draft.state = :unchecked }
+    if draft.state is :held(_, _) { draft.state = :unchecked }
   }
 }
 
@@ -57,8 +67,28 @@ pub fn Drafts.update(edit self, edition: Edition, site: Public, pages: Listing) 
   }
 }
 
+// Every draft that isn't public has a note that says why.
+pub fn Drafts.notes(self) -> Wanted {
+  var wanted: Wanted = Map()
+  for name, draft in @by_name {
+    wanted[Section.held.path_for(name)] = match draft.state {
+      :published => continue
+      :unchecked => none
+      :held(_, note) => note
+      :stuck(reason, _) => wording.stuck(name, reason)
+    }
+  }
+
+  for name in @unreadable_folders {
+    wanted[Section.held.path_for(name)] = wording.stuck(name, "the folder can't be read")
+  }
+
+  wanted
+}
+
 fn Drafts.take_stock(edit self, pages: Listing) {
   listing = tree.list(@staging, is_ignored)
+  @unreadable_folders = listing.unreadable_folders
   @by_name.retain((name, _) => listing.files.has(name))
   for name, stat in listing.files {
     public_stat = pages.files.get(name)
@@ -76,7 +106,7 @@ fn Draft.is_due(self) -> Bool {
   match @state {
     :unchecked => true
     :published => false
-    :held(hold) => Clock.now() >= hold.until
+    :held(until, _) => Clock.now() >= until
     :stuck(_, retry_at) => Clock.monotonic() >= retry_at
   }
 }
@@ -106,7 +136,7 @@ fn examine(staging: io.Folder, name: Str, edition: Edition, site: Public) -> Sta
   match verdict.judge(edition.index, name, bytes, Clock.now()) {
     :held(hold) => {
       Log.line("held {name} until {hold.until}")
-      :held(hold)
+      :held(hold.until, wording.held(name, hold))
     }
     :cleared(cleared) => {
       // A round can be long, and someone may have listed a figure since it began.

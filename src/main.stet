@@ -1,4 +1,4 @@
-// embargo --register FILE --staging FOLDER --public FOLDER
+// embargo --register FILE --staging FOLDER --public FOLDER --notes FOLDER
 //
 // There's no saved state, and each file is replaced in one step. So it's safe to stop the gate at
 // any moment, and it leaves signals to do that.
@@ -7,36 +7,47 @@ import error
 import io
 import tasks
 import ./drafts
-import ./gate { Gate }
+import ./gate { Gate, Places }
+import ./notes
 import ./public
 
 // Nothing is published but through `examine`, whose claims say when it may be.
 claim never uses public.Public.publish except [drafts.examine]
-claim never uses files except [files.read, public.Public.open, public.Public.publish]
+
+claim never uses files except [
+  files.read,
+  public.Public.open,
+  public.Public.publish,
+  notes.Notes.open,
+  notes.Notes.show,
+]
 
 // Copies drafts to the public folder, once no figure in them is under embargo.
 data Options {
   register: cli.File,  // the CSV file that lists the confidential figures
   staging: cli.File,   // where the drafts are
   public: cli.File,    // where clear pages go
+  notes: cli.File,     // where notes and warnings go, which show the figures
 }
 
 Options is cli.Cli {
   register as "--register FILE"
   staging as "--staging FOLDER"
   public as "--public FOLDER"
+  notes as "--notes FOLDER"
 }
 
 // If one of these were inside another, it could be published, or overwritten by a page.
-fn check_apart(options: Options) {
-  places: List<(LogLine, Path)> = [
-    ("--register", options.register.path()),
-    ("--staging", options.staging.path()),
-    ("--public", options.public.path()),
+fn check_apart(places: Places) {
+  named: List<(LogLine, Path)> = [
+    ("--register", places.register),
+    ("--staging", places.staging),
+    ("--public", places.public),
+    ("--notes", places.notes),
   ]
 
-  for i, (inner_name, inner) in places {
-    for j, (outer_name, outer) in places {
+  for i, (inner_name, inner) in named {
+    for j, (outer_name, outer) in named {
       if i != j and io.is_within(inner, outer) {
         fail error.other("{inner_name} can't be inside {outer_name}")
       }
@@ -45,8 +56,15 @@ fn check_apart(options: Options) {
 }
 
 fn open_gate(options: Options) -> Gate {
-  check_apart(options)
-  Gate.open(options.register.path(), options.staging.path(), options.public.path())
+  places = Places {
+    register: options.register.path(),
+    staging: options.staging.path(),
+    public: options.public.path(),
+    notes: options.notes.path(),
+  }
+
+  check_apart(places)
+  Gate.open(places)
 }
 
 fn run(edit opened: Gate) {

@@ -111,10 +111,12 @@ test "a page that can't be written doesn't hold up the others, and is tried agai
 
 test "it refuses places that overlap or are missing, and a second gate" {
   with_machine(() => {
-    expect run_command("--register public/r.csv --staging staging --public public")
-      == CommandResult { exit_code: 2, stderr: "embargo: --register can't be inside --public\n" }
-    expect run_command("--register register.csv --staging public --public public").exit_code == 2
-    expect run_command("--register register.csv --staging staging --public typo").exit_code == 2
+    expect run_command(arguments.replace("notes notes", "notes public/notes"))
+      == CommandResult { exit_code: 2, stderr: "embargo: --notes can't be inside --public\n" }
+    expect run_command(arguments.replace("register.csv", "public/r.csv")).exit_code == 2
+    expect run_command(arguments.replace("register.csv", "staging/r.csv")).exit_code == 2
+    expect run_command(arguments.replace("staging staging", "staging public")).exit_code == 2
+    expect run_command(arguments.replace("public public", "public typo")).exit_code == 2
 
     _gate = start_gate()
     expect run_command(arguments)

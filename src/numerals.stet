@@ -91,14 +91,15 @@ fn read_decimals(text: [u8], whole: Reading, visit: fn(Reading)) {
   read_scale(text, reading, visit)
 }
 
-// Reports the number by itself, since the m of 1.2m may mean metres, and then with its scale.
+// Reports the number with its scale, and then by itself, since the m of 1.2m may mean metres.
 fn read_scale(text: [u8], reading: Reading, visit: fn(Reading)) {
   if is_decimal_point(text, reading.end) { return }
 
-  visit(reading)
   if (exponent_at(text, reading.end) else scale_word_at(text, reading.end)) is some((power, end)) {
     visit(Reading { ..reading, number: reading.number.scaled(power), end })
   }
+
+  visit(reading)
 }
 
 // Reads the e+06 of 1.2e+06, and returns its power of ten and its end.

@@ -37,7 +37,7 @@ pub Unreadable is Shown {
 
 const fiji: zone.Zone = tzdata.load("Pacific/Fiji") else panic("the time zones include Fiji's")
 
-pub fn Figure.release_in_fiji(self) -> Text { fiji.format("%Y-%m-%d %H:%M:%S Fiji time", @release) }
+pub fn in_fiji(moment: Moment) -> Text { fiji.format("%Y-%m-%d %H:%M:%S Fiji time", moment) }
 
 // A register that was cut short between two rows would look fine, so it has to say where it ends.
 pub fn parse(bytes: [u8]) -> List<Figure> {

@@ -13,7 +13,7 @@ test "a row gives a figure" {
   }
 
   expect "{figure.release}" == "2027-03-14T22:00:00.000Z"
-  expect figure.release_in_fiji() == "2027-03-15 10:00:00 Fiji time"
+  expect in_fiji(figure.release) == "2027-03-15 10:00:00 Fiji time"
 }
 
 test "a spreadsheet's file is read, with its columns in any order" {

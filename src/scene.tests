@@ -3,7 +3,7 @@ import time
 import server/scenarios { HostProcess, checkpoint, start_command, wait }
 import ./main
 
-pub const arguments = "--register register.csv --staging staging --public public"
+pub const arguments = "--register register.csv --staging staging --public public --notes notes"
 
 // A scene starts just after 21:00 in Fiji, on 2027-03-01.
 pub const cpi = "CPI,4.73%,inflation,2027-03-01 21:02"

@@ -64,11 +64,11 @@ fn read_decimals(text: Str, whole: Reading, point: Word, visit: fn(Reading)) -> 
 
   if reading.end == point.end { return none }
 
-  visit(reading)
   if next_word(text, reading.end) is some(word) and scale_of(word.text) is some(power) {
     visit(Reading { ..reading, number: reading.number.scaled(power), end: word.end })
   }
 
+  visit(reading)
   reading.end
 }
 

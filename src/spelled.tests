@@ -18,7 +18,7 @@ test "whole numbers" {
 test "decimals" {
   expect readings("four point seven three per cent") == "473e-2"
   expect readings("nought point six") == "6e-1"
-  expect readings("one point two million") == "12e-1 12e5"
+  expect readings("one point two million") == "12e5 12e-1"
   expect readings("a four point plan") == "4e0"
 }
 

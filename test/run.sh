@@ -21,14 +21,15 @@ list() {
 
 mkdir staging public
 list 'CPI,4.73%,inflation,2999-01-01 10:00'
-"$PROGRAM" --register register.csv --staging staging --public public 2> log &
+"$PROGRAM" --register register.csv --staging staging --public public --notes notes 2> log &
 gate=$!
 trap 'kill $gate 2> /dev/null || true' EXIT
 
 echo 'Inflation was 4,7 %' > staging/cpi.html
 echo Bula > staging/index.html
 wait_for cmp -s staging/index.html public/index.html
-wait_for grep -q 'held cpi.html' log
+wait_for grep -qs 'Found as: 4,7' notes/held/cpi.html.txt
+test "$(stat -c %A notes/held/cpi.html.txt | cut -c 8-)" = ---
 test ! -e public/cpi.html
 
 # The page goes out by itself, and not before its time.

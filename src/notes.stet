@@ -1,0 +1,70 @@
+// The folder of notes for staff. They show confidential figures, so other users can't read them.
+import io
+import ./tree
+
+pub table Section | path: Str {
+  held            | "held"
+  stopped         | "STOPPED.txt"
+}
+
+// The text of each note, by its path. None leaves a note as it is, while its page is looked at.
+pub type Wanted = Map<Text, Text?>
+
+pub type Notes {
+  folder: io.Folder,
+  written: Map<Text, Text> = Map(),
+  // The paths whose failure has been logged, so that it isn't repeated in every round.
+  failing: Set<Text> = Set(),
+}
+
+const folder_mode = 0o770
+const file_mode = 0o660
+const max_name_bytes = 255
+
+pub fn Notes.open(path: Path) -> Notes { Notes { folder: io.Folder.open_or_create(path) } }
+
+// Returns the path of the note about this page.
+pub fn Section.path_for(self, page: Str) -> Text {
+  has_room = tree.file_name(page).size + ".txt".size <= max_name_bytes
+  if has_room { "{@path}/{page}.txt" } else { "{@path}/{page}" }
+}
+
+// Makes the section hold just these notes. A note that can't be written doesn't stop the gate.
+pub fn Notes.show(edit self, section: Section, wanted: Wanted) {
+  present = tree.list(@folder, path => path.cut('/').0 != section.path).files
+  for path, _ in present {
+    if not wanted.has(path) {
+      @remove(path) catch e { @report(path, e) }
+    }
+  }
+
+  for path, note in wanted {
+    text = note else continue
+    if present.has(path) and @written.get(path) == text { continue }
+    @write(path, text) catch e { @report(path, e) }
+  }
+}
+
+// Notes are written afresh at each start, so they needn't survive a power cut.
+fn Notes.write(edit self, path: Str, text: Str) {
+  tree.make_parents(@folder, path, folder_mode)
+  @folder.save(path, text, file_mode, durable: false)
+  @written[path] = text
+  @failing.swap_remove(path)
+}
+
+fn Notes.remove(edit self, path: Str) {
+  @folder.remove(path, durable: false)
+  _ = @written.swap_remove(path)
+  @failing.swap_remove(path)
+
+  var below = path
+  while below.cut_last('/') is (parent, some(_)) {
+    if not @folder.remove_folder_if_empty(parent, durable: false) { return }
+    below = parent
+  }
+}
+
+fn Notes.report(edit self, path: Str, failure: io.Error) {
+  if @failing.add(path) { Log.line("can't update a note: {failure}") }
+}

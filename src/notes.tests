@@ -1,0 +1,87 @@
+import server/scenarios { checkpoint, read_file, remove_file, wait, write_file }
+import ./scene { cpi, register_of, start_gate, wait_until, with_machine }
+
+with scenarios
+
+test "a held page's note shows each match, and goes when the page is published" {
+  with_machine(() => {
+    write_file("staging/news/a.html", "<p>Inflation hit <b>4,7%</b>, with 1.2m visitors.</p>")
+    _gate = start_gate()
+    expect read_file("notes/held/news/a.html.txt") == """
+      news/a.html is held until 2027-03-01 21:04:00 Fiji time.
+
+      Figure:   Visitors (1,234,567)
+      Release:  2027-03-01 21:04:00 Fiji time
+      Found as: 1.2m
+      In:       Inflation hit 4,7%, with 1.2m visitors.
+
+      Figure:   CPI (4.73%)
+      Release:  2027-03-01 21:02:00 Fiji time
+      Found as: 4,7
+      In:       Inflation hit 4,7%, with 1.2m visitors.
+
+      """
+
+    wait_until("21:04:02")
+    expect read_file("notes/held/news/a.html.txt") is none
+  })
+}
+
+test "a note follows its draft and the register, and comes back if it's removed" {
+  with_machine(() => {
+    write_file("staging/a", "inflation 4.7")
+    _gate = start_gate()
+    write_file("staging/a", "inflation 4.73")
+    write_file("register.csv", register_of([cpi.replace("21:02", "23:30")]))
+    wait(3s)
+    note = read_file("notes/held/a.txt") else panic("there's a note")
+    expect note.contains("until 2027-03-01 23:30") and note.contains("Found as: 4.73")
+
+    remove_file("notes/held/a.txt")
+    wait(11s)
+    expect read_file("notes/held/a.txt") == note
+
+    remove_file("staging/a")
+    wait(3s)
+    expect read_file("notes/held/a.txt") is none
+  })
+}
+
+test "a restart clears away stale notes, and leaves other files alone" {
+  with_machine(() => {
+    write_file("staging/a", "inflation 4.7")
+    gate = start_gate()
+    gate.signal(:kill)
+    remove_file("staging/a")
+    write_file("notes/mine.txt", "keep")
+    _again = start_gate()
+    expect read_file("notes/held/a.txt") is none and read_file("notes/mine.txt") == "keep"
+  })
+}
+
+test "a picture's note says why it waits, even if its name is as long as can be" {
+  with_machine(() => {
+    name = "{"x".repeat(251)}.png"
+    write_file("staging/{name}", "PNG\0")
+    _gate = start_gate()
+    expect read_file("notes/held/{name}") is some(note) and note.contains("can't be searched")
+  })
+}
+
+test "a note says why publishing has stopped, and the log never shows a figure" {
+  with_machine(() => {
+    since = checkpoint()
+    write_file("staging/a", "inflation 4.73")
+    _gate = start_gate()
+    write_file("register.csv", register_of(["CPI,4.73 percent,inflation,2027-03-01 21:02"]))
+    wait(3s)
+    expect read_file("notes/STOPPED.txt") is some(note)
+      and note.contains("line 2: expected a value")
+    expect read_file("notes/held/a.txt") is not none
+
+    write_file("register.csv", register_of([cpi]))
+    wait(3s)
+    expect read_file("notes/STOPPED.txt") is none
+    expect since.was_logged("held a") and not since.was_logged("4.73")
+  })
+}
