@@ -69,8 +69,8 @@ fn open_gate(options: Options) -> Gate {
 
 fn run(edit opened: Gate) {
   loop {
-    opened.run_round()
-    if tasks.sleep(1s) is not :woke { return }
+    has_more = opened.run_round()
+    if tasks.sleep(if has_more { 0s } else { 1s }) is not :woke { return }
   }
 }
 

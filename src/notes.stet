@@ -5,6 +5,8 @@ import ./tree
 pub table Section | path: Str {
   held            | "held"
   stopped         | "STOPPED.txt"
+  warnings        | "warnings"
+  unsearched      | "unsearched.txt"
 }
 
 // The text of each note, by its path. None leaves a note as it is, while its page is looked at.

@@ -30,8 +30,10 @@ pub fn Public.publish(self, cleared: Cleared) {
 // Returns whether the page is public already, with just these bytes.
 pub fn Public.has(self, name: Str, bytes: [u8]) -> Bool {
   stat = @stat(name) else return false
-  stat.kind is :file and stat.size == bytes.size and @folder.read(name) == bytes
+  stat.kind is :file and stat.size == bytes.size and @read(name) == bytes
 }
+
+pub fn Public.read(self, name: Str) -> List<u8> { @folder.read(name) }
 
 pub fn Public.stat(self, name: Str) -> Stat? { @folder.stat(name) }
 

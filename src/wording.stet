@@ -19,6 +19,14 @@ pub fn stopped(reason: Str) -> Text {
   "Nothing is being published, because the register can't be read.\n{reason}\n"
 }
 
+pub fn warning(name: Str, matches: [Match]) -> Text {
+  "WARNING: {name} is public, and contains a figure that's under embargo.\n{describe(matches)}"
+}
+
+pub fn unsearched(names: [Text]) -> Text {
+  "These public files can't be fully searched, so check them by hand.\n\n{names.join("\n")}\n"
+}
+
 // The latest release comes first.
 fn describe(matches: [Match]) -> Text {
   var text = ""

@@ -1,0 +1,71 @@
+import server/scenarios { checkpoint, move_clock, read_file, remove_file, wait, write_file }
+import ./scene { cpi, register_of, start_gate, wait_until, with_machine }
+
+with scenarios
+
+test "a newly listed figure raises a warning for each public page that has it, and no other" {
+  with_machine(() => {
+    write_file("staging/gdp.html", "Growth was 3.2%")
+    write_file("public/old/.by-hand", "growth: 3,19")
+    write_file("public/other.html", "Growth was 2.5%")
+    _gate = start_gate()
+    since = checkpoint()
+    write_file("register.csv", register_of([cpi, "GDP,3.19%,growth,2027-03-02 10:00"]))
+    wait(30s)
+    expect read_file("notes/warnings/gdp.html.txt") == """
+      WARNING: gdp.html is public, and contains a figure that's under embargo.
+
+      Figure:   GDP (3.19%)
+      Release:  2027-03-02 10:00:00 Fiji time
+      Found as: 3.2
+      In:       Growth was 3.2%
+
+      """
+    expect read_file("notes/warnings/old/.by-hand.txt") is not none
+    expect read_file("notes/warnings/other.html.txt") is none
+    expect since.log_lines().count(line => line.contains("WARNING")) == 2
+    expect read_file("public/gdp.html") == "Growth was 3.2%"
+  })
+}
+
+test "a page that's taken down after a warning is held, and not put back" {
+  with_machine(() => {
+    for folder in ["staging", "public"] { write_file("{folder}/a", "inflation 4.7") }
+    _gate = start_gate()
+    expect read_file("notes/warnings/a.txt") is not none
+
+    remove_file("public/a")
+    wait(3s)
+    expect read_file("public/a") is none and read_file("notes/warnings/a.txt") is none
+    expect read_file("notes/held/a.txt") is not none
+  })
+}
+
+test "a warning ends at the release time, and returns if the clock is put back" {
+  with_machine(() => {
+    _gate = start_gate()
+    write_file("public/a", "inflation 4.7")
+    wait(3s)
+    expect read_file("notes/warnings/a.txt") is not none
+
+    wait_until("21:02:12")
+    expect read_file("notes/warnings/a.txt") is none
+
+    move_clock(-1h)
+    wait(12s)
+    expect read_file("notes/warnings/a.txt") is not none
+  })
+}
+
+test "public files that can't be searched are listed" {
+  with_machine(() => {
+    write_file("public/logo.png", "PNG\0")
+    _gate = start_gate()
+    expect read_file("notes/unsearched.txt")
+      == "These public files can't be fully searched, so check them by hand.\n\nlogo.png\n"
+
+    remove_file("public/logo.png")
+    wait(3s)
+    expect read_file("notes/unsearched.txt") is none
+  })
+}
