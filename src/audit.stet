@@ -1,6 +1,7 @@
 // Searches the public folder for figures that are still under embargo, whoever put them there.
 import io
 import system { Stat }
+import unix { Change }
 import ./notes { Section, Wanted }
 import ./page { Page }
 import ./public { Public }
@@ -28,6 +29,11 @@ const retry_delay = 10s
 pub fn Audit.new() -> Audit { Audit {} }
 
 pub fn Audit.register_changed(edit self) { @by_name.clear() }
+
+pub fn Audit.notice(edit self, change: Change) {
+  if change.kind is :events_lost { @by_name.clear() }
+  _ = @by_name.swap_remove(system.decode_file_name(change.name))
+}
 
 // Searches the pages that need it. Returns false if it ran out of time, and some are left.
 pub fn Audit.update(edit self, index: Index, site: Public, pages: Listing) -> Bool {

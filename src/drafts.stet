@@ -1,6 +1,7 @@
 // Follows each draft in the staging folder, until it's published.
 import io
 import system { Stat }
+import unix { Change }
 import ./notes { Section, Wanted }
 import ./public { Public }
 import ./register_file { Edition }
@@ -30,6 +31,8 @@ const retry_delay = 10s
 
 pub fn Drafts.open(path: Path) -> Drafts { Drafts { staging: io.Folder.open_to_read(path) } }
 
+pub fn Drafts.folder_stat(self) -> Stat? { @staging.stat() }
+
 // Editors and upload tools use such names for files that aren't meant to be pages.
 pub fn is_ignored(path: Str) -> Bool {
   name = tree.file_name(path)
@@ -44,6 +47,15 @@ pub fn Drafts.register_changed(edit self) {
   for _, edit draft in @by_name {
     if draft.state is :held(_, _) { draft.state = :unchecked }
   }
+}
+
+pub fn Drafts.notice(edit self, change: Change) {
+  if change.kind is :events_lost { @by_name.clear() }
+  _ = @by_name.swap_remove(system.decode_file_name(change.name))
+}
+
+pub fn Drafts.next_release(self) -> Moment? {
+  @by_name.filter_map((_, draft) => if draft.state is :held(until, _) { until } else { none }).min()
 }
 
 // Publishes or holds each draft that's new, has changed or is due.

@@ -1,5 +1,9 @@
 // One round of the gate's work brings the public folder and the notes into line with the drafts,
 // the register and the clock.
+import error
+import io
+import system
+import unix { Change }
 import ./audit { Audit }
 import ./drafts { Drafts, RegisterChanged }
 import ./notes { Notes, Section, Wanted }
@@ -8,6 +12,15 @@ import ./register_file { Edition }
 import ./wording
 
 pub data Places { register: Path, staging: Path, public: Path, notes: Path }
+
+// When the next round is due, if nothing changes first.
+pub data Alarm { after: Duration, release: Moment? = none }
+
+// The kernel doesn't report every change, as on a network disk, so a round is never far off.
+const sweep_interval = 10s
+
+// There may be no register to watch.
+const stopped_interval = 1s
 
 pub type Gate {
   places: Places,
@@ -29,22 +42,40 @@ pub fn Gate.open(places: Places) -> Gate {
   }
 }
 
-// Returns whether there's more to do right away.
-pub fn Gate.run_round(edit self) -> Bool {
+// An edit can leave a file's size and time as they were, so a reported change always counts.
+pub fn Gate.notice(edit self, staging: [Change], pages: [Change]) {
+  for change in staging { @drafts.notice(change) }
+  for change in pages { @audit.notice(change) }
+}
+
+pub fn Gate.run_round(edit self) -> Alarm {
+  check_in_place(@places.staging, @drafts.folder_stat())
+  check_in_place(@places.public, @site.stat(""))
+  check_in_place(@places.notes, @notes.folder_stat())
+
   @refresh_register()
   var stopped: Wanted = Map()
   if @register is :unreadable(reason) { stopped[Section.stopped.path] = wording.stopped(reason) }
   @notes.show(:stopped, stopped)
 
-  :readable(edition) = @register else return false
+  :readable(edition) = @register else return Alarm { after: stopped_interval }
   pages = @site.list()
-  @drafts.update(edition, @site, pages) catch RegisterChanged(_) { return true }
+  @drafts.update(edition, @site, pages) catch RegisterChanged(_) { return Alarm { after: 0s } }
   @notes.show(:held, @drafts.notes())
 
   is_complete = @audit.update(edition.index, @site, pages)
   @notes.show(:warnings, @audit.warnings(pages))
-  if is_complete { @notes.show(:unsearched, @audit.unsearched(pages)) }
-  not is_complete
+  if not is_complete { return Alarm { after: 0s } }
+
+  @notes.show(:unsearched, @audit.unsearched(pages))
+  Alarm { after: sweep_interval, release: @drafts.next_release() }
+}
+
+// The gate would otherwise carry on in a folder that nobody is looking at.
+fn check_in_place(path: Path, opened: system.Stat?) {
+  if not (io.stat(path) is some(now) and opened is some(then) and now.is_same_file(then)) {
+    fail error.other("{path.display()} was moved or replaced")
+  }
 }
 
 fn Gate.refresh_register(edit self) {

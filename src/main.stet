@@ -10,6 +10,7 @@ import ./drafts
 import ./gate { Gate, Places }
 import ./notes
 import ./public
+import ./watches { Watches }
 
 // Nothing is published but through `examine`, whose claims say when it may be.
 claim never uses public.Public.publish except [drafts.examine]
@@ -55,7 +56,15 @@ fn check_apart(places: Places) {
   }
 }
 
-fn open_gate(options: Options) -> Gate {
+fn run(edit opened: Gate, edit watching: Watches) {
+  while not tasks.is_canceled() {
+    changes = watching.wait(opened.run_round())
+    opened.notice(changes.staging, changes.public)
+  }
+}
+
+fn main() -> u8 {
+  options = cli.read<Options>("embargo") catch e { return cli.report(e) }
   places = Places {
     register: options.register.path(),
     staging: options.staging.path(),
@@ -63,20 +72,11 @@ fn open_gate(options: Options) -> Gate {
     notes: options.notes.path(),
   }
 
-  check_apart(places)
-  Gate.open(places)
-}
+  check_apart(places) catch e { return io.report(2, "embargo: {e}") }
+  var opened = Gate.open(places) catch e { return io.report(2, "embargo: {e}") }
 
-fn run(edit opened: Gate) {
-  loop {
-    has_more = opened.run_round()
-    if tasks.sleep(if has_more { 0s } else { 1s }) is not :woke { return }
-  }
-}
-
-fn main() -> u8 {
-  options = cli.read<Options>("embargo") catch e { return cli.report(e) }
-  var opened = open_gate(options) catch e { return io.report(2, "embargo: {e}") }
-  run(edit opened) catch e { return io.report(1, "embargo: {e}") }
+  // The watches begin before the first round, so that no change can fall between the two.
+  var watching = Watches.start(places) catch e { return io.report(2, "embargo: can't watch {e}") }
+  run(edit opened, edit watching) catch e { return io.report(1, "embargo: {e}") }
   0
 }

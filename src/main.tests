@@ -1,5 +1,6 @@
 import server/scenarios {
-  CommandResult, checkpoint, read_file, read_file_bytes, remove_file, run_command, wait, write_file,
+  CommandResult, checkpoint, move_clock, read_file, read_file_bytes, remove_file, run_command, wait,
+  write_file,
 }
 import ./scene { arguments, cpi, register_of, start_gate, visitors, wait_until, with_machine }
 
@@ -121,5 +122,25 @@ test "it refuses places that overlap or are missing, and a second gate" {
     _gate = start_gate()
     expect run_command(arguments)
       == CommandResult { exit_code: 2, stderr: "embargo: another gate is publishing to public\n" }
+  })
+}
+
+test "a page goes out within a second of the clock being set past its release" {
+  with_machine(() => {
+    write_file("staging/a", "inflation 4.7")
+    _gate = start_gate()
+    move_clock(1h)
+    wait(1500ms)
+    expect read_file("public/a") is not none
+  })
+}
+
+test "putting the clock back keeps a page held" {
+  with_machine(() => {
+    write_file("staging/a", "inflation 4.7")
+    _gate = start_gate()
+    move_clock(-1h)
+    wait(3m)
+    expect read_file("public/a") is none
   })
 }

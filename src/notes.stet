@@ -1,5 +1,6 @@
 // The folder of notes for staff. They show confidential figures, so other users can't read them.
 import io
+import system { Stat }
 import ./tree
 
 pub table Section | path: Str {
@@ -24,6 +25,8 @@ const file_mode = 0o660
 const max_name_bytes = 255
 
 pub fn Notes.open(path: Path) -> Notes { Notes { folder: io.Folder.open_or_create(path) } }
+
+pub fn Notes.folder_stat(self) -> Stat? { @folder.stat() }
 
 // Returns the path of the note about this page.
 pub fn Section.path_for(self, page: Str) -> Text {

@@ -37,3 +37,38 @@ release=$(($(date +%s) + 3))
 list "CPI,4.73%,inflation,$(date -u -d "@$release" '+%F %TZ')"
 wait_for cmp -s staging/cpi.html public/cpi.html
 test "$(date +%s)" -ge $release
+
+# Each new register is noticed sooner than the sweep would find it, however it was saved.
+list 'GDP,3.19%,bula,2999-01-01 10:00'
+echo 'Bula 3.2' > public/by-hand.html
+wait_for test -e notes/warnings/by-hand.html.txt
+: > register.csv
+wait_for test -e notes/STOPPED.txt
+list
+wait_for test ! -e notes/warnings/by-hand.html.txt
+
+# An edit that keeps a draft's size and time is noticed too.
+touch -r staging/index.html stamp
+echo Moce > staging/index.html
+touch -r stamp staging/index.html
+wait_for grep -q Moce public/index.html
+
+# Links and pipes aren't followed or opened, in either folder.
+mkdir private
+ln -s ../register.csv staging/link
+mkfifo staging/pipe
+ln -s ../private public/trap
+mkdir staging/trap
+echo Bula > staging/trap/a.html
+for name in link pipe trap/a.html; do wait_for test -e notes/held/$name.txt; done
+test ! -e public/link
+test ! -e private/a.html
+grep -qx trap notes/unsearched.txt
+
+# The gate doesn't carry on in a folder that has been moved away.
+mv staging elsewhere
+mkdir staging
+status=0
+wait $gate || status=$?
+test $status = 1
+grep -q 'staging was moved or replaced' log
