@@ -8,18 +8,20 @@ import ./register_file { Edition }
 import ./tree { Listing }
 import ./verdict
 import ./wording
+import ./writers { Writers }
 
 pub type Drafts {
   staging: io.Folder,
   by_name: Map<Text, Draft> = Map(),
   unreadable_folders: List<Text> = [],
+  writers: Writers = Writers.new(),
 }
 
 // What was decided, which stands while the draft and its public page stay as they were.
 data Draft { stat: Stat, public_stat: Stat?, state: State }
 
 type State =
-  | unchecked
+  | unchecked(check_at: MonotonicTime)
   | published
   | held(until: Moment, note: Text)
   | stuck(reason: Text, retry_at: MonotonicTime)
@@ -27,6 +29,8 @@ type State =
 // The register is no longer the one that a draft was checked against.
 pub data RegisterChanged {}
 
+// A draft has to stay as it is for this long, in case it's being saved in several goes.
+const settling_time = 1s
 const retry_delay = 10s
 
 pub fn Drafts.open(path: Path) -> Drafts { Drafts { staging: io.Folder.open_to_read(path) } }
@@ -45,11 +49,12 @@ pub fn is_ignored(path: Str) -> Bool {
 // A published draft needs nothing, since its bytes are out whatever the register now says.
 pub fn Drafts.register_changed(edit self) {
   for _, edit draft in @by_name {
-    if draft.state is :held(_, _) { draft.state = :unchecked }
+    if draft.state is :held(_, _) { draft.state = :unchecked(Clock.monotonic()) }
   }
 }
 
 pub fn Drafts.notice(edit self, change: Change) {
+  @writers.notice(change)
   if change.kind is :events_lost { @by_name.clear() }
   _ = @by_name.swap_remove(system.decode_file_name(change.name))
 }
@@ -58,19 +63,23 @@ pub fn Drafts.next_release(self) -> Moment? {
   @by_name.filter_map((_, draft) => if draft.state is :held(until, _) { until } else { none }).min()
 }
 
+pub fn Drafts.next_check(self) -> MonotonicTime? {
+  @by_name.filter_map((_, draft) => if draft.state is :unchecked(time) { time } else { none }).min()
+}
+
 // Publishes or holds each draft that's new, has changed or is due.
 pub fn Drafts.update(edit self, edition: Edition, site: Public, pages: Listing) {
   @take_stock(pages)
   for name, edit draft in @by_name {
     if not draft.is_due() { continue }
 
-    draft.state = examine(@staging, name, edition, site) catch io.Error(e) {
-      reason = "{e}"
-      if not (draft.state is :stuck(known, _) and known == reason) {
-        Log.line("can't publish {name}: {e}")
+    draft.state = examine(@staging, @writers, name, draft.stat, edition, site) catch e {
+      match e {
+        RegisterChanged(changed) => fail changed
+        Unfinished(:changed) => settling()
+        Unfinished(:open) => draft.state.stuck_on(name, "it's still being written")
+        io.Error(failure) => draft.state.stuck_on(name, "{failure}")
       }
-
-      :stuck(reason, Clock.monotonic() + retry_delay)
     }
 
     if draft.state is :published {
@@ -85,7 +94,7 @@ pub fn Drafts.notes(self) -> Wanted {
   for name, draft in @by_name {
     wanted[Section.held.path_for(name)] = match draft.state {
       :published => continue
-      :unchecked => none
+      :unchecked(_) => none
       :held(_, note) => note
       :stuck(reason, _) => wording.stuck(name, reason)
     }
@@ -110,20 +119,48 @@ fn Drafts.take_stock(edit self, pages: Listing) {
       continue
     }
 
-    @by_name[name] = Draft { stat, public_stat, state: :unchecked }
+    @by_name[name] = Draft { stat, public_stat, state: settling() }
   }
 }
 
 fn Draft.is_due(self) -> Bool {
   match @state {
-    :unchecked => true
+    :unchecked(check_at) => Clock.monotonic() >= check_at
     :published => false
     :held(until, _) => Clock.now() >= until
     :stuck(_, retry_at) => Clock.monotonic() >= retry_at
   }
 }
 
-fn examine(staging: io.Folder, name: Str, edition: Edition, site: Public) -> State {
+fn settling() -> State { :unchecked(Clock.monotonic() + settling_time) }
+
+// The reason is only logged when it's new.
+fn State.stuck_on(self, name: Str, reason: Str) -> State {
+  if not (self is :stuck(known, _) and known == reason) {
+    Log.line("can't publish {name}: {system.unquoted_line(reason)}")
+  }
+
+  :stuck(reason, Clock.monotonic() + retry_delay)
+}
+
+type Unfinished = open | changed
+
+// The tests come after the read, so that they cover a write that began during it.
+fn read_finished(staging: io.Folder, writers: Writers, name: Str, settled: Stat) -> List<u8> {
+  bytes = staging.read(name)
+  if writers.has_writer(staging, name, settled) { fail Unfinished.open }
+  if staging.stat(name) != settled { fail Unfinished.changed }
+  bytes
+}
+
+fn examine(
+  staging: io.Folder,
+  writers: Writers,
+  name: Str,
+  settled: Stat,
+  edition: Edition,
+  site: Public,
+) -> State {
   // What's published is this draft, as it was read and then cleared by the real clock.
   claim before Public.publish(_, cleared) {
     cleared.name == name and last Clock.now returned cleared.at
@@ -142,7 +179,7 @@ fn examine(staging: io.Folder, name: Str, edition: Edition, site: Public) -> Sta
     }
   }
 
-  bytes = staging.read(name)
+  bytes = read_finished(staging, writers, name, settled)
   if site.has(name, bytes) { return :published }
 
   match verdict.judge(edition.index, name, bytes, Clock.now()) {

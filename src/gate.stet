@@ -68,7 +68,8 @@ pub fn Gate.run_round(edit self) -> Alarm {
   if not is_complete { return Alarm { after: 0s } }
 
   @notes.show(:unsearched, @audit.unsearched(pages))
-  Alarm { after: sweep_interval, release: @drafts.next_release() }
+  until_check = @drafts.next_check().map(time => max(time - Clock.monotonic(), 0s)) else forever
+  Alarm { after: min(until_check, sweep_interval), release: @drafts.next_release() }
 }
 
 // The gate would otherwise carry on in a folder that nobody is looking at.

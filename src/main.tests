@@ -144,3 +144,17 @@ test "putting the clock back keeps a page held" {
     expect read_file("public/a") is none
   })
 }
+
+test "a draft that keeps changing isn't published until it stops" {
+  with_machine(() => {
+    _gate = start_gate()
+    for size in 1..=8 {
+      write_file("staging/a", "x".repeat(size))
+      wait(800ms)
+      expect read_file("public/a") is none
+    }
+
+    wait(1s)
+    expect read_file("public/a") == "xxxxxxxx"
+  })
+}

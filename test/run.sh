@@ -53,6 +53,16 @@ echo Moce > staging/index.html
 touch -r stamp staging/index.html
 wait_for grep -q Moce public/index.html
 
+# The first half of this draft would pass by itself, so it has to wait for its writer.
+list 'CPI,4.73%,inflation,2999-01-01 10:00'
+exec 3> staging/slow.html
+echo '4.7 per cent is the rate of' >&3
+wait_for grep -qs 'still being written' notes/held/slow.html.txt
+echo inflation >&3
+exec 3>&-
+wait_for grep -q 'Found as: 4.7' notes/held/slow.html.txt
+test ! -e public/slow.html
+
 # Links and pipes aren't followed or opened, in either folder.
 mkdir private
 ln -s ../register.csv staging/link
