@@ -1,0 +1,171 @@
+// Races, crashes and long histories, against the real program on a simulated machine.
+import sim
+import server/scenarios {
+  checkpoint, main_host, power_loss, read_file, remove_file, set_disk_fault, start_command, wait,
+  write_file,
+}
+import ./scene { arguments, cpi, register_of, start_gate, wait_until, with_machine }
+
+with scenarios
+
+const last_operation = 200
+
+// Saves a clear draft, and has `interfere` run just before one of the file operations with which
+// the gate then publishes it. Returns false if the gate was done by then.
+fn while_publishing(draft: Str, interfere: concurrent fn()) -> Bool {
+  write_file("staging/a", draft)
+  wait(500ms)
+  operation = each(1..=last_operation)
+  (_, ran) = sim.pause_at_file_operation(operation, 1m, () => wait(1s), _ => interfere())
+  if operation == 1 { expect ran is not none }
+  if operation == last_operation { expect ran is none }  // So no operation was left out.
+  ran is not none
+}
+
+test "a figure that's typed into a draft at any point of its check never gets out" {
+  with_machine(() => {
+    _gate = start_gate()
+    if not while_publishing("inflation TBC", () => write_file("staging/a", "inflation 4.7")) {
+      return
+    }
+
+    wait(3s)
+    expect read_file("public/a") is none or read_file("public/a") == "inflation TBC"
+    expect read_file("notes/held/a.txt") is some(note) and note.contains("Found as: 4.7")
+  })
+}
+
+test "a figure that's listed at any point of a check either holds the page or raises a warning" {
+  with_machine(() => {
+    _gate = start_gate()
+    listed = register_of(["GDP,3.2%,growth,2027-03-02 10:00"])
+    if not while_publishing("growth 3.2", () => write_file("register.csv", listed)) { return }
+
+    wait(3s)
+    is_public = read_file("public/a") is not none
+    expect (read_file("notes/warnings/a.txt") is not none) == is_public
+    expect (read_file("notes/held/a.txt") is none) == is_public
+  })
+}
+
+test "after a power cut at any point, a page is whole, and the next run finishes the work" {
+  with_machine(() => {
+    write_file("public/a", "old")
+    write_file("staging/held", "inflation 4.7")
+    _gate = start_gate()
+    if not while_publishing("new", () => power_loss()) { return }
+
+    expect read_file("public/a") == "old" or read_file("public/a") == "new"
+    _again = start_gate()
+    expect read_file("public/a") == "new" and read_file("public/held") is none
+    expect read_file("notes/held/held.txt") is some(note) and note.contains("Found as: 4.7")
+  })
+}
+
+test "a full disk leaves the old page, and the gate catches up when there's room" {
+  with_machine(() => {
+    write_file("public/a", "old")
+    write_file("staging/a", "inflation 4.7")
+    _gate = start_gate()
+    since = checkpoint()
+    set_disk_fault(:full)
+    wait_until("21:02:40")
+    expect read_file("public/a") == "old"
+    expect since.log_lines().count(line => line.contains("can't publish")) == 1
+
+    set_disk_fault(:ok)
+    wait(21s)
+    expect read_file("public/a") == "inflation 4.7"
+  })
+}
+
+table Wording | text: Str                     | has_cpi: Bool | has_gdp: Bool {
+  clear       | "Bula"                        | false         | false
+  prices      | "inflation 4.7"               | true          | false
+  growth      | "growth 3,2"                  | false         | true
+  both        | "growth 3.19, inflation 4.73" | true          | true
+}
+
+type Name = first | second
+type Release = unlisted | passed | pending
+
+type Step =
+  | save(Name, Wording)
+  | take_down(Name)
+  | list(cpi: Release, gdp: Release)
+  | damage_register
+  | restart
+
+type Steps = List<Step> where it.size <= 8
+
+// What the spec says should be where, worked out with none of the program's code.
+type Model {
+  drafts: Map<Name, Wording> = Map(),
+  pages: Map<Name, Wording> = Map(),
+  releases: (Release, Release)? = (:pending, :unlisted),
+}
+
+fn is_secret(wording: Wording, releases: (Release, Release)) -> Bool {
+  (wording.has_cpi and releases.0 is :pending) or (wording.has_gdp and releases.1 is :pending)
+}
+
+fn row(figure: Str, release: Release) -> Text {
+  match release {
+    :unlisted => ""
+    :passed => "{figure},2027-01-01 10:00"
+    :pending => "{figure},2027-06-01 10:00"
+  }
+}
+
+fn Model.check(edit self) {
+  expect (read_file("notes/STOPPED.txt") is none) == (@releases is not none)
+  if @releases is some(releases) {
+    for name in Name.all {
+      if @drafts.get(name) is some(draft) and not is_secret(draft, releases) {
+        @pages[name] = draft
+      }
+
+      is_held = @drafts.has(name) and @drafts.get(name) != @pages.get(name)
+      is_leaked = @pages.get(name) is some(page) and is_secret(page, releases)
+      expect (read_file("notes/held/{name.name}.txt") is not none) == is_held
+      expect (read_file("notes/warnings/{name.name}.txt") is not none) == is_leaked
+    }
+  }
+
+  for name in Name.all {
+    expect (read_file("public/{name.name}") else "none") == (@pages.get(name)?.text else "none")
+  }
+}
+
+test "through any history, the folders match a simple model" (steps: Steps) {
+  with_machine(() => {
+    var gate = start_gate(), model = Model {}
+    for step in steps {
+      match step {
+        :save(name, wording) => {
+          write_file("staging/{name.name}", wording.text)
+          model.drafts[name] = wording
+        }
+        :take_down(name) => if model.pages.swap_remove(name) is not none {
+          remove_file("public/{name.name}")
+        }
+        :list(prices, growth) => {
+          rows = [row("CPI,4.73%,inflation", prices), row("GDP,3.19%,growth", growth)]
+          write_file("register.csv", register_of([rows[0], rows[1]]))
+          model.releases = (prices, growth)
+        }
+        :damage_register => {
+          write_file("register.csv", "figure,value,words,release\n")
+          model.releases = none
+        }
+        :restart => {
+          gate.signal(:kill)
+          gate = start_command(arguments)
+        }
+      }
+
+      wait(3s)
+      model.check()
+    }
+  })
+}
