@@ -1,0 +1,72 @@
+#!/usr/bin/env python3
+"""Runs the built program, $PROGRAM, on a large site with a long register, in an empty folder."""
+import os
+import random
+import subprocess
+import time
+from pathlib import Path
+
+FIGURES, PUBLIC_PAGES, DRAFTS, TABLE_ROWS = 1000, 5000, 300, 200_000
+FAR_OFF = "2999-01-01 10:00"
+rng = random.Random(1)
+
+
+def write(path, text):
+    Path(path).parent.mkdir(parents=True, exist_ok=True)
+    Path(path).write_text(text)
+
+
+def list_figures(*rows):
+    # These values are far from every number in the filler below, in any unit.
+    filler = [f"Series {n},{rng.uniform(70, 90):.4f}%,series{n};topic {n},{FAR_OFF}" for n in range(FIGURES)]
+    write("register.new", "\n".join(["figure,value,words,release", *filler, *rows, "end of register\n"]))
+    os.rename("register.new", "register.csv")
+
+
+def page():
+    cells = (f"<tr><td class=c>Row</td><td>{rng.uniform(10, 60):.1f}</td></tr>" for _ in range(150))
+    return f"<html><p>{'Bula, and welcome to one more release. ' * 100}</p><table>{''.join(cells)}</table>"
+
+
+def wait_for(what, condition):
+    start = time.monotonic()
+    while not condition():
+        assert gate.poll() is None, "the gate stopped"
+        assert time.monotonic() - start < 120, f"still waiting for {what}"
+        time.sleep(0.05)
+    print(f"{what}: {time.monotonic() - start:.1f} s")
+
+
+def count(folder):
+    return len(list(Path(folder).glob("*.html")))
+
+
+for n in range(PUBLIC_PAGES):
+    write(f"public/{n // 100}/{n}.html", page())
+write("public/z/last.html", page() + "Visitors: 9 876 543")
+os.mkdir("staging")
+list_figures()
+
+command = "--register register.csv --staging staging --public public --notes notes".split()
+gate = subprocess.Popen([os.environ["PROGRAM"], *command], stderr=open("log", "w"))
+try:
+    for n in range(DRAFTS):
+        write(f"staging/new/{n}.html", page())
+    wait_for("a burst of drafts", lambda: count("public/new") == DRAFTS)
+
+    list_figures(f"Visitors,9876543,visitor,{FAR_OFF}")
+    wait_for("a warning", Path("notes/warnings/z/last.html.txt").exists)
+    assert len(list(Path("notes/warnings").rglob("*.txt"))) == 1
+
+    rows = "".join(f"2026,{rng.uniform(10, 60):.2f},{rng.uniform(10, 60):.2f}\n" for _ in range(TABLE_ROWS))
+    write("staging/table.csv", rows + "9876543\n")
+    wait_for("a long table", Path("notes/held/table.csv.txt").exists)
+
+    # Each of these would take hours if any step were quadratic.
+    shapes = ["1", "111 ", "1.", "1,", "one ", "one point ", "<b>", "&", "%25", "<!--", "visitor 3 "]
+    for n, shape in enumerate(shapes):
+        write(f"staging/odd/{chr(ord('a') + n)}.html", shape * (500_000 // len(shape)))
+    wait_for("odd pages", lambda: count("public/odd") == len(shapes))
+finally:
+    gate.kill()
+    gate.wait()
