@@ -59,11 +59,13 @@ fn read_groups(text: [u8], first: Reading, visit: fn(Reading)) {
   separator = text.get(first.end) else return
   if not group_separators.has(separator) { return }
 
+  // Some typists put a space after every comma.
+  gap = if text[first.end..].starts_with(", ") { 2 } else { 1 }
   var reading = first, allows_pairs = true
   for _ in 1..max_groups {
-    if text.get(reading.end) != separator { return }
-    end = text.skip(reading.end + 1, digits)
-    group = text[reading.end + 1..end]
+    if not text[reading.end..].starts_with(text[first.end..first.end + gap]) { return }
+    end = text.skip(reading.end + gap, digits)
+    group = text[reading.end + gap..end]
     if not (group.size == 3 or (group.size == 2 and allows_pairs)) { return }
 
     reading = Reading { ..reading, number: with_whole_digits(reading.number, group), end }

@@ -22,6 +22,7 @@ test "every usual way to group digits is read" {
   text = each(
     "1234567.8",
     "1,234,567.8",
+    "1, 234, 567.8",
     "1.234.567,8",
     "1 234 567,8",
     "1 234 567.8",

@@ -6,6 +6,8 @@ import ./numerals { Reading }
 
 const letters = ascii_set_where(c => c is 'a'..='z')
 
+const and_a_half = " and a half"
+
 data Word { text: Str, end: Size }
 
 // `text` is in lower case, with single spaces.
@@ -15,6 +17,7 @@ pub fn each_reading(text: Str, visit: fn(Reading)) {
     start = at + gap
     word = word_at(text, start)
     at = word.end
+    if word.text == "half" { read_half(text, start, word.end, visit) }
     if value_of(word.text) is none and word.text != "a" { continue }
 
     // The seven of "four point seven" isn't a number of its own.
@@ -48,6 +51,12 @@ fn read_whole(text: Str, start: Size, visit: fn(Reading)) -> Size? {
     }
 
     visit(reading)
+    if text[reading.end..].starts_with(and_a_half) {
+      var more = Reading { ..reading, end: reading.end + and_a_half.size }
+      more.number.push_decimal(5)
+      read_scale(text, more, visit)
+    }
+
     if word.text == "and" { word = try next_word(text, word.end) }
   }
 
@@ -64,12 +73,25 @@ fn read_decimals(text: Str, whole: Reading, point: Word, visit: fn(Reading)) -> 
 
   if reading.end == point.end { return none }
 
+  read_scale(text, reading, visit)
+  reading.end
+}
+
+// Reads "half a million", and passes over the half of "the first half".
+fn read_half(text: Str, start: Size, end: Size, visit: fn(Reading)) {
+  if next_word(text, end) is some(article) and article.text == "a" {
+    half = Number { digits: 5, exponent: -1 }
+    read_scale(text, Reading { number: half, start, end: article.end }, visit)
+  }
+}
+
+// Reports the number with any scale that follows it, and then by itself.
+fn read_scale(text: Str, reading: Reading, visit: fn(Reading)) {
   if next_word(text, reading.end) is some(word) and scale_of(word.text) is some(power) {
     visit(Reading { ..reading, number: reading.number.scaled(power), end: word.end })
   }
 
   visit(reading)
-  reading.end
 }
 
 // The words of a whole number so far. In "two million forty", `scaled` is 2,000,000, `last_power`

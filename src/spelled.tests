@@ -22,6 +22,13 @@ test "decimals" {
   expect readings("a four point plan") == "4e0"
 }
 
+test "halves" {
+  expect can_be("one and a half billion", "15e8")
+  expect can_be("four and a half per cent", "45e-1")
+  expect can_be("half a million", "5e5")
+  expect readings("the first half") == ""
+}
+
 test "other words aren't numbers" { expect readings("a tenant, someone, a café é often") == "" }
 
 table Piece | text: Str {
