@@ -108,10 +108,13 @@ fn Columns.figure_in(self, row: [Text]) -> Figure {
   }
 }
 
+// A phrase is kept with each way to join it, as in consumer-prices.html or consumerPrices.
 fn parse_words(cell: Str) -> List<Text> {
   var words = List<Text>()
-  for word in plain_text.simplify(cell).lower_ascii().split_in(ascii_set(";,")) {
-    if not word.is_blank() { words.push(word.trim()) }
+  for phrase in plain_text.simplify(cell).lower_ascii().split_in(ascii_set(";,")) {
+    parts = phrase.split_in(ascii_set(" -_")).filter(part => not part.is_empty())
+    if parts.is_empty() { continue }
+    for joiner in [" ", "-", "_", ""] { words.push_unique(parts.join(joiner)) }
   }
 
   words

@@ -85,6 +85,12 @@ test "a rounding to one digit needs a word nearby, and markup doesn't count" {
   expect found("5.0%", "Visitors {far} 5") == "5"
 }
 
+test "a phrase is found however its words are joined" {
+  index = index_of(["a,4.73,{each("consumer price", "consumer-price")}"])
+  phrase = each("Consumer\n prices", "consumer-price", "consumer_price", "consumerPrice")
+  expect index.matches(Page("a", "{phrase}: 4.7")).size == 1
+}
+
 test "a figure with no words needs none" {
   expect index_of(["a,4.7,"]).matches(Page("a", "5")).size == 1
   expect index_of([]).matches(Page("a", "5")).is_empty()
