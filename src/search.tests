@@ -152,3 +152,9 @@ test "a number with one decimal matches just when it's the figure cut off or rou
     expect is_found == (-5 <= value - tenths * 10 < 10)
   }
 }
+
+test "whatever else is in a page, a figure at its end is found" (before: Text) {
+  // Binary files aren't searched.
+  source = "{before.replace("\0", "").replace("%PDF-", "")} 1,234,567"
+  expect found("1,234,567", source) is not none
+}
