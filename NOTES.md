@@ -18,3 +18,32 @@
 5. A held page has a note that shows the match, and goes out by itself when its time comes.
 6. A public page that contains an unreleased figure raises a warning.
 7. The register and the notes, which show the figures, never end up in the public folder.
+
+## Other rules
+- A number matches if it's the figure rounded to the nearest or cut off, or if it's more precise and
+  the figure is such a rounding of it. Signs are ignored. Digits after the eighteenth are too.
+- A number that can be read in several ways matches if any reading does. So "5,120" also counts as 5.
+- One digit inside a tag, as in `colspan=5`, isn't a match. One in a description such as `alt` is.
+- A text file with base64 data or control characters in it waits as a picture does.
+- A note shows one match for each figure, the one that shares most digits with it.
+- A draft is checked once it has been unchanged for a second and nobody has it open for writing. If
+  it's another user's and the gate isn't root, a writer who began before the gate started isn't seen.
+- Names that begin with `.` or `~$`, look like `#name#`, or end in `~`, `.tmp`, `.part`, `.filepart`
+  or `.crdownload` aren't drafts, and nor is anything in a folder with such a name.
+- Links, pipes and devices are never followed or published. They get a note.
+- While a draft is held, the earlier public page stays up. Removing a draft leaves its page.
+- A clear draft replaces its public page even if that was edited or removed by hand. To take a page
+  down for good, remove its draft too.
+- A draft that's the same as its public page isn't held. If it has a figure, it gets a warning.
+- Removing a figure from the register releases it at once.
+- The register is read just before each save. A figure that's listed during the save itself comes too
+  late to hold the page, and raises a warning.
+- A warning lasts until the page is mended or removed, or the figure is released.
+- While the register is unreadable, notes and warnings stay as they were.
+- A page that can't be read or written is tried again within 20 seconds. A change that the kernel
+  doesn't report, as on a network disk, is noticed within 10.
+- Only the gate's user and group can read notes. The log has the names of pages and figures, and no
+  values or excerpts.
+- The gate removes any file in held/ or warnings/ that isn't a current note.
+- Only one gate may publish to a public folder.
+- A local release time that a change of Fiji's clocks makes ambiguous means the later moment.
