@@ -1,6 +1,6 @@
 import server/scenarios {
-  CommandResult, checkpoint, move_clock, read_file, read_file_bytes, remove_file, run_command, wait,
-  write_file,
+  CommandResult, checkpoint, move_clock, read_file, read_file_bytes, remove_file, run_command,
+  start_command, wait, write_file,
 }
 import ./scene { arguments, cpi, register_of, start_gate, visitors, wait_until, with_machine }
 
@@ -156,5 +156,17 @@ test "a draft that keeps changing isn't published until it stops" {
 
     wait(1s)
     expect read_file("public/a") == "xxxxxxxx"
+  })
+}
+
+test "a gate that starts while the last one is stopping takes over" {
+  with_machine(() => {
+    first = start_gate()
+    _second = start_command(arguments)
+    wait(500ms)
+    first.signal(:term)
+    write_file("staging/a", "Bula")
+    wait(4s)
+    expect read_file("public/a") == "Bula"
   })
 }

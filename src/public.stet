@@ -7,10 +7,11 @@ import ./verdict { Cleared }
 
 pub type Public { folder: io.Folder, _lock: io.Lock }
 
-// A second gate could overwrite a page with an older draft, so the folder is locked.
+// A second gate could overwrite a page with an older draft, so the folder is locked. The wait is
+// for a gate that has just been told to stop.
 pub fn Public.open(path: Path) -> Public {
   folder = io.Folder.open_to_edit(path)
-  lock = folder.lock(wait: 0s) catch io.Error { reason: :busy, .. } {
+  lock = folder.lock(wait: 2s) catch io.Error { reason: :busy, .. } {
     fail error.other("another gate is publishing to {path.display()}")
   }
 
