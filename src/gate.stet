@@ -1,6 +1,5 @@
 // One round of the gate's work brings the public folder and the notes into line with the drafts,
 // the register and the clock.
-import error
 import io
 import system
 import unix { Change }
@@ -9,6 +8,7 @@ import ./drafts { Drafts, RegisterChanged }
 import ./notes { Notes, Section, Wanted }
 import ./public { Public }
 import ./register_file { Edition }
+import ./tree
 import ./wording
 
 pub data Places { register: Path, staging: Path, public: Path, notes: Path }
@@ -75,7 +75,7 @@ pub fn Gate.run_round(edit self) -> Alarm {
 // The gate would otherwise carry on in a folder that nobody is looking at.
 fn check_in_place(path: Path, opened: system.Stat?) {
   if not (io.stat(path) is some(now) and opened is some(then) and now.is_same_file(then)) {
-    fail error.other("{path.display()} was moved or replaced")
+    fail tree.moved(path.display())
   }
 }
 

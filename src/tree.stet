@@ -1,4 +1,5 @@
 // Lists the files in the staging folder or the public one.
+import error
 import io
 import system { Stat }
 
@@ -21,6 +22,11 @@ pub fn list(top: io.Folder, skips: fn(Str) -> Bool) -> Listing {
   }
 
   listing
+}
+
+// A round or a watch may be the first to notice this.
+pub fn moved(top: Str) -> error.Error {
+  error.other("{system.unquoted_line(top)} was moved or replaced")
 }
 
 pub fn file_name(path: Str) -> Str { path.cut_last('/').1 else path }

@@ -1,12 +1,11 @@
 // Waits for the kernel to report a change to a draft, a public page or the register, or for a time.
 import clock
-import error
 import file_watch { TreeWatch }
 import io
-import system
 import tasks
 import unix { Change, Watcher }
 import ./gate { Alarm, Places }
+import ./tree
 
 pub data Changes { staging: List<Change>, public: List<Change> }
 
@@ -69,10 +68,7 @@ fn FolderWatch.gather(edit self) -> List<Change> {
   })
 
   if @failure.take() is some(e) {
-    if e.reason is :closed {
-      fail error.other("{system.unquoted_line(e.path)} was moved or replaced")
-    }
-
+    if e.reason is :closed { fail tree.moved(e.path) }
     fail e
   }
 
