@@ -87,11 +87,12 @@ register. The gate can't see a figure that has to be worked out, as from "twice 
 - After the search and before each save, the register is read again, and has the bytes that it had
   when it was loaded. Parsing it is only tested.
 - The step that drops a number's last digits gives every nearest rounding, however ties are broken.
+  Its table of powers of ten, and which digits may be dropped, are only tested.
 
 **Only tested:** everything else, including that clear pages do go out and on time, the notes and
 warnings, and waiting for a draft's writer. Tests run the program on a simulated machine, where they
 edit the draft, edit the register or cut the power at each file operation of a publication. Scripts
 run it on real files, with 1,000 figures and 5,000 pages.
 
-**Checked as it runs:** it can only read the register and the staging folder, and only write to the
+**Checked as it runs:** it can reach only the four places that it's given, and write only to the
 public and notes folders. It refuses to start if one of the four is inside another.
