@@ -28,6 +28,20 @@ test "a newly listed figure raises a warning for each public page that has it, a
   })
 }
 
+test "a public page that rounds a new figure up to the next unit gets a warning" {
+  with_machine(() => {
+    write_file("register.csv", register_of([cpi]))
+    write_file("public/a.html", "<p>Fiji welcomed nearly 1 million visitors.</p>")
+    _gate = start_gate()
+    expect read_file("notes/warnings/a.html.txt") is none
+
+    write_file("register.csv", register_of(["Arrivals,\"982,938\",visitor,2031-04-22 10:00"]))
+    wait(3s)
+    expect read_file("notes/warnings/a.html.txt") is some(note)
+      and note.contains("Found as: 1 million")
+  })
+}
+
 test "a page that's taken down after a warning is held, and not put back" {
   with_machine(() => {
     for folder in ["staging", "public"] { write_file("{folder}/a", "inflation 4.7") }

@@ -27,6 +27,16 @@ test "a held page's note shows each match, and goes when the page is published" 
   })
 }
 
+test "a page that rounds a figure up to the next unit is held, with a note" {
+  with_machine(() => {
+    write_file("register.csv", register_of(["Arrivals,\"982,938\",visitor,2031-04-22 10:00"]))
+    write_file("staging/a.html", "<p>Fiji welcomed nearly 1 million visitors.</p>")
+    _gate = start_gate()
+    expect read_file("public/a.html") is none
+    expect read_file("notes/held/a.html.txt") is some(note) and note.contains("Found as: 1 million")
+  })
+}
+
 test "a note follows its draft and the register, and comes back if it's removed" {
   with_machine(() => {
     write_file("staging/a", "inflation 4.7")

@@ -85,6 +85,40 @@ test "a rounding to one digit needs a word nearby, and markup doesn't count" {
   expect found("5.0%", "Visitors {far} 5") == "5"
 }
 
+// Returns how a paragraph writes the register's one figure, if it has it.
+fn found_in(paragraph: Str, value: Str, word: Str) -> Text? {
+  matches = index_of(["a,\"{value}\",{word}"]).matches(Page("a", "<p>{paragraph}</p>"))
+  (try matches.first()).written
+}
+
+test "a rounding that carries into the next unit matches" {
+  expect found_in("Fiji welcomed nearly 1 million visitors.", "982,938", "visitor") == "1 million"
+  expect found_in("Nearly 1m visitors", "982,938", "visitor") == "1m"
+  expect found_in("Nearly 1e6 visitors", "982,938", "visitor") == "1e6"
+  expect found_in("1 million visitors", "950,000", "visitor") == "1 million"
+  expect found_in("Remittances neared $1 billion.", "$987.6 million", "remittance") == "1 billion"
+  expect found_in("Remittances neared $1bn.", "$987.6 million", "remittance") == "1bn"
+  expect found_in("Exports were $0.1 billion.", "$98.7 million", "export") == "0.1 billion"
+  expect found_in("1 lakh tonnes of cane", "98,100", "cane") == "1 lakh"
+  expect found_in("About 1k permits", "968", "permit") == "1k"
+}
+
+test "a page that carries up to the register's round figure matches" {
+  expect found_in("Remittances were $987.6 million.", "$1 billion", "remittance") == "987.6 million"
+  expect found_in("Remittances were $940 million.", "$1 billion", "remittance") is none
+}
+
+test "a carry goes no further, and needs a word nearby" {
+  expect found_in("1 million visitors", "949,999", "visitor") is none
+  paragraph = each(
+    "The bridge cost $1 million.",
+    "Table 1: Visitors",
+    "2 million visitors",
+    "Visitors {"x ".repeat(200)} 1 million",
+  )
+  expect found_in(paragraph, "982,938", "visitor") is none
+}
+
 test "a phrase is found however its words are joined" {
   index = index_of(["a,4.73,{each("consumer price", "consumer-price")}"])
   phrase = each("Consumer\n prices", "consumer-price", "consumer_price", "consumerPrice")
