@@ -173,6 +173,81 @@ test "no rounding to two or more digits gets past, in any style" (
   expect found(listed, "<h1>Tourism</h1>{"x ".repeat(100)}<td>{written}</td>") is not none
 }
 
+// Writes a whole number in units of 10^power, with no needless zeros.
+fn in_units(value: Int, power: Int) -> Text {
+  unit = 10.pow(power)
+  if value % unit == 0 { return "{value / unit}" }
+  "{value / unit}.{(value % unit).zero_pad(power)}".without_trailing_zeros()
+}
+
+const scales: List<(Text, Int)> = [
+  ("k", 3),
+  (" thousand", 3),
+  (" lakh", 5),
+  ("m", 6),
+  (" million", 6),
+  ("e6", 6),
+  (" crore", 7),
+  ("bn", 9),
+  (" trillion", 12),
+]
+
+const digit_names: List<Text> =
+  "zero one two three four five six seven eight nine".words().map(word => Text(word))
+
+// The ways in which an author might write a whole number.
+fn spellings(value: Int) -> List<Text> {
+  var all: List<Text> = ["{value}", value.with_commas()]
+  for (scale, power) in scales {
+    short = in_units(value, power)
+    all.push("{short}{scale}")
+    if scale.starts_with(" ") and value < 10.pow(power + 1) {
+      names = short.bytes.map(byte => if byte == '.' { "point" } else { digit_names[byte - '0'] })
+      all.push("{names.join(" ")}{scale}")
+    }
+  }
+
+  all
+}
+
+// A figure's first two digits, on each side of a tie or a carry. Two more follow, and then zeros.
+const leads = [10, 14, 15, 19, 20, 89, 90, 94, 95, 99]
+
+type Tail = Int where 0 <= it <= 99
+type Zeros = Int where 0 <= it <= 9
+
+test "no rounding gets past, at any size and in any spelling" (tail: Tail, zeros: Zeros) {
+  for lead in leads {
+    value = (lead * 100 + tail) * 10.pow(zeros)
+    index = index_of(["a,{value},visitor"])
+    for dropped in zeros..=zeros + 3 {
+      unit = 10.pow(dropped)
+      for rounded in [value / unit * unit, (value + unit / 2) / unit * unit] {
+        for written in spellings(rounded) {
+          expect index.matches(Page("a", "{written} visitors")).size == 1
+        }
+      }
+    }
+  }
+}
+
+// This is the rule for the coarsest roundings, worked out with plain arithmetic.
+test "a round number and a precise one match just when one is the other's first digit, rounded" (
+  tail: Tail,
+  zeros: Zeros,
+) {
+  unit = 10.pow(zeros + 3)
+  for lead in leads {
+    value = (lead * 100 + tail) * 10.pow(zeros)
+    for digit in 1..=10 {
+      round = "{in_units(digit * unit, 12)} trillion"
+      is_rounding = -unit / 2 <= value - digit * unit < unit
+      expect (found("{value}", "{round} visitors") is not none) == is_rounding
+      expect (found(round, "{value} visitors") is not none) == is_rounding
+    }
+  }
+}
+
 type Hundredths = Int where 100 <= it <= 449
 
 // This is the rule for these values, worked out with plain arithmetic.
