@@ -14,7 +14,8 @@
 1. No page goes public before the latest release time of all the figures in it.
 2. What goes public is exactly what was checked, whole, and never half of a draft.
 3. Nothing is published while the register can't be read, or on the word of an out-of-date one.
-4. Rounding a figure, or writing it with other separators, doesn't get it past the gate.
+4. Rounding a figure, or writing it with other separators, doesn't get it past the gate, even when
+   the rounding carries into the next unit.
 5. A held page has a note that shows the match, and goes out by itself when its time comes.
 6. A public page that contains an unreleased figure raises a warning.
 7. The register and the notes, which show the figures, never end up in the public folder.
@@ -22,6 +23,9 @@
 ## Other rules
 - A number matches if it's the figure rounded to the nearest or cut off, or if it's more precise and
   the figure is such a rounding of it. Signs are ignored. Digits after the eighteenth are too.
+- The coarsest rounding that counts is to the first digit. If that rounds up to ten, the round number
+  counts too, as one shared digit. So "1 million" matches 950,000 to 999,999, and not 949,999. Only a
+  number below 1 is rounded one place further, as 0.6 is to 1 and 0.04 to 0.0.
 - A number that can be read in several ways matches if any reading does. So "5,120" also counts as 5.
 - One digit inside a tag, as in `colspan=5`, isn't a match. One in a description such as `alt` is.
 - A text file with base64 data or control characters in it waits as a picture does.

@@ -55,8 +55,11 @@ missing, or any row has a mistake, nothing is published until the register is me
 ## What counts as a match
 1,234,567 is also found as `1.234.567`, `1 234 567`, `12,34,567`, `1,235,000`, `1.2m`, `1.23E+06`,
 `one point two million`, and the `1,235` of a table in thousands. It's found in other scripts' digits,
-across tags, and in comments, attributes, scripts and the file's name. The fewer digits a number
-shares with a figure, the more it needs one of the figure's words:
+across tags, and in comments, attributes, scripts and the file's name. A rounding may carry into the
+next unit, so 982,938 is found as `1 million`, and `$1 billion` as `$987.6 million`. Each of those
+shares one digit.
+
+The fewer digits a number shares with a figure, the more it needs one of the figure's words:
 
 | Shared digits | In the register's unit | In thousands, millions or billions, or as a fraction |
 |-|-|-|

@@ -92,8 +92,15 @@ pub fn Number.each_rounding(self, visit: fn(Rounding)) {
   for places in 0..=min(count, 18) {
     exponent = @exponent + places
 
-    // People write 0.6 as 1, and 0.04 as 0.0, but nobody rounds 6 to 10.
-    if places == count and exponent > 0 { return }
+    // People write 0.6 as 1, and 0.04 as 0.0, but nobody rounds 6 to 10. A first digit that has
+    // carried is another matter: 10 hundreds are also 1 thousand.
+    if places == count and exponent > 0 {
+      if shorten(@digits, places - 1).1 == 10 {
+        visit(Rounding { number: Number { digits: 1, exponent }, is_exact: false })
+      }
+
+      return
+    }
 
     (cut, nearest) = shorten(@digits, places)
     is_exact = cut * power_of_ten(places) == @digits

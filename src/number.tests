@@ -14,7 +14,13 @@ test "a number may be cut off or rounded to the nearest, at every place" {
 
 test "a tie goes both ways, and a nine carries" {
   expect roundings(45, -1) == "45e-1 4e0 5e0"
-  expect roundings(997, -2) == "997e-2 99e-1 100e-1 9e0 10e0"
+  expect roundings(997, -2) == "997e-2 99e-1 100e-1 9e0 10e0 1e1"
+}
+
+test "a first digit that rounds up to ten is also one of the next unit" {
+  expect roundings(95, 4) == "95e4 9e5 10e5 1e6"
+  expect roundings(949, 3) == "949e3 94e4 95e4 9e5"
+  expect roundings(9, 5) == "9e5"
 }
 
 test "only a fraction loses its first digit" {
@@ -28,7 +34,7 @@ test "a very long number keeps its size and its first eighteen digits" {
   for _ in 0..20 { number.push_whole(9) }
   number.push_decimal(9)
   expect number == Number { digits: 999_999_999_999_999_999, exponent: 2 }
-  expect roundings(number.digits, 2).ends_with("9e19 10e19")
+  expect roundings(number.digits, 2).ends_with("9e19 10e19 1e20")
 }
 
 test "the powers of ten are right" {
