@@ -119,6 +119,20 @@ test "a carry goes no further, and needs a word nearby" {
   expect found_in(paragraph, "982,938", "visitor") is none
 }
 
+test "a scale counts as its zeros do, in another unit and in a tag" {
+  expect found_in("Remittances neared $1 billion.", "987.6", "remittance") == "1 billion"
+  expect found_in("Remittances passed $2bn.", "2,034.5", "remittance") == "2bn"
+  expect found("982,938", "<p>Visitors</p><img alt='Nearly 1 million'>") == "1 million"
+  expect found("982,938", "<a href='/news/1m-visitors.html'>More</a>") == "1m"
+}
+
+test "in another unit or in a tag, one digit needs those zeros to be right, and a word nearby" {
+  expect found("2,345.6", "Visitors passed 2 million") is none
+  expect found("1,234,567", "<a href='/news/1m-visitors.html'>More</a>") is none
+  expect found("987.6", "Visitors {"x ".repeat(200)} 1 million") is none
+  expect found("0.98", "<td colspan=1>Visitors</td>") is none
+}
+
 test "a phrase is found however its words are joined" {
   index = index_of(["a,4.73,{each("consumer price", "consumer-price")}"])
   phrase = each("Consumer\n prices", "consumer-price", "consumer_price", "consumerPrice")
