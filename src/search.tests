@@ -245,6 +245,32 @@ test "no rounding gets past, at any size and in any spelling" (tail: Tail, zeros
   }
 }
 
+table Place   | before: Str                 | after: Str {
+  paragraph   | "<p>Nearly "                | " visitors</p>"
+  description | "<p>Visitors</p><img alt='" | "'>"
+  link        | "<a href='/visitors/"       | "'>More</a>"
+}
+
+test "a rounding to two digits is held in every spelling, in any unit and any part of a page" (
+  tail: Tail,
+  zeros: Zeros,
+  place: Place,
+) {
+  unit = 10.pow(zeros + 2)
+  for lead in leads {
+    value = (lead * 100 + tail) * 10.pow(zeros)
+    for power in [0, 3, 6, 9] {
+      listed = "{value / 10.pow(power)}.{(value % 10.pow(power)).zero_pad(power)}"
+      index = index_of(["a,{listed},visitor"])
+      for rounded in [value / unit * unit, (value + unit / 2) / unit * unit] {
+        for written in spellings(rounded) {
+          expect index.matches(Page("a", "{place.before}{written}{place.after}")).size == 1
+        }
+      }
+    }
+  }
+}
+
 // This is the rule for the coarsest roundings, worked out with plain arithmetic.
 test "a round number and a precise one match just when one is the other's first digit, rounded" (
   tail: Tail,
