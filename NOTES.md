@@ -19,6 +19,8 @@
 5. A held page has a note that shows the match, and goes out by itself when its time comes.
 6. A public page that contains an unreleased figure raises a warning.
 7. The register and the notes, which show the figures, never end up in the public folder.
+8. With one of the figure's words beside it, a rounding that's held in one spelling is held in the
+   others: "1,000,000", "one million", "1 million" and "1m".
 
 ## Other rules
 - A number matches if it's the figure rounded to the nearest or cut off, or if it's more precise and
@@ -27,7 +29,8 @@
   counts too, as one shared digit. So "1 million" matches 950,000 to 999,999, and not 949,999. Only a
   number below 1 is rounded one place further, as 0.6 is to 1 and 0.04 to 0.0.
 - A number that can be read in several ways matches if any reading does. So "5,120" also counts as 5.
-- One digit inside a tag, as in `colspan=5`, isn't a match. One in a description such as `alt` is.
+- One digit inside a tag, as in `colspan=5`, isn't a match, unless rule 8 makes it one, as it does
+  `href="1m-visitors.html"` for 982,938. One in a description such as `alt` is.
 - A text file with base64 data or control characters in it waits as a picture does.
 - A note shows one match for each figure, the one that shares most digits with it.
 - A draft is checked once it has been unchanged for a second and nobody has it open for writing. If

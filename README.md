@@ -66,7 +66,10 @@ The fewer digits a number shares with a figure, the more it needs one of the fig
 | 5 or more | needs no word | needs no word |
 | 4 | needs no word | a word on the page |
 | 2 or 3 | a word on the page | a word on the page |
-| 1 | a word within 100 bytes, or on the page if it's the exact value | isn't a match |
+| 1 | a word within 100 bytes, or on the page if it's the exact value | isn't a match, except as below |
+
+With a word within 100 bytes, `1 million` and `1m` count wherever `1,000,000` shares two or more
+digits. So they're found for a figure that's listed in thousands, as 982.9.
 
 Pictures, PDFs and other binary files can't be searched, so they wait for every figure in the
 register. The gate can't see a figure that has to be worked out, as from "twice last year's".

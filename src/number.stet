@@ -33,6 +33,12 @@ pub fn Number.push_decimal(edit self, digit: Int) {
 // Multiplies by 10^power.
 pub fn Number.scaled(self, power: Int) -> Number { Number { ..self, exponent: @exponent + power } }
 
+// Turns 20 hundreds into 2 thousand. No scale stands for a zero after the point, as in 2.0.
+pub fn Number.with_zero_as_scale(self) -> Number? {
+  if @digits % 10 != 0 or @exponent < 0 { return none }
+  Number { digits: @digits / 10, exponent: @exponent + 1 }
+}
+
 // Leading zeros don't count, but zero itself has one digit.
 pub fn Number.significant_digits(self) -> Int {
   var count = 1, rest = Int(@digits)

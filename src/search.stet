@@ -36,6 +36,7 @@ data Entry {
   shared_digits: Int,
   context: Context,
   has_every_digit: Bool,  // If so, a more precise number that rounds to this one matches too.
+  counts_in_markup: Bool,
 }
 
 pub type Index {
@@ -83,9 +84,17 @@ fn add_entries(edit entries: Map<Number, List<Entry>>, position: Size, figure: F
         shared_digits,
         context,
         has_every_digit: rounding.number == scaled,
+        counts_in_markup: shared_digits > 1,
       }
 
       entries.get_or_insert(rounding.number, []).push(entry)
+
+      // One digit is no match in another unit or in markup. But with a word beside it, "2 million"
+      // has to count wherever "2,000,000" does.
+      if shared_digits == 2 and rounding.number.with_zero_as_scale() is some(short) {
+        one_digit = Entry { ..entry, shared_digits: 1, context: :nearby, has_every_digit: false }
+        entries.get_or_insert(short, []).push(one_digit)
+      }
     })
   }
 }
@@ -132,7 +141,7 @@ fn Search.counts(
   reading: Reading,
 ) -> Bool {
   if not rounding.is_exact and not entry.has_every_digit { return false }
-  if passage.is_markup and entry.shared_digits == 1 { return false }
+  if passage.is_markup and not entry.counts_in_markup { return false }
 
   words = @index.figures[entry.figure].words
   needs_word = entry.context is not :none_needed and not words.is_empty()
