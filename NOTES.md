@@ -1,14 +1,10 @@
 # Notes
 
 ## Open questions
-- **Must a figure's words be on the page?** The spec only calls them "likely". A number with four or
-  more of a figure's digits holds a page by itself. A shorter one, such as 4.7, needs one of the
-  words, or almost every page would be held. A figure listed with no words never needs any.
-- **What about pictures, PDFs and spreadsheets?** The gate can't read them, and a chart can give a
-  figure away. So they wait until every figure in the register is out. In an office that always has
-  a release coming, somebody has to check those files and copy them by hand.
-- **Should a public page be taken down when it turns out to contain a figure?** The spec only asks
-  for a warning, so the gate never removes anything from the public folder.
+- **Should one digit in another unit always count, if it has a scale?** README.md's table says no,
+  so "$1 billion" and "one billion" are published for a figure that's listed in millions as 1,234.5.
+  "$1,000,000,000" is held, but only because its start also reads as 1,000. Listing the figure with
+  its unit, as `$1,234.5 million`, holds them all.
 
 ## Rules that must always hold
 1. No page goes public before the latest release time of all the figures in it.
@@ -21,6 +17,10 @@
 7. The register and the notes, which show the figures, never end up in the public folder.
 8. With one of the figure's words beside it, a rounding that's held in one spelling is held in the
    others: "1,000,000", "one million", "1 million" and "1m".
+9. A short number, with fewer than four of a figure's digits, needs one of the figure's words. A
+   figure that's listed with no words never needs any.
+10. A file that can't be searched waits until every figure in the register is out.
+11. A warning never takes a page down. The gate removes nothing from the public folder.
 
 ## Other rules
 - A number matches if it's the figure rounded to the nearest or cut off, or if it's more precise and
