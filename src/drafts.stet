@@ -4,7 +4,7 @@ import system { Stat }
 import unix { Change }
 import ./notes { Section, Wanted }
 import ./public { Public }
-import ./register_file { Edition }
+import ./register_file { Edition, lists }
 import ./tree { Listing }
 import ./verdict
 import ./wording
@@ -176,6 +176,13 @@ fn examine(
   claim before Public.publish(_, cleared) {
     identical(cleared.index, edition.index) and after verdict.judge returned _ {
       any Edition.is_current(asked) returned true { identical(asked, edition) }
+    }
+  }
+
+  // What it held then was a readable register, of just the figures that the page was searched for.
+  claim before Public.publish(_, cleared) {
+    verdict.judge returned _ and after verdict.judge returned _ {
+      any io.read(path, _) returned bytes { path == edition.path and lists(bytes, cleared.index) }
     }
   }
 

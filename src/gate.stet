@@ -30,6 +30,7 @@ pub type Gate {
   audit: Audit = Audit.new(),
   register: RegisterState = :not_read,
 }
+  claim if @register is :readable(edition) { edition.path == @places.register }
 
 type RegisterState = not_read | readable(Edition) | unreadable(reason: Text)
 
@@ -49,6 +50,9 @@ pub fn Gate.notice(edit self, staging: [Change], pages: [Change]) {
 }
 
 pub fn Gate.run_round(edit self) -> Alarm {
+  // Drafts are checked against the register that the gate was given.
+  claim before drafts.examine(edition: edition) { edition.path == old @places.register }
+
   check_in_place(@places.staging, @drafts.folder_stat())
   check_in_place(@places.public, @site.stat(""))
   check_in_place(@places.notes, @notes.folder_stat())

@@ -24,6 +24,29 @@ test "a spreadsheet's file is read, with its columns in any order" {
   expect figure.value.number == Number { digits: 1_234_567 } and figure.words == ["a", "b"]
 }
 
+// With so few choices, rows often share a name, a word or a time.
+type Topic = prices | wages
+data Row { name: Topic, word: Topic, tenths: u32, is_past: Bool, follows_blank: Bool }
+
+test "every row gives its own figure, in order, however alike the rows are" (rows: List<Row>) {
+  var text = copy header
+  for row in rows {
+    if row.follows_blank { text.add(",,,\n") }
+    value = "{Int(row.tenths / 10).with_commas()}.{row.tenths % 10}"
+    year = if row.is_past { 1970 } else { 9999 }
+    text.add("{row.name.name},\"{value}\",{row.word.name},{year}-06-01 12:00\n")
+  }
+
+  figures = parse("{text}end of register")
+  expect figures.size == rows.size
+  for at, row in rows {
+    figure = figures[at]
+    expect figure.name == row.name.name and figure.words == [row.word.name]
+    expect figure.value.number == Number { digits: row.tenths, exponent: -1 }
+    expect "{figure.release}" == "{if row.is_past { 1970 } else { 9999 }}-06-01T00:00:00.000Z"
+  }
+}
+
 test "a register may list nothing" { expect parse("{header}end of register").is_empty() }
 
 test "a value may have a scale" {

@@ -3,9 +3,17 @@ import io
 import ./register
 import ./search { Index }
 
-pub type Edition { path: Path, bytes: List<u8>, pub readonly index: Index }
+pub type Edition { pub readonly path: Path, bytes: List<u8>, pub readonly index: Index }
+  // The figures that are searched for are those that these bytes list.
+  claim lists(@bytes, @index)
+
+pub spec fn lists(bytes: [u8], index: Index) -> Bool {
+  register.parse(bytes) returns figures and figures == index.figures
+}
 
 pub fn Edition.load(path: Path) -> Edition {
+  claim if succeeds { result.path == path }
+
   bytes = io.read(path)
   Edition { path, index: Index(register.parse(bytes)), bytes }
 }

@@ -47,6 +47,8 @@ pub type Index {
 }
 
 pub fn Index.new(take figures: List<Figure>) -> Index {
+  claim result.figures == figures
+
   var entries = Map<Number, List<Entry>>(), words = List<[u8]>(), figure_of_word = List<Size>()
   for position, figure in figures {
     add_entries(edit entries, position, figure)
