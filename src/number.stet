@@ -41,8 +41,14 @@ pub fn Number.with_zero_as_scale(self) -> Number? {
 
 // Leading zeros don't count, but zero itself has one digit.
 pub fn Number.significant_digits(self) -> Int {
+  claim 1 <= result <= 19
+  claim 10.power(result - 1) <= max(@digits, 1) < 10.power(result)
+
   var count = 1, rest = Int(@digits)
   while rest >= 10 {
+    invariant count >= 1 and rest >= 0 and (count == 1 or rest >= 1)
+    invariant rest * 10.power(count - 1) <= @digits < (rest + 1) * 10.power(count - 1)
+
     rest /= 10
     count += 1
   }
@@ -74,6 +80,8 @@ table power_of_ten(places: Places) -> Digits {
   else => 1_000_000_000_000_000_000
 }
 
+proof fn table_is_right(places: Places) { claim power_of_ten(places) == 10.power(places) }
+
 // Returns the digits with their last places cut off, and rounded to the nearest. A tie that's
 // rounded down is the first of those, so every rule for ties is covered.
 fn shorten(digits: Digits, places: Places) -> (Digits, Digits) {
@@ -92,29 +100,74 @@ fn shorten(digits: Digits, places: Places) -> (Digits, Digits) {
   (digits / unit, (digits + unit / 2) / unit)
 }
 
-// Calls `visit` with the number itself, and then with each shorter way to state it.
-pub fn Number.each_rounding(self, visit: fn(Rounding)) {
+// What one unit in the last place of `short` is worth, in units of this number's last place.
+spec fn Number.unit_of(self, short: Number) -> Int { 10.power(short.exponent - @exponent) }
+
+// Whether `short` is this number with nothing but zeros dropped, if anything.
+pub spec fn Number.is_exactly(self, short: Number) -> Bool {
+  @exponent <= short.exponent and short.digits * @unit_of(short) == @digits
+}
+
+// Whether `short` is this number cut off or rounded to the nearest, and no more coarsely than
+// NOTES.md allows. Only a fraction loses its first digit, unless that digit carries.
+pub spec fn Number.rounds_to(self, short: Number) -> Bool {
+  unit = @unit_of(short)
+  is_close = -unit <= 2 * (@digits - short.digits * unit) < 2 * unit
+  keeps_a_digit = unit <= max(@digits, 1)
+  is_fraction = unit <= 10 * max(@digits, 1) and short.exponent <= 0
+  carries = short.digits == 1 and 95 * unit <= 100 * @digits
+  0 <= short.exponent - @exponent <= 18 and is_close and (keeps_a_digit or is_fraction or carries)
+}
+
+// Returns the number itself, and then each shorter way to state it.
+pub fn Number.roundings(self) -> List<Rounding> {
+  claim every short: Number {
+    if @rounds_to(short) {
+      any rounding in result { rounding.number == short }
+    }
+  }
+
+  claim every rounding in result {
+    @rounds_to(rounding.number) and rounding.is_exact == @is_exactly(rounding.number)
+  }
+
   count = @significant_digits()
+  var roundings = List<Rounding>()
+  roundings.reserve(2 * count + 1)
   for places in 0..=min(count, 18) {
+    invariant every short: Number {
+      if @rounds_to(short) and short.exponent < @exponent + places {
+        any rounding in roundings { rounding.number == short }
+      }
+    }
+
+    invariant every rounding in roundings {
+      @rounds_to(rounding.number) and rounding.is_exact == @is_exactly(rounding.number)
+    }
+
+    proof table_is_right(places)
     exponent = @exponent + places
 
     // People write 0.6 as 1, and 0.04 as 0.0, but nobody rounds 6 to 10. A first digit that has
     // carried is another matter: 10 hundreds are also 1 thousand.
     if places == count and exponent > 0 {
+      proof table_is_right(places - 1)
       if shorten(@digits, places - 1).1 == 10 {
-        visit(Rounding { number: Number { digits: 1, exponent }, is_exact: false })
+        roundings.push(Rounding { number: Number { digits: 1, exponent }, is_exact: false })
       }
 
-      return
+      continue
     }
 
     (cut, nearest) = shorten(@digits, places)
     is_exact = cut * power_of_ten(places) == @digits
-    visit(Rounding { number: Number { digits: cut, exponent }, is_exact })
+    roundings.push(Rounding { number: Number { digits: cut, exponent }, is_exact })
     if nearest != cut {
-      visit(Rounding { number: Number { digits: nearest, exponent }, is_exact: false })
+      roundings.push(Rounding { number: Number { digits: nearest, exponent }, is_exact: false })
     }
   }
+
+  roundings
 }
 
 // The words that multiply the number before them, in English, iTaukei and Hindi.

@@ -1,10 +1,6 @@
 fn roundings(digits: Digits, exponent: Int) -> Text {
-  var all = List<Text>()
-  Number { digits, exponent }.each_rounding(rounding => {
-    all.push("{rounding.number.digits}e{rounding.number.exponent}")
-  })
-
-  all.join(" ")
+  all = Number { digits, exponent }.roundings()
+  all.map(rounding => "{rounding.number.digits}e{rounding.number.exponent}").join(" ")
 }
 
 test "a number may be cut off or rounded to the nearest, at every place" {

@@ -70,7 +70,7 @@ fn add_entries(edit entries: Map<Number, List<Entry>>, position: Size, figure: F
   powers: [Int] = if figure.value.is_percentage { [0, -2] } else { [0, -9, -6, -3, 3, 6, 9] }
   for power in powers {
     scaled = value.scaled(power)
-    scaled.each_rounding(rounding => {
+    for rounding in scaled.roundings() {
       form: Form = if power != 0 {
         :rescaled
       } else if rounding.is_exact {
@@ -80,7 +80,7 @@ fn add_entries(edit entries: Map<Number, List<Entry>>, position: Size, figure: F
       }
 
       shared_digits = rounding.number.significant_digits()
-      context = context_for(form, shared_digits) else return
+      context = context_for(form, shared_digits) else continue
       entry = Entry {
         figure: position,
         shared_digits,
@@ -97,7 +97,7 @@ fn add_entries(edit entries: Map<Number, List<Entry>>, position: Size, figure: F
         one_digit = Entry { ..entry, shared_digits: 1, context: :nearby, has_every_digit: false }
         entries.get_or_insert(short, []).push(one_digit)
       }
-    })
+    }
   }
 }
 
@@ -128,11 +128,11 @@ data Found { shared_digits: Int, closest: Match }
 
 fn Search.consider(edit self, passage: Passage, reading: Reading) {
   index = @index
-  reading.number.each_rounding(rounding => {
-    for entry in index.entries.get(rounding.number) else return {
+  for rounding in reading.number.roundings() {
+    for entry in index.entries.get(rounding.number) else continue {
       if @counts(entry, rounding, passage, reading) { @record(entry, passage.text, reading) }
     }
-  })
+  }
 }
 
 fn Search.counts(
