@@ -15,22 +15,38 @@ const group_separators = ascii_set(",. '_")
 // quadratic time.
 const max_groups = 9
 
-// `text` is in lower case, with single spaces.
-pub fn each_reading(text: [u8], visit: fn(Reading)) {
-  var at: Size = 0
-  while text[at..].find_in(digits) is some(gap) {
-    start = at + gap
-    at = text.skip(start, digits)
-    if is_decimal_point(text, start - 1) { continue }
+// Returns where the next run of digits starts, at `from` or after it.
+pub fn next_start(text: [u8], from: Size) -> Size? {
+  require from <= text.size
+  claim if result is some(start) { from <= start and is_start(text, start) }
+  claim every at in from..(result else text.size) { not is_start(text, at) }
 
-    if text.get(start - 1) == '.' and not is_digit_at(text, start - 2) {
-      read_decimals(text, Reading { number: Number {}, start: start - 1, end: start - 1 }, visit)
-    }
+  after_run = if is_digit_at(text, from - 1) { text.skip(from, digits) } else { from }
+  after_run + try text[after_run..].find_in(digits)
+}
 
-    first = Reading { number: with_whole_digits(Number {}, text[start..at]), start, end: at }
-    read_ending(text, first, none, visit)
-    if at - start <= 3 { read_groups(text, first, visit) }
+pub spec fn is_start(text: [u8], at: Int) -> Bool {
+  0 <= at < text.size and text[at].is_digit() and (at == 0 or not text[at - 1].is_digit())
+}
+
+// Returns the readings of the number whose first digit is at `start`. A long row of cells has
+// too many to list at once. `text` is in lower case, with single spaces.
+pub fn readings_at(text: [u8], start: Size) -> List<Reading> {
+  require start < text.size
+
+  if is_decimal_point(text, start - 1) { return [] }
+
+  var readings = List<Reading>()
+  if text.get(start - 1) == '.' and not is_digit_at(text, start - 2) {
+    no_whole = Reading { number: Number {}, start: start - 1, end: start - 1 }
+    read_decimals(text, no_whole, edit readings)
   }
+
+  end = text.skip(start, digits)
+  first = Reading { number: with_whole_digits(Number {}, text[start..end]), start, end }
+  read_ending(text, first, none, edit readings)
+  if end - start <= 3 { read_groups(text, first, edit readings) }
+  readings
 }
 
 fn is_digit_at(text: [u8], at: Int) -> Bool { text.get(at) is some(byte) and byte.is_digit() }
@@ -55,7 +71,7 @@ fn with_whole_digits(take number: Number, group: [u8]) -> Number {
 }
 
 // Reads on through groups of three digits. Groups of two may come first, as in India's 12,34,567.
-fn read_groups(text: [u8], first: Reading, visit: fn(Reading)) {
+fn read_groups(text: [u8], first: Reading, edit readings: List<Reading>) {
   separator = text.get(first.end) else return
   if not group_separators.has(separator) { return }
 
@@ -71,37 +87,37 @@ fn read_groups(text: [u8], first: Reading, visit: fn(Reading)) {
     reading = Reading { ..reading, number: with_whole_digits(reading.number, group), end }
     if group.size == 3 {
       allows_pairs = false
-      read_ending(text, reading, separator, visit)
+      read_ending(text, reading, separator, edit readings)
     }
   }
 }
 
 // Reports a whole number as it stands, and with any decimals that follow it.
-fn read_ending(text: [u8], whole: Reading, separator: u8?, visit: fn(Reading)) {
-  read_scale(text, whole, visit)
+fn read_ending(text: [u8], whole: Reading, separator: u8?, edit readings: List<Reading>) {
+  read_scale(text, whole, edit readings)
 
   mark = text.get(whole.end) else return
   if mark is '.' | ',' and separator != mark and is_digit_at(text, whole.end + 1) {
-    read_decimals(text, whole, visit)
+    read_decimals(text, whole, edit readings)
   }
 }
 
 // The decimal mark is at `whole.end`.
-fn read_decimals(text: [u8], whole: Reading, visit: fn(Reading)) {
+fn read_decimals(text: [u8], whole: Reading, edit readings: List<Reading>) {
   var reading = Reading { ..whole, end: text.skip(whole.end + 1, digits) }
   for byte in text[whole.end + 1..reading.end] { reading.number.push_decimal(Int(byte - '0')) }
-  read_scale(text, reading, visit)
+  read_scale(text, reading, edit readings)
 }
 
 // Reports the number with its scale, and then by itself, since the m of 1.2m may mean metres.
-fn read_scale(text: [u8], reading: Reading, visit: fn(Reading)) {
+fn read_scale(text: [u8], reading: Reading, edit readings: List<Reading>) {
   if is_decimal_point(text, reading.end) { return }
 
   if (exponent_at(text, reading.end) else scale_word_at(text, reading.end)) is some((power, end)) {
-    visit(Reading { ..reading, number: reading.number.scaled(power), end })
+    readings.push(Reading { ..reading, number: reading.number.scaled(power), end })
   }
 
-  visit(reading)
+  readings.push(reading)
 }
 
 // Reads the e+06 of 1.2e+06, and returns its power of ten and its end.

@@ -1,7 +1,11 @@
 fn readings(text: Str) -> Text {
-  var all = List<Text>()
-  each_reading(text, reading => all.push("{reading.number.digits}e{reading.number.exponent}"))
-  all.join(" ")
+  var all = List<Reading>(), from: Size = 0
+  while next_start(text, from) is some(start) {
+    all.append(readings_at(text, start))
+    from = start + 1
+  }
+
+  all.map(reading => "{reading.number.digits}e{reading.number.exponent}").join(" ")
 }
 
 fn can_be(text: Str, expected: Str) -> Bool { readings(text).split(' ').has(expected) }

@@ -106,8 +106,13 @@ pub fn Index.matches(self, page: Page) -> List<Match> {
   var search = Search { index: self, mentioned: @mentioned_in(page) }
   for passage in page.passages {
     lower = passage.text.lower_ascii()
-    numerals.each_reading(lower, reading => search.consider(passage, reading))
-    spelled.each_reading(lower, reading => search.consider(passage, reading))
+    var from: Size = 0
+    while numerals.next_start(lower, from) is some(start) {
+      for reading in numerals.readings_at(lower, start) { search.consider(passage, reading) }
+      from = start + 1
+    }
+
+    for reading in spelled.readings_in(lower) { search.consider(passage, reading) }
   }
 
   search.found.values().map(found => found.closest)

@@ -11,18 +11,20 @@ const and_a_half = " and a half"
 data Word { text: Str, end: Size }
 
 // `text` is in lower case, with single spaces.
-pub fn each_reading(text: Str, visit: fn(Reading)) {
-  var at: Size = 0
+pub fn readings_in(text: Str) -> List<Reading> {
+  var readings = List<Reading>(), at: Size = 0
   while text.bytes[at..].find_in(letters) is some(gap) {
     start = at + gap
     word = word_at(text, start)
     at = word.end
-    if word.text == "half" { read_half(text, start, word.end, visit) }
+    if word.text == "half" { read_half(text, start, word.end, edit readings) }
     if value_of(word.text) is none and word.text != "a" { continue }
 
     // The seven of "four point seven" isn't a number of its own.
-    if read_whole(text, start, visit) is some(decimals_end) { at = decimals_end }
+    if read_whole(text, start, edit readings) is some(decimals_end) { at = decimals_end }
   }
+
+  readings
 }
 
 fn word_at(text: Str, start: Size) -> Word {
@@ -36,7 +38,7 @@ fn next_word(text: Str, end: Size) -> Word? {
 }
 
 // Reports the number so far after each of its words. Returns where its decimals end, if it has any.
-fn read_whole(text: Str, start: Size, visit: fn(Reading)) -> Size? {
+fn read_whole(text: Str, start: Size, edit readings: List<Reading>) -> Size? {
   var sum = Sum {}, word = word_at(text, start)
   if word.text == "a" {
     sum.rest = 1  // This only counts before a scale, as in "a million".
@@ -46,15 +48,15 @@ fn read_whole(text: Str, start: Size, visit: fn(Reading)) -> Size? {
   while sum.add(word.text) {
     reading = Reading { number: Number { digits: sum.scaled + sum.rest }, start, end: word.end }
     word = next_word(text, word.end) else Word { text: "", end: word.end }
-    if word.text == "point" and read_decimals(text, reading, word, visit) is some(end) {
+    if word.text == "point" and read_decimals(text, reading, word, edit readings) is some(end) {
       return end
     }
 
-    visit(reading)
+    readings.push(reading)
     if text[reading.end..].starts_with(and_a_half) {
       var more = Reading { ..reading, end: reading.end + and_a_half.size }
       more.number.push_decimal(5)
-      read_scale(text, more, visit)
+      read_scale(text, more, edit readings)
     }
 
     if word.text == "and" { word = try next_word(text, word.end) }
@@ -64,7 +66,7 @@ fn read_whole(text: Str, start: Size, visit: fn(Reading)) -> Size? {
 }
 
 // Reads the "two million" of "one point two million", and returns where the digits end.
-fn read_decimals(text: Str, whole: Reading, point: Word, visit: fn(Reading)) -> Size? {
+fn read_decimals(text: Str, whole: Reading, point: Word, edit readings: List<Reading>) -> Size? {
   var reading = Reading { ..whole, end: point.end }
   while next_word(text, reading.end) is some(word) and value_of(word.text) is some(n) and n <= 9 {
     reading.number.push_decimal(n)
@@ -73,25 +75,25 @@ fn read_decimals(text: Str, whole: Reading, point: Word, visit: fn(Reading)) -> 
 
   if reading.end == point.end { return none }
 
-  read_scale(text, reading, visit)
+  read_scale(text, reading, edit readings)
   reading.end
 }
 
 // Reads "half a million", and passes over the half of "the first half".
-fn read_half(text: Str, start: Size, end: Size, visit: fn(Reading)) {
+fn read_half(text: Str, start: Size, end: Size, edit readings: List<Reading>) {
   if next_word(text, end) is some(article) and article.text == "a" {
     half = Number { digits: 5, exponent: -1 }
-    read_scale(text, Reading { number: half, start, end: article.end }, visit)
+    read_scale(text, Reading { number: half, start, end: article.end }, edit readings)
   }
 }
 
 // Reports the number with any scale that follows it, and then by itself.
-fn read_scale(text: Str, reading: Reading, visit: fn(Reading)) {
+fn read_scale(text: Str, reading: Reading, edit readings: List<Reading>) {
   if next_word(text, reading.end) is some(word) and scale_of(word.text) is some(power) {
-    visit(Reading { ..reading, number: reading.number.scaled(power), end: word.end })
+    readings.push(Reading { ..reading, number: reading.number.scaled(power), end: word.end })
   }
 
-  visit(reading)
+  readings.push(reading)
 }
 
 // The words of a whole number so far. In "two million forty", `scaled` is 2,000,000, `last_power`

@@ -1,7 +1,5 @@
 fn readings(text: Str) -> Text {
-  var all = List<Text>()
-  each_reading(text, reading => all.push("{reading.number.digits}e{reading.number.exponent}"))
-  all.join(" ")
+  readings_in(text).map(reading => "{reading.number.digits}e{reading.number.exponent}").join(" ")
 }
 
 fn can_be(text: Str, expected: Str) -> Bool { readings(text).split(' ').has(expected) }
