@@ -1,6 +1,6 @@
 // Finds the register's figures in a page.
 import extra/multi_search
-import ./matching { Sighting }
+import ./matching { Sighting, Surroundings }
 import ./number { Number, Rounding }
 import ./numerals { Reading }
 import ./page { Page, Passage }
@@ -195,18 +195,82 @@ fn add_entry(edit entries: Entries, number: Number, entry: Entry) {
   entries.get_or_insert(number, []).push(entry)
 }
 
+// Whether some number in the page gives away the figure at this position in the register.
+pub spec fn Index.is_in(self, page: Page, position: Int) -> Bool {
+  @figures.get(position) is some(figure)
+    and @mentioned_in(page) returns _
+    and any passage in page.passages {
+      shows(passage, figure, @mentioned_in(page).get(position) == true)
+    }
+}
+
+spec fn shows(passage: Passage, figure: Figure, is_mentioned: Bool) -> Bool {
+  shows_in_digits(passage, passage.text.size, figure, is_mentioned)
+    or (spelled.readings_in(passage.text.lower_ascii()) returns _
+      and any reading in spelled.readings_in(passage.text.lower_ascii()) {
+        reveals(passage, reading, figure, is_mentioned)
+      })
+}
+
+// This only covers the numbers that start before `end`.
+spec fn shows_in_digits(passage: Passage, end: Int, figure: Figure, is_mentioned: Bool) -> Bool {
+  lower = passage.text.lower_ascii()
+  any start in 0..end {
+    numerals.is_start(lower, start)
+      and numerals.readings_at(lower, start) returns _
+      and any reading in numerals.readings_at(lower, start) {
+        reveals(passage, reading, figure, is_mentioned)
+      }
+  }
+}
+
+spec fn reveals(passage: Passage, reading: Reading, figure: Figure, is_mentioned: Bool) -> Bool {
+  matching.gives_away(
+    reading.number,
+    surroundings(passage, reading, figure, is_mentioned),
+    figure.value,
+  )
+}
+
+// A figure that's listed with no words never needs any.
+spec fn surroundings(
+  passage: Passage,
+  reading: Reading,
+  figure: Figure,
+  is_mentioned: Bool,
+) -> Surroundings {
+  is_near = has_word_near(passage.text, reading, figure.words) returns _
+    and has_word_near(passage.text, reading, figure.words)
+  Surroundings {
+    has_word_on_page: figure.words.is_empty() or is_mentioned,
+    has_word_nearby: figure.words.is_empty() or (is_mentioned and is_near),
+    is_markup: passage.is_markup,
+  }
+}
+
 // Returns the closest match for each figure that's in the page, released or not.
 pub fn Index.matches(self, page: Page) -> List<Match> {
+  // No figure is missed, and none is made up.
+  claim every position, figure in @figures {
+    if @is_in(page, position) {
+      any found in result { found.figure == figure }
+    }
+  }
+
+  claim every found in result {
+    any position, figure in @figures { found.figure == figure and @is_in(page, position) }
+  }
+
   var search = Search { index: self, mentioned: @mentioned_in(page) }
-  for passage in page.passages {
-    lower = passage.text.lower_ascii()
-    var from: Size = 0
-    while numerals.next_start(lower, from) is some(start) {
-      for reading in numerals.readings_at(lower, start) { search.consider(passage, reading) }
-      from = start + 1
+  for done, passage in page.passages {
+    invariant identical(search.index, self) and search.mentioned == @mentioned_in(page)
+    invariant every position, figure in @figures {
+      search.found.has(position) == any earlier in page.passages[..done] {
+        shows(earlier, figure, search.mentioned.get(position) == true)
+      }
     }
 
-    for reading in spelled.readings_in(lower) { search.consider(passage, reading) }
+    search.scan(passage)
   }
 
   search.found.values().map(found => found.closest)
@@ -223,14 +287,93 @@ fn Index.mentioned_in(self, page: Page) -> List<Bool> {
 }
 
 type Search { index: read Index, mentioned: List<Bool>, found: Map<Size, Found> = Map() }
+  claim every position, found in @found { @index.figures.get(position) == found.closest.figure }
+
 data Found { shared_digits: Int, closest: Match }
 
-fn Search.consider(edit self, passage: Passage, reading: Reading) {
-  index = @index
-  for rounding in reading.number.roundings() {
-    for entry in index.entries.get(rounding.number) else continue {
-      if @counts(entry, rounding, passage, reading) { @record(entry, passage.text, reading) }
+// Whether this is the earlier search, having also found just the figures that pass the test.
+spec fn Search.extends(self, earlier: Search, is_new: fn(Figure, Bool) -> Bool) -> Bool {
+  identical(@index, earlier.index)
+    and @mentioned == earlier.mentioned
+    and every position, figure in @index.figures {
+      @found.has(position)
+        == (earlier.found.has(position) or is_new(figure, @mentioned.get(position) == true))
     }
+}
+
+fn Search.scan(edit self, passage: Passage) {
+  claim @extends(old self, (figure, is_mentioned) => shows(passage, figure, is_mentioned))
+
+  lower = passage.text.lower_ascii()
+  var from: Size = 0
+  while numerals.next_start(lower, from) is some(start) {
+    invariant from <= lower.size
+    invariant @extends(old self, (figure, is_mentioned) => {
+      shows_in_digits(passage, from, figure, is_mentioned)
+    })
+
+    @consider_all(passage, numerals.readings_at(lower, start))
+    from = start + 1
+  }
+
+  @consider_all(passage, spelled.readings_in(lower))
+}
+
+fn Search.consider_all(edit self, passage: Passage, readings: [Reading]) {
+  claim @extends(old self, (figure, is_mentioned) => any reading in readings {
+    reveals(passage, reading, figure, is_mentioned)
+  })
+
+  for done, reading in readings {
+    invariant @extends(old self, (figure, is_mentioned) => any earlier in readings[..done] {
+      reveals(passage, earlier, figure, is_mentioned)
+    })
+
+    @consider(passage, reading)
+  }
+}
+
+fn Search.consider(edit self, passage: Passage, reading: Reading) {
+  claim @extends(old self, (figure, is_mentioned) => {
+    reveals(passage, reading, figure, is_mentioned)
+  })
+
+  roundings = reading.number.roundings()
+  for done, rounding in roundings {
+    invariant @extends(old self, (figure, is_mentioned) => any earlier in roundings[..done] {
+      sighting_of(earlier, surroundings(passage, reading, figure, is_mentioned)).is_of(figure.value)
+    })
+
+    @look_up(rounding, passage, reading)
+  }
+}
+
+spec fn sighting_of(rounding: Rounding, context: Surroundings) -> Sighting {
+  Sighting { number: rounding.number, is_exact: rounding.is_exact, around: context }
+}
+
+fn Search.look_up(edit self, rounding: Rounding, passage: Passage, reading: Reading) {
+  claim @extends(old self, (figure, is_mentioned) => {
+    sighting_of(rounding, surroundings(passage, reading, figure, is_mentioned)).is_of(figure.value)
+  })
+
+  index = @index
+  entries = index.entries.get(rounding.number) else return
+  for done, entry in entries {
+    invariant identical(@index, old @index) and @mentioned == old @mentioned
+    invariant every position, figure in index.figures {
+      sighting = sighting_of(
+        rounding,
+        surroundings(passage, reading, figure, @mentioned.get(position) == true),
+      )
+      is_new = any earlier in entries[..done] {
+        earlier.figure == position and earlier.accepts(sighting)
+      }
+
+      @found.has(position) == ((old @found).has(position) or is_new)
+    }
+
+    if @counts(entry, rounding, passage, reading) { @record(entry, passage.text, reading) }
   }
 }
 
@@ -251,9 +394,11 @@ fn Search.counts(
     return false
   }
 
-  if not needs_word or entry.context is :on_page { return true }
+  not needs_word or entry.context is :on_page or has_word_near(passage.text, reading, words)
+}
 
-  window = around(passage.text, reading, nearby_bytes).lower_ascii()
+fn has_word_near(text: Str, reading: Reading, words: [Text]) -> Bool {
+  window = around(text, reading, nearby_bytes).lower_ascii()
   words.any(word => window.contains(word))
 }
 

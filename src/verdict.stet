@@ -13,6 +13,10 @@ pub type Cleared {
 }
   // No figure that's found in these bytes is still under embargo.
   claim every found in @index.matches(Page(@name, @bytes)) { found.figure.release <= @at }
+  // Nor is any that one of their numbers gives away, whatever the search returned.
+  claim every position, figure in @index.figures {
+    if @index.is_in(Page(@name, @bytes), position) { figure.release <= @at }
+  }
   // A file that can't be searched gives nothing away, since no figure at all is under embargo.
   claim if Page(@name, @bytes).is_opaque {
     every figure in @index.figures { figure.release <= @at }
@@ -43,6 +47,15 @@ pub fn judge(index: Index, name: Str, bytes: [u8], now: Moment) -> Verdict {
     (any found in index.matches(Page(name, bytes)) { found.figure.release == hold.until })
       or (Page(name, bytes).is_opaque
         and any figure in index.figures { figure.release == hold.until })
+  }
+
+  // Its note is given each figure in it that's under embargo.
+  claim if result is :held(hold) {
+    every position, figure in index.figures {
+      if index.is_in(Page(name, bytes), position) and now < figure.release {
+        any found in hold.matches { found.figure == figure }
+      }
+    }
   }
 
   page = Page(name, bytes)
