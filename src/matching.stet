@@ -61,3 +61,110 @@ pub spec fn Sighting.counts_as(self, short: Number, value: Number, is_own_unit: 
   (@number == short and (@is_exact or short == value) and has_context)
     or (has_scale_for_zero and @is_exact and @around.has_word_nearby)
 }
+
+// The rest checks the table itself against NOTES.md's rules, by what numbers are worth.
+
+// 1,000,000 is as much as 1 million, and 4.70 as 4.7.
+spec fn is_as_much(a: Number, b: Number) -> Bool { a.is_exactly(b) or b.is_exactly(a) }
+
+// Whether `rounded` keeps at least this many of the value's digits, cut off or to the nearest.
+spec fn is_rounded(value: Number, rounded: Number, min_digits: Int) -> Bool {
+  unit = 10.power(rounded.exponent - value.exponent)
+  error = value.digits - rounded.digits * unit
+  value.exponent <= rounded.exponent
+    and unit * 10.power(min_digits - 1) <= value.digits
+    and (0 <= error < unit or 2 * error.abs() <= unit)
+}
+
+// Rule 4: beside one of its words, no rounding of a figure gets past, however it's spelled.
+pub proof fn no_rounding_gets_past(value: Value, rounded: Number, written: Number) {
+  require is_rounded(value.number, rounded, 1), is_as_much(written, rounded)
+
+  spec in_prose = Surroundings { has_word_on_page: true, has_word_nearby: true, is_markup: false }
+  claim gives_away(written, in_prose, value)
+
+  short = shorter_of(written, rounded)
+  both_round_to_the_shorter(value.number, rounded, written)
+  sighting = Sighting { number: short, is_exact: true, around: in_prose }
+  prove sighting.counts_as(short, value.number, true)
+  prove sighting.is_of(value)
+}
+
+// Rule 8: if it keeps two digits, the same goes in any unit and in a tag, unless it's then spelled
+// as one digit with no scale.
+pub proof fn no_spelling_gets_past(
+  value: Value,
+  scaled: Number,
+  rounded: Number,
+  written: Number,
+  is_markup: Bool,
+) {
+  require scaled.digits == value.number.digits,
+    is_unit(value, scaled.exponent - value.number.exponent)
+  require is_rounded(scaled, rounded, 2), is_as_much(written, rounded)
+  require written.digits >= 10 or written.exponent > 0
+
+  spec beside_word = Surroundings { has_word_on_page: true, has_word_nearby: true, is_markup }
+  claim gives_away(written, beside_word, value)
+
+  short = shorter_of(written, rounded)
+  both_round_to_the_shorter(scaled, rounded, written)
+  sighting = Sighting { number: short, is_exact: true, around: beside_word }
+  is_own_unit = scaled.exponent == value.number.exponent
+  prove rounded.digits >= 10
+  if short.digits >= 10 {
+    prove sighting.counts_as(short, scaled, is_own_unit)
+  } else {
+    with_zero = Number { digits: 10 * short.digits, exponent: short.exponent - 1 }
+    prove rounded.is_exactly(with_zero)
+    zeros_may_be_dropped(scaled, rounded, with_zero)
+    prove sighting.counts_as(with_zero, scaled, is_own_unit)
+  }
+
+  prove sighting.is_rounding_of(scaled, is_own_unit)
+  prove sighting.is_of(value)
+}
+
+// Rule 9: with none of a figure's words around, a short number doesn't hold up a page.
+pub proof fn short_numbers_need_a_word(value: Value, written: Number, is_markup: Bool) {
+  require written.digits < 1_000
+
+  spec alone = Surroundings { has_word_on_page: false, has_word_nearby: false, is_markup }
+  claim not gives_away(written, alone, value)
+}
+
+spec fn shorter_of(a: Number, b: Number) -> Number {
+  if a.is_exactly(b) { b } else { a }
+}
+
+proof fn both_round_to_the_shorter(value: Number, rounded: Number, written: Number) {
+  require is_rounded(value, rounded, 1), is_as_much(written, rounded)
+
+  spec short = shorter_of(written, rounded)
+  claim value.rounds_to(short), written.rounds_to(short), written.is_exactly(short)
+
+  prove rounded.digits >= 1
+  prove short.digits >= 1
+  zeros_may_be_dropped(value, rounded, short)
+  has_few_places(short.exponent - written.exponent)
+}
+
+proof fn zeros_may_be_dropped(value: Number, rounded: Number, short: Number) {
+  require is_rounded(value, rounded, 1), rounded.is_exactly(short)
+  claim value.rounds_to(short)
+
+  places = rounded.exponent - value.exponent
+  zeros = short.exponent - rounded.exponent
+  power_of_sum(10, places, zeros)
+  unit = 10.power(places + zeros)
+  prove short.digits * unit == rounded.digits * 10.power(places)
+  prove short.digits >= 1
+  prove zeros == 0 or unit >= 10 * 10.power(places)
+  prove short.digits == 1 or short.digits * unit >= 2 * unit
+  has_few_places(places + zeros)
+}
+
+proof fn has_few_places(places: Int) {
+  require 10.power(places) < 10.power(19)
+  claim places <= 18
+}
