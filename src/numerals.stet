@@ -34,6 +34,16 @@ pub spec fn is_start(text: [u8], at: Int) -> Bool {
 pub fn readings_at(text: [u8], start: Size) -> List<Reading> {
   require start < text.size
 
+  // A number is read at its value, whichever separator and decimal mark it has.
+  claim every groups in 0..=5 {
+    first_end = text.skip(start, digits)
+    separator = if groups > 0 { text.get(first_end) } else { none }
+    is_decimals = text.get(start - 1) == '.' and text.get(start - 2) is some('0'..='9')
+    if not is_decimals and has_groups(text, start, groups) {
+      has_number(result, text, start, first_end + 4 * groups, separator)
+    }
+  }
+
   if is_decimal_point(text, start - 1) { return [] }
 
   var readings = List<Reading>()
@@ -43,7 +53,7 @@ pub fn readings_at(text: [u8], start: Size) -> List<Reading> {
   }
 
   end = text.skip(start, digits)
-  first = Reading { number: with_whole_digits(Number {}, text[start..end]), start, end }
+  first = with_whole_digits(text, Reading { number: Number {}, start, end: start }, end)
   read_ending(text, first, none, edit readings)
   if end - start <= 3 { read_groups(text, first, edit readings) }
   readings
@@ -65,26 +75,66 @@ fn is_decimal_point(text: [u8], at: Int) -> Bool {
     and not is_dot_between_digits(text, text.skip(at + 1, digits))
 }
 
-fn with_whole_digits(take number: Number, group: [u8]) -> Number {
-  for byte in group { number.push_whole(Int(byte - '0')) }
-  number
+// Reads on up to `end`, past any separator.
+fn with_whole_digits(text: [u8], whole: Reading, end: Size) -> Reading {
+  proved require whole.is_whole(text) and whole.end <= end <= text.size
+  claim result.is_whole(text) and result.start == whole.start and result.end == end
+
+  var number = whole.number
+  for at in whole.end..end {
+    invariant spells(text[whole.start..at], number, 0)
+
+    if text[at].is_digit() { number.push_whole(Int(text[at] - '0')) }
+  }
+
+  Reading { ..whole, number, end }
 }
 
 // Reads on through groups of three digits. Groups of two may come first, as in India's 12,34,567.
 fn read_groups(text: [u8], first: Reading, edit readings: List<Reading>) {
+  proved require first.is_whole(text) and first.end == text.skip(first.start, digits)
+  claim (old readings).is_prefix_of(readings)
+  claim every groups in 1..=5 {
+    if has_groups(text, first.start, groups) {
+      has_number(readings, text, first.start, first.end + 4 * groups, text.get(first.end))
+    }
+  }
+
   separator = text.get(first.end) else return
   if not group_separators.has(separator) { return }
 
   // Some typists put a space after every comma.
   gap = if text[first.end..].starts_with(", ") { 2 } else { 1 }
   var reading = first, allows_pairs = true
-  for _ in 1..max_groups {
+  for next in 1..max_groups {
+    invariant (old readings).is_prefix_of(readings)
+    invariant reading.is_whole(text) and reading.start == first.start
+    invariant if has_groups(text, first.start, next - 1) {
+      reading.end == first.end + 4 * (next - 1)
+    }
+
+    invariant every groups in 1..next {
+      if has_groups(text, first.start, groups) {
+        has_number(readings, text, first.start, first.end + 4 * groups, separator)
+      }
+    }
+
+    prove if has_groups(text, first.start, next) {
+      gap == 1
+        and text.get(reading.end) == separator
+        and text.skip(reading.end + 1, digits) == reading.end + 4
+    }
+
+    prove every groups in next..max_groups {
+      if has_groups(text, first.start, groups) { has_groups(text, first.start, next) }
+    }
+
     if not text[reading.end..].starts_with(text[first.end..first.end + gap]) { return }
     end = text.skip(reading.end + gap, digits)
     group = text[reading.end + gap..end]
     if not (group.size == 3 or (group.size == 2 and allows_pairs)) { return }
 
-    reading = Reading { ..reading, number: with_whole_digits(reading.number, group), end }
+    reading = with_whole_digits(text, reading, end)
     if group.size == 3 {
       allows_pairs = false
       read_ending(text, reading, separator, edit readings)
@@ -94,6 +144,10 @@ fn read_groups(text: [u8], first: Reading, edit readings: List<Reading>) {
 
 // Reports a whole number as it stands, and with any decimals that follow it.
 fn read_ending(text: [u8], whole: Reading, separator: u8?, edit readings: List<Reading>) {
+  proved require whole.is_whole(text)
+  claim (old readings).is_prefix_of(readings)
+  claim has_number(readings, text, whole.start, whole.end, separator)
+
   read_scale(text, whole, edit readings)
 
   mark = text.get(whole.end) else return
@@ -104,13 +158,30 @@ fn read_ending(text: [u8], whole: Reading, separator: u8?, edit readings: List<R
 
 // The decimal mark is at `whole.end`.
 fn read_decimals(text: [u8], whole: Reading, edit readings: List<Reading>) {
+  require whole.end < text.size
+  claim (old readings).is_prefix_of(readings)
+  claim if whole.is_whole(text) and not text[whole.end].is_digit() {
+    last = text.skip(whole.end + 1, digits)
+    has_value(readings, text, whole.start, last, last - whole.end - 1)
+  }
+
   var reading = Reading { ..whole, end: text.skip(whole.end + 1, digits) }
-  for byte in text[whole.end + 1..reading.end] { reading.number.push_decimal(Int(byte - '0')) }
+  for at in whole.end + 1..reading.end {
+    invariant if whole.is_whole(text) and not text[whole.end].is_digit() {
+      spells(text[whole.start..at], reading.number, at - whole.end - 1)
+    }
+
+    reading.number.push_decimal(Int(text[at] - '0'))
+  }
+
   read_scale(text, reading, edit readings)
 }
 
 // Reports the number with its scale, and then by itself, since the m of 1.2m may mean metres.
 fn read_scale(text: [u8], reading: Reading, edit readings: List<Reading>) {
+  claim (old readings).is_prefix_of(readings)
+  claim is_dot_between_digits(text, reading.end) or readings.has(reading)
+
   if is_decimal_point(text, reading.end) { return }
 
   if (exponent_at(text, reading.end) else scale_word_at(text, reading.end)) is some((power, end)) {
@@ -135,4 +206,58 @@ fn scale_word_at(text: [u8], at: Size) -> (Int, Size)? {
   start = if text.get(at) is some(' ' | '-') { at + 1 } else { at }
   end = text.skip(start, letters)
   (try scale_of(try text[start..end].utf8()), end)
+}
+
+// What some bytes' digits spell, leaving out whatever stands between them.
+spec fn value_of(bytes: [u8]) -> Int {
+  claim result >= 0
+
+  last = bytes.last() else return 0
+  earlier = value_of(bytes[..bytes.size - 1])
+  if last.is_digit() { 10 * earlier + Int(last - '0') } else { earlier }
+}
+
+// Whether the digits at `start` are followed by this many groups of three, with one separator.
+spec fn has_groups(text: [u8], start: Size, groups: Int) -> Bool {
+  first_end = text.skip(start, digits)
+  every group in 0..groups {
+    at = first_end + 4 * group
+    first_end - start <= 3
+      and at < text.size
+      and text[at] is ',' | '.' | ' ' | '\'' | '_'
+      and text[at] == text[first_end]
+      and text.skip(at + 1, digits) == at + 4
+  }
+}
+
+// Whether a reading has the value of text[start..end], which ends in this many decimals. That isn't
+// asked of the 4 in 4.7.
+spec fn has_value(readings: [Reading], text: [u8], start: Int, end: Int, decimals: Int) -> Bool {
+  if not (0 <= start <= end <= text.size) { return false }
+  if text.get(end) == '.' and text.get(end + 1) is some('0'..='9') { return true }
+
+  any reading in readings { spells(text[start..end], reading.number, decimals) }
+}
+
+// Whether the whole number at text[start..end] has been read, both with any decimals and without.
+spec fn has_number(readings: [Reading], text: [u8], start: Int, end: Int, separator: u8?) -> Bool {
+  has_decimals = text.get(end) is some('.' | ',')
+    and text.get(end) != separator
+    and text.get(end + 1) is some('0'..='9')
+  if has_decimals {
+    last = text.skip(end + 1, digits)
+    if not has_value(readings, text, start, last, last - end - 1) { return false }
+  }
+
+  has_value(readings, text, start, end, 0)
+}
+
+// Whether this is the number that those bytes spell, if it has room for all their digits.
+spec fn spells(bytes: [u8], number: Number, decimals: Int) -> Bool {
+  value_of(bytes) >= 1_000_000_000_000_000_000
+    or (number.digits == value_of(bytes) and number.exponent == -decimals)
+}
+
+spec fn Reading.is_whole(self, text: [u8]) -> Bool {
+  @start <= @end <= text.size and spells(text[@start..@end], @number, 0)
 }

@@ -53,6 +53,18 @@ test "a scale or an exponent multiplies the number" {
   expect readings("3e") == "3e0"
 }
 
+test "each scale has its own power of ten" {
+  (words, power) = each(
+    ("thousand k udolu", 3),
+    ("lakh lakhs", 5),
+    ("million m mn mil milioni", 6),
+    ("crore crores", 7),
+    ("billion b bn bilioni", 9),
+    ("trillion tn", 12),
+  )
+  for word in words.words() { expect readings("7 {word}") == "7e{power} 7e0" }
+}
+
 table Piece | text: Str {
   zero      | "0"
   one       | "1"
