@@ -15,6 +15,9 @@ pub data Passage {
 
 // A page's name is public too, so it's one of the passages.
 pub fn Page.new(name: Str, bytes: [u8]) -> Page {
+  claim result.has_text(name)
+  claim result.is_opaque or result.has_text(html.unescape(plain_text.decode(bytes)))
+
   source = plain_text.decode(bytes)
   is_binary = source.has('\0') or source.first_bytes(1024).contains("%PDF-")
   var page = Page { is_opaque: is_binary or has_encoded_data(source) }
@@ -28,6 +31,10 @@ pub fn Page.new(name: Str, bytes: [u8]) -> Page {
 
   page.add(name)
   page
+}
+
+spec fn Page.has_text(self, text: Str) -> Bool {
+  any passage in @passages { passage.text == plain_text.simplify(text) }
 }
 
 const control_characters = ascii_set_where(c => c < ' ' and c is not '\t'..='\r')

@@ -85,6 +85,39 @@ test "a rounding to one digit needs a word nearby, and markup doesn't count" {
   expect found("5.0%", "Visitors {far} 5") == "5"
 }
 
+test "a word is nearby if it's all within 100 bytes, on either side" {
+  gap = each(1, 92, 93, 94)
+  filler = ":".repeat(gap)
+  source = each("VISITOR{filler}5", "5{filler}VISITOR")
+  expect (found("4.7%", source) is not none) == (gap + "VISITOR".size <= 100)
+}
+
+// Words that are made of these often overlap, or are inside one another.
+table Syllable | text: Str {
+  a            | "a"
+  ab           | "ab"
+  capitals     | "BA"
+  hindi        | "\u{915}"
+}
+
+type Syllables = List<Syllable> where 1 <= it.size <= 3
+
+fn joined(syllables: [Syllable]) -> Text { syllables.map(syllable => syllable.text).join("") }
+
+test "a figure's words are found just where a plain search finds them" (
+  words: List<(Syllables, Syllables)>,
+  name: Syllables,
+  body: List<Syllable>,
+) {
+  index = index_of(words.map(((first, second)) => "a,1,{joined(first)};{joined(second)}"))
+  text = "{joined(name)} {joined(body)}".lower_ascii()
+  expected = words.map(((first, second)) => {
+    text.contains(joined(first).lower_ascii()) or text.contains(joined(second).lower_ascii())
+  })
+
+  expect index.mentioned_in(Page(joined(name), joined(body))) == expected
+}
+
 // Returns how a paragraph writes the register's one figure, if it has it.
 fn found_in(paragraph: Str, value: Str, word: Str) -> Text? {
   matches = index_of(["a,\"{value}\",{word}"]).matches(Page("a", "<p>{paragraph}</p>"))
