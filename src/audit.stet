@@ -80,6 +80,7 @@ fn search_page(index: Index, site: Public, name: Str, stat: Stat) -> Finding {
 // An earlier warning stays until its page has been searched again.
 pub fn Audit.warnings(self, pages: Listing) -> Wanted {
   var wanted: Wanted = Map()
+  for folder in pages.unreadable_folders { wanted["{Section.warnings.path}/{folder}"] = none }
   for name, _ in pages.files {
     if @by_name.get(name) is some(finding) and finding.retry_at is none {
       if finding.warning is some(text) { wanted[Section.warnings.path_for(name)] = text }

@@ -10,7 +10,8 @@ pub table Section | path: Str {
   unsearched      | "unsearched.txt"
 }
 
-// The text of each note, by its path. None leaves a note as it is, while its page is looked at.
+// The text of each note, by its path. None leaves a note or a folder of them as it is, until the
+// pages have been looked at.
 pub type Wanted = Map<Text, Text?>
 
 pub type Notes {
@@ -36,7 +37,10 @@ pub fn Section.path_for(self, page: Str) -> Text {
 
 // Makes the section hold just these notes. A note that can't be written doesn't stop the gate.
 pub fn Notes.show(edit self, section: Section, wanted: Wanted) {
-  present = tree.list(@folder, path => path.cut('/').0 != section.path).files
+  present = tree.list(@folder, path => {
+    path.cut('/').0 != section.path or wanted.get(path) is some(none)
+  }).files
+
   for path, _ in present {
     if not wanted.has(path) {
       @remove(path) catch e { @report(path, e) }
