@@ -82,10 +82,11 @@ pub fn Audit.warnings(self, pages: Listing) -> Wanted {
   var wanted: Wanted = Map()
   for folder in pages.unreadable_folders { wanted["{Section.warnings.path}/{folder}"] = none }
   for name, _ in pages.files {
+    path = Section.warnings.path_for(name)
     if @by_name.get(name) is some(finding) and finding.retry_at is none {
-      if finding.warning is some(text) { wanted[Section.warnings.path_for(name)] = text }
+      if finding.warning is some(text) { notes.want(edit wanted, path, text) }
     } else {
-      wanted[Section.warnings.path_for(name)] = none
+      notes.want(edit wanted, path, none)
     }
   }
 

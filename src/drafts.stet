@@ -92,16 +92,19 @@ pub fn Drafts.update(edit self, edition: Edition, site: Public, pages: Listing) 
 pub fn Drafts.notes(self) -> Wanted {
   var wanted: Wanted = Map()
   for name, draft in @by_name {
-    wanted[Section.held.path_for(name)] = match draft.state {
+    text: Text? = match draft.state {
       :published => continue
       :unchecked(_) => none
       :held(_, note) => note
       :stuck(reason, _) => wording.stuck(name, reason)
     }
+
+    notes.want(edit wanted, Section.held.path_for(name), text)
   }
 
   for name in @unreadable_folders {
-    wanted[Section.held.path_for(name)] = wording.stuck(name, "the folder can't be read")
+    text = wording.stuck(name, "the folder can't be read")
+    notes.want(edit wanted, Section.held.path_for(name), text)
   }
 
   wanted

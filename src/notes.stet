@@ -35,6 +35,12 @@ pub fn Section.path_for(self, page: Str) -> Text {
   if has_room { "{@path}/{page}.txt" } else { "{@path}/{page}" }
 }
 
+// A name with no room for ".txt" can give the same path as another's, so this keeps both notes.
+pub fn want(edit wanted: Wanted, path: Str, note: Str?) {
+  edit text = wanted.get_or_insert(path, none)
+  if note is some(more) { text = "{text else ""}{more}" }
+}
+
 // Makes the section hold just these notes. A note that can't be written doesn't stop the gate.
 pub fn Notes.show(edit self, section: Section, wanted: Wanted) {
   present = tree.list(@folder, path => {

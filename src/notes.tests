@@ -95,3 +95,15 @@ test "a note says why publishing has stopped, and the log never shows a figure" 
     expect since.was_logged("held a") and not since.was_logged("4.73")
   })
 }
+
+test "two pages whose notes have the same name share one note" {
+  with_machine(() => {
+    (folder, section) = each(("staging", "held"), ("public", "warnings"))
+    name = "x".repeat(251)
+    write_file("{folder}/{name}", "inflation 4.7")
+    write_file("{folder}/{name}.txt", "1.2m visitors")
+    _gate = start_gate()
+    note = read_file("notes/{section}/{name}.txt") else panic("there's a note")
+    expect note.contains("Found as: 4.7") and note.contains("Found as: 1.2m")
+  })
+}
