@@ -5,7 +5,7 @@ import unix { Change }
 import ./notes { Section, Wanted }
 import ./page { Page }
 import ./public { Public }
-import ./search { Index }
+import ./search { Index, Match }
 import ./tree { Listing }
 import ./verdict
 import ./wording
@@ -19,7 +19,39 @@ data Finding {
   // be put back.
   latest: Moment?,
   warning: Text?,
-  retry_at: MonotonicTime? = none,  // It's set if the page couldn't be read.
+  retry_at: MonotonicTime? = none,            // It's set if the page couldn't be read.
+  page: ProofOnly<Page?> = proof_only(none),  // as it was read
+}
+
+// Whether a number in the page gives away a figure that's under embargo at this time.
+spec fn Finding.leaks(self, index: Index, time: Moment) -> Bool {
+  @page is some(searched) and any position, figure in index.figures {
+    index.is_in(searched, position) and time < figure.release
+  }
+}
+
+spec fn Finding.is_from(self, index: Index) -> Bool {
+  (@page is none) == (@retry_at is not none) and every time: Moment {
+    @leaks(index, time) == (@latest is some(release) and time < release)
+  }
+}
+
+// Whether nothing is remembered from a search for another register's figures.
+pub spec fn Audit.is_from(self, index: Index) -> Bool {
+  every _, finding in @by_name { finding.is_from(index) }
+}
+
+// Whether reading the page has been tried since it got this size, time and inode.
+pub spec fn Audit.has_seen(self, name: Str, stat: Stat) -> Bool {
+  @by_name.get(name) is some(finding) and finding.stat == stat
+}
+
+pub spec fn Audit.leaks(self, index: Index, name: Str, time: Moment) -> Bool {
+  @by_name.get(name) is some(finding) and finding.leaks(index, time)
+}
+
+pub spec fn Audit.warns_of(self, name: Str) -> Bool {
+  @by_name.get(name) is some(finding) and finding.retry_at is none and finding.warning is not none
 }
 
 // A large site is searched a little at a time, so that it doesn't delay a release.
@@ -36,27 +68,58 @@ pub fn Audit.notice(edit self, change: Change) {
 }
 
 // Searches the pages that need it. Returns false if it ran out of time, and some are left.
-pub fn Audit.update(edit self, index: Index, site: Public, pages: Listing) -> Bool {
-  @by_name.retain((name, finding) => pages.files.get(name) == finding.stat and finding.stands())
-  deadline = Clock.monotonic() + time_per_round
+pub fn Audit.update(edit self, index: Index, site: Public, pages: Listing, now: Moment) -> Bool {
+  proved require @is_from(index)
+  claim @is_from(index)
+  claim if result {
+    every name, stat in pages.files { @has_seen(name, stat) }
+  }
+
+  // A page has a warning just when it has a figure that's under embargo.
+  claim every name, _ in @by_name { @warns_of(name) == @leaks(index, name, now) }
+
+  started = Clock.monotonic()
+  @by_name.retain(
+    (name, finding) => pages.files.get(name) == finding.stat and finding.stands(now, started)
+  )
+  deadline = started + time_per_round
   for name, stat in pages.files {
+    invariant @is_from(index)
+    invariant every done, its_stat in pages.files {
+      @has_seen(done, its_stat) or (_rest.has(done) and not @by_name.has(done))
+    }
+
+    invariant every done, _ in @by_name { @warns_of(done) == @leaks(index, done, now) }
+
     if @by_name.has(name) { continue }
     if Clock.monotonic() >= deadline { return false }
 
-    @by_name[name] = search_page(index, site, name, stat)
+    @by_name[name] = search_page(index, site, name, stat, now)
   }
 
   true
 }
 
-fn Finding.stands(self) -> Bool {
-  if @retry_at is some(time) and Clock.monotonic() >= time { return false }
+fn Finding.stands(self, now: Moment, monotonic: MonotonicTime) -> Bool {
+  if @retry_at is some(time) and monotonic >= time { return false }
 
-  is_under_embargo = @latest is some(release) and Clock.now() < release
+  is_under_embargo = @latest is some(release) and now < release
   is_under_embargo == (@warning is not none)
 }
 
-fn search_page(index: Index, site: Public, name: Str, stat: Stat) -> Finding {
+fn search_page(index: Index, site: Public, name: Str, stat: Stat, now: Moment) -> Finding {
+  // The finding is about this very page, unless that couldn't be read.
+  claim if result.retry_at is none {
+    any io.Folder.read(_, path, _) returned bytes {
+      path == name and result.page is some(searched) and searched == Page(name, bytes)
+    }
+  } else {
+    result.is_opaque and io.Folder.read failed _
+  }
+
+  claim result.stat == stat and result.is_from(index)
+  claim (result.warning is not none) == result.leaks(index, now)
+
   bytes = site.read(name) catch io.Error(_) {
     retry_at = Clock.monotonic() + retry_delay
     return Finding { stat, is_opaque: true, latest: none, warning: none, retry_at }
@@ -64,7 +127,7 @@ fn search_page(index: Index, site: Public, name: Str, stat: Stat) -> Finding {
 
   page = Page(name, bytes)
   matches = index.matches(page)
-  early = verdict.under_embargo(matches, Clock.now())
+  early = verdict.under_embargo(matches, now)
   for found in early {
     Log.line("WARNING: the public page {name} contains {found.figure.name}, which is under embargo")
   }
@@ -72,16 +135,36 @@ fn search_page(index: Index, site: Public, name: Str, stat: Stat) -> Finding {
   Finding {
     stat,
     is_opaque: page.is_opaque,
-    latest: matches.map(found => found.figure.release).max(),
+    latest: latest_release(matches),
     warning: if early.is_empty() { none } else { wording.warning(name, early) },
+    page: proof_only(some(page)),
   }
+}
+
+fn latest_release(matches: [Match]) -> Moment? {
+  claim every found in matches { result is some(latest) and found.figure.release <= latest }
+  claim if result is some(latest) {
+    any found in matches { found.figure.release == latest }
+  }
+
+  matches.map(found => found.figure.release).max()
 }
 
 // An earlier warning stays until its page has been searched again.
 pub fn Audit.warnings(self, pages: Listing) -> Wanted {
+  claim every name, _ in pages.files {
+    if @warns_of(name) { result.get(Section.warnings.path_for(name)) is some(some(_)) }
+  }
+
   var wanted: Wanted = Map()
   for folder in pages.unreadable_folders { wanted["{Section.warnings.path}/{folder}"] = none }
   for name, _ in pages.files {
+    invariant every done, _ in pages.files {
+      if not _rest.has(done) and @warns_of(done) {
+        wanted.get(Section.warnings.path_for(done)) is some(some(_))
+      }
+    }
+
     path = Section.warnings.path_for(name)
     if @by_name.get(name) is some(finding) and finding.retry_at is none {
       if finding.warning is some(text) { notes.want(edit wanted, path, text) }

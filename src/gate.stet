@@ -31,6 +31,8 @@ pub type Gate {
   register: RegisterState = :not_read,
 }
   claim if @register is :readable(edition) { edition.path == @places.register }
+  // A newly listed figure has every public page searched again.
+  claim if @register is :readable(edition) { @audit.is_from(edition.index) }
 
 type RegisterState = not_read | readable(Edition) | unreadable(reason: Text)
 
@@ -46,7 +48,11 @@ pub fn Gate.open(places: Places) -> Gate {
 // An edit can leave a file's size and time as they were, so a reported change always counts.
 pub fn Gate.notice(edit self, staging: [Change], pages: [Change]) {
   for change in staging { @drafts.notice(change) }
-  for change in pages { @audit.notice(change) }
+  for change in pages {
+    invariant if @register is :readable(edition) { @audit.is_from(edition.index) }
+
+    @audit.notice(change)
+  }
 }
 
 pub fn Gate.run_round(edit self) -> Alarm {
@@ -67,7 +73,7 @@ pub fn Gate.run_round(edit self) -> Alarm {
   @drafts.update(edition, @site, pages) catch RegisterChanged(_) { return Alarm { after: 0s } }
   @notes.show(:held, @drafts.notes())
 
-  is_complete = @audit.update(edition.index, @site, pages)
+  is_complete = @audit.update(edition.index, @site, pages, Clock.now())
   @notes.show(:warnings, @audit.warnings(pages))
   if not is_complete { return Alarm { after: 0s } }
 
