@@ -59,6 +59,22 @@ pub fn Gate.run_round(edit self) -> Alarm {
   // Drafts are checked against the register that the gate was given.
   claim before drafts.examine(edition: edition) { edition.path == old @places.register }
 
+  // Unless it asks for another round at once, it has tried each page that it listed, and has had a
+  // warning written for each one with a figure under embargo.
+  claim if succeeds and result.after > 0s and @register is :readable(edition) {
+    last Public.list returned pages
+      and any Clock.now returned now {
+        any Notes.show(_, section, wanted) returned _ {
+          section is :warnings and every name, stat in pages.files {
+            @audit.has_seen(name, stat)
+              and if @audit.leaks(edition.index, name, now) {
+                wanted.get(section.path_for(name)) is some(some(_))
+              }
+          }
+        }
+      }
+  }
+
   check_in_place(@places.staging, @drafts.folder_stat())
   check_in_place(@places.public, @site.stat(""))
   check_in_place(@places.notes, @notes.folder_stat())

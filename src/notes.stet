@@ -41,8 +41,19 @@ pub fn want(edit wanted: Wanted, path: Str, note: Str?) {
   if note is some(more) { text = "{text else ""}{more}" }
 }
 
+// Whether any text for this path has been saved, or else a failure to update it has been reported.
+spec fn Notes.is_up_to_date(self, path: Str, note: Text?) -> Bool {
+  note is none or @written.get(path) == note or @failing.has(path)
+}
+
 // Makes the section hold just these notes. A note that can't be written doesn't stop the gate.
 pub fn Notes.show(edit self, section: Section, wanted: Wanted) {
+  claim if succeeds {
+    every path, note in wanted { @is_up_to_date(path, note) }
+  }
+
+  claim before Notes.remove(_, path) { not wanted.has(path) and path.cut('/').0 == section.path }
+
   present = tree.list(@folder, path => {
     path.cut('/').0 != section.path or wanted.get(path) is some(none)
   }).files
@@ -54,6 +65,8 @@ pub fn Notes.show(edit self, section: Section, wanted: Wanted) {
   }
 
   for path, note in wanted {
+    invariant every done, its_note in wanted { _rest.has(done) or @is_up_to_date(done, its_note) }
+
     text = note else continue
     if present.has(path) and @written.get(path) == text { continue }
     @write(path, text) catch e { @report(path, e) }
@@ -62,6 +75,12 @@ pub fn Notes.show(edit self, section: Section, wanted: Wanted) {
 
 // Notes are written afresh at each start, so they needn't survive a power cut.
 fn Notes.write(edit self, path: Str, text: Str) {
+  claim if succeeds {
+    any io.Folder.save(_, saved, data) returned _ { saved == path and data == text }
+  }
+
+  claim if fails { identical(@written, old @written) }
+
   tree.make_parents(@folder, path, folder_mode)
   @folder.save(path, text, file_mode, durable: false)
   @written[path] = text
