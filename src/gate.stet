@@ -48,11 +48,7 @@ pub fn Gate.open(places: Places) -> Gate {
 // An edit can leave a file's size and time as they were, so a reported change always counts.
 pub fn Gate.notice(edit self, staging: [Change], pages: [Change]) {
   for change in staging { @drafts.notice(change) }
-  for change in pages {
-    invariant if @register is :readable(edition) { @audit.is_from(edition.index) }
-
-    @audit.notice(change)
-  }
+  for change in pages { @audit.notice(change) }
 }
 
 pub fn Gate.run_round(edit self) -> Alarm {

@@ -65,8 +65,6 @@ pub fn Notes.show(edit self, section: Section, wanted: Wanted) {
   }
 
   for path, note in wanted {
-    invariant every done, its_note in wanted { _rest.has(done) or @is_up_to_date(done, its_note) }
-
     text = note else continue
     if present.has(path) and @written.get(path) == text { continue }
     @write(path, text) catch e { @report(path, e) }

@@ -46,7 +46,6 @@ pub fn Number.significant_digits(self) -> Int {
 
   var count = 1, rest = Int(@digits)
   while rest >= 10 {
-    invariant count >= 1 and rest >= 0 and (count == 1 or rest >= 1)
     invariant rest * 10.power(count - 1) <= @digits < (rest + 1) * 10.power(count - 1)
 
     rest /= 10

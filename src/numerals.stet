@@ -82,8 +82,6 @@ fn with_whole_digits(text: [u8], whole: Reading, end: Size) -> Reading {
 
   var number = whole.number
   for at in whole.end..end {
-    invariant spells(text[whole.start..at], number, 0)
-
     if text[at].is_digit() { number.push_whole(Int(text[at] - '0')) }
   }
 
@@ -107,7 +105,6 @@ fn read_groups(text: [u8], first: Reading, edit readings: List<Reading>) {
   gap = if text[first.end..].starts_with(", ") { 2 } else { 1 }
   var reading = first, allows_pairs = true
   for next in 1..max_groups {
-    invariant (old readings).is_prefix_of(readings)
     invariant reading.is_whole(text) and reading.start == first.start
     invariant if has_groups(text, first.start, next - 1) {
       reading.end == first.end + 4 * (next - 1)
@@ -123,10 +120,6 @@ fn read_groups(text: [u8], first: Reading, edit readings: List<Reading>) {
       gap == 1
         and text.get(reading.end) == separator
         and text.skip(reading.end + 1, digits) == reading.end + 4
-    }
-
-    prove every groups in next..max_groups {
-      if has_groups(text, first.start, groups) { has_groups(text, first.start, next) }
     }
 
     if not text[reading.end..].starts_with(text[first.end..first.end + gap]) { return }

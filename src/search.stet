@@ -122,7 +122,6 @@ pub fn Index.matches(self, page: Page) -> List<Match> {
 
   var search = Search { index: self, mentioned: @mentioned_in(page) }
   for done, passage in page.passages {
-    invariant identical(search.index, self) and search.mentioned == @mentioned_in(page)
     invariant every position, figure in @figures {
       search.found.has(position) == any earlier in page.passages[..done] {
         shows(earlier, figure, search.mentioned.get(position) == true)
@@ -183,13 +182,7 @@ fn Search.consider_all(edit self, passage: Passage, readings: [Reading]) {
     reveals(passage, reading, figure, is_mentioned)
   })
 
-  for done, reading in readings {
-    invariant @extends(old self, (figure, is_mentioned) => any earlier in readings[..done] {
-      reveals(passage, earlier, figure, is_mentioned)
-    })
-
-    @consider(passage, reading)
-  }
+  for reading in readings { @consider(passage, reading) }
 }
 
 fn Search.consider(edit self, passage: Passage, reading: Reading) {
@@ -219,7 +212,6 @@ fn Search.look_up(edit self, rounding: Rounding, passage: Passage, reading: Read
   index = @index
   entries = index.entries.get(rounding.number) else return
   for done, entry in entries {
-    invariant identical(@index, old @index) and @mentioned == old @mentioned
     invariant every position, figure in index.figures {
       sighting = sighting_of(
         rounding,

@@ -63,7 +63,12 @@ pub fn judge(index: Index, name: Str, bytes: [u8], now: Moment) -> Verdict {
   var until = now
   for found in matches { until = max(until, found.figure.release) }
   if page.is_opaque {
-    for figure in index.figures { until = max(until, figure.release) }
+    spec for_matches = until
+    for figure in index.figures {
+      invariant until == for_matches or any listed in index.figures { listed.release == until }
+
+      until = max(until, figure.release)
+    }
   }
 
   if until == now { return :cleared(Cleared { name, bytes, at: now, index }) }
