@@ -83,3 +83,19 @@ test "public files that can't be searched are listed" {
     expect read_file("notes/unsearched.txt") is none
   })
 }
+
+test "a warning that can't be saved is logged, and is saved once it can be" {
+  with_machine(() => {
+    write_file("public/a.txt/b", "inflation 4.7")
+    _gate = start_gate()
+    since = checkpoint()
+    write_file("public/a", "1.2m visitors")
+    wait(3s)
+    expect since.was_logged("the public page a contains Visitors")
+    expect since.was_logged("can't update a note")
+
+    remove_file("public/a.txt/b")
+    wait(3s)
+    expect read_file("notes/warnings/a.txt") is some(note) and note.contains("Found as: 1.2m")
+  })
+}
