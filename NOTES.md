@@ -45,7 +45,12 @@
 - Removing a figure from the register releases it at once.
 - The register is read just before each save. A figure that's listed during the save itself comes too
   late to hold the page, and raises a warning.
-- A warning lasts until the page is mended or removed, or the figure is released.
+- A warning lasts until the page is mended or removed, or the figure is released. It stays while the
+  page or its folder can't be read.
+- A note's name leaves out `.txt` if there's no room for it. Two pages that then get the same name
+  share one note.
+- A note that can't be saved is logged, and tried again in each round. That happens if a page `a` and
+  a page in a folder `a.txt` both need one.
 - While the register is unreadable, notes and warnings stay as they were.
 - A page that can't be read or written is tried again within 20 seconds. A change that the kernel
   doesn't report, as on a network disk, is noticed within 10.

@@ -83,20 +83,38 @@ register. The gate can't see a figure that has to be worked out, as from "twice 
 | unsearched.txt | Which public files couldn't be searched for warnings |
 
 ## How far it's checked
-**Proved:**
-- A page is published only once the clock has reached the release time of every figure that the
-  search found in it. Finding the figures is only tested.
-- The time that a page is held until is the latest of those release times. A file that was found to
-  be unsearchable is published only once every figure is out.
-- The bytes handed to the save are those that were read from the draft and searched, under the
+**Proved,** with where each proof stops:
+- **Reading numbers.** A page's name and source are among the texts that are searched, unless the
+  file is found to be unsearchable. In each text, a number of up to eighteen digits is read at its
+  value, whether it's plain or in groups of three with `,`, `.`, `'`, `_` or a space, and with a
+  decimal point or comma. That leaves out one that a further dot joins to more digits, as in 4.7.2027.
+  Decoding the text, tags, other scripts' digits, other groupings, scales such as `m`, and numbers in
+  words are only tested.
+- **Matching.** Of the numbers that are read, the search finds every figure that the table above
+  calls a match, and no other. That includes each rounding and each carry. Whether a word is on the
+  page or within 100 bytes, and whether a number is in a tag, are only tested.
+- **The table lets no rounding past.** With a word nearby, a number that's worth as much as the
+  figure, cut off or rounded to one digit or more, is a match outside a tag. With two digits or more
+  it's also one in a tag and in the other units, unless it's written as one digit with no scale. A
+  number of three digits or fewer is no match on a page with none of a figure's words, if it has any.
+- **Waiting.** A page is published only once the clock has reached the release time of every figure
+  that matches in it, and the time that it's held until is the latest of those. A file that's found
+  to be unsearchable is published only once every figure is out.
+- **The bytes** handed to the save are those that were read from the draft and searched, under the
   draft's name. The only other code that writes files is that for the notes.
-- After the search and before each save, the register is read again, and has the bytes that it had
-  when it was loaded. Parsing it is only tested.
-- The step that drops a number's last digits gives every nearest rounding, however ties are broken.
-  Its table of powers of ten, and which digits may be dropped, are only tested.
+- **The register.** After the search and before each save, the register is read again, and those
+  bytes parse to just the figures that were searched for. That the parser gets each row right, and
+  refuses a damaged file, is only tested.
+- **Warnings.** A finished sweep has tried each public page that it listed. Each one that could be
+  read has a warning just when it has a match under embargo, and no finding outlives a change of
+  register. The warnings are handed to the notes, which save each one that they haven't saved
+  already, or record that they couldn't. Listing the folder, noticing an edit that keeps a page's
+  size and time, that a sweep finishes, and a warning's words are only tested.
 
-**Only tested:** everything else, including that clear pages do go out and on time, the notes and
-warnings, and waiting for a draft's writer. Tests run the program on a simulated machine, where they
+The table is stated for the proofs in src/matching.stet.
+
+**Only tested:** everything else, including that clear pages do go out and on time, held pages'
+notes, and waiting for a draft's writer. Tests run the program on a simulated machine, where they
 edit the draft, edit the register or cut the power at each file operation of a publication. Scripts
 run it on real files, with 1,000 figures and 5,000 pages.
 
