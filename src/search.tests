@@ -172,6 +172,15 @@ test "a phrase is found however its words are joined" {
   expect index.matches(Page("a", "{phrase}: 4.7")).size == 1
 }
 
+test "a phrase that has both a hyphen and a space is found as it's listed" {
+  paragraph = "Year-on-year inflation was 4.73%."
+  expect found_in(paragraph, "4.73%", "year-on-year inflation") == "4.73"
+}
+
+test "a word that's on a line of its own in the register's cell is found" {
+  expect found_in("Inflation was 4.73%.", "4.73%", "\"inflation\nconsumer price\"") == "4.73"
+}
+
 test "a figure with no words needs none" {
   expect index_of(["a,4.7,"]).matches(Page("a", "5")).size == 1
   expect index_of([]).matches(Page("a", "5")).is_empty()
