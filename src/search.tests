@@ -181,6 +181,29 @@ test "a word that's on a line of its own in the register's cell is found" {
   expect found_in("Inflation was 4.73%.", "4.73%", "\"inflation\nconsumer price\"") == "4.73"
 }
 
+table Joiner | text: Str {
+  space      | " "
+  hyphen     | "-"
+  underscore | "_"
+  dash       | " – "
+  no_break   | "\u{a0}"
+}
+
+data PhrasePart { word: Syllables, in_register: Joiner, on_page: Joiner }
+type Phrase = List<PhrasePart> where 1 <= it.size <= 5
+
+// The page has one digit, so the phrase has to be found both on the page and nearby.
+test "a phrase is found whatever joins each of its words, wherever it is in its cell" (
+  phrase: Phrase,
+) {
+  listed = phrase.map(part => "{joined(part.word)}{part.in_register.text}").join("")
+  written = phrase.map(part => "{joined(part.word)}{part.on_page.text}").join("")
+  between = each(";", ", ", "\n", "\r\n")
+  cell = "\"first{between}{listed}end{between}last\""
+  expect found_in("{written}end: 5", "4.73%", cell) == "5"
+  expect found_in("{written}other: 5", "4.73%", cell) is none
+}
+
 test "a figure with no words needs none" {
   expect index_of(["a,4.7,"]).matches(Page("a", "5")).size == 1
   expect index_of([]).matches(Page("a", "5")).is_empty()
