@@ -46,7 +46,7 @@ It's a CSV file, which a spreadsheet can save. Other columns are ignored.
 |-|-|
 | figure | A name. It's logged, so leave the value out of it |
 | value | Such as `4.73%`, `-0.4`, `1,234,567` or `$1.2 billion` |
-| words | Words or phrases likely to be around it, with `;` between them. `price` also finds "Prices" |
+| words | Words or phrases likely to be around it, with `;` or a line break between them. `price` also finds "Prices", and `non food` finds "non-food" |
 | release | `2031-04-15 10:00` in Fiji time, or a time with an offset, as in `2031-04-14T22:00Z` |
 
 The last row has to be `end of register`, which shows that the file wasn't cut short. If that's

@@ -87,6 +87,14 @@ pub fn simplify(text: Str) -> Text {
   simple
 }
 
+const joiners = ascii_set(" -_")
+
+// Puts a simplified text in lower case, with one space for whatever joins two of its words. A
+// figure's words and a page are compared in this form.
+pub fn as_words(simple: Str) -> Text {
+  simple.split_in(joiners).filter(word => not word.is_empty()).join(" ").lower_ascii()
+}
+
 fn add_char(edit simple: Text, char: Char) {
   if char is '!'..='~' {
     simple.push_char(char)

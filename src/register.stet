@@ -11,7 +11,7 @@ import ./plain_text
 pub data Figure {
   name: Text,
   value: Value,
-  // These are simplified and in lower case, and none is empty.
+  // These are as `plain_text.as_words` leaves them, and none is empty.
   words: List<Text>,
   release: Moment,
 }
@@ -108,13 +108,16 @@ fn Columns.figure_in(self, row: [Text]) -> Figure {
   }
 }
 
-// A phrase is kept with each way to join it, as in consumer-prices.html or consumerPrices.
+// A page may close up a phrase's gaps, as in "nonfood prices" or nonFoodPrices.
 fn parse_words(cell: Str) -> List<Text> {
   var words = List<Text>()
-  for phrase in plain_text.simplify(cell).lower_ascii().split_in(ascii_set(";,")) {
-    parts = phrase.split_in(ascii_set(" -_")).filter(part => not part.is_empty())
-    if parts.is_empty() { continue }
-    for joiner in [" ", "-", "_", ""] { words.push_unique(parts.join(joiner)) }
+  for phrase in plain_text.simplify(cell.replace("\n", ";")).split_in(ascii_set(";,")) {
+    spaced = plain_text.as_words(phrase)
+    if spaced.is_empty() { continue }
+
+    words.push_unique(spaced)
+    words.push_unique(plain_text.as_words(phrase.replace("-", "")))
+    words.push_unique(spaced.replace(" ", ""))
   }
 
   words

@@ -6,7 +6,7 @@ test "a row gives a figure" {
   [figure] = with_row("March CPI, -4.70% ,Inflation; consumer  prices;,2027-03-15 10:00")
     else panic("there's one row")
   expect figure.name == "March CPI" and figure.words[..2] == ["inflation", "consumer prices"]
-  expect figure.words[2..] == ["consumer-prices", "consumer_prices", "consumerprices"]
+  expect figure.words[2..] == ["consumerprices"]
   expect figure.value == Value {
     as_listed: "-4.70%",
     number: Number { digits: 470, exponent: -2 },

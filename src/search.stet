@@ -5,6 +5,7 @@ import ./matching { Sighting, Surroundings }
 import ./number { Number, Rounding }
 import ./numerals { Reading }
 import ./page { Page, Passage }
+import ./plain_text
 import ./register { Figure }
 import ./spelled
 
@@ -49,7 +50,7 @@ pub fn Index.new(take figures: List<Figure>) -> Index {
     }
   }
 
-  searcher = multi_search.compile(words, :overlapping, ignore_case: true)
+  searcher = multi_search.compile(words, :overlapping, ignore_case: false)
     else panic("no word is empty, and a register is far below a gigabyte")
   Index { figures, entries, words: searcher, figure_of_word }
 }
@@ -138,7 +139,8 @@ pub fn Index.matches(self, page: Page) -> List<Match> {
 fn Index.mentioned_in(self, page: Page) -> List<Bool> {
   var mentioned = List.filled(@figures.size, false)
   for passage in page.passages {
-    @words.each_end(passage.text, (_, word) => { mentioned[@figure_of_word[word]] = true })
+    text = plain_text.as_words(passage.text)
+    @words.each_end(text, (_, word) => { mentioned[@figure_of_word[word]] = true })
   }
 
   mentioned
@@ -249,7 +251,7 @@ fn Search.counts(
 }
 
 fn has_word_near(text: Str, reading: Reading, words: [Text]) -> Bool {
-  window = around(text, reading, nearby_bytes).lower_ascii()
+  window = plain_text.as_words(around(text, reading, nearby_bytes))
   words.any(word => window.contains(word))
 }
 

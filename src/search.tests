@@ -175,6 +175,7 @@ test "a phrase is found however its words are joined" {
 test "a phrase that has both a hyphen and a space is found as it's listed" {
   paragraph = "Year-on-year inflation was 4.73%."
   expect found_in(paragraph, "4.73%", "year-on-year inflation") == "4.73"
+  expect found_in("Nonfood prices rose 4.73%.", "4.73%", "non-food prices") == "4.73"
 }
 
 test "a word that's on a line of its own in the register's cell is found" {
