@@ -35,6 +35,26 @@ test "a figure is found however it's written" {
   expect found("1,234,567", "Visitors: 1,234,567.") == "1,234,567"
 }
 
+test "a figure that's spelled out with commas is found in full" {
+  written = "One million, two hundred and thirty-four thousand, five hundred and sixty-seven"
+  expect found("1,234,567", "{written} came.") == written
+}
+
+test "so is one with decimals or a half, as people say them" {
+  (value, written) = each(
+    ("4.73%", "four point seventy-three"),
+    ("4.05%", "four point oh five"),
+    ("0.73%", "point seven three"),
+    ("4.5%", "four-and-a-half"),
+    ("1,512,000", "a million and a half"),
+  )
+  expect found(value, "Tourism {"x ".repeat(100)} {written}") == written
+}
+
+test "the idiom \"at one point\" doesn't hide the number after it" {
+  expect found("512", "At one point five hundred visitors waited.") is not none
+}
+
 test "a figure is found wherever it's hidden" {
   source = each(
     "<p>Visitors: 4<b>.</b>7</p>",
