@@ -22,7 +22,8 @@ const tens = "twenty thirty forty fifty sixty seventy eighty ninety"
 
 fn nth(names: Str, n: Int) -> Str { names.words().get(n) else panic("there are that many names") }
 
-fn in_words(n: Int, joiner: Str) -> Text {
+// `joiner` follows "hundred", and `after_scale` follows each larger scale.
+fn in_words(n: Int, joiner: Str, after_scale: Str) -> Text {
   for (name, power) in [
     ("trillion", 12),
     ("billion", 9),
@@ -33,8 +34,10 @@ fn in_words(n: Int, joiner: Str) -> Text {
     unit = 10.pow(power)
     if n < unit { continue }
 
-    head = "{in_words(n / unit, joiner)} {name}"
-    return if n % unit == 0 { head } else { "{head}{joiner}{in_words(n % unit, joiner)}" }
+    head = "{in_words(n / unit, joiner, after_scale)} {name}"
+    if n % unit == 0 { return head }
+    gap = if power == 2 { joiner } else { after_scale }
+    return "{head}{gap}{in_words(n % unit, joiner, after_scale)}"
   }
 
   if n < 20 { return nth(small, n) }
@@ -43,7 +46,7 @@ fn in_words(n: Int, joiner: Str) -> Text {
 }
 
 test "every number below a thousand is read from its words" {
-  for n in 0..1000 { expect can_be(in_words(n, " and "), "{n}e0") }
+  for n in 0..1000 { expect can_be(in_words(n, " and ", " "), "{n}e0") }
 }
 
 type Group = Int where 0 <= it <= 999
@@ -51,7 +54,56 @@ type Group = Int where 0 <= it <= 999
 test "so is a large number" (groups: [Group; 5], says_and: Bool) {
   var n = 0
   for group in groups { n = n * 1000 + group }
-  expect can_be(in_words(n, if says_and { " and " } else { " " }), "{n}e0")
+  after_scale = each(" ", " and ", ", ", ", and ")
+  expect can_be(in_words(n, if says_and { " and " } else { " " }, after_scale), "{n}e0")
+}
+
+fn has_value(text: Str, value: Number) -> Bool {
+  readings_in(text).any(reading => {
+    exponent = min(reading.number.exponent, value.exponent)
+    reading.number.digits * 10.pow(reading.number.exponent - exponent)
+      == value.digits * 10.pow(value.exponent - exponent)
+  })
+}
+
+type Hundredths = Int where 0 <= it <= 99
+
+// The ways to say the two digits after a point.
+fn decimals_in_words(n: Hundredths) -> List<Text> {
+  var all = ["zero", "nought", "oh"].map(zero => {
+    [n / 10, n % 10].map(digit => Text(if digit == 0 { zero } else { nth(small, digit) })).join(" ")
+  })
+
+  if n >= 10 { all.push(in_words(n, " ", " ")) }
+  all
+}
+
+test "a number is read at its value, however its fraction is said" (whole: Group, n: Hundredths) {
+  name = in_words(whole, " and ", " ")
+  var said: List<(Text, Number)> = [
+    ("{name} and a half", Number { digits: whole * 10 + 5, exponent: -1 }),
+    ("{name} and a half million", Number { digits: whole * 10 + 5, exponent: 5 }),
+    (
+      "{in_words(whole + 1, " ", " ")} million and a half",
+      Number { digits: whole * 10 + 15, exponent: 5 },
+    ),
+  ]
+
+  for decimals in decimals_in_words(n) {
+    said.push(("{name} point {decimals}", Number { digits: whole * 100 + n, exponent: -2 }))
+    said.push(("{name} point {decimals} million", Number { digits: whole * 100 + n, exponent: 4 }))
+    said.push(("point {decimals}", Number { digits: n, exponent: -2 }))
+  }
+
+  for (text, value) in said {
+    expect has_value("up {text} now", value)
+    expect has_value("up {text.replace(" ", "-")} now", value)
+  }
+}
+
+test "a number is read after words that could begin another" (n: Group) {
+  before = each("at one point", "at that point", "at one point,", "one thousand,", "ten and")
+  expect can_be("{before} {in_words(n, " and ", " ")} came", "{n}e0")
 }
 
 test "decimals" {
