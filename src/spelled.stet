@@ -6,8 +6,6 @@ import ./numerals { Reading }
 
 const letters = ascii_set_where(c => c is 'a'..='z')
 
-const and_a_half = " and a half"
-
 data Word { text: Str, end: Size }
 
 // `text` is in lower case, with single spaces.
@@ -18,10 +16,16 @@ pub fn readings_in(text: Str) -> List<Reading> {
     word = word_at(text, start)
     at = word.end
     if word.text == "half" { read_half(text, start, word.end, edit readings) }
+    if word.text == "point" {
+      _ = read_decimals(text, Reading { number: Number {}, start, end: start }, word, edit readings)
+    }
+
     if value_of(word.text) is none and word.text != "a" { continue }
 
-    // The seven of "four point seven" isn't a number of its own.
-    if read_whole(text, start, edit readings) is some(decimals_end) { at = decimals_end }
+    // The seven of "four point seven" isn't a number of its own, but that of "at one point seven
+    // ships" is.
+    decimals_end = read_whole(text, start, edit readings) else continue
+    if not (text[..start].ends_with("at ") and word.text == "one") { at = decimals_end }
   }
 
   readings
@@ -37,6 +41,18 @@ fn next_word(text: Str, end: Size) -> Word? {
   if text.get(end) is some(' ' | '-') { word_at(text, end + 1) } else { none }
 }
 
+// Returns where these words end, if they come next.
+fn skip_words(text: Str, end: Size, words: [Str]) -> Size? {
+  var at = end
+  for expected in words {
+    word = try next_word(text, at)
+    if word.text != expected { return none }
+    at = word.end
+  }
+
+  at
+}
+
 // Reports the number so far after each of its words. Returns where its decimals end, if it has any.
 fn read_whole(text: Str, start: Size, edit readings: List<Reading>) -> Size? {
   var sum = Sum {}, word = word_at(text, start)
@@ -47,16 +63,18 @@ fn read_whole(text: Str, start: Size, edit readings: List<Reading>) -> Size? {
 
   while sum.add(word.text) {
     reading = Reading { number: Number { digits: sum.scaled + sum.rest }, start, end: word.end }
-    word = next_word(text, word.end) else Word { text: "", end: word.end }
-    if word.text == "point" and read_decimals(text, reading, word, edit readings) is some(end) {
+    has_comma = sum.ends_in_scale() and text.get(word.end) == ','
+    gap = if has_comma { word.end + 1 } else { word.end }
+    word = next_word(text, gap) else Word { text: "", end: word.end }
+    if word.text == "point"
+        and not has_comma
+        and read_decimals(text, reading, word, edit readings) is some(end) {
       return end
     }
 
     readings.push(reading)
-    if text[reading.end..].starts_with(and_a_half) {
-      var more = Reading { ..reading, end: reading.end + and_a_half.size }
-      more.number.push_decimal(5)
-      read_scale(text, more, edit readings)
+    if skip_words(text, reading.end, ["and", "a", "half"]) is some(end) {
+      read_scale(text, Reading { number: sum.plus_half(), start, end }, edit readings)
     }
 
     if word.text == "and" { word = try next_word(text, word.end) }
@@ -65,25 +83,39 @@ fn read_whole(text: Str, start: Size, edit readings: List<Reading>) -> Size? {
   none
 }
 
-// Reads the "two million" of "one point two million", and returns where the digits end.
+// Reads the "two million" of "one point two million", and returns where the digits end. That's none
+// for "point seventy-three" too, since those words may well be a number of their own.
 fn read_decimals(text: Str, whole: Reading, point: Word, edit readings: List<Reading>) -> Size? {
   var reading = Reading { ..whole, end: point.end }
-  while next_word(text, reading.end) is some(word) and value_of(word.text) is some(n) and n <= 9 {
-    reading.number.push_decimal(n)
+  first = try next_word(text, point.end)
+  pair = value_of(first.text) else 0
+  if pair >= 10 {
+    reading.number.push_decimal(pair / 10)
+    if pair % 10 != 0 { reading.number.push_decimal(pair % 10) }
+    reading.end = first.end
+  }
+
+  while next_word(text, reading.end) is some(word) and decimal_of(word.text) is some(digit) {
+    reading.number.push_decimal(digit)
     reading.end = word.end
   }
 
   if reading.end == point.end { return none }
 
   read_scale(text, reading, edit readings)
-  reading.end
+  if pair >= 10 { none } else { reading.end }
+}
+
+fn decimal_of(word: Str) -> Int? {
+  value = if word == "oh" { 0 } else { try value_of(word) }
+  if value <= 9 { value } else { none }
 }
 
 // Reads "half a million", and passes over the half of "the first half".
 fn read_half(text: Str, start: Size, end: Size, edit readings: List<Reading>) {
-  if next_word(text, end) is some(article) and article.text == "a" {
+  if skip_words(text, end, ["a"]) is some(article_end) {
     half = Number { digits: 5, exponent: -1 }
-    read_scale(text, Reading { number: half, start, end: article.end }, edit readings)
+    read_scale(text, Reading { number: half, start, end: article_end }, edit readings)
   }
 }
 
@@ -100,7 +132,8 @@ fn read_scale(text: Str, reading: Reading, edit readings: List<Reading>) {
 // is 6 and `rest` is 40.
 type Sum { scaled: Int = 0, last_power: Int? = none, rest: Int = 0, is_zero: Bool = false }
 
-// Returns false if the word can't come next. Scales only get smaller, so the sum stays in range.
+// Returns false if the word can't come next. Scales only get smaller, but for one step up as in
+// "two thousand million", so the sum stays in range.
 fn Sum.add(edit self, word: Str) -> Bool {
   if @is_zero { return false }
 
@@ -111,14 +144,29 @@ fn Sum.add(edit self, word: Str) -> Bool {
     @is_zero = value == 0
   } else if word == "hundred" and 1 <= @rest <= 99 {
     @rest *= 100
-  } else if scale_of(word) is some(power) and @rest > 0 {
-    if @last_power is some(last) and power >= last { return false }
-    (@scaled, @last_power, @rest) = (@scaled + @rest * 10.pow(power), power, 0)
+  } else if scale_of(word) is some(power) {
+    if @rest > 0 and power < (@last_power else power + 1) {
+      @scaled += @rest * 10.pow(power)
+    } else if 0 < @scaled < 1_000_000 and 6 <= power <= 9 {
+      @scaled = (@scaled + @rest) * 10.pow(power)
+    } else {
+      return false
+    }
+
+    (@last_power, @rest) = (power, 0)
   } else {
     return false
   }
 
   true
+}
+
+fn Sum.ends_in_scale(self) -> Bool { @last_power is not none and @rest == 0 }
+
+// The half of "a million and a half" is half a million.
+fn Sum.plus_half(self) -> Number {
+  power = if @rest == 0 { @last_power else 0 } else { 0 }
+  Number { digits: (@scaled + @rest) / 10.pow(power) * 10 + 5, exponent: power - 1 }
 }
 
 table value_of(word: Str) -> Int? {

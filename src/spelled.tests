@@ -9,6 +9,8 @@ test "whole numbers" {
   expect readings("one two") == "1e0 2e0"
   expect readings("a million") == "1000000e0"
   expect can_be("twelve hundred", "1200e0")
+  expect can_be("one thousand million and a half", "10005e5")
+  expect can_be("one thousand two hundred million", "1200000000e0")
   expect can_be("one million two hundred thirty-four thousand and sixty-seven", "1234067e0")
   expect can_be("between two hundred and three hundred", "300e0")
 }
@@ -129,7 +131,9 @@ table Piece | text: Str {
   ninety    | "ninety-"
   hundred   | "hundred "
   thousand  | "thousand "
+  billion   | "billion, "
   trillion  | "trillion "
+  half      | "and a half "
   point     | "point "
   joiner    | "and "
   accent    | "é"
