@@ -105,6 +105,15 @@ test "a rounding to one digit needs a word nearby, and markup doesn't count" {
   expect found("5.0%", "Visitors {far} 5") == "5"
 }
 
+test "a word is nearby across the edge of a tag or a comment" {
+  source = each(
+    "<p>Visitors: <img alt='up about 5%'></p>",
+    "<p>Visitors: TBC <!-- up about 5% --></p>",
+    "<visitors>5</visitors>",
+  )
+  expect found("4.7%", source) == "5"
+}
+
 test "a word is nearby if it's all within 100 bytes, on either side" {
   gap = each(1, 92, 93, 94)
   filler = ":".repeat(gap)
