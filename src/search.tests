@@ -114,6 +114,27 @@ test "a word is nearby across the edge of a tag or a comment" {
   expect found("4.7%", source) == "5"
 }
 
+table Spot    | before: Str   | after: Str  | is_content: Bool {
+  paragraph   | "<p>"         | "</p>"      | true
+  comment     | "<!-- "       | " -->"      | true
+  script      | "<script>"    | "</script>" | true
+  description | "<img alt='"  | "'>"        | true
+  data_value  | "<i data-a='" | "'></i>"    | true
+  class       | "<i class='"  | "'></i>"    | false
+  link        | "<a href='/"  | "'></a>"    | false
+  tag_name    | "<x-"         | "/>"        | false
+}
+
+test "one digit counts just when it's in the content and a word is near, wherever each is" {
+  (word_spot, number_spot) = (each(Spot.all), each(Spot.all))
+  word = "{word_spot.before}visitors{word_spot.after}"
+  number = "{number_spot.before}{each("5", "five")}{number_spot.after}"
+  is_near = each(true, false)
+  between = if is_near { "" } else { "<p>{"x ".repeat(60)}</p>" }
+  source = each("{word}{between}{number}", "{number}{between}{word}")
+  expect (found("4.7%", source) is not none) == (is_near and number_spot.is_content)
+}
+
 test "a word is nearby if it's all within 100 bytes, on either side" {
   gap = each(1, 92, 93, 94)
   filler = ":".repeat(gap)
