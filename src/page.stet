@@ -1,6 +1,7 @@
 // Turns a file into the passages of text that anyone who fetches it could read.
 import html
 import ./plain_text
+import ./spelled
 
 pub type Page {
   pub readonly passages: List<Passage> = [],
@@ -55,31 +56,32 @@ fn Page.add(edit self, text: Str, is_markup: Bool = false) {
 }
 
 // A style sheet decides whether <span>4</span><span>7</span> is one number or two. So the visible
-// text is added twice: joined across such tags, and with a space for each.
+// text is added twice: joined across such tags, and with a space for each. It's then added with the
+// tags, descriptions, comments and scripts in their places, since a word in one may be near a
+// number in another.
 fn Page.add_html(edit self, source: Str) {
-  var joined = "", apart = "", hidden = List<Text>(), open_tag = ""
+  var joined = "", apart = "", in_place = "", open_tag = ""
   for token in html.tokenizer(source) {
     match token {
       :start(tag) => {
-        for (name, value) in tag.attributes {
-          if holds_content(name) { hidden.push(value) }
-        }
-
+        add_tag(edit in_place, tag.name, tag.attributes)
         if starts_new_line(tag.name) { joined.push(' ') }
         open_tag = copy tag.name
       }
       :end(name) => {
+        add_tag(edit in_place, name, [])
         if starts_new_line(name) { joined.push(' ') }
         open_tag.clear()
       }
       :text(_) if open_tag == "style" => {}
-      :text(script) if open_tag == "script" => hidden.push(script)
+      :text(script) if open_tag == "script" => in_place.add(script)
       :text(text) => {
         joined.add(text)
         apart.add(text)
+        in_place.add(text)
         continue
       }
-      :comment(comment) => hidden.push(comment)
+      :comment(comment) => in_place.add("<!--{comment}-->")
     }
 
     apart.push(' ')
@@ -87,7 +89,33 @@ fn Page.add_html(edit self, source: Str) {
 
   @add(joined)
   if plain_text.simplify(apart).trim() != @passages[0].text.trim() { @add(apart) }
-  for text in hidden { @add(text) }
+  @add(in_place)
+}
+
+// Only a description keeps its numbers, since those in the rest of a tag are mostly layout.
+fn add_tag(edit text: Text, name: Str, attributes: [(Text, Text)]) {
+  text.push('<')
+  add_without_numbers(edit text, name)
+  for (attribute, value) in attributes {
+    add_without_numbers(edit text, attribute)
+    if holds_content(attribute) {
+      text.add("\"{value}\"")
+    } else {
+      add_without_numbers(edit text, value)
+    }
+  }
+
+  text.push('>')
+}
+
+const non_letters = ascii_set_where(c => c is not 'a'..='z' | 'A'..='Z')
+
+fn add_without_numbers(edit text: Text, markup: Str) {
+  for word in markup.split_in(non_letters) {
+    if word.is_empty() or spelled.value_of(word.lower_ascii()) is not none { continue }
+    if not text.ends_with("<") { text.push(' ') }
+    text.add(word)
+  }
 }
 
 fn holds_content(attribute: Str) -> Bool {

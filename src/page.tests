@@ -12,19 +12,21 @@ test "plain text is one passage, and the name is another" {
 }
 
 test "tags and comments inside a number don't hide it" {
-  expect prose("<p>4<b>.</b><!--x-->7</p>") == "4.7|4 . 7|x"
+  expect prose("<p>4<b>.</b><!--x-->7</p>") == "4.7|4 . 7|<p>4<b>.<b><!--x-->7<p>"
 }
 
-test "cells stay apart" { expect prose("<tr><td>4</td><td>7</td></tr>") == "4 7" }
+test "cells stay apart" {
+  expect prose("<tr><td>4</td><td>7</td></tr>") == "4 7|<tr><td>4<td><td>7<td><tr>"
+}
 
 test "entities and escapes are undone" {
-  expect prose("<p>1&nbsp;234&#44;5</p>") == "1 234,5"
+  expect prose("<p>1&nbsp;234&#44;5</p>") == "1 234,5|<p>1 234,5<p>"
   expect prose(`{"n": "1\u00a0234"}`) == `{"n": "1\u00a0234"}|{"n": "1 234"}`
 }
 
-test "scripts and descriptions are passages of their own, and layout isn't" {
+test "scripts and descriptions are kept in their places, without the numbers of the layout" {
   source = `<p class="col-5">Up<img alt="by 5"><script>n = 6</script><style>p{top:7}</style>`
-  expect prose(source) == "Up|by 5|n = 6"
+  expect prose(source) == `Up|<p class col>Up<img alt"by 5"><script>n = 6<script><style><style>`
 }
 
 test "the whole source is kept, even what a browser would drop" {

@@ -169,7 +169,7 @@ fn Sum.plus_half(self) -> Number {
   Number { digits: (@scaled + @rest) / 10.pow(power) * 10 + 5, exponent: power - 1 }
 }
 
-table value_of(word: Str) -> Int? {
+pub table value_of(word: Str) -> Int? {
   "zero" or "nought" => 0
   "one"              => 1
   "two"              => 2
