@@ -71,6 +71,11 @@ test "a figure is found wherever it's hidden" {
   expect found("4.7%", "\0", name: "visitors-up-4.7.png") == "4.7"
 }
 
+test "a figure with smaller decimals is found beside its year" {
+  card = "<div>Visitors <span>2027</span><span>47<small>.31</small></span></div>"
+  expect found("47.31", card) == "47.31"
+}
+
 test "other numbers aren't matches" {
   written = each("4.6", "4.8", "4.72", "4.74", "3", "6", "47", "473", "14.73", "4.2")
   expect found("4.73%", "Visitors rose {written} per cent.") is none
