@@ -76,6 +76,17 @@ test "a figure with smaller decimals is found beside its year" {
   expect found("47.31", card) == "47.31"
 }
 
+test "a figure is found with tags at any of its separators, whatever numbers it touches" (
+  has_tag: [Bool; 6],
+) {
+  tags = has_tag.map(has => if has { "<b>" } else { "" })
+  written = "1{tags[0]},{tags[1]}234{tags[2]},{tags[3]}567{tags[4]}.{tags[5]}8"
+  before = each("", "<span>2027</span>", "<span>२०२७</span>", "Q1<!---->")
+  after = each("", "<sup>1</sup>", "<span>2027</span>")
+  expect found("1,234,567.8", "{before}<span>{written}</span>{after}") is some(number)
+    and number.starts_with("1,234,567.8")
+}
+
 test "other numbers aren't matches" {
   written = each("4.6", "4.8", "4.72", "4.74", "3", "6", "47", "473", "14.73", "4.2")
   expect found("4.73%", "Visitors rose {written} per cent.") is none
