@@ -1,5 +1,6 @@
 // Turns a file into the passages of text that anyone who fetches it could read.
 import html
+import unicode
 import ./plain_text
 import ./spelled
 
@@ -55,42 +56,77 @@ fn Page.add(edit self, text: Str, is_markup: Bool = false) {
   }
 }
 
-// A style sheet decides whether <span>4</span><span>7</span> is one number or two. So the visible
-// text is added twice: joined across such tags, and with a space for each. It's then added with the
-// tags, descriptions, comments and scripts in their places, since a word in one may be near a
-// number in another.
+// The visible text is added by itself. It's then added with the tags, descriptions, comments and
+// scripts in their places, since a word in one may be near a number in another.
 fn Page.add_html(edit self, source: Str) {
-  var joined = "", apart = "", in_place = "", open_tag = ""
+  var visible = Visible {}, in_place = "", open_tag = ""
   for token in html.tokenizer(source) {
     match token {
       :start(tag) => {
         add_tag(edit in_place, tag.name, tag.attributes)
-        if starts_new_line(tag.name) { joined.push(' ') }
+        visible.pass_tag(tag.name)
         open_tag = copy tag.name
       }
       :end(name) => {
         add_tag(edit in_place, name, [])
-        if starts_new_line(name) { joined.push(' ') }
+        visible.pass_tag(name)
         open_tag.clear()
       }
       :text(_) if open_tag == "style" => {}
-      :text(script) if open_tag == "script" => in_place.add(script)
       :text(text) => {
-        joined.add(text)
-        apart.add(text)
         in_place.add(text)
-        continue
+        if open_tag != "script" { visible.add(text) }
       }
-      :comment(comment) => in_place.add("<!--{comment}-->")
+      :comment(comment) => {
+        in_place.add("<!--{comment}-->")
+        visible.pass_tag("")
+      }
     }
-
-    apart.push(' ')
   }
 
-  @add(joined)
-  if plain_text.simplify(apart).trim() != @passages[0].text.trim() { @add(apart) }
+  @add(visible.joined)
+  if visible.digits_apart.size != visible.joined.size { @add(visible.digits_apart) }
+  if not is_same_text(visible.apart, visible.joined) { @add(visible.apart) }
   @add(in_place)
 }
+
+fn is_same_text(a: Str, b: Str) -> Bool {
+  plain_text.simplify(a).trim() == plain_text.simplify(b).trim()
+}
+
+// A style sheet decides whether <span>4</span><span>7</span> is one number or two. So the text is
+// kept in three forms.
+type Visible {
+  joined: Text = "",        // across such tags
+  apart: Text = "",         // with a space for each
+  digits_apart: Text = "",  // with a space only for those between two digits
+  is_after_tag: Bool = false,
+}
+
+fn Visible.pass_tag(edit self, name: Str) {
+  if starts_new_line(name) {
+    @joined.push(' ')
+    @digits_apart.push(' ')
+  }
+
+  @apart.push(' ')
+  @is_after_tag = true
+}
+
+fn Visible.add(edit self, text: Str) {
+  if @is_after_tag
+      and is_digit(@joined.last_bytes(4).char_list().last())
+      and is_digit(text.chars.first()) {
+    @digits_apart.push(' ')
+  }
+
+  @joined.add(text)
+  @apart.add(text)
+  @digits_apart.add(text)
+  @is_after_tag = false
+}
+
+fn is_digit(char: Char?) -> Bool { unicode.digit_value(char else return false) is not none }
 
 // Only a description keeps its numbers, since those in the rest of a tag are mostly layout.
 fn add_tag(edit text: Text, name: Str, attributes: [(Text, Text)]) {
