@@ -71,6 +71,12 @@ test "a figure is found wherever it's hidden" {
   expect found("4.7%", "\0", name: "visitors-up-4.7.png") == "4.7"
 }
 
+test "a figure is found in a news feed's copy of a page, and after a script's line break" {
+  feed = "<rss><description>&lt;p&gt;1&amp;nbsp;234&amp;nbsp;567&lt;/p&gt;</description></rss>"
+  expect found("1,234,567", feed) == "1 234 567"
+  expect found("4.7%", `{"text": "Visitors:\nfour point seven"}`) == "four point seven"
+}
+
 test "a figure with smaller decimals is found beside its year" {
   card = "<div>Visitors <span>2027</span><span>47<small>.31</small></span></div>"
   expect found("47.31", card) == "47.31"
