@@ -77,6 +77,41 @@ test "a figure is found in a news feed's copy of a page, and after a script's li
   expect found("4.7%", `{"text": "Visitors:\nfour point seven"}`) == "four point seven"
 }
 
+type Wrapper = feed | cdata | json_file | cautious_json | script | frame | chart_label
+
+fn escaped(text: Str) -> Text {
+  text.replace("&", "&amp;").replace("<", "&lt;").replace(">", "&gt;").replace("\"", "&quot;")
+}
+
+fn quoted(text: Str) -> Text {
+  body = text.replace(`\`, `\\`).replace(`"`, `\"`).replace("/", `\/`).replace("\n", `\n`)
+  "\"{body.replace("\u{a0}", `\u00a0`)}\""
+}
+
+fn Wrapper.around(self, text: Str) -> Text {
+  match self {
+    :feed => "<rss><description>{escaped(text)}</description></rss>"
+    :cdata => "<rss><![CDATA[{text.replace("]]>", "]]]]><![CDATA[>")}]]></rss>"
+    :json_file => "[{quoted(text)}]"
+    :cautious_json => "[{quoted(text).replace("<", `\u003c`).replace("&", `\u0026`)}]"
+    :script => "<script>show({quoted(text)})</script>"
+    :frame => "<iframe srcdoc=\"{escaped(text)}\"></iframe>"
+    :chart_label => "<div data-label=\"{escaped(text)}\"></div>"
+  }
+}
+
+test "a figure that's found in a page is found when that's quoted in another, or two" {
+  source = each(
+    "<p>1&nbsp;234&nbsp;567</p>",
+    "<p>1,2<b class=\"x\">34,5</b>67</p>",
+    "1\u{a0}234\u{a0}567",
+    "1\n234\n567",
+  )
+  once = each(Wrapper.all).around(source)
+  twice = each(Wrapper.all).around(once)
+  for page in [source, once, twice] { expect found("1,234,567", page) is not none }
+}
+
 test "a figure with smaller decimals is found beside its year" {
   card = "<div>Visitors <span>2027</span><span>47<small>.31</small></span></div>"
   expect found("47.31", card) == "47.31"
