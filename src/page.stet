@@ -15,6 +15,9 @@ pub data Passage {
   is_markup: Bool,  // It still has its tags, which are full of digits, as in <h1 colspan=2>.
 }
 
+// How far to follow a page that's quoted in another. Each layer is searched in full.
+const max_layers = 2
+
 // A page's name is public too, so it's one of the passages.
 pub fn Page.new(name: Str, bytes: [u8]) -> Page {
   claim result.has_text(name)
@@ -24,10 +27,11 @@ pub fn Page.new(name: Str, bytes: [u8]) -> Page {
   is_binary = source.has('\0') or source.first_bytes(1024).contains("%PDF-")
   var page = Page { is_opaque: is_binary or has_encoded_data(source) }
   if not is_binary {
-    if source.has('<') { page.add_html(source) }
+    is_markup = source.trim_prefix("\u{feff}").trim_start().starts_with("<")
+    if source.has('<') { page.add_html(source, max_layers) }
+    if not is_markup { page.add_quoted(source, max_layers) }
 
     // The source has whatever a browser would drop, such as a repeated attribute.
-    is_markup = source.trim_prefix("\u{feff}").trim_start().starts_with("<")
     page.add(html.unescape(source), is_markup)
   }
 
@@ -56,13 +60,32 @@ fn Page.add(edit self, text: Str, is_markup: Bool = false) {
   }
 }
 
+// A feed, a JSON file, a script or an attribute may quote a page that has its own tags and escapes.
+fn Page.add_quoted(edit self, text: Str, layers: Int) {
+  if layers <= 0 or text.find_in(quoting_marks) is none { return }
+
+  inner = plain_text.unescape(text)
+  if inner.contains("</") or html.unescape(inner) != inner { @add_html(inner, layers - 1) }
+  if plain_text.unescape(inner) != inner {
+    @add(inner)
+    @add_quoted(inner, layers - 1)
+  }
+}
+
+const quoting_marks = ascii_set(`<&%\`)
+
 // The visible text is added by itself. It's then added with the tags, descriptions, comments and
 // scripts in their places, since a word in one may be near a number in another.
-fn Page.add_html(edit self, source: Str) {
-  var visible = Visible {}, in_place = "", open_tag = ""
-  for token in html.tokenizer(source) {
+fn Page.add_html(edit self, source: Str, layers: Int) {
+  var visible = Visible {}, in_place = "", hidden = List<Text>(), open_tag = ""
+  opened = without_cdata_marks(source)
+  for token in html.tokenizer(opened) {
     match token {
       :start(tag) => {
+        for (name, value) in tag.attributes {
+          if holds_content(name) { hidden.push(value) }
+        }
+
         add_tag(edit in_place, tag.name, tag.attributes)
         visible.pass_tag(tag.name)
         open_tag = copy tag.name
@@ -75,11 +98,12 @@ fn Page.add_html(edit self, source: Str) {
       :text(_) if open_tag == "style" => {}
       :text(text) => {
         in_place.add(text)
-        if open_tag != "script" { visible.add(text) }
+        if open_tag == "script" { hidden.push(text) } else { visible.add(text) }
       }
       :comment(comment) => {
         in_place.add("<!--{comment}-->")
         visible.pass_tag("")
+        hidden.push(comment)
       }
     }
   }
@@ -88,6 +112,15 @@ fn Page.add_html(edit self, source: Str) {
   if visible.digits_apart.size != visible.joined.size { @add(visible.digits_apart) }
   if not is_same_text(visible.apart, visible.joined) { @add(visible.apart) }
   @add(in_place)
+
+  @add_quoted(visible.joined, layers)
+  for text in hidden { @add_quoted(text, layers) }
+}
+
+// The tokenizer would take a feed's CDATA for a comment that ends at its first tag.
+fn without_cdata_marks(source: Str) -> Text {
+  if not source.contains("<![CDATA[") { return source }
+  source.replace("<![CDATA[", "").replace("]]>", "")
 }
 
 fn is_same_text(a: Str, b: Str) -> Bool {
@@ -156,6 +189,7 @@ fn add_without_numbers(edit text: Text, markup: Str) {
 
 fn holds_content(attribute: Str) -> Bool {
   attribute is "alt" | "title" | "content" | "value" | "placeholder" | "label" | "summary"
+    or attribute == "srcdoc"
     or attribute.starts_with("data-")
     or attribute.starts_with("aria-")
 }

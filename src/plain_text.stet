@@ -33,7 +33,7 @@ table from_windows_1252(byte: u8) -> Char {
   else         => Char(byte)
 }
 
-// Undoes the %20 of a URL, and the \u00a0 and \xa0 of a script.
+// Undoes the %20 of a URL, and the \u00a0, \xa0, \n and \/ of a script.
 pub fn unescape(text: [u8]) -> Text {
   var bytes = List<u8>(), at = 0
   while at < text.size {
@@ -53,9 +53,12 @@ pub fn unescape(text: [u8]) -> Text {
 }
 
 fn script_escape(text: [u8], at: Size) -> (Char, Int)? {
-  size = match try text.get(at + 1) {
+  letter = try text.get(at + 1)
+  size = match letter {
     'u' => 4
     'x' => 2
+    'n' | 'r' | 't' => return (' ', 2)
+    '\\' | '/' | '"' | '\'' => return (Char(letter), 2)
     else => return none
   }
 

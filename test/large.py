@@ -63,7 +63,8 @@ try:
     wait_for("a long table", Path("notes/held/table.csv.txt").exists)
 
     # Each of these would take hours if any step were quadratic.
-    shapes = ["1", "111 ", "1.", "1,", "one ", "one point ", "<b>", "&", "%25", "<!--", "visitor 3 "]
+    shapes = ["1", "111 ", "1.", "1,", "one ", "one point ", "<b>", "&", "%25", "<!--", "visitor 3 ",
+              "&amp;lt;", "\\", "<i title='&lt;/b>'>", "<!--</b>-->"]
     for n, shape in enumerate(shapes):
         write(f"staging/odd/{chr(ord('a') + n)}.html", shape * (500_000 // len(shape)))
     wait_for("odd pages", lambda: count("public/odd") == len(shapes))
