@@ -39,6 +39,11 @@ test "pictures, archives and PDFs are opaque, even inside a page" {
   expect Page("a", source).is_opaque
 }
 
+test "a page that's saved as a mail or a single file is opaque" {
+  source = "Content-Type: text/html\r\nContent-Transfer-Encoding: base64\r\n\r\nMSwyMzQsNTY3\r\n"
+  expect Page("release.mht", source).is_opaque
+}
+
 test "text isn't opaque, whatever its encoding" {
   expect not Page("a", "").is_opaque
   expect not Page("a", "a\tb\r\n").is_opaque
