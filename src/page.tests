@@ -44,6 +44,21 @@ test "a page that's saved as a mail or a single file is opaque" {
   expect Page("release.mht", source).is_opaque
 }
 
+test "data that's labeled as encoded is opaque, however the label is typed, and talk of it isn't" {
+  gap = each("", " ", "\r\n\t")
+  (label, is_encoded) = each(
+    ("<img src='data:image/png;{gap}base64{gap},AAAA'>", true),
+    ("<img src='data:image/png&#59;{gap}base64,AAAA'>", true),
+    ("<a href='?picture=data%3Aimage%2Fpng%3Bbase64%2CAAAA'>", true),
+    ("Content-Transfer-Encoding:{gap}base64", true),
+    ("Content-Transfer-Encoding:{gap}quoted-printable", true),
+    ("Content-Transfer-Encoding:{gap}8bit", false),
+    ("<p>The API uses{gap}base64, or quoted-printable.</p>", false),
+  )
+  source = each(label, label.upper_ascii())
+  expect Page("a", source).is_opaque == is_encoded
+}
+
 test "text isn't opaque, whatever its encoding" {
   expect not Page("a", "").is_opaque
   expect not Page("a", "a\tb\r\n").is_opaque
