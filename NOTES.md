@@ -31,7 +31,8 @@
 - A number that can be read in several ways matches if any reading does. So "5,120" also counts as 5.
 - One digit inside a tag, as in `colspan=5`, isn't a match, unless rule 8 makes it one, as it does
   `href="1m-visitors.html"` for 982,938. One in a description such as `alt` is.
-- A text file with base64 data or control characters in it waits as a picture does.
+- A text file waits as a picture does if it has control characters, a base64 data URL, or a part
+  that's labeled as base64 or quoted-printable, as in a saved mail.
 - A note shows one match for each figure, the one that shares most digits with it.
 - A draft is checked once it has been unchanged for a second and nobody has it open for writing. If
   it's another user's and the gate isn't root, a writer who began before the gate started isn't seen.

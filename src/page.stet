@@ -25,7 +25,7 @@ pub fn Page.new(name: Str, bytes: [u8]) -> Page {
 
   source = plain_text.decode(bytes)
   is_binary = source.has('\0') or source.first_bytes(1024).contains("%PDF-")
-  var page = Page { is_opaque: is_binary or has_encoded_data(source) }
+  var page = Page { is_opaque: is_binary or source.find_in(control_characters) is not none }
   if not is_binary {
     is_markup = source.trim_prefix("\u{feff}").trim_start().starts_with("<")
     if source.has('<') { page.add_html(source, max_layers) }
@@ -33,6 +33,7 @@ pub fn Page.new(name: Str, bytes: [u8]) -> Page {
 
     // The source has whatever a browser would drop, such as a repeated attribute.
     page.add(html.unescape(source), is_markup)
+    if page.passages.any(passage => has_encoded_data(passage.text)) { page.is_opaque = true }
   }
 
   page.add(name)
@@ -45,8 +46,15 @@ spec fn Page.has_text(self, text: Str) -> Bool {
 
 const control_characters = ascii_set_where(c => c < ' ' and c is not '\t'..='\r')
 
-fn has_encoded_data(source: Str) -> Bool {
-  source.find_in(control_characters) is not none or source.lower_ascii().contains(";base64,")
+// Looks for the label of a data URL, or of a part of a saved mail or a single-file web page.
+fn has_encoded_data(text: Str) -> Bool {
+  lower = text.lower_ascii()
+  if not lower.contains("base64") and not lower.contains("quoted-printable") { return false }
+
+  unspaced = lower.replace(" ", "")
+  [";base64,", "transfer-encoding:base64", "transfer-encoding:quoted-printable"].any(
+    label => unspaced.contains(label)
+  )
 }
 
 // What looks like an escape may not be one, as in "4.7%2027", so both forms are kept.
