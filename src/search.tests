@@ -112,6 +112,11 @@ test "a figure that's found in a page is found when that's quoted in another, or
   for page in [source, once, twice] { expect found("1,234,567", page) is not none }
 }
 
+test "a bullet in a Windows-1252 file keeps two numbers apart" {
+  bytes = concat(["2026", [u8(0x95)], "982,938"])
+  expect index_of(["a,982938,visitor"]).matches(Page("a", bytes)).size == 1
+}
+
 test "a figure with smaller decimals is found beside its year" {
   card = "<div>Visitors <span>2027</span><span>47<small>.31</small></span></div>"
   expect found("47.31", card) == "47.31"
