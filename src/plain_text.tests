@@ -1,3 +1,5 @@
+import html
+
 test "UTF-16 is read in either order" {
   expect decode([0xff, 0xfe, '4', 0, 0xb7, 0, '7', 0]) == "4·7"
   expect decode([0xfe, 0xff, 0, '4', 0x20, 0x2f, 0, '7']) == "4\u{202f}7"
@@ -5,6 +7,13 @@ test "UTF-16 is read in either order" {
 
 test "a stray byte doesn't spoil the UTF-8 around it" {
   expect decode(['1', 0xa0, '2', 0xc2, 0xa0, '3', 0x92, '4']) == "1\u{a0}2\u{a0}3'4"
+}
+
+// HTML reads the references from &#128; to &#255; as Windows-1252.
+test "a file in Windows-1252 is searched as the same text in UTF-8 is" {
+  for code in 128..=255 {
+    expect simplify(decode(['1', u8(code), '2'])) == simplify(html.unescape("1&#{code};2"))
+  }
 }
 
 test "escapes are undone, and what only looks like one is kept" {
