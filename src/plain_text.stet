@@ -26,11 +26,11 @@ pub fn decode(bytes: [u8]) -> Text {
 
 fn unit(high: u8, low: u8) -> u16 { u16(high) * 256 + u16(low) }
 
-// Only the characters that can be part of a number are told apart from Latin-1's.
-table from_windows_1252(byte: u8) -> Char {
-  0x91 or 0x92 => '\''
-  0x96 or 0x97 => '-'
-  else         => Char(byte)
+// The bytes from 0x80 to 0x9f, which are control characters in Latin-1.
+const windows_extras = "€\u{81}‚ƒ„…†‡ˆ‰Š‹Œ\u{8d}Ž\u{8f}\u{90}‘’“”•–—˜™š›œ\u{9d}žŸ".char_list()
+
+fn from_windows_1252(byte: u8) -> Char {
+  if 0x80 <= byte <= 0x9f { windows_extras[byte - 0x80] } else { Char(byte) }
 }
 
 // Undoes the %20 of a URL, and the \u00a0, \xa0, \n and \/ of a script.

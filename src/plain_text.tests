@@ -6,7 +6,7 @@ test "UTF-16 is read in either order" {
 }
 
 test "a stray byte doesn't spoil the UTF-8 around it" {
-  expect decode(['1', 0xa0, '2', 0xc2, 0xa0, '3', 0x92, '4']) == "1\u{a0}2\u{a0}3'4"
+  expect decode(['1', 0xa0, '2', 0xc2, 0xa0, '3', 0x92, '4']) == "1\u{a0}2\u{a0}3’4"
 }
 
 // HTML reads the references from &#128; to &#255; as Windows-1252.
