@@ -75,6 +75,13 @@ test ! -e public/link
 test ! -e private/a.html
 grep -qx trap notes/unsearched.txt
 
+# A pipe in the register's place stops publishing, and only until the register is back.
+rm register.csv
+mkfifo register.csv
+wait_for grep -qs "isn't a regular file" notes/STOPPED.txt
+list
+wait_for test ! -e notes/STOPPED.txt
+
 # The gate doesn't carry on in a folder that has been moved away.
 mv staging elsewhere
 mkdir staging
