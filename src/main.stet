@@ -15,6 +15,11 @@ import ./watches { Watches }
 // Nothing is published but through `examine`, whose claims say when it may be.
 claim never uses public.Public.publish except [drafts.examine]
 
+// Reading a pipe could hang the gate. A Folder's own reads refuse one.
+claim before io.read(path, _) {
+  any io.stat(asked) returned found { asked == path and found is some(stat) and stat.kind is :file }
+}
+
 claim never uses files except [
   files.read,
   public.Public.open,
