@@ -14,7 +14,7 @@ pub spec fn lists(bytes: [u8], index: Index) -> Bool {
 pub fn Edition.load(path: Path) -> Edition {
   claim if succeeds { result.path == path }
 
-  bytes = io.read(path)
+  bytes = read_regular(path)
   Edition { path, index: Index(register.parse(bytes)), bytes }
 }
 
@@ -24,5 +24,11 @@ pub fn Edition.is_current(self) -> Bool {
     any io.read(path, _) returned bytes { path == @path and bytes == @bytes }
   }
 
-  (io.read(@path) == @bytes) catch _ { false }
+  (read_regular(@path) == @bytes) catch _ { false }
+}
+
+fn read_regular(path: Path) -> List<u8> {
+  stat = io.stat(path) else fail io.error(path, :missing)
+  if stat.kind is not :file { fail io.error(path, :not_file) }
+  io.read(path)
 }

@@ -78,7 +78,7 @@ grep -qx trap notes/unsearched.txt
 # A pipe in the register's place stops publishing, and only until the register is back.
 rm register.csv
 mkfifo register.csv
-wait_for grep -qs "isn't a regular file" notes/STOPPED.txt
+wait_for grep -qs "it's a pipe" notes/STOPPED.txt
 list
 wait_for test ! -e notes/STOPPED.txt
 
