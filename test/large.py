@@ -6,7 +6,7 @@ import subprocess
 import time
 from pathlib import Path
 
-FIGURES, PUBLIC_PAGES, DRAFTS, TABLE_ROWS = 1000, 5000, 300, 200_000
+FIGURES, PUBLIC_PAGES, DRAFTS, TABLE_ROWS, VIDEO_MB = 1000, 5000, 300, 200_000, 128
 FAR_OFF = "2999-01-01 10:00"
 rng = random.Random(1)
 
@@ -37,6 +37,11 @@ def wait_for(what, condition):
     print(f"{what}: {time.monotonic() - start:.1f} s")
 
 
+def peak_megabytes():
+    status = Path(f"/proc/{gate.pid}/status").read_text()
+    return int(status.split("VmHWM:")[1].split()[0]) // 1024
+
+
 def count(folder):
     return len(list(Path(folder).glob("*.html")))
 
@@ -57,6 +62,13 @@ try:
     list_figures(f"Visitors,9876543,visitor,{FAR_OFF}")
     wait_for("a warning", Path("notes/warnings/z/last.html.txt").exists)
     assert len(list(Path("notes/warnings").rglob("*.txt"))) == 1
+
+    # A video is read once, and not also decoded as if it were text.
+    Path("launch.mp4").write_bytes(rng.randbytes(1 << 20) * VIDEO_MB)
+    os.rename("launch.mp4", "public/launch.mp4")
+    wait_for("a video", Path("notes/unsearched.txt").exists)
+    assert peak_megabytes() < 1.5 * VIDEO_MB, peak_megabytes()
+    os.remove("public/launch.mp4")
 
     rows = "".join(f"2026,{rng.uniform(10, 60):.2f},{rng.uniform(10, 60):.2f}\n" for _ in range(TABLE_ROWS))
     write("staging/table.csv", rows + "9876543\n")
