@@ -6,7 +6,7 @@ import subprocess
 import time
 from pathlib import Path
 
-FIGURES, PUBLIC_PAGES, DRAFTS, TABLE_ROWS, VIDEO_MB = 1000, 5000, 300, 200_000, 128
+FIGURES, PUBLIC_PAGES, DRAFTS, TABLE_ROWS, BINARY_MB = 1000, 5000, 300, 200_000, 128
 FAR_OFF = "2999-01-01 10:00"
 rng = random.Random(1)
 
@@ -63,12 +63,15 @@ try:
     wait_for("a warning", Path("notes/warnings/z/last.html.txt").exists)
     assert len(list(Path("notes/warnings").rglob("*.txt"))) == 1
 
-    # A video is read once, and not also decoded as if it were text.
-    Path("launch.mp4").write_bytes(rng.randbytes(1 << 20) * VIDEO_MB)
-    os.rename("launch.mp4", "public/launch.mp4")
-    wait_for("a video", Path("notes/unsearched.txt").exists)
-    assert peak_megabytes() < 1.5 * VIDEO_MB, peak_megabytes()
-    os.remove("public/launch.mp4")
+    # A file that can't be searched is read once, and not also decoded, in either folder.
+    kinds = {"video.mp4": rng.randbytes(1 << 20), "blank.img": bytes(1 << 20), "a.pdf": b"%PDF-1.4" * (1 << 17)}
+    for name, megabyte in kinds.items():
+        for folder, note in [("staging", f"notes/held/{name}.txt"), ("public", "notes/unsearched.txt")]:
+            Path(name).write_bytes(megabyte * BINARY_MB)
+            os.rename(name, f"{folder}/{name}")
+            wait_for(f"{folder}/{name}", lambda: Path(note).exists() and name in Path(note).read_text())
+            assert peak_megabytes() < 1.5 * BINARY_MB, peak_megabytes()
+            os.remove(f"{folder}/{name}")
 
     rows = "".join(f"2026,{rng.uniform(10, 60):.2f},{rng.uniform(10, 60):.2f}\n" for _ in range(TABLE_ROWS))
     write("staging/table.csv", rows + "9876543\n")
