@@ -23,22 +23,36 @@ pub fn Page.new(name: Str, bytes: [u8]) -> Page {
   claim result.has_text(name)
   claim result.is_opaque or result.has_text(html.unescape(plain_text.decode(bytes)))
 
-  source = plain_text.decode(bytes)
-  is_binary = source.has('\0') or source.first_bytes(1024).contains("%PDF-")
-  var page = Page { is_opaque: is_binary or source.find_in(control_characters) is not none }
-  if not is_binary {
+  var page = Page {}
+  if readable_text(bytes) is some(source) {
     is_markup = source.trim_prefix("\u{feff}").trim_start().starts_with("<")
     if source.has('<') { page.add_html(source, max_layers) }
     if not is_markup { page.add_quoted(source, max_layers) }
 
     // The source has whatever a browser would drop, such as a repeated attribute.
     page.add(html.unescape(source), is_markup)
-    if page.passages.any(passage => has_encoded_data(passage.text)) { page.is_opaque = true }
+    page.is_opaque = source.find_in(control_characters) is not none
+      or page.passages.any(passage => has_encoded_data(passage.text))
+  } else {
+    page.is_opaque = true
   }
 
   page.add(name)
   page
 }
+
+// The start of a video is enough to show that it's binary, and decoding the rest would take
+// seconds.
+const head_bytes = 65_536
+
+fn readable_text(bytes: [u8]) -> Text? {
+  if bytes.size > head_bytes and is_binary(plain_text.decode(bytes[..head_bytes])) { return none }
+
+  source = plain_text.decode(bytes)
+  if is_binary(source) { none } else { source }
+}
+
+fn is_binary(text: Str) -> Bool { text.has('\0') or text.first_bytes(1024).contains("%PDF-") }
 
 spec fn Page.has_text(self, text: Str) -> Bool {
   any passage in @passages { passage.text == plain_text.simplify(text) }

@@ -65,6 +65,12 @@ test "text isn't opaque, whatever its encoding" {
   expect not Page("a", [0xff, 0xfe, '4', 0]).is_opaque
 }
 
+test "a long file is opaque just when it has a zero, wherever that is" {
+  filler = "é".repeat(40_000)
+  expect not Page("a", "x{filler}").is_opaque
+  expect Page("a", each("\0{filler}", "{filler}\0")).is_opaque
+}
+
 test "any file can be read" (name: Text, bytes: List<u8>) {
   expect not Page(name, bytes).passages.is_empty()
 }
