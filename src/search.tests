@@ -77,6 +77,11 @@ test "a figure is found in a news feed's copy of a page, and after a script's li
   expect found("4.7%", `{"text": "Visitors:\nfour point seven"}`) == "four point seven"
 }
 
+test "what only looks like a tag in CDATA doesn't hide the text after it" {
+  opening = each("<target,", "<a href='", "<style>", "<!--", "<script>")
+  expect found("4.7%", "<item><![CDATA[Visitors {opening} up about 5%]]></item>") == "5"
+}
+
 type Wrapper = feed | cdata | json_file | cautious_json | script | frame | chart_label
 
 fn escaped(text: Str) -> Text {
