@@ -96,12 +96,21 @@ fn Page.add_quoted(edit self, text: Str, layers: Int) {
 
 const quoting_marks = ascii_set(`<&%\`)
 
+// The tokenizer takes CDATA for a comment that ends at the first `>`. What's in it may be a page or
+// plain text, so it's also read as each of those.
+fn Page.add_html(edit self, source: Str, layers: Int) {
+  @add_tokens(source, layers)
+  if source.contains("<![CDATA[") {
+    @add_tokens(source.replace("<![CDATA[", "").replace("]]>", ""), layers)
+    for part in source.split_text("<![CDATA[").list()[1..] { @add(part.cut_text("]]>").0) }
+  }
+}
+
 // The visible text is added by itself. It's then added with the tags, descriptions, comments and
 // scripts in their places, since a word in one may be near a number in another.
-fn Page.add_html(edit self, source: Str, layers: Int) {
+fn Page.add_tokens(edit self, source: Str, layers: Int) {
   var visible = Visible {}, in_place = "", hidden = List<Text>(), open_tag = ""
-  opened = without_cdata_marks(source)
-  for token in html.tokenizer(opened) {
+  for token in html.tokenizer(source) {
     match token {
       :start(tag) => {
         for (name, value) in tag.attributes {
@@ -137,12 +146,6 @@ fn Page.add_html(edit self, source: Str, layers: Int) {
 
   @add_quoted(visible.joined, layers)
   for text in hidden { @add_quoted(text, layers) }
-}
-
-// The tokenizer would take a feed's CDATA for a comment that ends at its first tag.
-fn without_cdata_marks(source: Str) -> Text {
-  if not source.contains("<![CDATA[") { return source }
-  source.replace("<![CDATA[", "").replace("]]>", "")
 }
 
 fn is_same_text(a: Str, b: Str) -> Bool {

@@ -79,7 +79,7 @@ try:
 
     # Each of these would take hours if any step were quadratic.
     shapes = ["1", "111 ", "1.", "1,", "one ", "one point ", "<b>", "&", "%25", "<!--", "visitor 3 ",
-              "&amp;lt;", "\\", "<i title='&lt;/b>'>", "<!--</b>-->"]
+              "&amp;lt;", "\\", "<i title='&lt;/b>'>", "<!--</b>-->", "<![CDATA[</b>"]
     for n, shape in enumerate(shapes):
         write(f"staging/odd/{chr(ord('a') + n)}.html", shape * (500_000 // len(shape)))
     wait_for("odd pages", lambda: count("public/odd") == len(shapes))
