@@ -5,6 +5,24 @@
   so "$1 billion" and "one billion" are published for a figure that's listed in millions as 1,234.5.
   "$1,000,000,000" is held, but only because its start also reads as 1,000. Listing the figure with
   its unit, as `$1,234.5 million`, holds them all.
+- **Should a register's trailing zeros mean that it's rounded?** They're taken as exact, so
+  "1,234,567" is published for a figure that's listed as 1,235,000. `1.235 million` holds it.
+- **Should a value with no `%` be tried as a percentage?** It isn't, so "4.73%" is published for a
+  figure that's listed as 0.0473. Listing it as `4.73%` holds both.
+- **Should unlabeled base64 make a file wait?** It doesn't, so a notebook's picture is published
+  unsearched. Waiting for every long run of such text would also hold pages that have keys or tokens.
+- **Should one digit count in any XML attribute?** It only does in a description, so SDMX's
+  `OBS_VALUE="5"` is published for 5%. Counting them all would hold pages for `colspan=5`.
+- **Should these count as one number?** They don't, so only their parts can match. Reading the first
+  two as one would also join the cells of ordinary tables.
+  - The end of a decimal and what follows it, as in "2026.982,938" or "2026·982,938".
+  - Parts in two cells or on two lines, as in `<td>4</td><td>.73</td>` or `1,234,<br>567`.
+  - "4 ½", and fractions other than a half, as in "a quarter of a million".
+- **May the log name a page whose name has a figure in it?** It does, as in `held cpi-4.73.html`.
+- **Should the gate take back a note's permissions?** A note that someone has made readable to all
+  stays so when it's rewritten.
+- **Should public pages be read again now and then?** They aren't, so an edit that the kernel doesn't
+  report, and that keeps the page's size and time, gets no warning until the register changes.
 
 ## Rules that must always hold
 1. No page goes public before the latest release time of all the figures in it.
@@ -31,11 +49,15 @@
 - A number that can be read in several ways matches if any reading does. So "5,120" also counts as 5.
 - One digit inside a tag, as in `colspan=5`, isn't a match, unless rule 8 makes it one, as it does
   `href="1m-visitors.html"` for 982,938. One in a description such as `alt` is.
+- A word in a tag, a comment or a script is near a number beside it in the page, and the other way
+  round. A word that has a number in it, such as M2, isn't near if it's in a class or a link.
+- A page that's quoted in another file is searched as a page, down to two layers of quoting.
 - A text file waits as a picture does if it has control characters, a base64 data URL, or a part
   that's labeled as base64 or quoted-printable, as in a saved mail.
 - A note shows one match for each figure, the one that shares most digits with it.
 - A draft is checked once it has been unchanged for a second and nobody has it open for writing. If
-  it's another user's and the gate isn't root, a writer who began before the gate started isn't seen.
+  it's another user's and the gate isn't root, a writer who began before the gate started isn't seen,
+  and one whose file is renamed isn't seen until it writes again.
 - Names that begin with `.` or `~$`, look like `#name#`, or end in `~`, `.tmp`, `.part`, `.filepart`
   or `.crdownload` aren't drafts, and nor is anything in a folder with such a name.
 - Links, pipes and devices are never followed or published. They get a note.
@@ -52,11 +74,12 @@
   share one note.
 - A note that can't be saved is logged, and tried again in each round. That happens if a page `a` and
   a page in a folder `a.txt` both need one.
+- A register that's a pipe or a device counts as unreadable.
 - While the register is unreadable, notes and warnings stay as they were.
 - A page that can't be read or written is tried again within 20 seconds. A change that the kernel
-  doesn't report, as on a network disk, is noticed within 10.
-- Only the gate's user and group can read notes. The log has the names of pages and figures, and no
-  values or excerpts.
+  doesn't report, as on a network disk, is noticed within 10 if it alters the file's size or time.
+- Notes are made so that only the gate's user and group can read them. The log has the names of
+  pages and figures, and no values or excerpts.
 - The gate removes any file in held/ or warnings/ that isn't a current note.
 - Only one gate may publish to a public folder.
 - A local release time that a change of Fiji's clocks makes ambiguous means the later moment.

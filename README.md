@@ -37,7 +37,7 @@ In:       Fiji welcomed 1,2 million visitors.
 
 The gate logs to standard error, and can be killed and started again at any moment. It exits with 2
 if it can't start, and with 1 if one of its folders is moved or can no longer be watched. It trusts
-the machine's clock.
+the machine's clock, and needs the memory to read its largest file whole.
 
 ## The register
 It's a CSV file, which a spreadsheet can save. Other columns are ignored.
@@ -55,9 +55,9 @@ missing, or any row has a mistake, nothing is published until the register is me
 ## What counts as a match
 1,234,567 is also found as `1.234.567`, `1 234 567`, `12,34,567`, `1,235,000`, `1.2m`, `1.23E+06`,
 `one point two million`, and the `1,235` of a table in thousands. It's found in other scripts' digits,
-across tags, and in comments, attributes, scripts and the file's name. A rounding may carry into the
-next unit, so 982,938 is found as `1 million`, and `$1 billion` as `$987.6 million`. Each of those
-shares one digit.
+across tags, in comments, attributes, scripts and the file's name, and in a page that's quoted in a
+feed or a JSON file. A rounding may carry into the next unit, so 982,938 is found as `1 million`, and
+`$1 billion` as `$987.6 million`. Each of those shares one digit.
 
 The fewer digits a number shares with a figure, the more it needs one of the figure's words:
 
@@ -73,6 +73,7 @@ digits. So they're found for a figure that's listed in thousands, as 982.9.
 
 Pictures, PDFs and other binary files can't be searched, so they wait for every figure in the
 register. The gate can't see a figure that has to be worked out, as from "twice last year's".
+NOTES.md's open questions list the other ways to write one that are known to get past.
 
 ## The notes folder
 | Path | What it says |
@@ -87,9 +88,9 @@ register. The gate can't see a figure that has to be worked out, as from "twice 
 - **Reading numbers.** A page's name and source are among the texts that are searched, unless the
   file is found to be unsearchable. In each text, a number of up to eighteen digits is read at its
   value, whether it's plain or in groups of three with `,`, `.`, `'`, `_` or a space, and with a
-  decimal point or comma. That leaves out one that a further dot joins to more digits, as in 4.7.2027.
-  Decoding the text, tags, other scripts' digits, other groupings, scales such as `m`, and numbers in
-  words are only tested.
+  decimal point or comma. That leaves out one that a further dot joins to more digits, as in 4.7.2027
+  or 2026.982,938. Decoding the text, tags, quoted pages, other scripts' digits, other groupings,
+  scales such as `m`, numbers in words, and telling which files are unsearchable are only tested.
 - **Matching.** Of the numbers that are read, the search finds every figure that the table above
   calls a match, and no other. That includes each rounding and each carry. Whether a word is on the
   page or within 100 bytes, and whether a number is in a tag, are only tested.
