@@ -42,6 +42,18 @@ test "a public page that rounds a new figure up to the next unit gets a warning"
   })
 }
 
+test "a public page gets a warning when its figure is listed already rounded" {
+  with_machine(() => {
+    write_file("register.csv", register_of([cpi]))
+    write_file("public/a.html", "There were 1,234,567.")
+    _gate = start_gate()
+    write_file("register.csv", register_of(["Arrivals,\"1,235,000\",visitor,2031-04-22 10:00"]))
+    wait(3s)
+    expect read_file("notes/warnings/a.html.txt") is some(note)
+      and note.contains("Found as: 1,234,567")
+  })
+}
+
 test "a page that's taken down after a warning is held, and not put back" {
   with_machine(() => {
     for folder in ["staging", "public"] { write_file("{folder}/a", "inflation 4.7") }

@@ -490,3 +490,28 @@ test "whatever else is in a page, a figure at its end is found" (before: Text) {
   source = "{before.replace("\0", "").replace("%PDF-", "")} 1,234,567"
   expect found("1,234,567", source) is not none
 }
+
+test "a figure that's listed with zeros may have been rounded" {
+  (value, word, paragraph, written) = each(
+    ("1,235,000", "visitor", "There were 1,234,567.", "1,234,567"),
+    ("1,235,000", "visitor", "There were 1,235,000.", "1,235,000"),
+    ("86,000", "visitor", "85,712 visitors", "85,712"),
+    ("86,000", "visitor", "86.4 thousand visitors", "86.4 thousand"),
+    ("86,000", "visitor", "86,000 cars", "86,000"),
+    ("5,000", "permit", "4980 permits", "4980"),
+    ("$210 million", "export", "Exports were $207.3 million", "207.3 million"),
+  )
+  expect found_in(paragraph, value, word) == written
+}
+
+test "its zeros don't match what rounds otherwise, or stand in for a word" {
+  (value, word, paragraph) = each(
+    ("1,235,000", "visitor", "There were 1,236,400."),
+    ("86,000", "visitor", "85,499 visitors"),
+    ("86,000", "visitor", "85,712 cars"),
+    ("5,000", "permit", "5400 permits"),
+    ("86,000.0", "visitor", "85,712 visitors"),
+    ("1.20 million", "visitor", "1,234,567 visitors"),
+  )
+  expect found_in(paragraph, value, word) is none
+}
