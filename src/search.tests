@@ -515,3 +515,52 @@ test "its zeros don't match what rounds otherwise, or stand in for a word" {
   )
   expect found_in(paragraph, value, word) is none
 }
+
+type Dropping = Int where 0 <= it <= 4
+
+// A register may have any of these for a round number, as it can't spell one out.
+fn listings(value: Int) -> List<Text> {
+  spellings(value).filter(listed => listed.bytes[0].is_digit() and not listed.contains("e6"))
+}
+
+test "the exact figure is held, however the register rounds it to two digits or more" (
+  tail: Tail,
+  last: Tail,
+  dropped: Dropping,
+  zeros: Zeros,
+) {
+  unit = 10.pow(zeros + dropped)
+  for lead in leads {
+    exact = (lead * 10_000 + tail * 100 + last) * 10.pow(zeros)
+    page = Page("a", "<h1>Visitors</h1>{"x ".repeat(100)}<p>{exact.with_commas()}</p>")
+    for rounded in [exact / unit * unit, (exact + unit / 2) / unit * unit] {
+      for listed in listings(rounded) {
+        expect index_of(["a,\"{listed}\",visitor"]).matches(page).size == 1
+      }
+    }
+  }
+}
+
+type Thousands = Int where 10 <= it <= 99_999
+
+// A value with decimals is only exact, and one in thousands has no zeros left to drop.
+test "a value with zeros matches just what it does as exact, and what it does as rounded" (
+  thousands: Thousands,
+) {
+  if thousands >= 100 and thousands % 10 == 0 { return }  // That's rounded further.
+
+  index = index_of([
+    "zeros,{thousands}000,visitor",
+    "exact,{thousands}000.0,visitor",
+    "rounded,{thousands} thousand,visitor",
+  ])
+  for offset in [-5000, -501, -500, -50, -1, 0, 1, 400, 999, 1000, 5000] {
+    number = thousands * 1000 + offset
+    for written in ["{number}", in_units(number, 3), "{in_units(number, 6)} million"] {
+      for noun in ["visitors", "cars"] {
+        names = index.matches(Page("a", "{written} {noun}")).map(one => one.figure.name)
+        expect names.has("zeros") == (names.has("exact") or names.has("rounded"))
+      }
+    }
+  }
+}
