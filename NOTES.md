@@ -5,8 +5,6 @@
   so "$1 billion" and "one billion" are published for a figure that's listed in millions as 1,234.5.
   "$1,000,000,000" is held, but only because its start also reads as 1,000. Listing the figure with
   its unit, as `$1,234.5 million`, holds them all.
-- **Should a register's trailing zeros mean that it's rounded?** They're taken as exact, so
-  "1,234,567" is published for a figure that's listed as 1,235,000. `1.235 million` holds it.
 - **Should a value with no `%` be tried as a percentage?** It isn't, so "4.73%" is published for a
   figure that's listed as 0.0473. Listing it as `4.73%` holds both.
 - **Should unlabeled base64 make a file wait?** It doesn't, so a notebook's picture is published
@@ -39,6 +37,8 @@
    figure that's listed with no words never needs any.
 10. A file that can't be searched waits until every figure in the register is out.
 11. A warning never takes a page down. The gate removes nothing from the public folder.
+12. A page that has the exact figure is held, also when the register lists it rounded to two digits
+    or more, with zeros or with a scale word. The need for a word in README.md's table still applies.
 
 ## Other rules
 - A number matches if it's the figure rounded to the nearest or cut off, or if it's more precise and

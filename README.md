@@ -59,6 +59,10 @@ across tags, in comments, attributes, scripts and the file's name, and in a page
 feed or a JSON file. A rounding may carry into the next unit, so 982,938 is found as `1 million`, and
 `$1 billion` as `$987.6 million`. Each of those shares one digit.
 
+A value that has no decimals and ends in zeros may have been rounded. So it's also tried as rounded
+at its last digit that isn't zero, keeping at least two digits. 86,000 also matches all that
+`86 thousand` does, such as 85,712, and 5,000 all that `5.0 thousand` does.
+
 The fewer digits a number shares with a figure, the more it needs one of the figure's words:
 
 | Shared digits | In the register's unit | In thousands, millions or billions, or as a fraction |

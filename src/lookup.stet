@@ -55,22 +55,33 @@ spec fn adds(was: Entries, now: Entries, position: Int, is_new: fn(Sighting) -> 
   }
 }
 
-// A table often gives its unit only in a heading, such as "$000", and a data file has 0.047 for
-// 4.7%.
+// 1,235,000 may be exact, or it may be 1,234,567 rounded.
 pub fn add_entries(edit entries: Entries, position: Size, value: Value) {
   claim adds(old entries, entries, position, sighting => sighting.is_of(value))
+
+  add_units(edit entries, position, value, value.number)
+  if value.has_decimals { return }
+
+  rounded = value.number.trimmed()
+  if rounded != value.number { add_units(edit entries, position, value, rounded) }
+}
+
+// A table often gives its unit only in a heading, such as "$000", and a data file has 0.047 for
+// 4.7%.
+fn add_units(edit entries: Entries, position: Size, value: Value, listed: Number) {
+  claim adds(old entries, entries, position, sighting => sighting.is_in_any_unit(value, listed))
 
   powers: [Int] = if value.is_percentage { [0, -2] } else { [0, -9, -6, -3, 3, 6, 9] }
   prove every power: Int { powers.has(power) == matching.is_unit(value, power) }
   for done, power in powers {
     invariant adds(old entries, entries, position, sighting => any scaled: Number {
-      shift = scaled.exponent - value.number.exponent
-      scaled.digits == value.number.digits
+      shift = scaled.exponent - listed.exponent
+      scaled.digits == listed.digits
         and powers[..done].has(shift)
         and sighting.is_rounding_of(scaled, shift == 0)
     })
 
-    add_roundings(edit entries, position, value.number.scaled(power), power == 0)
+    add_roundings(edit entries, position, listed.scaled(power), power == 0)
   }
 }
 

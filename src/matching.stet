@@ -17,12 +17,19 @@ pub spec fn gives_away(written: Number, around: Surroundings, value: Value) -> B
   }
 }
 
+// A value with no decimals is also tried as rounded, so 86,000 counts as 86 thousand too.
 pub spec fn Sighting.is_of(self, value: Value) -> Bool {
+  @is_in_any_unit(value, value.number)
+    or (not value.has_decimals and any rounded: Number {
+      value.number.trims_to(rounded) and @is_in_any_unit(value, rounded)
+    })
+}
+
+// `listed` is the value's number, with or without its zeros.
+pub spec fn Sighting.is_in_any_unit(self, value: Value, listed: Number) -> Bool {
   any scaled: Number {
-    power = scaled.exponent - value.number.exponent
-    scaled.digits == value.number.digits
-      and is_unit(value, power)
-      and @is_rounding_of(scaled, power == 0)
+    power = scaled.exponent - listed.exponent
+    scaled.digits == listed.digits and is_unit(value, power) and @is_rounding_of(scaled, power == 0)
   }
 }
 

@@ -39,6 +39,20 @@ pub fn Number.with_zero_as_scale(self) -> Number? {
   Number { digits: @digits / 10, exponent: @exponent + 1 }
 }
 
+// Drops the last zeros, but keeps two digits. So 86,000 is 86 thousand, and 5,000 is 5.0 thousand.
+pub fn Number.trimmed(self) -> Number {
+  claim every short: Number { @trims_to(short) == (short == result) }
+
+  var number = self
+  while number.digits >= 100 and number.digits % 10 == 0 {
+    invariant every short: Number { @trims_to(short) == number.trims_to(short) }
+
+    number = Number { digits: number.digits / 10, exponent: number.exponent + 1 }
+  }
+
+  number
+}
+
 // Leading zeros don't count, but zero itself has one digit.
 pub fn Number.significant_digits(self) -> Int {
   claim 1 <= result <= 19
@@ -105,6 +119,13 @@ spec fn Number.unit_of(self, short: Number) -> Int { 10.power(short.exponent - @
 // Whether `short` is this number with nothing but zeros dropped, if anything.
 pub spec fn Number.is_exactly(self, short: Number) -> Bool {
   @exponent <= short.exponent and short.digits * @unit_of(short) == @digits
+}
+
+// Whether `short` is this number with all the zeros dropped that can be, while it keeps two digits.
+pub spec fn Number.trims_to(self, short: Number) -> Bool {
+  @is_exactly(short)
+    and (short.digits >= 10 or short == self)
+    and (short.digits < 100 or short.digits % 10 != 0)
 }
 
 // Whether `short` is this number cut off or rounded to the nearest, and no more coarsely than

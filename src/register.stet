@@ -16,7 +16,12 @@ pub data Figure {
   release: Moment,
 }
 
-pub data Value { as_listed: Text, number: Number, is_percentage: Bool }
+pub data Value {
+  as_listed: Text,
+  number: Number,
+  has_decimals: Bool,  // If it has none, its last zeros may only be there because it was rounded.
+  is_percentage: Bool,
+}
 
 // It quotes no cell, since it goes to the log.
 pub data Unreadable { line: Int, problem: Problem }
@@ -131,7 +136,12 @@ fn parse_value(cell: Str) -> Value? {
   number = try parse_number(text[..end])
   unit = text[end..].trim()
   power = if unit is "" | "%" { 0 } else { try scale_of(unit) }
-  Value { as_listed: cell.trim(), number: number.scaled(power), is_percentage: unit == "%" }
+  Value {
+    as_listed: cell.trim(),
+    number: number.scaled(power),
+    has_decimals: text[..end].has('.'),
+    is_percentage: unit == "%",
+  }
 }
 
 // Commas may only group thousands, so that 4,7 isn't taken for 47.

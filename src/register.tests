@@ -10,6 +10,7 @@ test "a row gives a figure" {
   expect figure.value == Value {
     as_listed: "-4.70%",
     number: Number { digits: 470, exponent: -2 },
+    has_decimals: true,
     is_percentage: true,
   }
 
