@@ -564,3 +564,14 @@ test "a value with zeros matches just what it does as exact, and what it does as
     }
   }
 }
+
+test "a rate that's listed as a fraction is found as a percentage" {
+  expect found_in("Inflation was 4.73%", "0.0473", "inflation") == "4.73"
+  expect found_in("Inflation was 4.7 per cent", "0.0473", "inflation") == "4.7"
+}
+
+test "that's another unit, so it needs a word and two digits" {
+  expect found_in("Rainfall rose 4.73%", "0.0473", "inflation") is none
+  expect found_in("Inflation was 5%", "0.0473", "inflation") is none
+  expect found_in("GDP covers 40 industries", "-0.4", "GDP") is none
+}
