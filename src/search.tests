@@ -575,3 +575,42 @@ test "that's another unit, so it needs a word and two digits" {
   expect found_in("Inflation was 5%", "0.0473", "inflation") is none
   expect found_in("GDP covers 40 industries", "-0.4", "GDP") is none
 }
+
+type BasisPoints = Int where 100 <= it <= 9_999
+
+fn hundredths(n: Int) -> Text { "{n / 100}.{(n % 100).zero_pad(2)}" }
+
+test "a rate is found in either form and rounded to two digits, whichever form is listed" (
+  rate: BasisPoints,
+) {
+  forms = ["{hundredths(rate)}%", "0.{rate.zero_pad(4)}"]
+  listed = "{each("", "-", "+")}{forms[each(0, 1)]}"
+  unit = 10.pow("{rate}".size - 2)
+  for rounded in [rate, rate / unit * unit, (rate + unit / 2) / unit * unit] {
+    for written in [
+      "{in_units(rounded, 2)}%",
+      "{rounded / 10_000}.{(rounded % 10_000).zero_pad(4)}",
+    ] {
+      // One digit is no match in another unit.
+      if written.size == 2 { continue }
+
+      expect found(listed, "Tourism {"x ".repeat(100)} {written}") is not none
+    }
+  }
+}
+
+test "only a value below 1, with no % and no scale, is found at a hundred times its size" {
+  (listed, written, is_found) = each(
+    ("0.9999", "99.99", true),
+    ("$0.47", "47", true),
+    ("0.000473", "0.0473", true),
+    ("0.047", "4.73", true),
+    ("1.000", "100.0", false),
+    ("1.0473", "104.73", false),
+    ("0.473%", "47.3", false),
+    ("0.000473 thousand", "47.3", false),
+    ("0.473 million", "47.3 million", false),
+  )
+  expect (found(listed, "Tourism: {written}") is not none) == is_found
+  expect found(listed, "Rainfall: {written}") is none
+}
