@@ -5,8 +5,6 @@
   so "$1 billion" and "one billion" are published for a figure that's listed in millions as 1,234.5.
   "$1,000,000,000" is held, but only because its start also reads as 1,000. Listing the figure with
   its unit, as `$1,234.5 million`, holds them all.
-- **Should a value with no `%` be tried as a percentage?** It isn't, so "4.73%" is published for a
-  figure that's listed as 0.0473. Listing it as `4.73%` holds both.
 - **Should unlabeled base64 make a file wait?** It doesn't, so a notebook's picture is published
   unsearched. Waiting for every long run of such text would also hold pages that have keys or tokens.
 - **Should one digit count in any XML attribute?** It only does in a description, so SDMX's

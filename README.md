@@ -63,9 +63,12 @@ A value that has no decimals and ends in zeros may have been rounded. So it's al
 at its last digit that isn't zero, keeping at least two digits. 86,000 also matches all that
 `86 thousand` does, such as 85,712, and 5,000 all that `5.0 thousand` does.
 
+A percentage is also tried as a fraction, so 4.73% is found as 0.0473. The other way round, a value
+below 1 that has no `%` and no scale is also tried at a hundred times its size. Each is another unit.
+
 The fewer digits a number shares with a figure, the more it needs one of the figure's words:
 
-| Shared digits | In the register's unit | In thousands, millions or billions, or as a fraction |
+| Shared digits | In the register's unit | In another unit: thousands, millions, billions, a fraction or a percentage |
 |-|-|-|
 | 5 or more | needs no word | needs no word |
 | 4 | needs no word | a word on the page |

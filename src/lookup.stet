@@ -66,12 +66,17 @@ pub fn add_entries(edit entries: Entries, position: Size, value: Value) {
   if rounded != value.number { add_units(edit entries, position, value, rounded) }
 }
 
-// A table often gives its unit only in a heading, such as "$000", and a data file has 0.047 for
-// 4.7%.
+// A table often gives its unit only in a heading, such as "$000", and a data file or the register
+// may have 0.047 for 4.7%.
 fn add_units(edit entries: Entries, position: Size, value: Value, listed: Number) {
   claim adds(old entries, entries, position, sighting => sighting.is_in_any_unit(value, listed))
 
-  powers: [Int] = if value.is_percentage { [0, -2] } else { [0, -9, -6, -3, 3, 6, 9] }
+  powers: [Int] = match value.suffix {
+    :percent => [0, -2]
+    :bare if value.number.is_fraction() => [0, 2, -9, -6, -3, 3, 6, 9]
+    else => [0, -9, -6, -3, 3, 6, 9]
+  }
+
   prove every power: Int { powers.has(power) == matching.is_unit(value, power) }
   for done, power in powers {
     invariant adds(old entries, entries, position, sighting => any scaled: Number {

@@ -33,9 +33,14 @@ pub spec fn Sighting.is_in_any_unit(self, value: Value, listed: Number) -> Bool 
   }
 }
 
-// The register's unit, a fraction for a percentage, or else thousands, millions or billions.
+// The register's unit, a fraction for a percentage, or else thousands, millions or billions. A bare
+// fraction may also be a percentage.
 pub spec fn is_unit(value: Value, power: Int) -> Bool {
-  if value.is_percentage { power == 0 or power == -2 } else { power % 3 == 0 and -9 <= power <= 9 }
+  if value.suffix is :percent { return power == 0 or power == -2 }
+
+  number = value.number
+  is_fraction = number.exponent < 0 and number.digits < 10.power(-number.exponent)
+  (power % 3 == 0 and -9 <= power <= 9) or (power == 2 and value.suffix is :bare and is_fraction)
 }
 
 pub spec fn Sighting.is_rounding_of(self, value: Number, is_own_unit: Bool) -> Bool {

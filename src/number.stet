@@ -69,6 +69,13 @@ pub fn Number.significant_digits(self) -> Int {
   count
 }
 
+// Whether it has decimals and is below 1.
+pub fn Number.is_fraction(self) -> Bool {
+  claim result == (@exponent < 0 and @digits < 10.power(-@exponent))
+
+  @exponent <= -@significant_digits()
+}
+
 type Places = Int where 0 <= it <= 18
 
 table power_of_ten(places: Places) -> Digits {

@@ -20,8 +20,10 @@ pub data Value {
   as_listed: Text,
   number: Number,
   has_decimals: Bool,  // If it has none, its last zeros may only be there because it was rounded.
-  is_percentage: Bool,
+  suffix: Suffix,
 }
+
+pub type Suffix = bare | percent | scale
 
 // It quotes no cell, since it goes to the log.
 pub data Unreadable { line: Int, problem: Problem }
@@ -135,12 +137,17 @@ fn parse_value(cell: Str) -> Value? {
   end = text.skip(0, ascii_set("0123456789,."))
   number = try parse_number(text[..end])
   unit = text[end..].trim()
-  power = if unit is "" | "%" { 0 } else { try scale_of(unit) }
+  (suffix, power) = match unit {
+    "" => (Suffix.bare, 0)
+    "%" => (Suffix.percent, 0)
+    else => (Suffix.scale, try scale_of(unit))
+  }
+
   Value {
     as_listed: cell.trim(),
     number: number.scaled(power),
     has_decimals: text[..end].has('.'),
-    is_percentage: unit == "%",
+    suffix,
   }
 }
 

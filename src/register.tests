@@ -11,7 +11,7 @@ test "a row gives a figure" {
     as_listed: "-4.70%",
     number: Number { digits: 470, exponent: -2 },
     has_decimals: true,
-    is_percentage: true,
+    suffix: :percent,
   }
 
   expect "{figure.release}" == "2027-03-14T22:00:00.000Z"
