@@ -614,3 +614,11 @@ test "only a value below 1, with no % and no scale, is found at a hundred times 
   expect (found(listed, "Tourism: {written}") is not none) == is_found
   expect found(listed, "Rainfall: {written}") is none
 }
+
+test "a whole number is found in a data file's value, and not in its other attributes" {
+  index = index_of(["a,5.0%,inflation"])
+  data_file = `<Series INDICATOR="inflation"><Obs TIME_PERIOD="2031-03" OBS_VALUE="5"/></Series>`
+  expect index.matches(Page("a.xml", data_file)).size == 1
+  expect index.matches(Page("a.xml", data_file.replace("OBS_VALUE", "DECIMALS"))).is_empty()
+  expect index.matches(Page("a.html", "<td colspan=5>Inflation</td>")).is_empty()
+}
