@@ -181,15 +181,16 @@ test "a word is nearby across the edge of a tag or a comment" {
   expect found("4.7%", source) == "5"
 }
 
-table Spot    | before: Str   | after: Str  | is_content: Bool {
-  paragraph   | "<p>"         | "</p>"      | true
-  comment     | "<!-- "       | " -->"      | true
-  script      | "<script>"    | "</script>" | true
-  description | "<img alt='"  | "'>"        | true
-  data_value  | "<i data-a='" | "'></i>"    | true
-  class       | "<i class='"  | "'></i>"    | false
-  link        | "<a href='/"  | "'></a>"    | false
-  tag_name    | "<x-"         | "/>"        | false
+table Spot    | before: Str    | after: Str  | is_content: Bool {
+  paragraph   | "<p>"          | "</p>"      | true
+  comment     | "<!-- "        | " -->"      | true
+  script      | "<script>"     | "</script>" | true
+  description | "<img alt='"   | "'>"        | true
+  data_value  | "<i data-a='"  | "'></i>"    | true
+  observation | "<o A_VALUE='" | "'/>"       | true
+  class       | "<i class='"   | "'></i>"    | false
+  link        | "<a href='/"   | "'></a>"    | false
+  tag_name    | "<x-"          | "/>"        | false
 }
 
 test "one digit counts just when it's in the content and a word is near, wherever each is" {
@@ -621,4 +622,26 @@ test "a whole number is found in a data file's value, and not in its other attri
   expect index.matches(Page("a.xml", data_file)).size == 1
   expect index.matches(Page("a.xml", data_file.replace("OBS_VALUE", "DECIMALS"))).is_empty()
   expect index.matches(Page("a.html", "<td colspan=5>Inflation</td>")).is_empty()
+}
+
+test "an attribute counts as `value` does just when its name ends in that" {
+  (name, ends_in_value) = each(
+    ("OBS_VALUE", true),
+    ("ObsValue", true),
+    ("obs-value", true),
+    ("sdmx:VALUE", true),
+    ("VALUE_TYPE", false),
+    ("values", false),
+  )
+  (listed, content) =
+    each(("5.0%", "5"), ("4.7%", "about five"), ("1,234,567", escaped("<p>1,2<b>34,5</b>67</p>")))
+  between = each("", "<p>{"x ".repeat(60)}</p>")
+  source = "<visitors>{between}<obs NAME=\"{content}\"/>"
+  like = if ends_in_value { "value" } else { "class" }
+  expect found(listed, source.replace("NAME", name)) == found(listed, source.replace("NAME", like))
+}
+
+test "such an attribute's digits don't push a word away from a number" {
+  tag = "<obs OBS_VALUE=\"{"8".repeat(each(1, 200))}\"/>"
+  expect found("4.7%", "<img alt='Visitors'>{tag}{":".repeat(75)}5") == "5"
 }
