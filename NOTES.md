@@ -7,8 +7,6 @@
   its unit, as `$1,234.5 million`, holds them all.
 - **Should unlabeled base64 make a file wait?** It doesn't, so a notebook's picture is published
   unsearched. Waiting for every long run of such text would also hold pages that have keys or tokens.
-- **Should one digit count in any XML attribute?** It only does in a description, so SDMX's
-  `OBS_VALUE="5"` is published for 5%. Counting them all would hold pages for `colspan=5`.
 - **Should these count as one number?** They don't, so only their parts can match. Reading the first
   two as one would also join the cells of ordinary tables.
   - The end of a decimal and what follows it, as in "2026.982,938" or "2026·982,938".
@@ -46,7 +44,8 @@
   number below 1 is rounded one place further, as 0.6 is to 1 and 0.04 to 0.0.
 - A number that can be read in several ways matches if any reading does. So "5,120" also counts as 5.
 - One digit inside a tag, as in `colspan=5`, isn't a match, unless rule 8 makes it one, as it does
-  `href="1m-visitors.html"` for 982,938. One in a description such as `alt` is.
+  `href="1m-visitors.html"` for 982,938. One in a description such as `alt` is, and so is one in any
+  attribute whose name ends in `value`, in capitals or not, such as SDMX's `OBS_VALUE`.
 - A word in a tag, a comment or a script is near a number beside it in the page, and the other way
   round. A word that has a number in it, such as M2, isn't near if it's in a class or a link.
 - A page that's quoted in another file is searched as a page, down to two layers of quoting.

@@ -109,7 +109,7 @@ fn Page.add_html(edit self, source: Str, layers: Int) {
 // The visible text is added by itself. It's then added with the tags, descriptions, comments and
 // scripts in their places, since a word in one may be near a number in another.
 fn Page.add_tokens(edit self, source: Str, layers: Int) {
-  var visible = Visible {}, in_place = "", hidden = List<Text>(), open_tag = ""
+  var visible = Visible {}, in_place = InPlace {}, hidden = List<Text>(), open_tag = ""
   for token in html.tokenizer(source) {
     match token {
       :start(tag) => {
@@ -117,12 +117,12 @@ fn Page.add_tokens(edit self, source: Str, layers: Int) {
           if holds_content(name) { hidden.push(value) }
         }
 
-        add_tag(edit in_place, tag.name, tag.attributes)
+        in_place.add_tag(tag.name, tag.attributes)
         visible.pass_tag(tag.name)
         open_tag = copy tag.name
       }
       :end(name) => {
-        add_tag(edit in_place, name, [])
+        in_place.add_tag(name, [])
         visible.pass_tag(name)
         open_tag.clear()
       }
@@ -142,7 +142,8 @@ fn Page.add_tokens(edit self, source: Str, layers: Int) {
   @add(visible.joined)
   if visible.digits_apart.size != visible.joined.size { @add(visible.digits_apart) }
   if not is_same_text(visible.apart, visible.joined) { @add(visible.apart) }
-  @add(in_place)
+  @add(in_place.whole)
+  if in_place.without_values is some(text) { @add(text) }
 
   @add_quoted(visible.joined, layers)
   for text in hidden { @add_quoted(text, layers) }
@@ -186,17 +187,32 @@ fn Visible.add(edit self, text: Str) {
 
 fn is_digit(char: Char?) -> Bool { unicode.digit_value(char else return false) is not none }
 
-// Only a description keeps its numbers, since those in the rest of a tag are mostly layout.
-fn add_tag(edit text: Text, name: Str, attributes: [(Text, Text)]) {
+// The digits of a data file's values may push a word away from a number. So a page that has such
+// values is also kept without their numbers.
+type InPlace { whole: Text = "", without_values: Text? = none }
+
+fn InPlace.add(edit self, text: Str) {
+  @whole.add(text)
+  if edit @without_values is some(shorter) { shorter.add(text) }
+}
+
+fn InPlace.add_tag(edit self, name: Str, attributes: [(Text, Text)]) {
+  has_value = attributes.any(((key, _)) => holds_content(key) and not is_description(key))
+  if has_value and @without_values is none { @without_values = @whole }
+
+  write_tag(edit @whole, name, attributes, holds_content)
+  if edit @without_values is some(shorter) {
+    write_tag(edit shorter, name, attributes, is_description)
+  }
+}
+
+// Only some attributes keep their numbers, since those in the rest of a tag are mostly layout.
+fn write_tag(edit text: Text, name: Str, attributes: [(Text, Text)], keeps: fn(Str) -> Bool) {
   text.push('<')
   add_without_numbers(edit text, name)
   for (attribute, value) in attributes {
     add_without_numbers(edit text, attribute)
-    if holds_content(attribute) {
-      text.add("\"{value}\"")
-    } else {
-      add_without_numbers(edit text, value)
-    }
+    if keeps(attribute) { text.add("\"{value}\"") } else { add_without_numbers(edit text, value) }
   }
 
   text.push('>')
@@ -212,7 +228,12 @@ fn add_without_numbers(edit text: Text, markup: Str) {
   }
 }
 
+// The tokenizer puts names in lower case, so this covers SDMX's OBS_VALUE.
 fn holds_content(attribute: Str) -> Bool {
+  is_description(attribute) or attribute.ends_with("value")
+}
+
+fn is_description(attribute: Str) -> Bool {
   attribute is "alt" | "title" | "content" | "value" | "placeholder" | "label" | "summary"
     or attribute == "srcdoc"
     or attribute.starts_with("data-")
