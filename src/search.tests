@@ -645,3 +645,19 @@ test "such an attribute's digits don't push a word away from a number" {
   tag = "<obs OBS_VALUE=\"{"8".repeat(each(1, 200))}\"/>"
   expect found("4.7%", "<img alt='Visitors'>{tag}{":".repeat(75)}5") == "5"
 }
+
+test "a figure that's said in quarters is found" {
+  (value, written) = each(
+    ("251,300", "A quarter of a million"),
+    ("251,300", "a quarter-million"),
+    ("748,900", "Three quarters of a million"),
+  )
+  expect found_in("{written} visitors", value, "visitor") == written
+  expect found("4.25%", "<h1>Tourism</h1>{"x ".repeat(100)}It grew by four and a quarter per cent.")
+    == "four and a quarter"
+}
+
+test "the year's quarters aren't numbers" {
+  expect found_in("Visitors rose for three quarters", "748,900", "visitor") is none
+  expect found_in("Visitors rose in a quarter of the year", "251,300", "visitor") is none
+}
