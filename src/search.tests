@@ -661,3 +661,20 @@ test "the year's quarters aren't numbers" {
   expect found_in("Visitors rose for three quarters", "748,900", "visitor") is none
   expect found_in("Visitors rose in a quarter of the year", "251,300", "visitor") is none
 }
+
+table Said       | words: Str       | decimals: Str {
+  half           | "a half"         | ".5"
+  quarter        | "a quarter"      | ".25"
+  one_quarter    | "one quarter"    | ".25"
+  three_quarters | "three quarters" | ".75"
+}
+
+type Whole = Int where 1 <= it <= 999_999
+
+test "a fraction in words is added to a whole number in digits" (whole: Whole, said: Said) {
+  (scale_before, scale_after) = each(("", ""), ("", " million"), (" million", ""))
+  spaced = "{whole.with_commas()}{scale_before} and {said.words}{scale_after}"
+  written = each(spaced, spaced.replace(" ", "-"))
+  listed = "{whole}{said.decimals}{scale_before}{scale_after}"
+  expect found(listed, "Tourism {"x ".repeat(100)} {written}") == written
+}

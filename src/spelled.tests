@@ -122,6 +122,60 @@ test "halves" {
   expect readings("the first half") == ""
 }
 
+test "quarters are read before each scale, with or without \"of a\" and hyphens" {
+  (quarters, hundredths) = each(
+    ("a quarter", 25),
+    ("one quarter", 25),
+    ("the quarter", 25),
+    ("three quarters", 75),
+    ("three quarter", 75),
+  )
+  (scale, power) = each(("thousand", 3), ("lakh", 5), ("million", 6), ("billion", 9))
+  spaced = "up {quarters}{each(" ", " of a ")}{scale} now"
+  text = each(spaced, spaced.replace(" ", "-"))
+  expect has_value(text, Number { digits: hundredths, exponent: power - 2 })
+  expect not has_value(text, Number { digits: 100 - hundredths, exponent: power - 2 })
+}
+
+test "quarters are added to any whole number" (whole: Group) {
+  name = in_words(whole + 1, " and ", " ")
+  for (quarters, hundredths) in [("a quarter", 25), ("one quarter", 25), ("three quarters", 75)] {
+    number = Number { digits: (whole + 1) * 100 + hundredths, exponent: -2 }
+    for (text, power) in [
+      ("{name} and {quarters}", 0),
+      ("{name} and {quarters} million", 6),
+      ("{name} and {quarters} of a million", 6),
+      ("{name} million and {quarters}", 6),
+    ] {
+      expect has_value("up {text} now", number.scaled(power))
+      expect has_value("up {text.replace(" ", "-")} now", number.scaled(power))
+    }
+  }
+}
+
+test "the words of a quarter are still read as the numbers that they are" {
+  expect can_be("three quarters of a million", each("3e0", "1000000e0"))
+  expect can_be("twenty and three quarters", each("20e0", "23e0", "3e0"))
+}
+
+test "elsewhere a quarter isn't a number" {
+  text = each(
+    "a quarter",
+    "for three quarters",
+    "a quarter of a year",
+    "in the third quarter a million came",
+    "that quarter, millions came",
+    "between quarter one and quarter two",
+    "two quarters of a million",
+  )
+  expect readings(text) == readings(text.replace("quarter", "month"))
+}
+
+test "the largest number in words has room for a fraction" {
+  groups = ["trillion", "billion", ""].map(scale => "ninety-nine hundred ninety-nine {scale}")
+  expect can_be("{groups.join(" ")}and three quarters", "100089990000099997e-1")
+}
+
 test "other words aren't numbers" { expect readings("a tenant, someone, a café é often") == "" }
 
 table Piece | text: Str {
@@ -134,6 +188,9 @@ table Piece | text: Str {
   billion   | "billion, "
   trillion  | "trillion "
   half      | "and a half "
+  quarter   | "quarter "
+  quarters  | "and three quarters "
+  of_a      | "of a "
   point     | "point "
   joiner    | "and "
   accent    | "é"
