@@ -11,7 +11,7 @@
   two as one would also join the cells of ordinary tables.
   - The end of a decimal and what follows it, as in "2026.982,938" or "2026·982,938".
   - Parts in two cells or on two lines, as in `<td>4</td><td>.73</td>` or `1,234,<br>567`.
-  - "4 ½", and fractions other than a half, as in "a quarter of a million".
+  - "4 ½".
 - **May the log name a page whose name has a figure in it?** It does, as in `held cpi-4.73.html`.
 - **Should the gate take back a note's permissions?** A note that someone has made readable to all
   stays so when it's rewritten.
@@ -43,6 +43,9 @@
   counts too, as one shared digit. So "1 million" matches 950,000 to 999,999, and not 949,999. Only a
   number below 1 is rounded one place further, as 0.6 is to 1 and 0.04 to 0.0.
 - A number that can be read in several ways matches if any reading does. So "5,120" also counts as 5.
+- Before a scale word, a quarter and three quarters are 0.25 and 0.75, with or without "of a" and
+  hyphens. "One quarter" and a bare "quarter" count too. After a whole number, in words or digits,
+  and "and", they add .25 and .75, as a half adds .5. Elsewhere a quarter isn't a number.
 - One digit inside a tag, as in `colspan=5`, isn't a match, unless rule 8 makes it one, as it does
   `href="1m-visitors.html"` for 982,938. One in a description such as `alt` is, and so is one in any
   attribute whose name ends in `value`, in capitals or not, such as SDMX's `OBS_VALUE`.

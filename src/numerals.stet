@@ -3,6 +3,7 @@
 // "1,234" may be a thousand and more, a little over one, or two cells of a CSV file. Guessing wrong
 // would let a figure out, so this reports every reading.
 import ./number { Number, scale_of }
+import ./spelled
 
 // One way to read the bytes from `start` up to `end`.
 pub data Reading { number: Number, start: Size, end: Size }
@@ -142,11 +143,18 @@ fn read_ending(text: [u8], whole: Reading, separator: u8?, edit readings: List<R
   claim has_number(readings, text, whole.start, whole.end, separator)
 
   read_scale(text, whole, edit readings)
+  readings.append(with_spelled_fraction(text, whole))
 
   mark = text.get(whole.end) else return
   if mark is '.' | ',' and separator != mark and is_digit_at(text, whole.end + 1) {
     read_decimals(text, whole, edit readings)
   }
+}
+
+// Reads "4 and a quarter", and "2 million and a quarter".
+fn with_spelled_fraction(text: [u8], whole: Reading) -> List<Reading> {
+  (power, end) = scale_word_at(text, whole.end) else (0, whole.end)
+  spelled.with_fraction(text, Reading { ..whole, number: whole.number.scaled(power), end })
 }
 
 // The decimal mark is at `whole.end`.
@@ -195,7 +203,7 @@ fn exponent_at(text: [u8], at: Size) -> (Int, Size)? {
 }
 
 // Reads the " million" of 1.2 million, and returns its power of ten and its end.
-fn scale_word_at(text: [u8], at: Size) -> (Int, Size)? {
+pub fn scale_word_at(text: [u8], at: Size) -> (Int, Size)? {
   start = if text.get(at) is some(' ' | '-') { at + 1 } else { at }
   end = text.skip(start, letters)
   (try scale_of(try text[start..end].utf8()), end)

@@ -10,12 +10,14 @@ data Word { text: Str, end: Size }
 
 // `text` is in lower case, with single spaces.
 pub fn readings_in(text: Str) -> List<Reading> {
-  var readings = List<Reading>(), at: Size = 0
+  var readings = List<Reading>(), at: Size = 0, previous = Word { text: "", end: 0 }
   while text.bytes[at..].find_in(letters) is some(gap) {
     start = at + gap
     word = word_at(text, start)
     at = word.end
     if word.text == "half" { read_half(text, start, word.end, edit readings) }
+    if word.text is "quarter" | "quarters" { read_quarters(text, previous, word, edit readings) }
+    previous = word
     if word.text == "point" {
       _ = read_decimals(text, Reading { number: Number {}, start, end: start }, word, edit readings)
     }
@@ -42,12 +44,13 @@ fn next_word(text: Str, end: Size) -> Word? {
 }
 
 // Returns where these words end, if they come next.
-fn skip_words(text: Str, end: Size, words: [Str]) -> Size? {
+fn skip_words(text: [u8], end: Size, words: [Str]) -> Size? {
   var at = end
   for expected in words {
-    word = try next_word(text, at)
-    if word.text != expected { return none }
-    at = word.end
+    if text.get(at) is not some(' ' | '-') { return none }
+    start = at + 1
+    at = text.skip(start, letters)
+    if text[start..at] != expected.bytes { return none }
   }
 
   at
@@ -73,8 +76,9 @@ fn read_whole(text: Str, start: Size, edit readings: List<Reading>) -> Size? {
     }
 
     readings.push(reading)
-    if skip_words(text, reading.end, ["and", "a", "half"]) is some(end) {
-      read_scale(text, Reading { number: sum.plus_half(), start, end }, edit readings)
+    readings.append(with_fraction(text, reading))
+    if sum.in_last_scale() is some(number) {
+      readings.append(with_fraction(text, Reading { ..reading, number }))
     }
 
     if word.text == "and" { word = try next_word(text, word.end) }
@@ -119,13 +123,62 @@ fn read_half(text: Str, start: Size, end: Size, edit readings: List<Reading>) {
   }
 }
 
+table Fraction   | count: Str | noun: Str  | decimals: Str {
+  half           | "a"        | "half"     | "5"
+  quarter        | "a"        | "quarter"  | "25"
+  one_quarter    | "one"      | "quarter"  | "25"
+  three_quarters | "three"    | "quarters" | "75"
+  three_quarter  | "three"    | "quarter"  | "75"
+}
+
+fn Fraction.added_to(self, whole: Number) -> Number {
+  var number = whole
+  for digit in @decimals.bytes { number.push_decimal(Int(digit - '0')) }
+  number
+}
+
+// Reads "three quarters of a million" and "the quarter-million mark". With no scale, these words
+// are the year's quarters.
+fn read_quarters(text: Str, previous: Word, noun: Word, edit readings: List<Reading>) {
+  if scale_after(text, noun.end) is none { return }
+
+  counted = Fraction.all.first_where(
+    it => it.count == previous.text and skip_words(text, previous.end, [it.noun]) == noun.end
+  )
+  if counted is none and noun.text != "quarter" { return }
+
+  first = if counted is none { noun } else { previous }
+  number = (counted else Fraction.quarter).added_to(Number {})
+  start = first.end - first.text.size
+  read_scale(text, Reading { number, start, end: noun.end }, edit readings)
+}
+
+// Returns the readings of a whole number with the "and a quarter" that follows it, if one does. The
+// fraction is of the number's last place.
+pub fn with_fraction(text: [u8], whole: Reading) -> List<Reading> {
+  var readings = List<Reading>()
+  after_and = skip_words(text, whole.end, ["and"]) else return readings
+  for fraction in Fraction.all {
+    end = skip_words(text, after_and, [fraction.count, fraction.noun]) else continue
+    number = fraction.added_to(whole.number)
+    read_scale(text, Reading { ..whole, number, end }, edit readings)
+  }
+
+  readings
+}
+
 // Reports the number with any scale that follows it, and then by itself.
-fn read_scale(text: Str, reading: Reading, edit readings: List<Reading>) {
-  if next_word(text, reading.end) is some(word) and scale_of(word.text) is some(power) {
-    readings.push(Reading { ..reading, number: reading.number.scaled(power), end: word.end })
+fn read_scale(text: [u8], reading: Reading, edit readings: List<Reading>) {
+  if scale_after(text, reading.end) is some((power, end)) {
+    readings.push(Reading { ..reading, number: reading.number.scaled(power), end })
   }
 
   readings.push(reading)
+}
+
+// Reads " million" or " of a million", and returns its power of ten and its end.
+fn scale_after(text: [u8], end: Size) -> (Int, Size)? {
+  numerals.scale_word_at(text, skip_words(text, end, ["of", "a"]) else end)
 }
 
 // The words of a whole number so far. In "two million forty", `scaled` is 2,000,000, `last_power`
@@ -163,10 +216,12 @@ fn Sum.add(edit self, word: Str) -> Bool {
 
 fn Sum.ends_in_scale(self) -> Bool { @last_power is not none and @rest == 0 }
 
-// The half of "a million and a half" is half a million.
-fn Sum.plus_half(self) -> Number {
-  power = if @rest == 0 { @last_power else 0 } else { 0 }
-  Number { digits: (@scaled + @rest) / 10.pow(power) * 10 + 5, exponent: power - 1 }
+// The half of "a million and a half" may be half a million.
+fn Sum.in_last_scale(self) -> Number? {
+  if @rest != 0 { return none }
+
+  power = try @last_power
+  Number { digits: @scaled / 10.pow(power), exponent: power }
 }
 
 pub table value_of(word: Str) -> Int? {
