@@ -678,3 +678,8 @@ test "a fraction in words is added to a whole number in digits" (whole: Whole, s
   listed = "{whole}{said.decimals}{scale_before}{scale_after}"
   expect found(listed, "Tourism {"x ".repeat(100)} {written}") == written
 }
+
+test "a fraction sign is found after a space" {
+  source = "<h1>GDP</h1>{"x ".repeat(100)}<p>It grew by 4 ½ per cent.</p>"
+  expect index_of(["a,4.5%,GDP"]).matches(Page("a", source)).size == 1
+}
