@@ -595,7 +595,7 @@ test "a rate is found in either form and rounded to two digits, whichever form i
       // One digit is no match in another unit.
       if written.size == 2 { continue }
 
-      expect found(listed, "Tourism {"x ".repeat(100)} {written}") is not none
+      expect found_far_from_word(listed, written) is not none
     }
   }
 }
@@ -676,10 +676,48 @@ test "a fraction in words is added to a whole number in digits" (whole: Whole, s
   spaced = "{whole.with_commas()}{scale_before} and {said.words}{scale_after}"
   written = each(spaced, spaced.replace(" ", "-"))
   listed = "{whole}{said.decimals}{scale_before}{scale_after}"
-  expect found(listed, "Tourism {"x ".repeat(100)} {written}") == written
+  expect found_far_from_word(listed, written) == written
 }
 
 test "a fraction sign is found after a space" {
   source = "<h1>GDP</h1>{"x ".repeat(100)}<p>It grew by 4 ½ per cent.</p>"
   expect index_of(["a,4.5%,GDP"]).matches(Page("a", source)).size == 1
+}
+
+// With the word so far off, it takes two digits to match.
+fn found_far_from_word(value: Str, source: Str) -> Text? {
+  found(value, "Tourism {"x ".repeat(100)} {source}")
+}
+
+test "a fraction sign joins its number across any space, however each is typed" {
+  (sign, decimals) = each(
+    ("¼", ".25"),
+    ("½", ".5"),
+    ("¾", ".75"),
+    ("&frac12;", ".5"),
+    (`\u00bd`, ".5"),
+    ("<sup>½</sup>", ".5"),
+  )
+  gap = each("", " ", "  ", "\n ", "&nbsp;", "\u{202f}", " \u{200b}", "%20", "</b> ")
+  whole = each("4", "४")
+  expect found_far_from_word("4{decimals}%", "<b>{whole}{gap}{sign}%") == "4{decimals}"
+  expect found_far_from_word("4{decimals} million", "{whole}{gap}{sign} million") is not none
+}
+
+test "the number and the sign still count apart" {
+  expect found_far_from_word("0.25%", "In 2026 ¼ per cent") == ".25"
+  expect found_far_from_word("1,234,567", "1.234.567 ½") == "1.234.567"
+}
+
+test "parts in two cells, on two lines or after a decimal aren't joined" {
+  (value, source) = each(
+    ("4.5%", "<td>4</td><td>½</td>"),
+    ("4.5%", "4<br>½"),
+    ("4.5%", "4, ½"),
+    ("4.5%", "4 .5"),
+    ("4.73%", "<td>4</td><td>.73</td>"),
+    ("982,938", "2026.982,938"),
+  )
+  expect found_far_from_word(value, source) is none
+  expect found_far_from_word("1,234,567", "1,234,<br>567") == "1,234"  // That's in thousands.
 }
