@@ -11,7 +11,6 @@
   two as one would also join the cells of ordinary tables.
   - The end of a decimal and what follows it, as in "2026.982,938" or "2026·982,938".
   - Parts in two cells or on two lines, as in `<td>4</td><td>.73</td>` or `1,234,<br>567`.
-  - "4 ½".
 - **May the log name a page whose name has a figure in it?** It does, as in `held cpi-4.73.html`.
 - **Should the gate take back a note's permissions?** A note that someone has made readable to all
   stays so when it's rewritten.
@@ -46,6 +45,8 @@
 - Before a scale word, a quarter and three quarters are 0.25 and 0.75, with or without "of a" and
   hyphens. "One quarter" and a bare "quarter" count too. After a whole number, in words or digits,
   and "and", they add .25 and .75, as a half adds .5. Elsewhere a quarter isn't a number.
+- "4 ½" is read as 4½, and also as two numbers. So are ¼ and ¾, after any space but the edge of a
+  cell or a block.
 - One digit inside a tag, as in `colspan=5`, isn't a match, unless rule 8 makes it one, as it does
   `href="1m-visitors.html"` for 982,938. One in a description such as `alt` is, and so is one in any
   attribute whose name ends in `value`, in capitals or not, such as SDMX's `OBS_VALUE`.

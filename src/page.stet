@@ -1,7 +1,7 @@
 // Turns a file into the passages of text that anyone who fetches it could read.
 import html
 import unicode
-import ./plain_text
+import ./plain_text { block_edge }
 import ./spelled
 
 pub type Page {
@@ -73,12 +73,18 @@ fn has_encoded_data(text: Str) -> Bool {
 
 // What looks like an escape may not be one, as in "4.7%2027", so both forms are kept.
 fn Page.add(edit self, text: Str, is_markup: Bool = false) {
-  @passages.push(Passage { text: plain_text.simplify(text), is_markup })
+  @add_simplified(text, is_markup)
   if text.has('%') or text.has('\\') {
     unescaped = plain_text.unescape(text)
-    if unescaped != text {
-      @passages.push(Passage { text: plain_text.simplify(unescaped), is_markup })
-    }
+    if unescaped != text { @add_simplified(unescaped, is_markup) }
+  }
+}
+
+// "4 ½" may be one number or two, so that's kept in both forms too.
+fn Page.add_simplified(edit self, text: Str, is_markup: Bool) {
+  @passages.push(Passage { text: plain_text.simplify(text), is_markup })
+  if plain_text.close_up_fractions(text) is some(closed) {
+    @passages.push(Passage { text: plain_text.simplify(closed), is_markup })
   }
 }
 
@@ -164,11 +170,13 @@ type Visible {
 
 fn Visible.pass_tag(edit self, name: Str) {
   if starts_new_line(name) {
-    @joined.push(' ')
-    @digits_apart.push(' ')
+    @joined.push(block_edge)
+    @digits_apart.push(block_edge)
+    @apart.push(block_edge)
+  } else {
+    @apart.push(' ')
   }
 
-  @apart.push(' ')
   @is_after_tag = true
 }
 

@@ -90,6 +90,27 @@ pub fn simplify(text: Str) -> Text {
   simple
 }
 
+// This stands for the edge of a cell or a block. It's a space, but not one inside "4 ½".
+pub const block_edge = '\u{c}'
+
+// Turns "4 ½" into "4½". Returns none if the text has nothing like that.
+pub fn close_up_fractions(text: Str) -> Text? {
+  if not ["¼", "½", "¾"].any(sign => text.contains(sign)) { return none }
+
+  var closed = "", digits_end: Size? = none
+  for char in text.chars {
+    if char is '¼' | '½' | '¾' and digits_end is some(end) { closed.truncate(end) }
+    closed.push_char(char)
+    if unicode.digit_value(char) is not none {
+      digits_end = closed.size
+    } else if char == block_edge or not (char.is_space() or is_dropped(char)) {
+      digits_end = none
+    }
+  }
+
+  if closed.size < text.size { closed } else { none }
+}
+
 const joiners = ascii_set(" -_")
 
 // Puts a simplified text in lower case, with one space for whatever joins two of its words. A
