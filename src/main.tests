@@ -35,6 +35,25 @@ test "a page goes out at the latest release time of its matches" {
   })
 }
 
+test "a notebook with a picture waits for the release time, and its note says why" {
+  with_machine(() => {
+    write_file("register.csv", register_of([cpi]))
+    for (name, size) in [("picture", 1000), ("token", 999)] {
+      write_file("staging/{name}.ipynb", "\{\"image/png\": \"{"Ab+/".repeat(250)[..size]}\"}")
+    }
+
+    _gate = start_gate()
+    expect read_file("public/token.ipynb") is not none
+    expect read_file("notes/held/picture.ipynb.txt") is some(note)
+      and note.contains("a picture or other data that can't be searched")
+
+    wait_until("21:01:59.900")
+    expect read_file("public/picture.ipynb") is none
+    wait_until("21:02:01.500")
+    expect read_file("public/picture.ipynb") is not none
+  })
+}
+
 test "the old page stays up while its draft is held, and a mended draft goes out" {
   with_machine(() => {
     write_file("public/a", "old")
