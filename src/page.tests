@@ -59,6 +59,36 @@ test "data that's labeled as encoded is opaque, however the label is typed, and 
   expect Page("a", source).is_opaque == is_encoded
 }
 
+const base64 = "ABCDEFGHIJKLMNOPQRSTUVWXYZabcdefghijklmnopqrstuvwxyz0123456789+/"
+
+type RunSize = Int where 0 <= it <= 1_100
+
+test "a text file is opaque just when it has a run of 1,000 base64 characters" (
+  sizes: [RunSize; 3],
+) {
+  for last in [sizes[2], 999, 1_000] {
+    runs = [sizes[0], sizes[1], last].map(size => Text(base64.repeat(18)[..size]))
+    for gap in [" ", "\n", "=", "-", "_", "é", "४", "\u{200b}", "<b>"] {
+      expect Page("a", runs.join(gap)).is_opaque == runs.any(run => run.size >= 1_000)
+    }
+  }
+}
+
+test "such a run counts wherever it is, and however it's encoded or escaped" {
+  size = each(999, 1_000)
+  run = base64.repeat(16)[..size]
+  source = each(
+    "<script>show('{run}')</script>",
+    "<img data-picture='{run}=='>",
+    "<style>/* {run} */</style>",
+    "[\"{run.replace("/", `\/`).replace("+", `\u002B`)}\"]",
+    "<a href='?picture={run.replace("/", "%2F")}'>",
+    "<picture>{run.replace("+", "&#43;")}</picture>",
+  )
+  in_utf16 = concat([[u8(0xff), 0xfe], source.bytes.flat_map(byte => [byte, 0])])
+  for bytes in [source.bytes, in_utf16[..]] { expect Page("a", bytes).is_opaque == (size == 1_000) }
+}
+
 test "text isn't opaque, whatever its encoding" {
   expect not Page("a", "").is_opaque
   expect not Page("a", "a\tb\r\n").is_opaque
