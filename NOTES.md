@@ -5,8 +5,6 @@
   so "$1 billion" and "one billion" are published for a figure that's listed in millions as 1,234.5.
   "$1,000,000,000" is held, but only because its start also reads as 1,000. Listing the figure with
   its unit, as `$1,234.5 million`, holds them all.
-- **Should unlabeled base64 make a file wait?** It doesn't, so a notebook's picture is published
-  unsearched. Waiting for every long run of such text would also hold pages that have keys or tokens.
 - **Should these count as one number?** They don't, so only their parts can match. Reading the first
   two as one would also join the cells of ordinary tables.
   - The end of a decimal and what follows it, as in "2026.982,938" or "2026·982,938".
@@ -55,6 +53,8 @@
 - A page that's quoted in another file is searched as a page, down to two layers of quoting.
 - A text file waits as a picture does if it has control characters, a base64 data URL, or a part
   that's labeled as base64 or quoted-printable, as in a saved mail.
+- A run of base64 characters counts both as the file has it and with its escapes undone, since JSON
+  may write `/` as `\/`. A tag or a line break ends it.
 - A note shows one match for each figure, the one that shares most digits with it.
 - A draft is checked once it has been unchanged for a second and nobody has it open for writing. If
   it's another user's and the gate isn't root, a writer who began before the gate started isn't seen,

@@ -79,7 +79,10 @@ With a word within 100 bytes, `1 million` and `1m` count wherever `1,000,000` sh
 digits. So they're found for a figure that's listed in thousands, as 982.9.
 
 Pictures, PDFs and other binary files can't be searched, so they wait for every figure in the
-register. The gate can't see a figure that has to be worked out, as from "twice last year's".
+register. So does a text file with an unbroken run of 1,000 or more base64 characters (ASCII letters,
+digits, `+` and `/`), such as a notebook with a picture.
+
+The gate can't see a figure that has to be worked out, as from "twice last year's".
 NOTES.md's open questions list the other ways to write one that are known to get past.
 
 ## The notes folder

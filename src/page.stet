@@ -30,9 +30,12 @@ pub fn Page.new(name: Str, bytes: [u8]) -> Page {
     if not is_markup { page.add_quoted(source, max_layers) }
 
     // The source has whatever a browser would drop, such as a repeated attribute.
-    page.add(html.unescape(source), is_markup)
+    unescaped = html.unescape(source)
+    page.add(unescaped, is_markup)
     page.is_opaque = source.find_in(control_characters) is not none
       or page.passages.any(passage => has_encoded_data(passage.text))
+      or has_base64_run(source)
+      or has_base64_run(plain_text.unescape(unescaped))
   } else {
     page.is_opaque = true
   }
@@ -69,6 +72,21 @@ fn has_encoded_data(text: Str) -> Bool {
   [";base64,", "transfer-encoding:base64", "transfer-encoding:quoted-printable"].any(
     label => unspaced.contains(label)
   )
+}
+
+const base64_characters = ascii_set_where(c => c is 'a'..='z' | 'A'..='Z' | '0'..='9' | '+' | '/')
+const min_base64_run = 1_000
+
+// A notebook's picture has no label. This isn't for passages, where the values of a data file may
+// have been joined into one run.
+fn has_base64_run(text: [u8]) -> Bool {
+  var run = 0
+  for byte in text {
+    run = if base64_characters.has(byte) { run + 1 } else { 0 }
+    if run == min_base64_run { return true }
+  }
+
+  false
 }
 
 // What looks like an escape may not be one, as in "4.7%2027", so both forms are kept.

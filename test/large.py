@@ -79,10 +79,14 @@ try:
 
     # Each of these would take hours if any step were quadratic.
     shapes = ["1", "111 ", "1.", "1,", "one ", "one point ", "<b>", "&", "%25", "<!--", "visitor 3 ",
-              "&amp;lt;", "\\", "<i title='&lt;/b>'>", "<!--</b>-->", "<![CDATA[</b>"]
+              "&amp;lt;", "\\", "<i title='&lt;/b>'>", "<!--</b>-->", "<![CDATA[</b>",
+              "4 ½", "1 and a quarter ", "three quarters of a ", "<o a_value=3>"]
     for n, shape in enumerate(shapes):
         write(f"staging/odd/{chr(ord('a') + n)}.html", shape * (500_000 // len(shape)))
-    wait_for("odd pages", lambda: count("public/odd") == len(shapes))
+    # The first is searched too, but it's a run of base64 characters, so it waits.
+    wait_for("odd pages", lambda: count("public/odd") == len(shapes) - 1)
+    wait_for("a run of digits", Path("notes/held/odd/a.html.txt").exists)
+    assert "can't be searched" in Path("notes/held/odd/a.html.txt").read_text()
 finally:
     gate.kill()
     gate.wait()
