@@ -134,6 +134,55 @@ pub proof fn short_numbers_need_a_word(value: Value, written: Number, is_markup:
   claim not gives_away(written, alone, value)
 }
 
+// Rule 12: with one of its words on the page, the exact figure is a match, even if the register has
+// rounded it to two digits or more, and then written it out with zeros.
+pub proof fn exact_figure_is_held(value: Value, exact: Number, rounded: Number, is_markup: Bool) {
+  require is_rounded(exact, rounded, 2), rounded.exponent <= 1_000_000
+  require value.number == rounded or (not value.has_decimals and value.number.is_exactly(rounded))
+
+  spec far_from_word = Surroundings { has_word_on_page: true, has_word_nearby: false, is_markup }
+  claim gives_away(exact, far_from_word, value)
+
+  prove rounded.digits >= 10
+  if value.number == rounded {
+    zeros_may_be_dropped(exact, rounded, rounded)
+    prove rounded.rounds_to(rounded)
+    prove is_unit(value, 0)
+  } else {
+    can_be_trimmed(rounded)
+    prove every short: Number {
+      if rounded.trims_to(short) {
+        exact.rounds_to(short) and short.rounds_to(short) and value.number.trims_to(short)
+      }
+    } by {
+      if rounded.trims_to(short) {
+        zeros_may_be_dropped(exact, rounded, short)
+        power_of_sum(
+          10,
+          rounded.exponent - value.number.exponent,
+          short.exponent - rounded.exponent,
+        )
+      }
+    }
+  }
+}
+
+proof fn can_be_trimmed(number: Number) {
+  require number.exponent + number.digits <= Int.max_value()
+  claim any short: Number { number.trims_to(short) }
+  decreases number.digits
+
+  if number.digits >= 100 and number.digits % 10 == 0 {
+    shorter = Number { digits: number.digits / 10, exponent: number.exponent + 1 }
+    can_be_trimmed(shorter)
+    prove every short: Number {
+      if shorter.trims_to(short) { number.trims_to(short) }
+    }
+  } else {
+    prove number.trims_to(number)
+  }
+}
+
 spec fn shorter_of(a: Number, b: Number) -> Number {
   if a.is_exactly(b) { b } else { a }
 }
