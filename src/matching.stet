@@ -146,9 +146,8 @@ pub proof fn exact_figure_is_held(value: Value, exact: Number, rounded: Number, 
   prove rounded.digits >= 10
   if value.number == rounded {
     zeros_may_be_dropped(exact, rounded, rounded)
-    prove rounded.rounds_to(rounded)
-    prove is_unit(value, 0)
   } else {
+    // The value's zeros are dropped at least as far as it was rounded, which leaves a rounding too.
     can_be_trimmed(rounded)
     prove every short: Number {
       if rounded.trims_to(short) {
@@ -175,11 +174,6 @@ proof fn can_be_trimmed(number: Number) {
   if number.digits >= 100 and number.digits % 10 == 0 {
     shorter = Number { digits: number.digits / 10, exponent: number.exponent + 1 }
     can_be_trimmed(shorter)
-    prove every short: Number {
-      if shorter.trims_to(short) { number.trims_to(short) }
-    }
-  } else {
-    prove number.trims_to(number)
   }
 }
 
