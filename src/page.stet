@@ -80,10 +80,12 @@ const min_base64_run = 1_000
 // A notebook's picture has no label. This isn't for passages, where the values of a data file may
 // have been joined into one run.
 fn has_base64_run(text: [u8]) -> Bool {
-  var run = 0
-  for byte in text {
-    run = if base64_characters.has(byte) { run + 1 } else { 0 }
-    if run == min_base64_run { return true }
+  // A run that's long enough has to cover one of these places.
+  for at in 0..text.size by min_base64_run {
+    end = text.skip(at, base64_characters)
+    if end >= min_base64_run and text.skip(end - min_base64_run, base64_characters) == end {
+      return true
+    }
   }
 
   false

@@ -74,6 +74,14 @@ test "a text file is opaque just when it has a run of 1,000 base64 characters" (
   }
 }
 
+test "such a run counts at every distance from the file's start" {
+  for offset in 0..=2_000 {
+    before = " ".repeat(offset)
+    expect has_base64_run("{before}{"A".repeat(1_000)}")
+    expect not has_base64_run("{before}{"A".repeat(999)}")
+  }
+}
+
 test "such a run counts wherever it is, and however it's encoded or escaped" {
   size = each(999, 1_000)
   run = base64.repeat(16)[..size]
