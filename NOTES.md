@@ -1,19 +1,10 @@
 # Notes
 
 ## Open questions
-- **Should one digit in another unit always count, if it has a scale?** README.md's table says no,
-  so "$1 billion" and "one billion" are published for a figure that's listed in millions as 1,234.5.
-  "$1,000,000,000" is held, but only because its start also reads as 1,000. Listing the figure with
-  its unit, as `$1,234.5 million`, holds them all.
-- **Should these count as one number?** They don't, so only their parts can match. Reading the first
-  two as one would also join the cells of ordinary tables.
-  - The end of a decimal and what follows it, as in "2026.982,938" or "2026·982,938".
-  - Parts in two cells or on two lines, as in `<td>4</td><td>.73</td>` or `1,234,<br>567`.
-- **May the log name a page whose name has a figure in it?** It does, as in `held cpi-4.73.html`.
-- **Should the gate take back a note's permissions?** A note that someone has made readable to all
-  stays so when it's rewritten.
-- **Should public pages be read again now and then?** They aren't, so an edit that the kernel doesn't
-  report, and that keeps the page's size and time, gets no warning until the register changes.
+- **Should a half be read before a scale in all the ways that a quarter is?** Only "half a million"
+  is, so "a half-million" and "half of a million" are published for 502,000. Reading them would also
+  hold "two and a half million" for that figure.
+- **Should signs such as ⅓ and ⅛ be read?** Only ¼, ½ and ¾ are, so "4⅛" and "4 ⅛" both count as 4.
 
 ## Rules that must always hold
 1. No page goes public before the latest release time of all the figures in it.
@@ -25,7 +16,8 @@
 6. A public page that contains an unreleased figure raises a warning.
 7. The register and the notes, which show the figures, never end up in the public folder.
 8. With one of the figure's words beside it, a rounding that's held in one spelling is held in the
-   others: "1,000,000", "one million", "1 million" and "1m".
+   others: "1,000,000", "one million", "1 million" and "1m". The limit is that one digit in another
+   unit is no match, so "$1 billion" passes for a figure that's listed in millions as 1,234.5.
 9. A short number, with fewer than four of a figure's digits, needs one of the figure's words. A
    figure that's listed with no words never needs any.
 10. A file that can't be searched waits until every figure in the register is out.
@@ -36,6 +28,8 @@
 ## Other rules
 - A number matches if it's the figure rounded to the nearest or cut off, or if it's more precise and
   the figure is such a rounding of it. Signs are ignored. Digits after the eighteenth are too.
+- A value that has decimals is exact to its last place, even if that's a zero. So `1.20 million` and
+  `86,000.0` aren't tried as rounded any further.
 - The coarsest rounding that counts is to the first digit. If that rounds up to ten, the round number
   counts too, as one shared digit. So "1 million" matches 950,000 to 999,999, and not 949,999. Only a
   number below 1 is rounded one place further, as 0.6 is to 1 and 0.04 to 0.0.
@@ -80,7 +74,7 @@
 - A page that can't be read or written is tried again within 20 seconds. A change that the kernel
   doesn't report, as on a network disk, is noticed within 10 if it alters the file's size or time.
 - Notes are made so that only the gate's user and group can read them. The log has the names of
-  pages and figures, and no values or excerpts.
+  pages and figures, and adds no values or excerpts to them.
 - The gate removes any file in held/ or warnings/ that isn't a current note.
 - Only one gate may publish to a public folder.
 - A local release time that a change of Fiji's clocks makes ambiguous means the later moment.

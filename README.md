@@ -45,7 +45,7 @@ It's a CSV file, which a spreadsheet can save. Other columns are ignored.
 | Column | What it holds |
 |-|-|
 | figure | A name. It's logged, so leave the value out of it |
-| value | Such as `4.73%`, `-0.4`, `1,234,567` or `$1.2 billion` |
+| value | Such as `4.73%`, `-0.4`, `1,234,567` or `$1.2 billion`. List each figure with its unit |
 | words | Words or phrases likely to be around it, with `;` or a line break between them. `price` also finds "Prices", and `non food` finds "non-food" |
 | release | `2031-04-15 10:00` in Fiji time, or a time with an offset, as in `2031-04-14T22:00Z` |
 
@@ -57,7 +57,8 @@ missing, or any row has a mistake, nothing is published until the register is me
 `one point two million`, and the `1,235` of a table in thousands. It's found in other scripts' digits,
 across tags, in comments, attributes, scripts and the file's name, and in a page that's quoted in a
 feed or a JSON file. A rounding may carry into the next unit, so 982,938 is found as `1 million`, and
-`$1 billion` as `$987.6 million`. Each of those shares one digit.
+`$1 billion` as `$987.6 million`. Each of those shares one digit. Halves and quarters are read too,
+as in `4 ½`, `four and a quarter` and `a quarter of a million`.
 
 A value that has no decimals and ends in zeros may have been rounded. So it's also tried as rounded
 at its last digit that isn't zero, keeping at least two digits. 86,000 also matches all that
@@ -82,8 +83,18 @@ Pictures, PDFs and other binary files can't be searched, so they wait for every 
 register. So does a text file with an unbroken run of 1,000 or more base64 characters (ASCII letters,
 digits, `+` and `/`), such as a notebook with a picture.
 
-The gate can't see a figure that has to be worked out, as from "twice last year's".
-NOTES.md's open questions list the other ways to write one that are known to get past.
+## Limits
+- One digit in another unit is no match, so "$1 billion" passes for a figure listed as 1,234.5, and
+  "5%" for one listed as 0.05. So list each figure with its unit, as `$1,234.5 million` or `5.0%`.
+- The end of a decimal isn't joined to what follows it, so "2026.982,938" passes for 982,938.
+- Parts in two cells or on two lines, as in `<td>4</td><td>.73</td>` or `1,234,<br>567`, aren't joined.
+- Other fractions in words, such as "a third of a million", aren't read. Nor are the few forms in
+  NOTES.md's open questions.
+- The gate can't see a figure that has to be worked out, as from "twice last year's".
+- The log names pages, and a name may have a figure in it. So the log is as confidential as the notes.
+- A note keeps the permissions that someone gave it, even when it's rewritten.
+- Public pages aren't read again on a timer. So an edit that the kernel doesn't report, and that keeps
+  the page's size and time, gets no warning until the register changes.
 
 ## The notes folder
 | Path | What it says |
@@ -100,14 +111,19 @@ NOTES.md's open questions list the other ways to write one that are known to get
   value, whether it's plain or in groups of three with `,`, `.`, `'`, `_` or a space, and with a
   decimal point or comma. That leaves out one that a further dot joins to more digits, as in 4.7.2027
   or 2026.982,938. Decoding the text, tags, quoted pages, other scripts' digits, other groupings,
-  scales such as `m`, numbers in words, and telling which files are unsearchable are only tested.
+  scales such as `m`, fractions, numbers in words, and telling which files are unsearchable are only
+  tested.
 - **Matching.** Of the numbers that are read, the search finds every figure that the table above
-  calls a match, and no other. That includes each rounding and each carry. Whether a word is on the
-  page or within 100 bytes, and whether a number is in a tag, are only tested.
+  calls a match, and no other. That includes each rounding and each carry, a value's zeros, and a
+  fraction as a percentage. Whether a word is on the page or within 100 bytes, and whether a number
+  is in a tag, are only tested.
 - **The table lets no rounding past.** With a word nearby, a number that's worth as much as the
   figure, cut off or rounded to one digit or more, is a match outside a tag. With two digits or more
   it's also one in a tag and in the other units, unless it's written as one digit with no scale. A
   number of three digits or fewer is no match on a page with none of a figure's words, if it has any.
+- **A rounded listing still finds the exact figure.** With a word on the page, the exact figure is a
+  match if the register has it cut off or rounded to two digits or more. It may be listed with a
+  scale, or filled out with zeros if it has no decimals.
 - **Waiting.** A page is published only once the clock has reached the release time of every figure
   that matches in it, and the time that it's held until is the latest of those. A file that's found
   to be unsearchable is published only once every figure is out.
