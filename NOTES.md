@@ -1,29 +1,35 @@
 # Notes
 
 ## Open questions
-- **Should a half be read before a scale in all the ways that a quarter is?** Only "half a million"
-  is, so "a half-million" and "half of a million" are published for 502,000. Reading them would also
-  hold "two and a half million" for that figure.
-- **Should signs such as ⅓ and ⅛ be read?** Only ¼, ½ and ¾ are, so "4⅛" and "4 ⅛" both count as 4.
+- **Should a code still work once a colleague has signed part of its note?** It does, if the page and
+  the register are as they were, so that two people can sign from one note. The second is refused
+  only if all that they'd sign is signed already.
 
 ## Rules that must always hold
-1. No page goes public before the latest release time of all the figures in it.
+1. No page goes public before the latest release time of all the figures in it that aren't signed
+   off for it.
 2. What goes public is exactly what was checked, whole, and never half of a draft.
 3. Nothing is published while the register can't be read, or on the word of an out-of-date one.
 4. Rounding a figure, or writing it with other separators, doesn't get it past the gate, even when
    the rounding carries into the next unit.
 5. A held page has a note that shows the match, and goes out by itself when its time comes.
-6. A public page that contains an unreleased figure raises a warning.
-7. The register and the notes, which show the figures, never end up in the public folder.
+6. A public page that contains an unreleased figure raises a warning, unless that's signed off for it.
+7. The register, the notes and the sign-offs, which show the figures, never end up in the public
+   folder.
 8. With one of the figure's words beside it, a rounding that's held in one spelling is held in the
    others: "1,000,000", "one million", "1 million" and "1m". The limit is that one digit in another
    unit is no match, so "$1 billion" passes for a figure that's listed in millions as 1,234.5.
 9. A short number, with fewer than four of a figure's digits, needs one of the figure's words. A
    figure that's listed with no words never needs any.
-10. A file that can't be searched waits until every figure in the register is out.
+10. A file that can't be searched waits until every figure in the register is out, or is signed off
+    for it.
 11. A warning never takes a page down. The gate removes nothing from the public folder.
 12. A page that has the exact figure is held, also when the register lists it rounded to two digits
     or more, with zeros or with a scale word. The need for a word in README.md's table still applies.
+13. A sign-off frees only the page, the bytes and the figures that its note showed, less those kept.
+    Every other figure holds a page, and raises a warning, as it would with no sign-off.
+14. Nothing is published on a sign-off that had been withdrawn when the page's check ended.
+15. Signing writes only to the sign-offs folder, and the gate never writes there.
 
 ## Other rules
 - A number matches if it's the figure rounded to the nearest or cut off, or if it's more precise and
@@ -34,9 +40,10 @@
   counts too, as one shared digit. So "1 million" matches 950,000 to 999,999, and not 949,999. Only a
   number below 1 is rounded one place further, as 0.6 is to 1 and 0.04 to 0.0.
 - A number that can be read in several ways matches if any reading does. So "5,120" also counts as 5.
-- Before a scale word, a quarter and three quarters are 0.25 and 0.75, with or without "of a" and
-  hyphens. "One quarter" and a bare "quarter" count too. After a whole number, in words or digits,
-  and "and", they add .25 and .75, as a half adds .5. Elsewhere a quarter isn't a number.
+- Before a scale word, a half, a quarter and three quarters are 0.5, 0.25 and 0.75, with or without
+  "of a" and hyphens. "One half", "one quarter" and a bare "half" or "quarter" count too, so "two and
+  a half million" also counts as half a million. After a whole number, in words or digits, and "and",
+  they add .5, .25 and .75. Elsewhere they aren't numbers, but for the 0.5 of "half a".
 - "4 ½" is read as 4½, and also as two numbers. So are ¼ and ¾, after any space but the edge of a
   cell or a block.
 - One digit inside a tag, as in `colspan=5`, isn't a match, unless rule 8 makes it one, as it does
@@ -49,7 +56,17 @@
   that's labeled as base64 or quoted-printable, as in a saved mail.
 - A run of base64 characters counts both as the file has it and with its escapes undone, since JSON
   may write `/` as `\/`. A tag or a line break ends it.
-- A note shows one match for each figure, the one that shares most digits with it.
+- A place is shown once, by the reading that shares most digits with the figure, though a page is
+  searched both with its tags and without. If the text around it differs too much between those, it
+  may be shown twice.
+- A note lists only figures that are under embargo. So it's rewritten when one of them is released,
+  and gets a new code. A release time that only moves doesn't change the code, nor does the rows' order.
+- For a sign-off, a value has to stay as it's typed, so `78412` isn't `78,412`. Words may change their
+  order and their capitals. Rows with the same name, value and words are one figure.
+- Neither the gate nor `sign` makes the sign-offs folder. If it's missing, the record can't be saved.
+- Each name at the top of that folder is taken for a record, unless it's one that a draft couldn't
+  have. So a copy of a record counts, and an editor's backup doesn't. An edited record is damaged.
+- A record is made so that only the signer and the record's group can read it.
 - A draft is checked once it has been unchanged for a second and nobody has it open for writing. If
   it's another user's and the gate isn't root, a writer who began before the gate started isn't seen,
   and one whose file is renamed isn't seen until it writes again.
