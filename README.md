@@ -58,7 +58,7 @@ missing, or any row has a mistake, nothing is published until the register is me
 across tags, in comments, attributes, scripts and the file's name, and in a page that's quoted in a
 feed or a JSON file. A rounding may carry into the next unit, so 982,938 is found as `1 million`, and
 `$1 billion` as `$987.6 million`. Each of those shares one digit. Halves and quarters are read too,
-as in `4 ½`, `four and a quarter` and `a quarter of a million`.
+as in `4 ½`, `four and a quarter`, `a half-million` and `a quarter of a million`.
 
 A value that has no decimals and ends in zeros may have been rounded. So it's also tried as rounded
 at its last digit that isn't zero, keeping at least two digits. 86,000 also matches all that
@@ -88,8 +88,8 @@ digits, `+` and `/`), such as a notebook with a picture.
   "5%" for one listed as 0.05. So list each figure with its unit, as `$1,234.5 million` or `5.0%`.
 - The end of a decimal isn't joined to what follows it, so "2026.982,938" passes for 982,938.
 - Parts in two cells or on two lines, as in `<td>4</td><td>.73</td>` or `1,234,<br>567`, aren't joined.
-- Other fractions in words, such as "a third of a million", aren't read. Nor are the few forms in
-  NOTES.md's open questions.
+- Other fractions in words, such as "a third of a million", aren't read. Nor are signs other than ¼, ½
+  and ¾, such as ⅓ and ⅛, so "4⅛" counts as 4.
 - The gate can't see a figure that has to be worked out, as from "twice last year's".
 - The log names pages, and a name may have a figure in it. So the log is as confidential as the notes.
 - A note keeps the permissions that someone gave it, even when it's rewritten.

@@ -657,6 +657,12 @@ test "a figure that's said in quarters is found" {
     == "four and a quarter"
 }
 
+test "a figure that's said as a half is found" {
+  expect found_in("a half-million visitors", "502,000", "visitor") == "a half-million"
+  expect found_in("half of a million visitors", "502,000", "visitor") == "half of a million"
+  expect found_in("Visitors rose in the first half", "502,000", "visitor") is none
+}
+
 test "the year's quarters aren't numbers" {
   expect found_in("Visitors rose for three quarters", "748,900", "visitor") is none
   expect found_in("Visitors rose in a quarter of the year", "251,300", "visitor") is none

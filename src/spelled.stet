@@ -16,7 +16,10 @@ pub fn readings_in(text: Str) -> List<Reading> {
     word = word_at(text, start)
     at = word.end
     if word.text == "half" { read_half(text, start, word.end, edit readings) }
-    if word.text is "quarter" | "quarters" { read_quarters(text, previous, word, edit readings) }
+    if word.text is "half" | "quarter" | "quarters" {
+      read_fraction(text, previous, word, edit readings)
+    }
+
     previous = word
     if word.text == "point" {
       _ = read_decimals(text, Reading { number: Number {}, start, end: start }, word, edit readings)
@@ -125,6 +128,7 @@ fn read_half(text: Str, start: Size, end: Size, edit readings: List<Reading>) {
 
 table Fraction   | count: Str | noun: Str  | decimals: Str {
   half           | "a"        | "half"     | "5"
+  one_half       | "one"      | "half"     | "5"
   quarter        | "a"        | "quarter"  | "25"
   one_quarter    | "one"      | "quarter"  | "25"
   three_quarters | "three"    | "quarters" | "75"
@@ -137,18 +141,19 @@ fn Fraction.added_to(self, whole: Number) -> Number {
   number
 }
 
-// Reads "three quarters of a million" and "the quarter-million mark". With no scale, these words
-// are the year's quarters.
-fn read_quarters(text: Str, previous: Word, noun: Word, edit readings: List<Reading>) {
+// Reads "three quarters of a million" and "the half-million mark". With no scale, these words are
+// parts of the year.
+fn read_fraction(text: Str, previous: Word, noun: Word, edit readings: List<Reading>) {
   if scale_after(text, noun.end) is none { return }
 
   counted = Fraction.all.first_where(
     it => it.count == previous.text and skip_words(text, previous.end, [it.noun]) == noun.end
   )
-  if counted is none and noun.text != "quarter" { return }
+  bare = Fraction.all.first_where(it => it.count == "a" and it.noun == noun.text)
+  fraction = counted else bare else return
 
   first = if counted is none { noun } else { previous }
-  number = (counted else Fraction.quarter).added_to(Number {})
+  number = fraction.added_to(Number {})
   start = first.end - first.text.size
   read_scale(text, Reading { number, start, end: noun.end }, edit readings)
 }

@@ -137,6 +137,23 @@ test "quarters are read before each scale, with or without \"of a\" and hyphens"
   expect not has_value(text, Number { digits: 100 - hundredths, exponent: power - 2 })
 }
 
+test "before a scale, a half is read wherever a quarter is" {
+  before = each("a ", "one ", "the ", "", "two and a ", "two and one ")
+  spaced = "up {before}PART{each(" ", " of a ")}{each("thousand", "lakh", "million", "bn")} now"
+  text = each(spaced, spaced.replace(" ", "-"))
+  quarters = readings_in(text.replace("PART", "quarter")).filter(it => it.number.digits % 100 == 25)
+  expect not quarters.is_empty()
+  for quarter in quarters {
+    half = Number { ..quarter.number, digits: quarter.number.digits + 25 }
+    expect has_value(text.replace("PART", "half"), half)
+  }
+}
+
+test "with no scale, a half isn't a number" {
+  text = each("a half", "one half", "half of a year", "in that half, millions came")
+  expect readings(text) == readings(text.replace("half", "month"))
+}
+
 test "quarters are added to any whole number" (whole: Group) {
   name = in_words(whole + 1, " and ", " ")
   for (quarters, hundredths) in [("a quarter", 25), ("one quarter", 25), ("three quarters", 75)] {
