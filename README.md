@@ -35,6 +35,9 @@ Found as: 1,2 million
 In:       Fiji welcomed 1,2 million visitors.
 ```
 
+A note or a warning shows each place where a figure was found, most shared digits first. It shows up
+to 20 for a figure, and says if there are more.
+
 The gate logs to standard error, and can be killed and started again at any moment. It exits with 2
 if it can't start, and with 1 if one of its folders is moved or can no longer be watched. It trusts
 the machine's clock, and needs the memory to read its largest file whole.

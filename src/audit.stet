@@ -136,7 +136,7 @@ fn search_page(index: Index, site: Public, name: Str, stat: Stat, now: Moment) -
     stat,
     is_opaque: page.is_opaque,
     latest: latest_release(matches),
-    warning: if early.is_empty() { none } else { wording.warning(name, early) },
+    warning: if early.is_empty() { none } else { wording.warning(name, page, early) },
     page: proof_only(some(page)),
   }
 }

@@ -107,3 +107,21 @@ test "two pages whose notes have the same name share one note" {
     expect note.contains("Found as: 4.7") and note.contains("Found as: 1.2m")
   })
 }
+
+test "a note or a warning shows each place, up to twenty, and says if there are more" {
+  with_machine(() => {
+    (folder, section) = each(("staging", "held"), ("public", "warnings"))
+    for count in [2, 25] {
+      years = List.filled_by(count, n => "Inflation in {2019 - n} was 4.7 per cent.")
+      write_file("{folder}/{count}", years.join(".".repeat(300)))
+    }
+
+    _gate = start_gate()
+    two = read_file("notes/{section}/2.txt") else panic("there's a note")
+    expect two.count("Found as:") == 2 and two.contains("in 2019") and two.contains("in 2018")
+    expect not two.contains("more places") and not two.contains("Code")
+
+    many = read_file("notes/{section}/25.txt") else panic("there's a note")
+    expect many.count("Found as:") == 20 and many.contains("more places")
+  })
+}

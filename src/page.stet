@@ -1,7 +1,7 @@
 // Turns a file into the passages of text that anyone who fetches it could read.
 import html
 import unicode
-import ./plain_text { block_edge }
+import ./plain_text { block_edge, non_letters }
 import ./spelled
 
 pub type Page {
@@ -245,8 +245,6 @@ fn write_tag(edit text: Text, name: Str, attributes: [(Text, Text)], keeps: fn(S
 
   text.push('>')
 }
-
-const non_letters = ascii_set_where(c => c is not 'a'..='z' | 'A'..='Z')
 
 fn add_without_numbers(edit text: Text, markup: Str) {
   for word in markup.split_in(non_letters) {

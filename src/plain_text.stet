@@ -111,12 +111,24 @@ pub fn close_up_fractions(text: Str) -> Text? {
   if closed.size < text.size { closed } else { none }
 }
 
+pub const non_letters = ascii_set_where(c => c is not 'a'..='z' | 'A'..='Z')
+
 const joiners = ascii_set(" -_")
 
 // Puts a simplified text in lower case, with one space for whatever joins two of its words. A
 // figure's words and a page are compared in this form.
 pub fn as_words(simple: Str) -> Text {
-  simple.split_in(joiners).filter(word => not word.is_empty()).join(" ").lower_ascii()
+  var words = List<u8>()
+  words.reserve(simple.size)
+  for byte in simple.trim_chars(joiners).bytes {
+    if not joiners.has(byte) {
+      words.push(byte.lower_ascii())
+    } else if words.last() != ' ' {
+      words.push(' ')
+    }
+  }
+
+  words.into_text() else panic("only ASCII bytes were changed")
 }
 
 fn add_char(edit simple: Text, char: Char) {

@@ -4,19 +4,15 @@ import ./lookup { Entries, Entry }
 import ./matching { Sighting, Surroundings }
 import ./number { Number, Rounding }
 import ./numerals { Reading }
+import ./occurrences { Hit, Hits }
 import ./page { Page, Passage }
 import ./plain_text
 import ./register { Figure }
 import ./spelled
 
-pub data Match {
-  figure: Figure,
-  written: Text,  // the number as the page has it
-  excerpt: Text,  // the same, with the text around it
-}
+pub data Match { figure: Figure, hits: Hits }
 
 const nearby_bytes = 100
-const excerpt_bytes = 60
 
 pub type Index {
   pub readonly figures: List<Figure>,
@@ -99,8 +95,8 @@ spec fn surroundings(
   figure: Figure,
   is_mentioned: Bool,
 ) -> Surroundings {
-  is_near = has_word_near(passage.text, reading, figure.words) returns _
-    and has_word_near(passage.text, reading, figure.words)
+  is_near = words_around(passage.text, reading) returns _
+    and has_any(words_around(passage.text, reading), figure.words)
   Surroundings {
     has_word_on_page: figure.words.is_empty() or is_mentioned,
     has_word_nearby: figure.words.is_empty() or (is_mentioned and is_near),
@@ -108,7 +104,7 @@ spec fn surroundings(
   }
 }
 
-// Returns the closest match for each figure that's in the page, released or not.
+// Returns a match for each figure that's in the page, released or not.
 pub fn Index.matches(self, page: Page) -> List<Match> {
   // No figure is missed, and none is made up.
   claim every position, figure in @figures {
@@ -129,10 +125,11 @@ pub fn Index.matches(self, page: Page) -> List<Match> {
       }
     }
 
+    search.passage = done
     search.scan(passage)
   }
 
-  search.found.values().map(found => found.closest)
+  search.found.map((position, hits) => Match { figure: @figures[position], hits })
 }
 
 // Says of each figure whether the page has any of its words.
@@ -146,10 +143,13 @@ fn Index.mentioned_in(self, page: Page) -> List<Bool> {
   mentioned
 }
 
-type Search { index: read Index, mentioned: List<Bool>, found: Map<Size, Found> = Map() }
-  claim every position, found in @found { @index.figures.get(position) == found.closest.figure }
-
-data Found { shared_digits: Int, closest: Match }
+type Search {
+  index: read Index,
+  mentioned: List<Bool>,
+  passage: Size = 0,  // the position of the one that's being scanned
+  found: Map<Size, Hits> = Map(),
+}
+  claim every position, _ in @found { position < @index.figures.size }
 
 // Whether this is the earlier search, having also found just the figures that pass the test.
 spec fn Search.extends(self, earlier: Search, is_new: fn(Figure, Bool) -> Bool) -> Bool {
@@ -213,6 +213,10 @@ fn Search.look_up(edit self, rounding: Rounding, passage: Passage, reading: Read
 
   index = @index
   entries = index.entries.get(rounding.number) else return
+
+  // Many figures may round to one digit, so the words around it are gathered once for them all.
+  needs_window = entries.any(entry => entry.context is :nearby and @mentioned[entry.figure])
+  window = if needs_window { words_around(passage.text, reading) } else { "" }
   for done, entry in entries {
     invariant every position, figure in index.figures {
       sighting = sighting_of(
@@ -226,7 +230,7 @@ fn Search.look_up(edit self, rounding: Rounding, passage: Passage, reading: Read
       @found.has(position) == ((old @found).has(position) or is_new)
     }
 
-    if @counts(entry, rounding, passage, reading) { @record(entry, passage.text, reading) }
+    if @counts(entry, rounding, passage, reading, window) { @record(entry, reading) }
   }
 }
 
@@ -236,6 +240,7 @@ fn Search.counts(
   rounding: Rounding,
   passage: Passage,
   reading: Reading,
+  window: Str,
 ) -> Bool {
   if not rounding.is_exact and not entry.has_every_digit { return false }
   if passage.is_markup and not entry.counts_in_markup { return false }
@@ -243,31 +248,26 @@ fn Search.counts(
   words = @index.figures[entry.figure].words
   needs_word = entry.context is not :none_needed and not words.is_empty()
   if needs_word and not @mentioned[entry.figure] { return false }
-  if @found.get(entry.figure) is some(best) and best.shared_digits >= entry.shared_digits {
+  if @found.get(entry.figure) is some(hits) and not hits.has_room_for(@hit(entry, reading)) {
     return false
   }
 
-  not needs_word or entry.context is :on_page or has_word_near(passage.text, reading, words)
+  not needs_word or entry.context is :on_page or has_any(window, words)
 }
 
-fn has_word_near(text: Str, reading: Reading, words: [Text]) -> Bool {
-  window = plain_text.as_words(around(text, reading, nearby_bytes))
-  words.any(word => window.contains(word))
+fn words_around(text: Str, reading: Reading) -> Text {
+  plain_text.as_words(reading.with_margin(text, nearby_bytes))
 }
 
-fn Search.record(edit self, entry: Entry, text: Str, reading: Reading) {
-  closest = Match {
-    figure: @index.figures[entry.figure],
-    written: text[reading.start..reading.end],
-    excerpt: around(text, reading, excerpt_bytes).trim(),
-  }
+fn has_any(window: Str, words: [Text]) -> Bool { words.any(word => window.contains(word)) }
 
-  @found[entry.figure] = Found { shared_digits: entry.shared_digits, closest }
+fn Search.hit(self, entry: Entry, reading: Reading) -> Hit {
+  Hit { passage: @passage, reading, shared_digits: entry.shared_digits }
 }
 
-// Returns the reading's text, with up to `margin` bytes on each side.
-fn around(text: Str, reading: Reading, margin: Size) -> Str {
-  before = text[..reading.start].last_bytes(margin)
-  after = text[reading.end..].first_bytes(margin)
-  text[reading.start - before.size..reading.end + after.size]
+fn Search.record(edit self, entry: Entry, reading: Reading) {
+  require entry.figure < @index.figures.size
+
+  hit = @hit(entry, reading)
+  @found.get_or_insert(entry.figure, Hits.new()).add(hit)
 }

@@ -1,3 +1,4 @@
+import ./occurrences { Locator, Occurrence }
 import ./register
 
 fn index_of(rows: [Text]) -> Index {
@@ -7,10 +8,16 @@ fn index_of(rows: [Text]) -> Index {
   })
 }
 
+fn Match.closest(self, page: Page) -> Occurrence {
+  var locator = Locator(page)
+  locator.locate(@hits).shown[0]
+}
+
 // Returns how the page writes a figure with this value, whose words are "visitor" and "tourism".
 fn found(value: Str, source: Str, name: Str = "a") -> Text? {
-  matches = index_of(["a,\"{value}\",visitor;tourism"]).matches(Page(name, source))
-  (try matches.first()).written
+  page = Page(name, source)
+  matches = index_of(["a,\"{value}\",visitor;tourism"]).matches(page)
+  (try matches.first()).closest(page).written
 }
 
 test "a figure is found however it's written" {
@@ -238,8 +245,9 @@ test "a figure's words are found just where a plain search finds them" (
 
 // Returns how a paragraph writes the register's one figure, if it has it.
 fn found_in(paragraph: Str, value: Str, word: Str) -> Text? {
-  matches = index_of(["a,\"{value}\",{word}"]).matches(Page("a", "<p>{paragraph}</p>"))
-  (try matches.first()).written
+  page = Page("a", "<p>{paragraph}</p>")
+  matches = index_of(["a,\"{value}\",{word}"]).matches(page)
+  (try matches.first()).closest(page).written
 }
 
 test "a rounding that carries into the next unit matches" {
@@ -335,9 +343,10 @@ test "zero and falls are figures too" {
 
 test "each figure gets its closest match, even if they share a value and a word" {
   index = index_of(["a,4.73,price", "b,4.73,price", "c,9.9,price"])
-  matches = index.matches(Page("a", "Prices rose about 5%, or 4.73% to be exact."))
-  expect matches.map(one => "{one.figure.name} {one.written}") == ["a 4.73", "b 4.73"]
-  expect matches[0].excerpt == "Prices rose about 5%, or 4.73% to be exact."
+  page = Page("a", "Prices rose about 5%, or 4.73% to be exact.")
+  matches = index.matches(page)
+  expect matches.map(one => "{one.figure.name} {one.closest(page).written}") == ["a 4.73", "b 4.73"]
+  expect matches[0].closest(page).excerpt == "Prices rose about 5%, or 4.73% to be exact."
 }
 
 table Style | group: Str | mark: Str {

@@ -25,7 +25,7 @@ pub type Cleared {
 pub data Hold {
   until: Moment,
   matches: List<Match>,  // those that are under embargo
-  is_opaque: Bool,
+  page: Page,
 }
 
 pub fn judge(index: Index, name: Str, bytes: [u8], now: Moment) -> Verdict {
@@ -73,7 +73,7 @@ pub fn judge(index: Index, name: Str, bytes: [u8], now: Moment) -> Verdict {
 
   if until == now { return :cleared(Cleared { name, bytes, at: now, index }) }
 
-  :held(Hold { until, matches: under_embargo(matches, now), is_opaque: page.is_opaque })
+  :held(Hold { until, matches: under_embargo(matches, now), page })
 }
 
 pub fn under_embargo(matches: [Match], now: Moment) -> List<Match> {

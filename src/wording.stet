@@ -1,16 +1,18 @@
 // What the notes say.
+import ./occurrences { Locator }
+import ./page { Page }
 import ./register
 import ./search { Match }
 import ./verdict { Hold }
 
 pub fn held(name: Str, hold: Hold) -> Text {
   var note = "{name} is held until {register.in_fiji(hold.until)}.\n"
-  if hold.is_opaque {
+  if hold.page.is_opaque {
     note.add("\nIt has a picture or other data that can't be searched, ")
     note.add("so it waits for every figure in the register.\n")
   }
 
-  note + describe(hold.matches)
+  note + describe(hold.page, hold.matches)
 }
 
 pub fn stuck(name: Str, reason: Str) -> Text { "{name} can't be published yet: {reason}\n" }
@@ -19,8 +21,8 @@ pub fn stopped(reason: Str) -> Text {
   "Nothing is being published, because the register can't be read.\n{reason}\n"
 }
 
-pub fn warning(name: Str, matches: [Match]) -> Text {
-  "WARNING: {name} is public, and contains a figure that's under embargo.\n{describe(matches)}"
+pub fn warning(name: Str, page: Page, matches: [Match]) -> Text {
+  "WARNING: {name} is public, and contains a figure that's under embargo.\n{describe(page, matches)}"
 }
 
 pub fn unsearched(names: [Text]) -> Text {
@@ -28,17 +30,21 @@ pub fn unsearched(names: [Text]) -> Text {
 }
 
 // The latest release comes first.
-fn describe(matches: [Match]) -> Text {
-  var text = ""
+fn describe(page: Page, matches: [Match]) -> Text {
+  var text = "", locator = Locator(page)
   for found in matches.sorted_by(found => -found.figure.release.ms()) {
     text.add("""
 
       Figure:   {found.figure.name} ({found.figure.value.as_listed})
       Release:  {register.in_fiji(found.figure.release)}
-      Found as: {found.written}
-      In:       {found.excerpt}
 
       """)
+    places = locator.locate(found.hits)
+    for place in places.shown {
+      text.add("Found as: {place.written}\nIn:       {place.excerpt}\n")
+    }
+
+    if places.has_more { text.add("It's in more places, which aren't shown.\n") }
   }
 
   text
