@@ -5,9 +5,9 @@ import unix { Change }
 import ./notes { Section, Wanted }
 import ./page { Page }
 import ./public { Public }
-import ./search { Index, Match }
+import ./search { Index }
 import ./tree { Listing }
-import ./verdict
+import ./verdict { Span }
 import ./wording
 
 pub type Audit { by_name: Map<Text, Finding> = Map() }
@@ -19,6 +19,7 @@ data Finding {
   // be put back.
   latest: Moment?,
   warning: Text?,
+  span: Span = Span {},
   retry_at: MonotonicTime? = none,            // It's set if the page couldn't be read.
   page: ProofOnly<Page?> = proof_only(none),  // as it was read
 }
@@ -67,6 +68,10 @@ pub fn Audit.notice(edit self, change: Change) {
   _ = @by_name.swap_remove(system.decode_file_name(change.name))
 }
 
+pub fn Audit.next_release(self) -> Moment? {
+  @by_name.filter_map((_, finding) => finding.span.until).min()
+}
+
 // Searches the pages that need it. Returns false if it ran out of time, and some are left.
 pub fn Audit.update(edit self, index: Index, site: Public, pages: Listing, now: Moment) -> Bool {
   proved require @is_from(index)
@@ -102,6 +107,7 @@ pub fn Audit.update(edit self, index: Index, site: Public, pages: Listing, now: 
 
 fn Finding.stands(self, now: Moment, monotonic: MonotonicTime) -> Bool {
   if @retry_at is some(time) and monotonic >= time { return false }
+  if not @span.has(now) { return false }
 
   is_under_embargo = @latest is some(release) and now < release
   is_under_embargo == (@warning is not none)
@@ -135,19 +141,11 @@ fn search_page(index: Index, site: Public, name: Str, stat: Stat, now: Moment) -
   Finding {
     stat,
     is_opaque: page.is_opaque,
-    latest: latest_release(matches),
+    latest: verdict.latest_release(matches),
+    span: Span.around(now, matches),
     warning: if early.is_empty() { none } else { wording.warning(name, page, early) },
     page: proof_only(some(page)),
   }
-}
-
-fn latest_release(matches: [Match]) -> Moment? {
-  claim every found in matches { result is some(latest) and found.figure.release <= latest }
-  claim if result is some(latest) {
-    any found in matches { found.figure.release == latest }
-  }
-
-  matches.map(found => found.figure.release).max()
 }
 
 // An earlier warning stays until its page has been searched again.

@@ -6,7 +6,7 @@ import ./notes { Section, Wanted }
 import ./public { Public }
 import ./register_file { Edition, lists }
 import ./tree { Listing }
-import ./verdict
+import ./verdict { Span }
 import ./wording
 import ./writers { Writers }
 
@@ -23,7 +23,7 @@ data Draft { stat: Stat, public_stat: Stat?, state: State }
 type State =
   | unchecked(check_at: MonotonicTime)
   | published
-  | held(until: Moment, note: Text)
+  | held(until: Moment, note: Text, span: Span)
   | stuck(reason: Text, retry_at: MonotonicTime)
 
 // The register is no longer the one that a draft was checked against.
@@ -49,7 +49,7 @@ pub fn is_ignored(path: Str) -> Bool {
 // A published draft needs nothing, since its bytes are out whatever the register now says.
 pub fn Drafts.register_changed(edit self) {
   for _, edit draft in @by_name {
-    if draft.state is :held(_, _) { draft.state = :unchecked(Clock.monotonic()) }
+    if draft.state is :held(_, _, _) { draft.state = :unchecked(Clock.monotonic()) }
   }
 }
 
@@ -60,7 +60,9 @@ pub fn Drafts.notice(edit self, change: Change) {
 }
 
 pub fn Drafts.next_release(self) -> Moment? {
-  @by_name.filter_map((_, draft) => if draft.state is :held(until, _) { until } else { none }).min()
+  @by_name
+    .filter_map((_, draft) => if draft.state is :held(_, _, span) { span.until } else { none })
+    .min()
 }
 
 pub fn Drafts.next_check(self) -> MonotonicTime? {
@@ -71,7 +73,11 @@ pub fn Drafts.next_check(self) -> MonotonicTime? {
 pub fn Drafts.update(edit self, edition: Edition, site: Public, pages: Listing) {
   @take_stock(pages)
   for name, edit draft in @by_name {
-    if not draft.is_due() { continue }
+    if not draft.is_due() {
+      // This only needs a new note, so it waits for the pages that the same release lets out.
+      if draft.has_stale_note() { draft.state = settling() }
+      continue
+    }
 
     draft.state = examine(@staging, @writers, name, draft.stat, edition, site) catch e {
       match e {
@@ -95,7 +101,7 @@ pub fn Drafts.notes(self) -> Wanted {
     text: Text? = match draft.state {
       :published => continue
       :unchecked(_) => none
-      :held(_, note) => note
+      :held(_, note, _) => note
       :stuck(reason, _) => wording.stuck(name, reason)
     }
 
@@ -130,9 +136,14 @@ fn Draft.is_due(self) -> Bool {
   match @state {
     :unchecked(check_at) => Clock.monotonic() >= check_at
     :published => false
-    :held(until, _) => Clock.now() >= until
+    :held(until, _, _) => Clock.now() >= until
     :stuck(_, retry_at) => Clock.monotonic() >= retry_at
   }
+}
+
+fn Draft.has_stale_note(self) -> Bool {
+  now = Clock.now()
+  @state is :held(until, _, span) and now < until and not span.has(now)
 }
 
 fn settling() -> State { :unchecked(Clock.monotonic() + settling_time) }
@@ -195,7 +206,7 @@ fn examine(
   match verdict.judge(edition.index, name, bytes, Clock.now()) {
     :held(hold) => {
       Log.line("held {name} until {hold.until}")
-      :held(hold.until, wording.held(name, hold))
+      :held(hold.until, wording.held(name, hold), hold.span)
     }
     :cleared(cleared) => {
       // A round can be long, and someone may have listed a figure since it began.

@@ -91,7 +91,8 @@ pub fn Gate.run_round(edit self) -> Alarm {
 
   @notes.show(:unsearched, @audit.unsearched(pages))
   until_check = @drafts.next_check().map(time => max(time - Clock.monotonic(), 0s)) else forever
-  Alarm { after: min(until_check, sweep_interval), release: @drafts.next_release() }
+  release = [@drafts.next_release(), @audit.next_release()].filter_map(it => it).min()
+  Alarm { after: min(until_check, sweep_interval), release }
 }
 
 // The gate would otherwise carry on in a folder that nobody is looking at.

@@ -1,5 +1,5 @@
-import server/scenarios { checkpoint, read_file, remove_file, wait, write_file }
-import ./scene { cpi, register_of, start_gate, wait_until, with_machine }
+import server/scenarios { checkpoint, move_clock, read_file, remove_file, wait, write_file }
+import ./scene { cpi, figures_in, register_of, start_gate, wait_until, with_machine }
 
 with scenarios
 
@@ -123,5 +123,47 @@ test "a note or a warning shows each place, up to twenty, and says if there are 
 
     many = read_file("notes/{section}/25.txt") else panic("there's a note")
     expect many.count("Found as:") == 20 and many.contains("more places")
+  })
+}
+
+test "a picture's note lists every figure that it waits for" {
+  with_machine(() => {
+    write_file("staging/inflation-4.7.png", "PNG\0")
+    _gate = start_gate()
+    expect read_file("notes/held/inflation-4.7.png.txt") == """
+      inflation-4.7.png is held until 2027-03-01 21:04:00 Fiji time.
+
+      It has a picture or other data that can't be searched, so it waits for every figure below.
+
+      Figure:   Visitors (1,234,567)
+      Release:  2027-03-01 21:04:00 Fiji time
+
+      Figure:   CPI (4.73%)
+      Release:  2027-03-01 21:02:00 Fiji time
+      Found as: 4.7
+      In:       inflation-4.7.png
+
+      """
+  })
+}
+
+test "a figure leaves a note at its release, and returns if the clock is put back" {
+  with_machine(() => {
+    text = "inflation 4.7, 1.2m visitors"
+    (path, contents, note) = each(
+      ("staging/a", text, "held/a"),
+      ("staging/a", "\0", "held/a"),
+      ("public/a", text, "warnings/a"),
+    )
+    write_file(path, contents)
+    _gate = start_gate()
+    wait_until("21:01:59")
+    expect figures_in(note) == ["CPI", "Visitors"]
+    wait_until("21:02:02")
+    expect figures_in(note) == ["Visitors"]
+
+    move_clock(-1h)
+    wait(12s)
+    expect figures_in(note) == ["CPI", "Visitors"]
   })
 }

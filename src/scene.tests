@@ -1,6 +1,6 @@
 // Helpers for tests that run the real program on a simulated machine.
 import time
-import server/scenarios { HostProcess, checkpoint, start_command, wait }
+import server/scenarios { HostProcess, checkpoint, read_file, start_command, wait }
 import ./main
 
 pub const arguments = "--register register.csv --staging staging --public public --notes notes"
@@ -29,4 +29,10 @@ pub fn start_gate() -> HostProcess {
 pub fn wait_until(time_of_day: Str) {
   moment = time.parse("2027-03-01T{time_of_day}+12:00") else panic("that's a time")
   wait(moment - Moment.from_ms(checkpoint().at))
+}
+
+// Returns the names of the figures in this note, such as held/a. There are none if it's missing.
+pub fn figures_in(note: Str) -> List<Text> {
+  lines = (read_file("notes/{note}.txt") else "").lines().map(line => Text(line))
+  lines.filter_map(line => Text((try line.strip_prefix("Figure:   ")).cut(' ').0)).sorted()
 }

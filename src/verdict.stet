@@ -1,4 +1,5 @@
 // Decides whether a draft may go public yet.
+import ./occurrences { Hits }
 import ./page { Page }
 import ./search { Index, Match }
 
@@ -24,8 +25,24 @@ pub type Cleared {
 
 pub data Hold {
   until: Moment,
-  matches: List<Match>,  // those that are under embargo
+  matches: List<Match>,  // the figures that it waits for
+  span: Span,
   page: Page,
+}
+
+// The time between two releases, for which a note's list of figures stays right.
+pub data Span { from: Moment? = none, until: Moment? = none }
+
+pub fn Span.around(now: Moment, matches: [Match]) -> Span {
+  releases = matches.map(found => found.figure.release)
+  Span {
+    from: releases.filter(release => release <= now).max(),
+    until: releases.filter(release => release > now).min(),
+  }
+}
+
+pub fn Span.has(self, time: Moment) -> Bool {
+  not (@from is some(start) and time < start) and not (@until is some(end) and time >= end)
 }
 
 pub fn judge(index: Index, name: Str, bytes: [u8], now: Moment) -> Verdict {
@@ -59,21 +76,33 @@ pub fn judge(index: Index, name: Str, bytes: [u8], now: Moment) -> Verdict {
   }
 
   page = Page(name, bytes)
-  matches = index.matches(page)
-  var until = now
-  for found in matches { until = max(until, found.figure.release) }
-  if page.is_opaque {
-    spec for_matches = until
-    for figure in index.figures {
-      invariant until == for_matches or any listed in index.figures { listed.release == until }
+  matches = possible_matches(index, page)
+  early = under_embargo(matches, now)
+  until = latest_release(early) else return :cleared(Cleared { name, bytes, at: now, index })
+  :held(Hold { until, matches: early, span: Span.around(now, matches), page })
+}
 
-      until = max(until, figure.release)
+// A draft that can't be searched may have any figure, so each counts as a match with no hits.
+fn possible_matches(index: Index, page: Page) -> List<Match> {
+  var matches = index.matches(page)
+  if not page.is_opaque { return matches }
+
+  for figure in index.figures {
+    if not matches.any(found => found.figure == figure) {
+      matches.push(Match { figure, hits: Hits.new() })
     }
   }
 
-  if until == now { return :cleared(Cleared { name, bytes, at: now, index }) }
+  matches
+}
 
-  :held(Hold { until, matches: under_embargo(matches, now), page })
+pub fn latest_release(matches: [Match]) -> Moment? {
+  claim every found in matches { result is some(latest) and found.figure.release <= latest }
+  claim if result is some(latest) {
+    any found in matches { found.figure.release == latest }
+  }
+
+  matches.map(found => found.figure.release).max()
 }
 
 pub fn under_embargo(matches: [Match], now: Moment) -> List<Match> {

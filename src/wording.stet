@@ -9,7 +9,7 @@ pub fn held(name: Str, hold: Hold) -> Text {
   var note = "{name} is held until {register.in_fiji(hold.until)}.\n"
   if hold.page.is_opaque {
     note.add("\nIt has a picture or other data that can't be searched, ")
-    note.add("so it waits for every figure in the register.\n")
+    note.add("so it waits for every figure below.\n")
   }
 
   note + describe(hold.page, hold.matches)
