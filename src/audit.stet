@@ -2,6 +2,7 @@
 import io
 import system { Stat }
 import unix { Change }
+import ./ledger { Ledger }
 import ./notes { Section, Wanted }
 import ./page { Page }
 import ./public { Public }
@@ -73,7 +74,14 @@ pub fn Audit.next_release(self) -> Moment? {
 }
 
 // Searches the pages that need it. Returns false if it ran out of time, and some are left.
-pub fn Audit.update(edit self, index: Index, site: Public, pages: Listing, now: Moment) -> Bool {
+pub fn Audit.update(
+  edit self,
+  index: Index,
+  ledger: Ledger,
+  site: Public,
+  pages: Listing,
+  now: Moment,
+) -> Bool {
   proved require @is_from(index)
   claim @is_from(index)
   claim if result {
@@ -99,7 +107,7 @@ pub fn Audit.update(edit self, index: Index, site: Public, pages: Listing, now: 
     if @by_name.has(name) { continue }
     if Clock.monotonic() >= deadline { return false }
 
-    @by_name[name] = search_page(index, site, name, stat, now)
+    @by_name[name] = search_page(index, ledger, site, name, stat, now)
   }
 
   true
@@ -113,7 +121,14 @@ fn Finding.stands(self, now: Moment, monotonic: MonotonicTime) -> Bool {
   is_under_embargo == (@warning is not none)
 }
 
-fn search_page(index: Index, site: Public, name: Str, stat: Stat, now: Moment) -> Finding {
+fn search_page(
+  index: Index,
+  ledger: Ledger,
+  site: Public,
+  name: Str,
+  stat: Stat,
+  now: Moment,
+) -> Finding {
   // The finding is about this very page, unless that couldn't be read.
   claim if result.retry_at is none {
     any io.Folder.read(_, path, _) returned bytes {
@@ -143,7 +158,11 @@ fn search_page(index: Index, site: Public, name: Str, stat: Stat, now: Moment) -
     is_opaque: page.is_opaque,
     latest: verdict.latest_release(matches),
     span: Span.around(now, matches),
-    warning: if early.is_empty() { none } else { wording.warning(name, page, early) },
+    warning: if early.is_empty() {
+      none
+    } else {
+      wording.warning(name, page, early, ledger.code_for(name, bytes, early))
+    },
     page: proof_only(some(page)),
   }
 }

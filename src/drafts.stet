@@ -2,6 +2,7 @@
 import io
 import system { Stat }
 import unix { Change }
+import ./ledger { Ledger }
 import ./notes { Section, Wanted }
 import ./public { Public }
 import ./register_file { Edition, lists }
@@ -70,7 +71,7 @@ pub fn Drafts.next_check(self) -> MonotonicTime? {
 }
 
 // Publishes or holds each draft that's new, has changed or is due.
-pub fn Drafts.update(edit self, edition: Edition, site: Public, pages: Listing) {
+pub fn Drafts.update(edit self, edition: Edition, ledger: Ledger, site: Public, pages: Listing) {
   @take_stock(pages)
   for name, edit draft in @by_name {
     if not draft.is_due() {
@@ -79,7 +80,7 @@ pub fn Drafts.update(edit self, edition: Edition, site: Public, pages: Listing) 
       continue
     }
 
-    draft.state = examine(@staging, @writers, name, draft.stat, edition, site) catch e {
+    draft.state = examine(@staging, @writers, name, draft.stat, edition, ledger, site) catch e {
       match e {
         RegisterChanged(changed) => fail changed
         Unfinished(:changed) => settling()
@@ -173,6 +174,7 @@ fn examine(
   name: Str,
   settled: Stat,
   edition: Edition,
+  ledger: Ledger,
   site: Public,
 ) -> State {
   // What's published is this draft, as it was read and then cleared by the real clock.
@@ -206,7 +208,8 @@ fn examine(
   match verdict.judge(edition.index, name, bytes, Clock.now()) {
     :held(hold) => {
       Log.line("held {name} until {hold.until}")
-      :held(hold.until, wording.held(name, hold), hold.span)
+      code = ledger.code_for(name, bytes, hold.matches)
+      :held(hold.until, wording.held(name, hold, code), hold.span)
     }
     :cleared(cleared) => {
       // A round can be long, and someone may have listed a figure since it began.

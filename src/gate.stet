@@ -5,13 +5,14 @@ import system
 import unix { Change }
 import ./audit { Audit }
 import ./drafts { Drafts, RegisterChanged }
+import ./ledger { Ledger }
 import ./notes { Notes, Section, Wanted }
 import ./public { Public }
 import ./register_file { Edition }
 import ./tree
 import ./wording
 
-pub data Places { register: Path, staging: Path, public: Path, notes: Path }
+pub data Places { register: Path, staging: Path, public: Path, notes: Path, signoffs: Path? = none }
 
 // When the next round is due, if nothing changes first.
 pub data Alarm { after: Duration, release: Moment? = none }
@@ -27,6 +28,7 @@ pub type Gate {
   drafts: Drafts,
   site: Public,
   notes: Notes,
+  ledger: Ledger,
   audit: Audit = Audit.new(),
   register: RegisterState = :not_read,
 }
@@ -41,6 +43,7 @@ pub fn Gate.open(places: Places) -> Gate {
     drafts: Drafts.open(places.staging),
     site: Public.open(places.public),
     notes: Notes.open(places.notes),
+    ledger: Ledger(places.signoffs),
     places,
   }
 }
@@ -82,10 +85,13 @@ pub fn Gate.run_round(edit self) -> Alarm {
 
   :readable(edition) = @register else return Alarm { after: stopped_interval }
   pages = @site.list()
-  @drafts.update(edition, @site, pages) catch RegisterChanged(_) { return Alarm { after: 0s } }
+  @drafts.update(edition, @ledger, @site, pages) catch RegisterChanged(_) {
+    return Alarm { after: 0s }
+  }
+
   @notes.show(:held, @drafts.notes())
 
-  is_complete = @audit.update(edition.index, @site, pages, Clock.now())
+  is_complete = @audit.update(edition.index, @ledger, @site, pages, Clock.now())
   @notes.show(:warnings, @audit.warnings(pages))
   if not is_complete { return Alarm { after: 0s } }
 

@@ -1,4 +1,4 @@
-// embargo --register FILE --staging FOLDER --public FOLDER --notes FOLDER
+// embargo --register FILE --staging FOLDER --public FOLDER --notes FOLDER [--signoffs FOLDER]
 //
 // There's no saved state, and each file is replaced in one step. So it's safe to stop the gate at
 // any moment, and it leaves signals to do that.
@@ -30,10 +30,11 @@ claim never uses files except [
 
 // Copies drafts to the public folder, once no figure in them is under embargo.
 data Options {
-  register: cli.File,  // the CSV file that lists the confidential figures
-  staging: cli.File,   // where the drafts are
-  public: cli.File,    // where clear pages go
-  notes: cli.File,     // where notes and warnings go, which show the figures
+  register: cli.File,   // the CSV file that lists the confidential figures
+  staging: cli.File,    // where the drafts are
+  public: cli.File,     // where clear pages go
+  notes: cli.File,      // where notes and warnings go, which show the figures
+  signoffs: cli.File?,  // where sign-offs are kept, which show them too
 }
 
 Options is cli.Cli {
@@ -41,16 +42,19 @@ Options is cli.Cli {
   staging as "--staging FOLDER"
   public as "--public FOLDER"
   notes as "--notes FOLDER"
+  signoffs as "--signoffs FOLDER"
 }
 
 // If one of these were inside another, it could be published, or overwritten by a page.
 fn check_apart(places: Places) {
-  named: List<(LogLine, Path)> = [
+  var named: List<(LogLine, Path)> = [
     ("--register", places.register),
     ("--staging", places.staging),
     ("--public", places.public),
     ("--notes", places.notes),
   ]
+
+  if places.signoffs is some(path) { named.push(("--signoffs", path)) }
 
   for i, (inner_name, inner) in named {
     for j, (outer_name, outer) in named {
@@ -75,6 +79,7 @@ fn main() -> u8 {
     staging: options.staging.path(),
     public: options.public.path(),
     notes: options.notes.path(),
+    signoffs: options.signoffs?.path(),
   }
 
   check_apart(places) catch e { return io.report(2, "embargo: {e}") }

@@ -5,14 +5,14 @@ import ./register
 import ./search { Match }
 import ./verdict { Hold }
 
-pub fn held(name: Str, hold: Hold) -> Text {
+pub fn held(name: Str, hold: Hold, code: Str?) -> Text {
   var note = "{name} is held until {register.in_fiji(hold.until)}.\n"
   if hold.page.is_opaque {
     note.add("\nIt has a picture or other data that can't be searched, ")
     note.add("so it waits for every figure below.\n")
   }
 
-  note + describe(hold.page, hold.matches)
+  note + describe(hold.page, hold.matches, code)
 }
 
 pub fn stuck(name: Str, reason: Str) -> Text { "{name} can't be published yet: {reason}\n" }
@@ -21,8 +21,9 @@ pub fn stopped(reason: Str) -> Text {
   "Nothing is being published, because the register can't be read.\n{reason}\n"
 }
 
-pub fn warning(name: Str, page: Page, matches: [Match]) -> Text {
-  "WARNING: {name} is public, and contains a figure that's under embargo.\n{describe(page, matches)}"
+pub fn warning(name: Str, page: Page, matches: [Match], code: Str?) -> Text {
+  heading = "WARNING: {name} is public, and contains a figure that's under embargo.\n"
+  heading + describe(page, matches, code)
 }
 
 pub fn unsearched(names: [Text]) -> Text {
@@ -30,7 +31,7 @@ pub fn unsearched(names: [Text]) -> Text {
 }
 
 // The latest release comes first.
-fn describe(page: Page, matches: [Match]) -> Text {
+fn describe(page: Page, matches: [Match], code: Str?) -> Text {
   var text = "", locator = Locator(page)
   for found in matches.sorted_by(found => -found.figure.release.ms()) {
     text.add("""
@@ -47,5 +48,6 @@ fn describe(page: Page, matches: [Match]) -> Text {
     if places.has_more { text.add("It's in more places, which aren't shown.\n") }
   }
 
+  if code is some(given) { text.add("\nCode: {given}\n") }
   text
 }

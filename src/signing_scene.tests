@@ -1,0 +1,35 @@
+// Helpers for tests of sign-offs, on a simulated machine.
+import server/scenarios { HostProcess, main_host, read_file, start_command, wait, write_file }
+import ./scene { register_of, with_machine }
+
+pub const arguments = "{scene.arguments} --signoffs signoffs"
+
+pub const cpi = "CPI,4.7%,inflation,2027-03-01 21:02"
+pub const visitors = "Visitors,\"78,412\",visitor,2027-03-01 21:04"
+pub const gdp = "GDP,3.2%,GDP,2027-03-01 21:06"
+
+pub const old_page =
+  "Inflation in 2019 was 4.7 per cent.{" ".repeat(300)}Inflation in 2011 was 4.7 per cent too."
+
+pub const archive = "In 2015, inflation was 4.7% and GDP grew 3.2%."
+pub const chart = "PNG\0"
+
+pub fn with_signoffs(steps: fn()) {
+  with_machine(() => {
+    write_file("register.csv", register_of([cpi, visitors, gdp]))
+    write_file("signoffs/.keep", "")
+    steps()
+  })
+}
+
+pub fn start_gate() -> HostProcess {
+  gate = start_command(arguments)
+  wait(3s)
+  gate
+}
+
+// Returns the code on the last line of a note, such as held/a.
+pub fn code_in(note: Str) -> Text {
+  text = read_file("notes/{note}.txt") else panic("{note} has a note")
+  text.lines().last()?.strip_prefix("Code: ") else panic("{note} ends with a code")
+}
