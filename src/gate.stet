@@ -83,6 +83,9 @@ pub fn Gate.run_round(edit self) -> Alarm {
   if @register is :unreadable(reason) { stopped[Section.stopped.path] = wording.stopped(reason) }
   @notes.show(:stopped, stopped)
 
+  @ledger.refresh()
+  @notes.show(:signoffs, @ledger.notes())
+
   :readable(edition) = @register else return Alarm { after: stopped_interval }
   pages = @site.list()
   @drafts.update(edition, @ledger, @site, pages) catch RegisterChanged(_) {

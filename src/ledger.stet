@@ -1,10 +1,81 @@
-// The folder of sign-offs, if the gate was given one.
+// The folder of sign-offs, if there is one. Each file in it is the record of one signing.
+import io
+import ./drafts
+import ./notes { Section, Wanted }
 import ./search { Match }
-import ./signoff
+import ./signoff { Signoff }
+import ./wording
 
-pub type Ledger { path: Path? }
+pub type Ledger {
+  pub readonly path: Path?,
+  contents: Contents = Contents {},
+  by_page: Map<Text, List<Record>> = Map(),  // oldest first
+  damaged: List<Text> = [],
+}
+
+data Contents {
+  files: Map<Text, List<u8>> = Map(),
+  unreadable_files: List<Text> = [],  // each with its reason
+  failure: Text? = none,              // that of the folder itself
+}
+
+data Record { file: Text, signoff: Signoff }
 
 pub fn Ledger.new(path: Path?) -> Ledger { Ledger { path } }
+
+// This reads every record, since an edit can leave a file's size and time as they were.
+pub fn Ledger.refresh(edit self) {
+  path = @path else return
+  contents = read_contents(path) catch e { Contents { failure: "{e}" } }
+  if contents == @contents { return }
+
+  @by_page.clear()
+  @damaged.clear()
+  for file, bytes in contents.files {
+    if Signoff.parse(bytes) is some(parsed) {
+      @by_page.get_or_insert(parsed.page, []).push(Record { file, signoff: parsed })
+    } else {
+      @damaged.push(file)
+    }
+  }
+
+  for _, edit records in @by_page { records.sort_by(record => record.signoff.at) }
+  @contents = contents
+}
+
+// The folder is opened by its path each time, since it may have been moved or replaced.
+fn read_contents(path: Path) -> Contents {
+  folder = io.Folder.open_to_read(path)
+  var contents = Contents {}
+  for file in folder.list_names() {
+    // Otherwise an editor's backup would keep a sign-off alive after its record was deleted.
+    if drafts.is_ignored(file) { continue }
+
+    contents.files[file] = folder.read(file) catch e {
+      if e.reason is not :missing { contents.unreadable_files.push("{e}") }
+      continue
+    }
+  }
+
+  contents
+}
+
+// Returns the sign-offs for any version of this page, oldest first.
+pub fn Ledger.for_page(self, name: Str) -> List<Signoff> {
+  @by_page.get(name)?.map(record => record.signoff) else []
+}
+
+// Says what counts for nothing, and why.
+pub fn Ledger.notes(self) -> Wanted {
+  var wanted: Wanted = Map()
+  if @contents.failure is some(reason) {
+    wanted[Section.signoffs.path] = wording.no_signoffs(reason)
+  } else if not @damaged.is_empty() or not @contents.unreadable_files.is_empty() {
+    wanted[Section.signoffs.path] = wording.bad_records(@damaged, @contents.unreadable_files)
+  }
+
+  wanted
+}
 
 // With no folder, nothing can be signed, so a note has no code.
 pub fn Ledger.code_for(self, name: Str, bytes: [u8], listed: [Match]) -> Text? {

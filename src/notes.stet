@@ -8,6 +8,7 @@ pub table Section | path: Str {
   stopped         | "STOPPED.txt"
   warnings        | "warnings"
   unsearched      | "unsearched.txt"
+  signoffs        | "signoffs.txt"
 }
 
 // The text of each note, by its path. None leaves a note or a folder of them as it is, until the

@@ -5,6 +5,10 @@ import sha256
 import ./register { Figure }
 import ./search { Match }
 
+pub data Signoff { page: Text, sha256: Text, figures: List<Identity>, by: Text, at: Moment }
+
+Signoff is Json { is_saved = true }
+
 // A figure stays the same one while these do, even if its release time moves.
 pub data Identity { name: Text, value: Text, words: List<Text> }
 
@@ -13,6 +17,23 @@ Identity is Json { is_saved = true }
 pub fn Identity.of(figure: Figure) -> Identity {
   Identity { name: figure.name, value: figure.value.as_listed, words: figure.words.sorted() }
 }
+
+// A record is JSON and then a checksum, since damage could otherwise name another page or figure.
+pub fn Signoff.as_record(self) -> Text {
+  body = json.pretty(json.encode(self))
+  "{body}{checksum_line(body)}"
+}
+
+// Returns none if the record is damaged or cut short.
+pub fn Signoff.parse(record: [u8]) -> Signoff? {
+  body = record[..try record.find_bytes(checksum_label)]
+  if record[body.size..] != checksum_line(body).bytes { return none }
+  json.decode_saved<Signoff>(body) catch _ { none }
+}
+
+const checksum_label = "\nChecksum: "
+
+fn checksum_line(body: [u8]) -> Text { "{checksum_label}{digest(body)}\n" }
 
 // This is what `sha256sum` prints.
 pub fn digest(bytes: [u8]) -> Text { codec.hex(sha256.sha256(bytes)) }

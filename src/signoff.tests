@@ -33,3 +33,20 @@ test "it doesn't change with a release time, or the order of the rows or the wor
   (was, now) = each(("03-15", "04-15"), ("inflation;price", "Price; inflation"))
   expect code_of([cpi.replace(was, now)]) == code_of([cpi])
 }
+
+test "a record reads back, whatever its texts hold" (page: Text, name: Text, by: Text) {
+  figures = [Identity { name: "{name}{checksum_label}", value: "4.7%", words: [page] }]
+  signed = Signoff { page, sha256: digest(page), figures, by, at: Moment.from_ms(1_234) }
+  expect Signoff.parse(signed.as_record()) == signed
+}
+
+test "a record that's cut, changed or added to at any byte counts for nothing" {
+  figures = listing([cpi, gdp]).map(found => Identity.of(found.figure))
+  signed = Signoff { page: "a", sha256: digest(""), figures, by: "Records", at: Moment.epoch() }
+  record = signed.as_record().into_bytes()
+  expect Signoff.parse(concat([record, "\n"])) is none
+  for at, byte in record {
+    expect Signoff.parse(record[..at]) is none
+    expect Signoff.parse(concat([record[..at], [byte ^ 1], record[at + 1..]])) is none
+  }
+}

@@ -1,4 +1,5 @@
-// Waits for the kernel to report a change to a draft, a public page or the register, or for a time.
+// Waits for the kernel to report a change to a draft, a public page, the register or a sign-off, or
+// for a time.
 import clock
 import file_watch { TreeWatch }
 import io
@@ -9,7 +10,12 @@ import ./tree
 
 pub data Changes { staging: List<Change>, public: List<Change> }
 
-pub type Watches { staging: FolderWatch, public: FolderWatch, register: FileWatch }
+pub type Watches {
+  staging: FolderWatch,
+  public: FolderWatch,
+  register: FileWatch,
+  signoffs: FileWatch?,
+}
 
 // Changes come in bursts, and one round can deal with many.
 const gathering_time = 50ms
@@ -19,6 +25,7 @@ pub fn Watches.start(places: Places) -> Watches {
     staging: FolderWatch { tree: file_watch.watch_tree(places.staging, []) },
     public: FolderWatch { tree: file_watch.watch_tree(places.public, []) },
     register: FileWatch.start(places.register),
+    signoffs: if places.signoffs is some(path) { FileWatch.start(path) } else { none },
   }
 }
 
@@ -26,16 +33,23 @@ pub fn Watches.wait(edit self, alarm: Alarm) -> Changes {
   edit staging = @staging
   edit public = @public
   register = @register
+  signoffs = @signoffs
   tasks.cancel_when_with(
     edit public,
     () => {
-      _ = tasks.race(() => staging.next(), () => register.next(), () => sleep_until(alarm))
+      _ = tasks.race(
+        () => staging.next(),
+        () => register.next(),
+        () => next_if_watched(signoffs),
+        () => sleep_until(alarm),
+      )
     },
     (edit watch) => { _ = watch.next() },
   )
 
   changes = Changes { staging: @staging.gather(), public: @public.gather() }
   @register.renew()
+  if edit @signoffs is some(watch) { watch.renew() }
   changes
 }
 
@@ -75,7 +89,8 @@ fn FolderWatch.gather(edit self) -> List<Change> {
   replace(edit @changes, [])
 }
 
-// This only makes the gate prompt. Each round reads the register, whatever was reported.
+// This only makes the gate prompt. Each round reads the register and the sign-offs, whatever was
+// reported. A watch on a folder covers the files at its top.
 type FileWatch { path: Path, watcher: Watcher, id: Int? = none }
 
 fn FileWatch.start(path: Path) -> FileWatch {
@@ -91,6 +106,17 @@ fn FileWatch.start(path: Path) -> FileWatch {
 
 fn FileWatch.next(self) {
   if Watch.read(@watcher) is :failed(_) { _ = tasks.sleep(forever) }
+}
+
+// Nothing reports that a missing folder is back, so it's looked for this often.
+const missing_interval = 1s
+
+fn next_if_watched(folder: FileWatch?) {
+  match folder {
+    some(watch) if watch.id is none => _ = tasks.sleep(missing_interval)
+    some(watch) => watch.next()
+    none => _ = tasks.sleep(forever)
+  }
 }
 
 // An editor saves by putting a new file in the old one's place, and a watch stays with the old.

@@ -30,6 +30,15 @@ pub fn unsearched(names: [Text]) -> Text {
   "These public files can't be fully searched, so check them by hand.\n\n{names.join("\n")}\n"
 }
 
+pub fn no_signoffs(reason: Str) -> Text {
+  "No sign-off counts, because their folder can't be read.\n{reason}\n"
+}
+
+pub fn bad_records(damaged: [Text], unreadable: [Text]) -> Text {
+  lines = damaged.map(file => "{file}: it's damaged or cut short") + unreadable
+  "These sign-off records count for nothing.\n\n{lines.join("\n")}\n"
+}
+
 // The latest release comes first.
 fn describe(page: Page, matches: [Match], code: Str?) -> Text {
   var text = "", locator = Locator(page)
