@@ -1,9 +1,12 @@
 // The folder of sign-offs, if there is one. Each file in it is the record of one signing.
+import codec
 import io
+import time
 import ./drafts
 import ./notes { Section, Wanted }
 import ./search { Match }
 import ./signoff { Signoff }
+import ./tree
 import ./wording
 
 pub type Ledger {
@@ -80,4 +83,24 @@ pub fn Ledger.notes(self) -> Wanted {
 // With no folder, nothing can be signed, so a note has no code.
 pub fn Ledger.code_for(self, name: Str, bytes: [u8], listed: [Match]) -> Text? {
   if @path is none { none } else { signoff.code(name, signoff.digest(bytes), listed) }
+}
+
+const file_mode = 0o660
+const max_page_bytes = 100
+
+// Returns the record's path. Its name is partly random, so that two signers needn't take turns.
+pub fn save(path: Path, made: Signoff) -> Text {
+  folder = io.Folder.open_to_edit(path)
+  page = tree.file_name(made.page).first_bytes(max_page_bytes)
+  file = "{time.date(made.at)}-{page}-{codec.hex(Random.bytes(8))}.txt"
+  folder.save_new(file, made.as_record(), file_mode) catch e {
+    // A save can fail after the file has its name, and the signer is told that nothing counts.
+    if e.reason is not :exists {
+      folder.remove(file, durable: false) catch _ {}
+    }
+
+    fail e
+  }
+
+  folder.name_of(file)
 }

@@ -1,6 +1,7 @@
 // embargo --register FILE --staging FOLDER --public FOLDER --notes FOLDER [--signoffs FOLDER]
+// embargo sign PAGE CODE --by NAME [--keep FIGURE]..., with those five options
 //
-// There's no saved state, and each file is replaced in one step. So it's safe to stop the gate at
+// The gate has no saved state, and each file is replaced in one step. So it's safe to stop it at
 // any moment, and it leaves signals to do that.
 import cli
 import error
@@ -8,8 +9,10 @@ import io
 import tasks
 import ./drafts
 import ./gate { Gate, Places }
+import ./ledger
 import ./notes
 import ./public
+import ./signing { Request }
 import ./watches { Watches }
 
 // Nothing is published but through `examine`, whose claims say when it may be.
@@ -26,7 +29,11 @@ claim never uses files except [
   public.Public.publish,
   notes.Notes.open,
   notes.Notes.show,
+  ledger.save,
 ]
+
+// The gate never writes to the sign-offs.
+claim never uses ledger.save except [signing.sign]
 
 // Copies drafts to the public folder, once no figure in them is under embargo.
 data Options {
@@ -35,7 +42,19 @@ data Options {
   public: cli.File,     // where clear pages go
   notes: cli.File,      // where notes and warnings go, which show the figures
   signoffs: cli.File?,  // where sign-offs are kept, which show them too
+  command: Command?,
 }
+
+type Command =
+  // record that a page gives away none of its note's figures
+  | sign(page: Text, code: Text, Signer)
+
+data Signer {
+  by: Text,          // who is signing
+  keep: List<Text>,  // a figure that should still hold the page
+}
+
+Signer is cli.Cli { by as "--by NAME", keep as "--keep FIGURE" }
 
 Options is cli.Cli {
   register as "--register FILE"
@@ -43,6 +62,7 @@ Options is cli.Cli {
   public as "--public FOLDER"
   notes as "--notes FOLDER"
   signoffs as "--signoffs FOLDER"
+  command as "COMMAND"
 }
 
 // If one of these were inside another, it could be published, or overwritten by a page.
@@ -72,6 +92,15 @@ fn run(edit opened: Gate, edit watching: Watches) {
   }
 }
 
+fn sign(places: Places, request: Request) -> u8 {
+  folder = places.signoffs else return cli.report(cli.invalid("embargo", "sign needs --signoffs"))
+  Console.print(signing.sign(places, folder, request) catch e {
+    return io.report(1, "embargo: nothing was signed: {e}")
+  })
+
+  0
+}
+
 fn main() -> u8 {
   options = cli.read<Options>("embargo") catch e { return cli.report(e) }
   places = Places {
@@ -83,6 +112,10 @@ fn main() -> u8 {
   }
 
   check_apart(places) catch e { return io.report(2, "embargo: {e}") }
+  if options.command is some(:sign(page, code, signer)) {
+    return sign(places, Request { page, code, by: signer.by, keep: signer.keep })
+  }
+
   var opened = Gate.open(places) catch e { return io.report(2, "embargo: {e}") }
 
   // The watches begin before the first round, so that no change can fall between the two.

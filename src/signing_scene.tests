@@ -1,5 +1,7 @@
 // Helpers for tests of sign-offs, on a simulated machine.
-import server/scenarios { HostProcess, main_host, read_file, start_command, wait, write_file }
+import server/scenarios {
+  CommandResult, HostProcess, main_host, read_file, run_command, start_command, wait, write_file,
+}
 import ./scene { register_of, with_machine }
 
 pub const arguments = "{scene.arguments} --signoffs signoffs"
@@ -32,4 +34,19 @@ pub fn start_gate() -> HostProcess {
 pub fn code_in(note: Str) -> Text {
   text = read_file("notes/{note}.txt") else panic("{note} has a note")
   text.lines().last()?.strip_prefix("Code: ") else panic("{note} ends with a code")
+}
+
+pub fn run_sign(page: Str, code: Str, options: Str = "--by Records") -> CommandResult {
+  run_command("sign {page} {code} {options} {arguments}")
+}
+
+// Returns the path of each file that signing has left, even a temporary one.
+pub fn records() -> List<Text> {
+  paths = main_host().edit_disk(disk => disk.files.keys())
+  paths.filter(path => path.starts_with("signoffs/") and path != "signoffs/.keep")
+}
+
+pub fn only_record() -> Text {
+  [path] = records() else panic("there's one record")
+  path
 }

@@ -18,6 +18,19 @@ pub fn Identity.of(figure: Figure) -> Identity {
   Identity { name: figure.name, value: figure.value.as_listed, words: figure.words.sorted() }
 }
 
+// Returns those that are for this page with these bytes. Most pages have none, and aren't hashed.
+pub fn for_bytes(signoffs: [Signoff], page: Str, bytes: [u8]) -> List<Signoff> {
+  if signoffs.is_empty() { return [] }
+
+  page_digest = digest(bytes)
+  signoffs.filter(one => one.page == page and one.sha256 == page_digest)
+}
+
+// Returns the matches whose figures are in none of these sign-offs.
+pub fn unsigned(matches: [Match], signoffs: [Signoff]) -> List<Match> {
+  matches.filter(found => not signoffs.any(one => one.figures.has(Identity.of(found.figure))))
+}
+
 // A record is JSON and then a checksum, since damage could otherwise name another page or figure.
 pub fn Signoff.as_record(self) -> Text {
   body = json.pretty(json.encode(self))

@@ -83,7 +83,7 @@ pub fn judge(index: Index, name: Str, bytes: [u8], now: Moment) -> Verdict {
 }
 
 // A draft that can't be searched may have any figure, so each counts as a match with no hits.
-fn possible_matches(index: Index, page: Page) -> List<Match> {
+pub fn possible_matches(index: Index, page: Page) -> List<Match> {
   var matches = index.matches(page)
   if not page.is_opaque { return matches }
 

@@ -1,8 +1,9 @@
-// What the notes say.
+// What the notes and `sign` say.
 import ./occurrences { Locator }
 import ./page { Page }
 import ./register
 import ./search { Match }
+import ./signoff { Signoff }
 import ./verdict { Hold }
 
 pub fn held(name: Str, hold: Hold, code: Str?) -> Text {
@@ -37,6 +38,16 @@ pub fn no_signoffs(reason: Str) -> Text {
 pub fn bad_records(damaged: [Text], unreadable: [Text]) -> Text {
   lines = damaged.map(file => "{file}: it's damaged or cut short") + unreadable
   "These sign-off records count for nothing.\n\n{lines.join("\n")}\n"
+}
+
+pub fn signed(made: Signoff, record: Str, left: [Match]) -> Text {
+  names = left.map(found => found.figure.name)
+  """
+    {made.by} signed off {made.page}.
+    Signed:       {made.figures.map(figure => figure.name).join("; ")}
+    Still counts: {if names.is_empty() { "nothing" } else { names.join("; ") }}
+    Record:       {record}
+    """
 }
 
 // The latest release comes first.

@@ -1,0 +1,126 @@
+import server/scenarios {
+  CommandResult, checkpoint, read_file, run_command, set_disk_fault, start_command, wait,
+  write_file,
+}
+import ./scene { register_of, wait_until }
+import ./signing_scene {
+  archive, arguments, chart, code_in, cpi, gdp, old_page, only_record, records, run_sign,
+  start_gate, with_signoffs,
+}
+
+with scenarios
+
+// Saves a draft, and returns its code. The gate is stopped again.
+fn code_for_draft(name: Str, contents: Str) -> Text {
+  write_file("staging/{name}", contents)
+  start_gate().signal(:kill)
+  code_in("held/{name}")
+}
+
+fn expect_refused(result: CommandResult, why: Str) {
+  expect result.exit_code == 1 and result.stdout == "" and result.stderr.contains(why)
+  expect records().is_empty()
+}
+
+test "signing leaves one record, and says what was signed and what still counts" {
+  with_signoffs(() => {
+    code = code_for_draft("charts/cpi.png", chart)
+    at = Moment.from_ms(checkpoint().at)
+    result = run_sign("charts/cpi.png", code, "--by 'Mere Tui' --keep CPI")
+    expect result == CommandResult {
+      stdout: """
+        Mere Tui signed off charts/cpi.png.
+        Signed:       Visitors; GDP
+        Still counts: CPI
+        Record:       {only_record()}
+
+        """,
+    }
+
+    saved = Signoff.parse(read_file(only_record()) else "") else panic("the record is whole")
+    expect saved.page == "charts/cpi.png" and saved.by == "Mere Tui" and at <= saved.at < at + 1s
+    expect saved.sha256 == signoff.digest(chart)
+    expect saved.figures.map(it => "{it.name} {it.value}") == ["Visitors 78,412", "GDP 3.2%"]
+  })
+}
+
+test "a kept name leaves out all figures of that name" {
+  with_signoffs(() => {
+    write_file("register.csv", register_of([cpi, gdp, cpi.replace("4.7", "1.9")]))
+    result = run_sign("chart.png", code_for_draft("chart.png", chart), "--by A --keep CPI")
+    expect result.stdout.contains("Signed:       GDP\nStill counts: CPI; CPI\n")
+  })
+}
+
+test "a blank name, a wrong --keep or nothing to sign is refused" {
+  with_signoffs(() => {
+    code = code_for_draft("chart.png", chart)
+    for (options, why) in [
+      ("--by ''", "blank"),
+      ("--by ' \u{a0}'", "blank"),
+      ("--by A --keep CIP", "no figure called CIP"),
+      ("--by A --keep CPI --keep Visitors --keep GDP", "nothing is left"),
+    ] {
+      expect_refused(run_sign("chart.png", code, options), why)
+    }
+  })
+}
+
+test "a code is refused once its page or its figures have changed, and for any other page" {
+  with_signoffs(() => {
+    code = code_for_draft("old.html", old_page)
+    write_file("staging/copy.html", old_page)
+    for name in ["copy.html", "missing.html", "../register.csv"] {
+      expect_refused(run_sign(name, code), "fits neither")
+    }
+
+    (path, contents) = each(
+      ("staging/old.html", old_page.replace("too.", "too!")),
+      ("register.csv", register_of([cpi, "Year,2011,,2027-03-01 21:01"])),
+      ("register.csv", register_of([cpi.replace("4.7", "4.71")])),
+    )
+    write_file(path, contents)
+    expect_refused(run_sign("old.html", code), "fits neither")
+  })
+}
+
+test "nothing is recorded if the register can't be read, or the record can't be saved" {
+  with_signoffs(() => {
+    code = code_for_draft("old.html", old_page)
+    elsewhere = arguments.replace("signoffs signoffs", "signoffs missing")
+    expect_refused(run_command("sign old.html {code} --by A {elsewhere}"), "can't save")
+
+    set_disk_fault(each(:full, :error, :error_after(1)))
+    expect_refused(run_sign("old.html", code), "can't save")
+
+    write_file("register.csv", "figure,value,words,release\n{cpi}\n")
+    expect_refused(run_sign("old.html", code), "can't read the register")
+  })
+}
+
+test "signing needs the folder, apart from the other places" {
+  with_signoffs(() => {
+    code = code_for_draft("old.html", old_page)
+    for option in ["", "--signoffs staging/s", "--signoffs public/s", "--signoffs public"] {
+      expect run_command("sign old.html {code} --by A {scene.arguments} {option}").exit_code == 2
+    }
+  })
+}
+
+test "a public page's code is accepted, whatever its draft says" {
+  with_signoffs(() => {
+    write_file("public/a", archive)
+    _ = code_for_draft("a", old_page)
+    expect run_sign("a", code_in("warnings/a")).stdout.contains("CPI; GDP\nStill counts: nothing\n")
+  })
+}
+
+test "two people can sign from one note, while there's something left to sign" {
+  with_signoffs(() => {
+    code = code_for_draft("a", archive)
+    expect run_sign("a", code, "--by A --keep GDP").exit_code == 0
+    expect run_sign("a", code, "--by B --keep GDP").stderr.contains("nothing is left")
+    expect run_sign("a", code, "--by B --keep CPI").stdout.contains("GDP\nStill counts: nothing\n")
+    expect records().size == 2
+  })
+}
