@@ -6,6 +6,7 @@ import ./ledger { Ledger }
 import ./notes { Section, Wanted }
 import ./public { Public }
 import ./register_file { Edition, lists }
+import ./signoff { Signoff }
 import ./tree { Listing }
 import ./verdict { Span }
 import ./wording
@@ -24,8 +25,11 @@ data Draft { stat: Stat, public_stat: Stat?, state: State }
 type State =
   | unchecked(check_at: MonotonicTime)
   | published
-  | held(until: Moment, note: Text, span: Span)
+  | held(Held)
   | stuck(reason: Text, retry_at: MonotonicTime)
+
+// It's checked again when any of its page's sign-offs comes or goes.
+data Held { until: Moment, note: Text, span: Span, signoffs: List<Signoff> }
 
 // The register is no longer the one that a draft was checked against.
 pub data RegisterChanged {}
@@ -50,7 +54,7 @@ pub fn is_ignored(path: Str) -> Bool {
 // A published draft needs nothing, since its bytes are out whatever the register now says.
 pub fn Drafts.register_changed(edit self) {
   for _, edit draft in @by_name {
-    if draft.state is :held(_, _, _) { draft.state = :unchecked(Clock.monotonic()) }
+    if draft.state is :held(_) { draft.state = :unchecked(Clock.monotonic()) }
   }
 }
 
@@ -62,7 +66,7 @@ pub fn Drafts.notice(edit self, change: Change) {
 
 pub fn Drafts.next_release(self) -> Moment? {
   @by_name
-    .filter_map((_, draft) => if draft.state is :held(_, _, span) { span.until } else { none })
+    .filter_map((_, draft) => if draft.state is :held(held) { held.span.until } else { none })
     .min()
 }
 
@@ -74,7 +78,7 @@ pub fn Drafts.next_check(self) -> MonotonicTime? {
 pub fn Drafts.update(edit self, edition: Edition, ledger: Ledger, site: Public, pages: Listing) {
   @take_stock(pages)
   for name, edit draft in @by_name {
-    if not draft.is_due() {
+    if not draft.is_due(name, ledger) {
       // This only needs a new note, so it waits for the pages that the same release lets out.
       if draft.has_stale_note() { draft.state = settling() }
       continue
@@ -102,7 +106,7 @@ pub fn Drafts.notes(self) -> Wanted {
     text: Text? = match draft.state {
       :published => continue
       :unchecked(_) => none
-      :held(_, note, _) => note
+      :held(held) => held.note
       :stuck(reason, _) => wording.stuck(name, reason)
     }
 
@@ -133,18 +137,18 @@ fn Drafts.take_stock(edit self, pages: Listing) {
   }
 }
 
-fn Draft.is_due(self) -> Bool {
+fn Draft.is_due(self, name: Str, ledger: Ledger) -> Bool {
   match @state {
     :unchecked(check_at) => Clock.monotonic() >= check_at
     :published => false
-    :held(until, _, _) => Clock.now() >= until
+    :held(held) => Clock.now() >= held.until or held.signoffs != ledger.for_page(name)
     :stuck(_, retry_at) => Clock.monotonic() >= retry_at
   }
 }
 
 fn Draft.has_stale_note(self) -> Bool {
   now = Clock.now()
-  @state is :held(until, _, span) and now < until and not span.has(now)
+  @state is :held(held) and now < held.until and not held.span.has(now)
 }
 
 fn settling() -> State { :unchecked(Clock.monotonic() + settling_time) }
@@ -205,18 +209,28 @@ fn examine(
   bytes = read_finished(staging, writers, name, settled)
   if site.has(name, bytes) { return :published }
 
-  match verdict.judge(edition.index, name, bytes, Clock.now()) {
+  signoffs = ledger.for_page(name)
+  match verdict.judge(edition.index, signoffs, name, bytes, Clock.now()) {
     :held(hold) => {
       Log.line("held {name} until {hold.until}")
-      code = ledger.code_for(name, bytes, hold.matches)
-      :held(hold.until, wording.held(name, hold, code), hold.span)
+      note = wording.held(name, hold, ledger.code_for(name, bytes, hold.matches))
+      :held(Held { until: hold.until, note, span: hold.span, signoffs })
     }
     :cleared(cleared) => {
-      // A round can be long, and someone may have listed a figure since it began.
+      // A round can be long, and someone may have withdrawn a sign-off or listed a figure since it
+      // began.
+      for one in cleared.signoffs {
+        if not ledger.still_has(one) { return settling() }
+      }
+
       if not edition.is_current() { fail RegisterChanged {} }
 
       site.publish(cleared)
       Log.line("published {name}")
+      for one in cleared.signoffs {
+        Log.line("the page {name} went out on a sign-off by {one.by}")
+      }
+
       :published
     }
   }

@@ -68,6 +68,13 @@ pub fn Ledger.for_page(self, name: Str) -> List<Signoff> {
   @by_page.get(name)?.map(record => record.signoff) else []
 }
 
+// Reads the record again, to see that it hasn't been withdrawn since the last refresh.
+pub fn Ledger.still_has(self, one: Signoff) -> Bool {
+  path = @path else return false
+  record = @by_page.get(one.page)?.first_where(it => it.signoff == one) else return false
+  (Signoff.parse(io.Folder.open_to_read(path).read(record.file)) == one) catch _ { false }
+}
+
 // Says what counts for nothing, and why.
 pub fn Ledger.notes(self) -> Wanted {
   var wanted: Wanted = Map()

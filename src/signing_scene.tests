@@ -50,3 +50,10 @@ pub fn only_record() -> Text {
   [path] = records() else panic("there's one record")
   path
 }
+
+// Signs from a note, such as held/a, and gives the gate its three seconds.
+pub fn sign_note(note: Str, options: Str = "") {
+  page = note.cut('/').1 else panic("a note is in a folder")
+  expect run_sign(page, code_in(note), "--by Records {options}").exit_code == 0
+  wait(3s)
+}

@@ -18,6 +18,13 @@ pub fn Identity.of(figure: Figure) -> Identity {
   Identity { name: figure.name, value: figure.value.as_listed, words: figure.words.sorted() }
 }
 
+// Whether one of these is for this very page and this very figure.
+pub spec fn frees(signoffs: [Signoff], page: Str, bytes: [u8], figure: Figure) -> Bool {
+  any one in signoffs {
+    one.page == page and one.sha256 == digest(bytes) and one.figures.has(Identity.of(figure))
+  }
+}
+
 // Returns those that are for this page with these bytes. Most pages have none, and aren't hashed.
 pub fn for_bytes(signoffs: [Signoff], page: Str, bytes: [u8]) -> List<Signoff> {
   if signoffs.is_empty() { return [] }
@@ -28,8 +35,10 @@ pub fn for_bytes(signoffs: [Signoff], page: Str, bytes: [u8]) -> List<Signoff> {
 
 // Returns the matches whose figures are in none of these sign-offs.
 pub fn unsigned(matches: [Match], signoffs: [Signoff]) -> List<Match> {
-  matches.filter(found => not signoffs.any(one => one.figures.has(Identity.of(found.figure))))
+  matches.filter(found => not signoffs.any(one => one.lists(found.figure)))
 }
+
+pub fn Signoff.lists(self, figure: Figure) -> Bool { @figures.has(Identity.of(figure)) }
 
 // A record is JSON and then a checksum, since damage could otherwise name another page or figure.
 pub fn Signoff.as_record(self) -> Text {

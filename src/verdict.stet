@@ -1,7 +1,9 @@
 // Decides whether a draft may go public yet.
 import ./occurrences { Hits }
 import ./page { Page }
+import ./register { Figure }
 import ./search { Index, Match }
+import ./signoff { Signoff, frees }
 
 pub type Verdict = cleared(Cleared) | held(Hold)
 
@@ -11,16 +13,23 @@ pub type Cleared {
   pub readonly bytes: [u8],
   pub readonly at: Moment,
   pub readonly index: read Index,
+  pub readonly signoffs: List<Signoff>,  // those that it goes out on
 }
-  // No figure that's found in these bytes is still under embargo.
-  claim every found in @index.matches(Page(@name, @bytes)) { found.figure.release <= @at }
+  // No figure that's found in these bytes is still under embargo, unless it's signed off for them.
+  claim every found in @index.matches(Page(@name, @bytes)) {
+    found.figure.release <= @at or frees(@signoffs, @name, @bytes, found.figure)
+  }
   // Nor is any that one of their numbers gives away, whatever the search returned.
   claim every position, figure in @index.figures {
-    if @index.is_in(Page(@name, @bytes), position) { figure.release <= @at }
+    if @index.is_in(Page(@name, @bytes), position) {
+      figure.release <= @at or frees(@signoffs, @name, @bytes, figure)
+    }
   }
-  // A file that can't be searched gives nothing away, since no figure at all is under embargo.
+  // For a file that can't be searched, that goes for every figure.
   claim if Page(@name, @bytes).is_opaque {
-    every figure in @index.figures { figure.release <= @at }
+    every figure in @index.figures {
+      figure.release <= @at or frees(@signoffs, @name, @bytes, figure)
+    }
   }
 
 pub data Hold {
@@ -45,7 +54,7 @@ pub fn Span.has(self, time: Moment) -> Bool {
   not (@from is some(start) and time < start) and not (@until is some(end) and time >= end)
 }
 
-pub fn judge(index: Index, name: Str, bytes: [u8], now: Moment) -> Verdict {
+pub fn judge(index: Index, signoffs: [Signoff], name: Str, bytes: [u8], now: Moment) -> Verdict {
   claim if result is :cleared(cleared) {
     cleared.name == name
       and cleared.bytes == bytes
@@ -53,23 +62,32 @@ pub fn judge(index: Index, name: Str, bytes: [u8], now: Moment) -> Verdict {
       and identical(cleared.index, index)
   }
 
-  // A page waits for the latest release time among its matches.
+  // A page waits for the latest release time among its matches that aren't signed off.
   claim if result is :held(hold) {
-    every found in index.matches(Page(name, bytes)) { found.figure.release <= hold.until }
+    every found in index.matches(Page(name, bytes)) {
+      found.figure.release <= hold.until or frees(signoffs, name, bytes, found.figure)
+    }
   }
 
   // It's never held for nothing, or for longer than that.
   claim if result is :held(hold) { now < hold.until }
   claim if result is :held(hold) {
-    (any found in index.matches(Page(name, bytes)) { found.figure.release == hold.until })
-      or (Page(name, bytes).is_opaque
-        and any figure in index.figures { figure.release == hold.until })
+    any found in hold.matches { found.figure.release == hold.until }
   }
 
-  // Its note is given each figure in it that's under embargo.
+  claim if result is :held(hold) {
+    every found in hold.matches {
+      is_possible(index, Page(name, bytes), found.figure)
+        and now < found.figure.release
+        and not frees(signoffs, name, bytes, found.figure)
+    }
+  }
+
+  // Its note is given each figure that it waits for.
   claim if result is :held(hold) {
     every position, figure in index.figures {
-      if index.is_in(Page(name, bytes), position) and now < figure.release {
+      may_be_in = Page(name, bytes).is_opaque or index.is_in(Page(name, bytes), position)
+      if may_be_in and now < figure.release and not frees(signoffs, name, bytes, figure) {
         any found in hold.matches { found.figure == figure }
       }
     }
@@ -78,8 +96,20 @@ pub fn judge(index: Index, name: Str, bytes: [u8], now: Moment) -> Verdict {
   page = Page(name, bytes)
   matches = possible_matches(index, page)
   early = under_embargo(matches, now)
-  until = latest_release(early) else return :cleared(Cleared { name, bytes, at: now, index })
-  :held(Hold { until, matches: early, span: Span.around(now, matches), page })
+  own = signoff.for_bytes(signoffs, name, bytes)
+  waiting = signoff.unsigned(early, own)
+  if latest_release(waiting) is some(until) {
+    return :held(Hold { until, matches: waiting, span: Span.around(now, matches), page })
+  }
+
+  used = own.filter(one => early.any(found => one.lists(found.figure)))
+  :cleared(Cleared { name, bytes, at: now, index, signoffs: used })
+}
+
+spec fn is_possible(index: Index, page: Page, figure: Figure) -> Bool {
+  any position, listed in index.figures {
+    listed == figure and (page.is_opaque or index.is_in(page, position))
+  }
 }
 
 // A draft that can't be searched may have any figure, so each counts as a match with no hits.

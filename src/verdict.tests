@@ -14,7 +14,7 @@ fn at(text: Str) -> Moment { time.parse("{text}Z") else panic("that's a time") }
 
 fn held_until(source: Str, now: Moment) -> Moment? {
   index = Index(register.parse(listed) catch e { panic("{e}") })
-  if judge(index, "a", source, now) is :held(hold) { hold.until } else { none }
+  if judge(index, [], "a", source, now) is :held(hold) { hold.until } else { none }
 }
 
 test "a page is held up to its release time, and no longer" {

@@ -1,0 +1,90 @@
+// What a sign-off does to a draft.
+import server/scenarios { checkpoint, read_file, remove_file, wait, write_file }
+import ./scene { figures_in, register_of, wait_until }
+import ./signing_scene {
+  archive, chart, code_in, cpi, gdp, old_page, only_record, records, run_sign, sign_note,
+  start_gate, visitors, with_signoffs,
+}
+
+with scenarios
+
+test "a signed page goes out within three seconds, and the log says who signed" {
+  with_signoffs(() => {
+    since = checkpoint()
+    for name in ["old.html", "copy.html"] { write_file("staging/{name}", old_page) }
+    _gate = start_gate()
+    code = code_in("held/old.html")
+    sign_note("held/old.html")
+    expect read_file("public/old.html") == old_page and read_file("notes/held/old.html.txt") is none
+    expect read_file("public/copy.html") is none
+    expect since.was_logged("old.html went out on a sign-off by Records")
+    expect not since.was_logged("4.7") and not since.was_logged(code)
+  })
+}
+
+test "a chart that's signed but for its own figure goes out with that figure" {
+  with_signoffs(() => {
+    write_file("staging/chart.png", chart)
+    _gate = start_gate()
+    expect figures_in("held/chart.png") == ["CPI", "GDP", "Visitors"]
+    sign_note("held/chart.png", "--keep CPI")
+    expect figures_in("held/chart.png") == ["CPI"]
+
+    if each(false, true) {
+      exports = "Exports,$212.6 million,export,2027-03-01 21:08"
+      write_file("register.csv", register_of([cpi, visitors, gdp, exports]))
+      wait(3s)
+      expect figures_in("held/chart.png") == ["CPI", "Exports"]
+      expect read_file("notes/held/chart.png.txt") is some(note)
+        and note.contains("until 2027-03-01 21:08")
+      sign_note("held/chart.png", "--keep CPI")
+    }
+
+    wait_until("21:01:59.900")
+    expect read_file("public/chart.png") is none
+    wait_until("21:02:01")
+    expect read_file("public/chart.png") == chart
+    expect read_file("notes/unsearched.txt") is some(note) and note.lines().has("chart.png")
+  })
+}
+
+test "a draft waits again once its sign-off is withdrawn" {
+  with_signoffs(() => {
+    write_file("staging/a", archive)
+    _gate = start_gate()
+    sign_note("held/a", "--keep CPI")
+    remove_file(only_record())
+    wait(3s)
+    expect figures_in("held/a") == ["CPI", "GDP"]
+    wait_until("21:05:59")
+    expect read_file("public/a") is none
+  })
+}
+
+test "a note's code can be signed after one of its figures is released" {
+  with_signoffs(() => {
+    write_file("staging/chart.png", chart)
+    _gate = start_gate()
+    wait_until("21:02:02")
+    sign_note("held/chart.png")
+    expect read_file("public/chart.png") == chart
+  })
+}
+
+test "a record that was made while the gate was stopped counts, unless it's cut short" {
+  with_signoffs(() => {
+    write_file("staging/old.html", old_page)
+    start_gate().signal(:kill)
+    sign_note("held/old.html")
+    path = only_record()
+    record = read_file(path) else panic("it was saved")
+    is_whole = each(true, false)
+    if not is_whole { write_file(path, record.first_bytes(record.size / 2)) }
+
+    write_file("staging/clear", "Bula")
+    _gate = start_gate()
+    expect read_file("public/clear") == "Bula"
+    expect (read_file("public/old.html") is not none) == is_whole
+    expect (read_file("notes/signoffs.txt") else "").contains(tree.file_name(path)) == not is_whole
+  })
+}
