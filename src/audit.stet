@@ -7,6 +7,7 @@ import ./notes { Section, Wanted }
 import ./page { Page }
 import ./public { Public }
 import ./search { Index }
+import ./signoff { Signoff, frees }
 import ./tree { Listing }
 import ./verdict { Span }
 import ./wording
@@ -16,24 +17,30 @@ pub type Audit { by_name: Map<Text, Finding> = Map() }
 data Finding {
   stat: Stat,
   is_opaque: Bool,
-  // The latest release time of the figures in the page, even if that has passed. The clock may yet
-  // be put back.
+  signoffs: List<Signoff>,  // those for the page's name, when it was searched
+  // The latest release time of the figures in the page that aren't signed off, even if that has
+  // passed. The clock may yet be put back.
   latest: Moment?,
   warning: Text?,
   span: Span = Span {},
-  retry_at: MonotonicTime? = none,            // It's set if the page couldn't be read.
-  page: ProofOnly<Page?> = proof_only(none),  // as it was read
+  retry_at: MonotonicTime? = none,  // It's set if the page couldn't be read.
+  as_read: ProofOnly<PageRead?> = proof_only(none),
 }
 
-// Whether a number in the page gives away a figure that's under embargo at this time.
+data PageRead { name: Text, bytes: List<u8>, page: Page }
+
+// Whether a number in the page gives away a figure that's under embargo at this time, and isn't
+// signed off for it.
 spec fn Finding.leaks(self, index: Index, time: Moment) -> Bool {
-  @page is some(searched) and any position, figure in index.figures {
-    index.is_in(searched, position) and time < figure.release
+  @as_read is some(searched) and any position, figure in index.figures {
+    index.is_in(searched.page, position)
+      and time < figure.release
+      and not frees(@signoffs, searched.name, searched.bytes, figure)
   }
 }
 
 spec fn Finding.is_from(self, index: Index) -> Bool {
-  (@page is none) == (@retry_at is not none) and every time: Moment {
+  (@as_read is none) == (@retry_at is not none) and every time: Moment {
     @leaks(index, time) == (@latest is some(release) and time < release)
   }
 }
@@ -46,6 +53,11 @@ pub spec fn Audit.is_from(self, index: Index) -> Bool {
 // Whether reading the page has been tried since it got this size, time and inode.
 pub spec fn Audit.has_seen(self, name: Str, stat: Stat) -> Bool {
   @by_name.get(name) is some(finding) and finding.stat == stat
+}
+
+// Whether nothing is remembered from before a sign-off came or went.
+pub spec fn Audit.follows(self, ledger: Ledger) -> Bool {
+  every name, finding in @by_name { finding.signoffs == ledger.for_page(name) }
 }
 
 pub spec fn Audit.leaks(self, index: Index, name: Str, time: Moment) -> Bool {
@@ -83,21 +95,24 @@ pub fn Audit.update(
   now: Moment,
 ) -> Bool {
   proved require @is_from(index)
-  claim @is_from(index)
+  claim @is_from(index) and @follows(ledger)
   claim if result {
     every name, stat in pages.files { @has_seen(name, stat) }
   }
 
-  // A page has a warning just when it has a figure that's under embargo.
+  // A page has a warning just when it has a figure that's under embargo, and isn't signed off.
   claim every name, _ in @by_name { @warns_of(name) == @leaks(index, name, now) }
 
   started = Clock.monotonic()
-  @by_name.retain(
-    (name, finding) => pages.files.get(name) == finding.stat and finding.stands(now, started)
-  )
+  @by_name.retain((name, finding) => {
+    pages.files.get(name) == finding.stat
+      and finding.signoffs == ledger.for_page(name)
+      and finding.stands(now, started)
+  })
+
   deadline = started + time_per_round
   for name, stat in pages.files {
-    invariant @is_from(index)
+    invariant @is_from(index) and @follows(ledger)
     invariant every done, its_stat in pages.files {
       @has_seen(done, its_stat) or (_rest.has(done) and not @by_name.has(done))
     }
@@ -132,22 +147,27 @@ fn search_page(
   // The finding is about this very page, unless that couldn't be read.
   claim if result.retry_at is none {
     any io.Folder.read(_, path, _) returned bytes {
-      path == name and result.page is some(searched) and searched == Page(name, bytes)
+      path == name
+        and result.as_read is some(searched)
+        and searched.name == name
+        and searched.bytes == bytes
+        and searched.page == Page(name, bytes)
     }
   } else {
     result.is_opaque and io.Folder.read failed _
   }
 
-  claim result.stat == stat and result.is_from(index)
+  claim result.stat == stat and result.signoffs == ledger.for_page(name) and result.is_from(index)
   claim (result.warning is not none) == result.leaks(index, now)
 
+  signoffs = ledger.for_page(name)
   bytes = site.read(name) catch io.Error(_) {
     retry_at = Clock.monotonic() + retry_delay
-    return Finding { stat, is_opaque: true, latest: none, warning: none, retry_at }
+    return Finding { stat, is_opaque: true, signoffs, latest: none, warning: none, retry_at }
   }
 
   page = Page(name, bytes)
-  matches = index.matches(page)
+  matches = signoff.unsigned(index.matches(page), signoff.for_bytes(signoffs, name, bytes))
   early = verdict.under_embargo(matches, now)
   for found in early {
     Log.line("WARNING: the public page {name} contains {found.figure.name}, which is under embargo")
@@ -156,6 +176,7 @@ fn search_page(
   Finding {
     stat,
     is_opaque: page.is_opaque,
+    signoffs,
     latest: verdict.latest_release(matches),
     span: Span.around(now, matches),
     warning: if early.is_empty() {
@@ -163,7 +184,7 @@ fn search_page(
     } else {
       wording.warning(name, page, early, ledger.code_for(name, bytes, early))
     },
-    page: proof_only(some(page)),
+    as_read: proof_only(some(PageRead { name, bytes, page })),
   }
 }
 

@@ -1,5 +1,6 @@
 import server/scenarios { checkpoint, move_clock, read_file, remove_file, wait, write_file }
-import ./scene { cpi, register_of, start_gate, wait_until, with_machine }
+import ./signing_scene { archive, old_page, only_record, sign_note, with_signoffs }
+import ./scene { cpi, figures_in, register_of, start_gate, wait_until, with_machine }
 
 with scenarios
 
@@ -109,5 +110,59 @@ test "a warning that can't be saved is logged, and is saved once it can be" {
     remove_file("public/a.txt/b")
     wait(3s)
     expect read_file("notes/warnings/a.txt") is some(note) and note.contains("Found as: 1.2m")
+  })
+}
+
+test "a page that goes out on a sign-off has no warning, until that's withdrawn" {
+  with_signoffs(() => {
+    since = checkpoint()
+    write_file("staging/old.html", old_page)
+    gate = signing_scene.start_gate()
+    sign_note("held/old.html")
+    gate.signal(:kill)
+    _again = signing_scene.start_gate()
+    expect figures_in("held/old.html").is_empty() and figures_in("warnings/old.html").is_empty()
+    expect not since.was_logged("WARNING")
+
+    remove_file(only_record())
+    wait(3s)
+    expect figures_in("warnings/old.html") == ["CPI"] and read_file("public/old.html") == old_page
+  })
+}
+
+test "a sign-off covers just its bytes, and a figure while only its release time changes" {
+  with_signoffs(() => {
+    write_file("staging/old.html", old_page)
+    _gate = signing_scene.start_gate()
+    sign_note("held/old.html")
+    write_file("staging/old.html", "{old_page}Bula!")
+    wait(3s)
+    expect figures_in("held/old.html") == ["CPI"] and figures_in("warnings/old.html").is_empty()
+
+    moved = signing_scene.cpi.replace("03-01", "03-02")
+    write_file("register.csv", register_of([moved]))
+    wait(3s)
+    expect figures_in("warnings/old.html").is_empty()
+
+    (was, now) = each(("4.7%", "4.71%"), ("inflation", "inflation;price"), ("CPI", "Prices"))
+    write_file("register.csv", register_of([moved.replace(was, now)]))
+    wait(3s)
+    expect figures_in("warnings/old.html").size == 1 and read_file("public/old.html") == old_page
+  })
+}
+
+test "a warning lists only what isn't signed off, and sign-offs add up" {
+  with_signoffs(() => {
+    write_file("public/archive.html", archive)
+    _gate = signing_scene.start_gate()
+    expect figures_in("warnings/archive.html") == ["CPI", "GDP"]
+    sign_note("warnings/archive.html", "--keep GDP")
+    expect figures_in("warnings/archive.html") == ["GDP"]
+    sign_note("warnings/archive.html")
+    expect read_file("notes/warnings/archive.html.txt") is none
+
+    write_file("public/archive.html", "{archive} ")
+    wait(3s)
+    expect figures_in("warnings/archive.html") == ["CPI", "GDP"]
   })
 }
