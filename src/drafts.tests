@@ -1,5 +1,5 @@
 // What a sign-off does to a draft.
-import server/scenarios { checkpoint, read_file, remove_file, wait, write_file }
+import server/scenarios { checkpoint, read_file, remove_file, set_disk_fault, wait, write_file }
 import ./scene { figures_in, register_of, wait_until }
 import ./signing_scene {
   archive, chart, code_in, cpi, gdp, old_page, only_record, records, run_sign, sign_note,
@@ -86,5 +86,27 @@ test "a record that was made while the gate was stopped counts, unless it's cut 
     expect read_file("public/clear") == "Bula"
     expect (read_file("public/old.html") is not none) == is_whole
     expect (read_file("notes/signoffs.txt") else "").contains(tree.file_name(path)) == not is_whole
+  })
+}
+
+test "a sign-off that's withdrawn during the page's check doesn't let it out" {
+  with_signoffs(() => {
+    write_file("staging/old.html", old_page)
+    start_gate().signal(:kill)
+    sign_note("held/old.html")
+    path = only_record()
+    record = read_file(path) else panic("it was saved")
+    remove_file(path)
+    _gate = start_gate()
+
+    // The gate reads the record, and then hangs on the draft.
+    set_disk_fault(:stalled("staging/old.html"))
+    write_file(path, record)
+    wait(1s)
+    is_withdrawn = each(true, false)
+    if is_withdrawn { remove_file(path) }
+    set_disk_fault(:ok)
+    wait(3s)
+    expect (read_file("public/old.html") is none) == is_withdrawn
   })
 }

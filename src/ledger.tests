@@ -1,7 +1,10 @@
 import server/scenarios {
   CommandResult, read_file, remove_file, run_command, start_command, wait, write_file,
 }
-import ./signing_scene { archive, arguments, chart, code_in, old_page, start_gate, with_signoffs }
+import ./scene { figures_in, register_of }
+import ./signing_scene {
+  archive, arguments, chart, code_in, old_page, records, run_sign, start_gate, with_signoffs,
+}
 
 with scenarios
 
@@ -63,5 +66,138 @@ test "a note says when the folder is missing, and other pages go out as usual" {
     write_file("later/.keep", "")
     wait(3s)
     expect read_file("notes/signoffs.txt") is none
+  })
+}
+
+table Version | text: Str                   | has_cpi: Bool | has_gdp: Bool | is_picture: Bool {
+  prices      | "inflation 4.7"             | true          | false         | false
+  both        | "growth 3,2, inflation 4.7" | true          | true          | false
+  picture     | "PNG\0"                     | false         | false         | true
+}
+
+type Name = first | second
+type Listed = cpi | gdp
+type Row = unlisted | pending | put_off | revised
+
+type Step =
+  | save(Name, Version)
+  | plant(Name, Version)  // in the public folder, by hand
+  | sign(Name, is_warning: Bool, keep: Listed?)
+  | withdraw(is_oldest: Bool, is_damaged: Bool)
+  | list(Listed, Row)
+  | restart
+
+type Steps = List<Step> where it.size <= 10
+
+// Each figure comes with whether it had its revised value.
+data Signing { path: Text, name: Name, version: Version, figures: List<(Listed, Bool)> }
+
+// What the ticket says should be where, worked out with none of the program's code.
+type Model {
+  drafts: Map<Name, Version> =
+    Map.of_pairs([(Name.first, Version.both), (Name.second, Version.picture)]),
+  pages: Map<Name, Version> = Map(),
+  rows: Map<Listed, Row> = Map.of_pairs([(Listed.cpi, Row.pending), (Listed.gdp, Row.pending)]),
+  signings: List<Signing> = [],
+}
+
+fn Model.write_register(self) {
+  rows = @rows.map((figure, row) => {
+    value = "{if figure is :cpi { "4.7" } else { "3.2" }}{if row is :revised { "1" } else { "" }}%"
+    release = if row is :put_off { "2027-07-01 10:00" } else { "2027-06-01 10:00" }
+    if row is :unlisted { "" } else { "{figure.name},{value},inflation,{release}" }
+  })
+
+  write_file("register.csv", register_of([rows[0], rows[1]]))
+}
+
+fn Model.as_listed(self, figure: Listed) -> (Listed, Bool) {
+  (figure, @rows.get(figure) == :revised)
+}
+
+// The figures in the page's warning, or else in its draft's note.
+fn Model.noted(self, name: Name, is_warning: Bool) -> List<Listed> {
+  version = (if is_warning { @pages.get(name) } else { @drafts.get(name) }) else return []
+  if not is_warning and @pages.get(name) == version { return [] }
+
+  Listed.all.filter(figure => {
+    is_in = if figure is :cpi { version.has_cpi } else { version.has_gdp }
+    is_signed = @signings.any(it => {
+      it.name == name and it.version == version and it.figures.has(@as_listed(figure))
+    })
+
+    @rows.get(figure) != :unlisted
+      and (is_in or (version.is_picture and not is_warning))
+      and not is_signed
+  })
+}
+
+fn note_of(name: Name, is_warning: Bool) -> Text {
+  "{if is_warning { "warnings" } else { "held" }}/{name.name}"
+}
+
+fn Model.sign(edit self, name: Name, is_warning: Bool, keep: Listed?) {
+  noted = @noted(name, is_warning)
+  if noted.is_empty() { return }
+
+  figures = noted.filter(figure => keep != figure).map(figure => @as_listed(figure))
+  is_allowed = not figures.is_empty() and (keep is none or figures.size < noted.size)
+  options = if keep is some(kept) { "--by A --keep {kept.name}" } else { "--by A" }
+  before = records()
+  result = run_sign(name.name, code_in(note_of(name, is_warning)), options)
+  added = records().filter(path => not before.has(path))
+  expect (result.exit_code, added.size) == if is_allowed { (0, 1) } else { (1, 0) }
+
+  version =
+    (if is_warning { @pages.get(name) } else { @drafts.get(name) }) else panic("it has a note")
+  for path in added { @signings.push(Signing { path, name, version, figures }) }
+}
+
+fn Model.check(edit self) {
+  for name in Name.all {
+    if @noted(name, false).is_empty() and @drafts.get(name) is some(draft) { @pages[name] = draft }
+
+    expect (read_file("public/{name.name}") else "none") == (@pages.get(name)?.text else "none")
+    for is_warning in [false, true] {
+      expected = @noted(name, is_warning).map(figure => Text(figure.name))
+      expect figures_in(note_of(name, is_warning)) == expected
+    }
+  }
+}
+
+test "through any history of signing, the folders match a simple model" (steps: Steps) {
+  with_signoffs(() => {
+    var model = Model {}
+    model.write_register()
+    for name, version in model.drafts { write_file("staging/{name.name}", version.text) }
+    var gate = start_gate()
+    for step in steps {
+      match step {
+        :save(name, version) => {
+          write_file("staging/{name.name}", version.text)
+          model.drafts[name] = version
+        }
+        :plant(name, version) => {
+          write_file("public/{name.name}", version.text)
+          model.pages[name] = version
+        }
+        :sign(name, is_warning, keep) => model.sign(name, is_warning, keep)
+        :withdraw(is_oldest, is_damaged) => if not model.signings.is_empty() {
+          path = model.signings.remove(if is_oldest { 0 } else { model.signings.size - 1 }).path
+          if is_damaged { write_file(path, "\{") } else { remove_file(path) }
+        }
+        :list(figure, row) => {
+          model.rows[figure] = row
+          model.write_register()
+        }
+        :restart => {
+          gate.signal(:kill)
+          gate = start_command(arguments)
+        }
+      }
+
+      wait(3s)
+      model.check()
+    }
   })
 }

@@ -1,6 +1,7 @@
+import sim
 import server/scenarios {
-  CommandResult, checkpoint, read_file, run_command, set_disk_fault, start_command, wait,
-  write_file,
+  CommandResult, checkpoint, main_host, power_loss, read_file, run_command, set_disk_fault,
+  start_command, wait, write_file,
 }
 import ./scene { register_of, wait_until }
 import ./signing_scene {
@@ -122,5 +123,70 @@ test "two people can sign from one note, while there's something left to sign" {
     expect run_sign("a", code, "--by B --keep GDP").stderr.contains("nothing is left")
     expect run_sign("a", code, "--by B --keep CPI").stdout.contains("GDP\nStill counts: nothing\n")
     expect records().size == 2
+  })
+}
+
+const last_operation = 80
+
+// Runs `sign`, and has `interfere` run just before one of its file operations. Returns its exit
+// code, or none if it was done by then.
+fn while_signing(code: Str, options: Str, interfere: concurrent fn()) -> Int? {
+  operation = each(1..=last_operation)
+  (result, ran) =
+    sim.pause_at_file_operation(operation, 1m, () => run_sign("a", code, options), _ => interfere())
+  if operation == 1 { expect ran is not none }
+  if operation == last_operation { expect ran is none }  // So no operation was left out.
+  if ran is none { none } else { result.exit_code }
+}
+
+test "two people who sign at the same moment both get their record" {
+  with_signoffs(() => {
+    code = code_for_draft("a", archive)
+    exit_code = while_signing(code, "--by A --keep GDP", () => {
+      expect run_sign("a", code, "--by B --keep CPI").exit_code == 0
+    }) else return
+
+    expect exit_code == 0 and records().size == 2
+
+    since = checkpoint()
+    _gate = start_gate()
+    expect read_file("public/a") == archive
+    expect since.was_logged("sign-off by A") and since.was_logged("sign-off by B")
+  })
+}
+
+test "a draft that's edited at any point of a signing isn't covered by it" {
+  with_signoffs(() => {
+    code = code_for_draft("a", old_page)
+    _ = while_signing(code, "--by A", () => write_file("staging/a", "Inflation is 4.7%"))
+      else return
+    _gate = start_gate()
+    expect read_file("public/a") is none
+  })
+}
+
+test "a power cut at any point of a signing leaves a whole record or none" {
+  with_signoffs(() => {
+    code = code_for_draft("a", old_page)
+    if while_signing(code, "--by A", () => power_loss()) is none {
+      power_loss()
+      expect records().size == 1
+    }
+
+    _gate = start_gate()
+    expect read_file("notes/signoffs.txt") is none
+    is_signed = records().any(path => path.ends_with(".txt"))
+    expect (read_file("public/a") is not none) == is_signed
+  })
+}
+
+test "signing changes no other file" {
+  with_signoffs(() => {
+    code = code_for_draft("a", old_page)
+    before = main_host().edit_disk(disk => disk.files)
+    expect run_sign("a", code).exit_code == 0
+    var after = main_host().edit_disk(disk => disk.files)
+    _ = after.swap_remove(only_record())
+    expect after == before
   })
 }
