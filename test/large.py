@@ -2,11 +2,12 @@
 """Runs the built program, $PROGRAM, on a large site with a long register, in an empty folder."""
 import os
 import random
+import shutil
 import subprocess
 import time
 from pathlib import Path
 
-FIGURES, PUBLIC_PAGES, DRAFTS, TABLE_ROWS, BINARY_MB = 1000, 5000, 300, 200_000, 128
+FIGURES, PUBLIC_PAGES, DRAFTS, TABLE_ROWS, BINARY_MB, RECORDS = 1000, 5000, 300, 200_000, 128, 5000
 FAR_OFF = "2999-01-01 10:00"
 rng = random.Random(1)
 
@@ -42,6 +43,12 @@ def peak_megabytes():
     return int(status.split("VmHWM:")[1].split()[0]) // 1024
 
 
+def sign(name, note, *options):
+    code = Path(f"notes/{note}/{name}.txt").read_text().split()[-1]
+    arguments = [os.environ["PROGRAM"], "sign", name, code, "--by", "Records", *options, *command]
+    return subprocess.run(arguments, check=True, capture_output=True, text=True).stdout.split()[-1]
+
+
 def count(folder):
     return len(list(Path(folder).glob("*.html")))
 
@@ -50,9 +57,10 @@ for n in range(PUBLIC_PAGES):
     write(f"public/{n // 100}/{n}.html", page())
 write("public/z/last.html", page() + "Visitors: 9 876 543")
 os.mkdir("staging")
+os.mkdir("signoffs")
 list_figures()
 
-command = "--register register.csv --staging staging --public public --notes notes".split()
+command = "--register register.csv --staging staging --public public --notes notes --signoffs signoffs".split()
 gate = subprocess.Popen([os.environ["PROGRAM"], *command], stderr=open("log", "w"))
 try:
     for n in range(DRAFTS):
@@ -87,6 +95,28 @@ try:
     wait_for("odd pages", lambda: count("public/odd") == len(shapes) - 1)
     wait_for("a run of digits", Path("notes/held/odd/a.html.txt").exists)
     assert "can't be searched" in Path("notes/held/odd/a.html.txt").read_text()
+
+    # In these, every number is a place.
+    for name, shape in {"cells": "<td>9876543</td>", "parts": "<![CDATA[9876543]]>", "quoted": "<i title='9876543&lt;/b>'>"}.items():
+        write(f"staging/{name}.html", shape * (500_000 // len(shape)))
+        wait_for(f"many {name}", Path(f"notes/held/{name}.html.txt").exists)
+        assert Path(f"notes/held/{name}.html.txt").read_text().count("Found as:") == 20
+
+    # A long history of sign-offs, and a video that's signed for all but one of the figures.
+    record = sign("z/last.html", "warnings")
+    for n in range(RECORDS):
+        shutil.copy(record, f"signoffs/{n}.txt")
+    wait_for("a signed warning", lambda: not Path("notes/warnings/z/last.html.txt").exists())
+    Path("video.mp4").write_bytes(kinds["video.mp4"] * BINARY_MB)
+    os.rename("video.mp4", "staging/video.mp4")
+    note = Path("notes/held/video.mp4.txt")
+    wait_for("a video's note", lambda: note.exists() and note.read_text().count("Figure:") == FIGURES + 1)
+    sign("video.mp4", "held", "--keep", "Series 7")
+    wait_for("a video with one figure kept", lambda: note.read_text().count("Figure:") == 1)
+    sign("video.mp4", "held")
+    wait_for("a signed video", Path("public/video.mp4").exists)
+    sign("table.csv", "held")
+    wait_for("a signed table", Path("public/table.csv").exists)
 finally:
     gate.kill()
     gate.wait()
