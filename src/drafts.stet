@@ -206,6 +206,15 @@ fn examine(
     }
   }
 
+  // Each sign-off that it goes out on was also read from a whole record after the check.
+  claim before Public.publish(_, cleared) {
+    verdict.judge returned _ and after verdict.judge returned _ {
+      every one in cleared.signoffs {
+        any Ledger.still_has(_, asked) returned true { asked == one }
+      }
+    }
+  }
+
   bytes = read_finished(staging, writers, name, settled)
   if site.has(name, bytes) { return :published }
 

@@ -59,9 +59,10 @@ pub fn Gate.run_round(edit self) -> Alarm {
   claim before drafts.examine(edition: edition) { edition.path == old @places.register }
 
   // Unless it asks for another round at once, it has tried each page that it listed, and has had a
-  // warning written for each one with a figure under embargo.
+  // warning written for each one with a figure under embargo that isn't signed off.
   claim if succeeds and result.after > 0s and @register is :readable(edition) {
-    last Public.list returned pages
+    @audit.follows(@ledger)
+      and last Public.list returned pages
       and any Clock.now returned now {
         any Notes.show(_, section, wanted) returned _ {
           section is :warnings and every name, stat in pages.files {

@@ -70,6 +70,10 @@ pub fn Ledger.for_page(self, name: Str) -> List<Signoff> {
 
 // Reads the record again, to see that it hasn't been withdrawn since the last refresh.
 pub fn Ledger.still_has(self, one: Signoff) -> Bool {
+  claim if result {
+    any io.Folder.read(_, _, _) returned bytes { signoff.records(bytes, one) }
+  }
+
   path = @path else return false
   record = @by_page.get(one.page)?.first_where(it => it.signoff == one) else return false
   (Signoff.parse(io.Folder.open_to_read(path).read(record.file)) == one) catch _ { false }
@@ -97,6 +101,21 @@ const max_page_bytes = 100
 
 // Returns the record's path. Its name is partly random, so that two signers needn't take turns.
 pub fn save(path: Path, made: Signoff) -> Text {
+  // All that it writes is this one record, in the folder that it opened.
+  claim before io.Folder.save_new(folder, _, data) {
+    data == made.as_record().bytes and any io.Folder.open_to_edit(asked) returned opened {
+      asked == path and opened.name == folder.name
+    }
+  }
+
+  claim before io.Folder.remove(_, removed) { io.Folder.save_new(path: removed) failed _ }
+  claim never uses files except [
+    files.read,
+    io.Folder.open_to_edit,
+    io.Folder.save_new,
+    io.Folder.remove,
+  ]
+
   folder = io.Folder.open_to_edit(path)
   page = tree.file_name(made.page).first_bytes(max_page_bytes)
   file = "{time.date(made.at)}-{page}-{codec.hex(Random.bytes(8))}.txt"

@@ -125,8 +125,7 @@ pub fn Index.matches(self, page: Page) -> List<Match> {
       }
     }
 
-    search.passage = done
-    search.scan(passage)
+    search.scan(done, passage)
   }
 
   search.found.map((position, hits) => Match { figure: @figures[position], hits })
@@ -161,9 +160,10 @@ spec fn Search.extends(self, earlier: Search, is_new: fn(Figure, Bool) -> Bool) 
     }
 }
 
-fn Search.scan(edit self, passage: Passage) {
+fn Search.scan(edit self, position: Size, passage: Passage) {
   claim @extends(old self, (figure, is_mentioned) => shows(passage, figure, is_mentioned))
 
+  @passage = position
   lower = passage.text.lower_ascii()
   var from: Size = 0
   while numerals.next_start(lower, from) is some(start) {

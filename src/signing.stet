@@ -26,6 +26,22 @@ data Note {
 pub fn sign(places: Places, folder: Path, request: Request) -> Text {
   claim never uses files except [files.read, ledger.save]
 
+  // The record is for the page that was named, as it was read.
+  claim before ledger.save(_, made) {
+    made.page == request.page and any io.Folder.read(_, path, _) returned bytes {
+      path == request.page and made.sha256 == signoff.digest(bytes)
+    }
+  }
+
+  // It has just the figures of a note with the code that was given, less those kept.
+  claim before ledger.save(_, made) {
+    any find_note returned found {
+      found is some(note)
+        and signoff.code(made.page, made.sha256, note.listed) == request.code
+        and is_all_but(made, note.listed, request.keep)
+    }
+  }
+
   if unicode.trim(request.by).is_empty() { fail error.other("--by can't be blank") }
 
   var known = Ledger(folder)
@@ -44,7 +60,21 @@ pub fn sign(places: Places, folder: Path, request: Request) -> Text {
   wording.signed(made, file, signoff.unsigned(note.unsigned, [made]))
 }
 
+spec fn is_all_but(made: Signoff, listed: [Match], keep: [Text]) -> Bool {
+  every figure: Identity {
+    made.figures.has(figure)
+      == (not keep.has(figure.name) and any found in listed { Identity.of(found.figure) == figure })
+  }
+}
+
 fn find_note(side: Side, top: Path, index: Index, earlier: [Signoff], request: Request) -> Note? {
+  claim if result is some(note) {
+    signoff.code(request.page, note.sha256, note.listed) == request.code
+      and any io.Folder.read(_, path, _) returned bytes {
+        path == request.page and note.sha256 == signoff.digest(bytes)
+      }
+  }
+
   bytes = io.Folder.open_to_read(top).read(request.page) catch e {
     if e.reason is not :missing { Log.line("embargo: can't read {e}") }
     return none
@@ -72,6 +102,12 @@ fn find_note(side: Side, top: Path, index: Index, earlier: [Signoff], request: R
 }
 
 fn Note.sign(self, request: Request, at: Moment) -> Signoff {
+  claim if succeeds {
+    result.page == request.page
+      and result.sha256 == @sha256
+      and is_all_but(result, @listed, request.keep)
+  }
+
   for name in request.keep {
     if not @listed.any(found => found.figure.name == name) {
       fail error.other("the note lists no figure called {name}")

@@ -27,18 +27,40 @@ pub spec fn frees(signoffs: [Signoff], page: Str, bytes: [u8], figure: Figure) -
 
 // Returns those that are for this page with these bytes. Most pages have none, and aren't hashed.
 pub fn for_bytes(signoffs: [Signoff], page: Str, bytes: [u8]) -> List<Signoff> {
+  claim every one in result { one.page == page and one.sha256 == digest(bytes) }
+  claim every figure: Figure {
+    is_listed(result, figure) == frees(signoffs, page, bytes, figure)
+  }
+
   if signoffs.is_empty() { return [] }
 
   page_digest = digest(bytes)
   signoffs.filter(one => one.page == page and one.sha256 == page_digest)
 }
 
+pub spec fn is_listed(signoffs: [Signoff], figure: Figure) -> Bool {
+  any one in signoffs { one.figures.has(Identity.of(figure)) }
+}
+
 // Returns the matches whose figures are in none of these sign-offs.
 pub fn unsigned(matches: [Match], signoffs: [Signoff]) -> List<Match> {
+  claim every found in result { matches.has(found) and not is_listed(signoffs, found.figure) }
+  claim every found in matches { result.has(found) or is_listed(signoffs, found.figure) }
+
   matches.filter(found => not signoffs.any(one => one.lists(found.figure)))
 }
 
-pub fn Signoff.lists(self, figure: Figure) -> Bool { @figures.has(Identity.of(figure)) }
+// Returns the sign-offs that have the figure of one of these matches.
+pub fn used_by(matches: [Match], signoffs: [Signoff]) -> List<Signoff> {
+  claim every one in result { signoffs.has(one) }
+  claim every found in matches {
+    is_listed(result, found.figure) == is_listed(signoffs, found.figure)
+  }
+
+  signoffs.filter(one => matches.any(found => one.lists(found.figure)))
+}
+
+fn Signoff.lists(self, figure: Figure) -> Bool { @figures.has(Identity.of(figure)) }
 
 // A record is JSON and then a checksum, since damage could otherwise name another page or figure.
 pub fn Signoff.as_record(self) -> Text {
@@ -51,6 +73,10 @@ pub fn Signoff.parse(record: [u8]) -> Signoff? {
   body = record[..try record.find_bytes(checksum_label)]
   if record[body.size..] != checksum_line(body).bytes { return none }
   json.decode_saved<Signoff>(body) catch _ { none }
+}
+
+pub spec fn records(bytes: [u8], one: Signoff) -> Bool {
+  Signoff.parse(bytes) returns _ and Signoff.parse(bytes) == one
 }
 
 const checksum_label = "\nChecksum: "

@@ -102,7 +102,13 @@ pub fn judge(index: Index, signoffs: [Signoff], name: Str, bytes: [u8], now: Mom
     return :held(Hold { until, matches: waiting, span: Span.around(now, matches), page })
   }
 
-  used = own.filter(one => early.any(found => one.lists(found.figure)))
+  used = signoff.used_by(early, own)
+  prove every found in early { signoff.is_listed(used, found.figure) }
+  prove every found in early { frees(used, name, bytes, found.figure) }
+  prove every found in matches {
+    found.figure.release <= now or frees(used, name, bytes, found.figure)
+  }
+
   :cleared(Cleared { name, bytes, at: now, index, signoffs: used })
 }
 
@@ -114,6 +120,13 @@ spec fn is_possible(index: Index, page: Page, figure: Figure) -> Bool {
 
 // A draft that can't be searched may have any figure, so each counts as a match with no hits.
 pub fn possible_matches(index: Index, page: Page) -> List<Match> {
+  claim every found in result { is_possible(index, page, found.figure) }
+  claim every position, figure in index.figures {
+    if page.is_opaque or index.is_in(page, position) {
+      any found in result { found.figure == figure }
+    }
+  }
+
   var matches = index.matches(page)
   if not page.is_opaque { return matches }
 
