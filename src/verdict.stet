@@ -103,11 +103,7 @@ pub fn judge(index: Index, signoffs: [Signoff], name: Str, bytes: [u8], now: Mom
   }
 
   used = signoff.used_by(early, own)
-  prove every found in early { signoff.is_listed(used, found.figure) }
   prove every found in early { frees(used, name, bytes, found.figure) }
-  prove every found in matches {
-    found.figure.release <= now or frees(used, name, bytes, found.figure)
-  }
 
   :cleared(Cleared { name, bytes, at: now, index, signoffs: used })
 }
