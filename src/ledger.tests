@@ -1,9 +1,11 @@
+import file_details
 import server/scenarios {
-  CommandResult, read_file, remove_file, run_command, start_command, wait, write_file,
+  CommandResult, main_host, read_file, remove_file, run_command, start_command, wait, write_file,
 }
 import ./scene { figures_in, register_of }
 import ./signing_scene {
-  archive, arguments, chart, code_in, old_page, records, run_sign, start_gate, with_signoffs,
+  archive, arguments, chart, code_in, old_page, only_record, records, run_sign, sign_note,
+  start_gate, with_signoffs,
 }
 
 with scenarios
@@ -66,6 +68,31 @@ test "a note says when the folder is missing, and other pages go out as usual" {
     write_file("later/.keep", "")
     wait(3s)
     expect read_file("notes/signoffs.txt") is none
+  })
+}
+
+test "a sign-off doesn't count while its record or its folder can't be read" {
+  with_signoffs(() => {
+    write_file("public/a", archive)
+    gate = start_gate()
+    sign_note("warnings/a")
+    record = only_record()
+    file = tree.file_name(record)
+    locked: Path = if each(true, false) { "signoffs" } else { "signoffs/{file}" }
+    main_host().run_function(() => file_details.chmod(locked, 0) catch e { panic("{e}") })
+    if each(false, true) {
+      gate.signal(:kill)
+      _ = start_command(arguments)
+    }
+
+    write_file("staging/clear", "Bula")
+    wait(3s)
+    expect figures_in("warnings/a") == ["CPI", "GDP"] and read_file("public/clear") == "Bula"
+    expect read_file("notes/signoffs.txt") is some(note) and note.contains(locked.display())
+
+    main_host().run_function(() => file_details.chmod(locked, 0o700) catch e { panic("{e}") })
+    wait(3s)
+    expect figures_in("warnings/a").is_empty() and read_file("notes/signoffs.txt") is none
   })
 }
 
