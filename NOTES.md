@@ -58,15 +58,18 @@
   may write `/` as `\/`. A tag or a line break ends it.
 - A place is shown once, by the reading that shares most digits with the figure, though a page is
   searched both with its tags and without. If the text around it differs too much between those, it
-  may be shown twice.
+  may be shown twice. Two that have the same text around them, and that no one of those searches
+  finds both of, are shown as one.
 - A note lists only figures that are under embargo. So it's rewritten when one of them is released,
-  and gets a new code. A release time that only moves doesn't change the code, nor does the rows' order.
+  and gets a new code. Moving a release time or a row doesn't change the code.
 - For a sign-off, a value has to stay as it's typed, so `78412` isn't `78,412`. Words may change their
   order and their capitals. Rows with the same name, value and words are one figure.
 - Neither the gate nor `sign` makes the sign-offs folder. If it's missing, the record can't be saved.
+  If the way to it can't be followed, as through a file or a locked folder, neither starts, since
+  they can't tell that it's apart from the other places.
 - Each name at the top of that folder is taken for a record, unless it's one that a draft couldn't
   have. So a copy of a record counts, and an editor's backup doesn't. An edited record is damaged.
-- A record is made so that only the signer and the record's group can read it.
+- A record is made so that only the signer's user and its group can read it.
 - A draft is checked once it has been unchanged for a second and nobody has it open for writing. If
   it's another user's and the gate isn't root, a writer who began before the gate started isn't seen,
   and one whose file is renamed isn't seen until it writes again.
@@ -87,7 +90,7 @@
 - A note that can't be saved is logged, and tried again in each round. That happens if a page `a` and
   a page in a folder `a.txt` both need one.
 - A register that's a pipe or a device counts as unreadable.
-- While the register is unreadable, notes and warnings stay as they were.
+- While the register is unreadable, held pages' notes and warnings stay as they were.
 - A page that can't be read or written is tried again within 20 seconds. A change that the kernel
   doesn't report, as on a network disk, is noticed within 10 if it alters the file's size or time.
 - Notes are made so that only the gate's user and group can read them. The log has the names of

@@ -39,8 +39,73 @@ A note or a warning shows each place where a figure was found, most shared digit
 to 20 for a figure, and says if there are more.
 
 The gate logs to standard error, and can be killed and started again at any moment. It exits with 2
-if it can't start, and with 1 if one of its folders is moved or can no longer be watched. It trusts
-the machine's clock, and needs the memory to read its largest file whole.
+if it can't start, and with 1 if the staging, public or notes folder is moved, or a watch fails. It
+trusts the machine's clock, and needs the memory to read its largest file whole.
+
+## Signing off a false match
+A person can record that a page gives away none of the figures in its note. That needs a fifth
+option, `--signoffs FOLDER`. Carrying on from above:
+
+```sh
+mkdir -m 2770 signoffs
+places='--register register.csv --staging staging --public public --notes notes --signoffs signoffs'
+echo '<p>Inflation in 2019 was 4.7 per cent.</p>' > staging/old.html
+embargo $places &
+sleep 3
+cat notes/held/old.html.txt
+```
+
+Each note that lists figures now ends with a code:
+
+```
+old.html is held until 2031-04-15 10:00:00 Fiji time.
+
+Figure:   March CPI (4.73%)
+Release:  2031-04-15 10:00:00 Fiji time
+Found as: 4.7
+In:       Inflation in 2019 was 4.7 per cent.
+
+Code: 663b5545eb8b08f6c314
+```
+
+That's an old rate, so sign it off:
+
+```sh
+embargo sign old.html 663b5545eb8b08f6c314 --by Records $places
+```
+
+```
+Records signed off old.html.
+Signed:       March CPI
+Still counts: nothing
+Record:       signoffs/2027-01-07-old.html-9b53ecaf40e0ea49.txt
+```
+
+Within three seconds old.html is public, with no warning, and the log says who signed. The record is
+plain text, with the page, its SHA-256, the figures, who signed and when. Deleting it withdraws the
+sign-off, so a draft waits again, and a public page stays up and gets its warning:
+
+```sh
+rm signoffs/*-old.html-*.txt
+sleep 3
+cat notes/warnings/old.html.txt
+kill $!
+```
+
+- `--keep FIGURE` leaves out all figures of that name, and can be repeated. So a chart that's signed
+  with `--keep 'March CPI'` waits for that figure alone. Sign-offs for one page add up.
+- A warning is signed in the same way. The gate needn't be running, and several people can sign at once.
+- A sign-off covers that page's name with those exact bytes, in staging or in public. It covers a
+  figure while its name, value and words stay the same, even if its release time moves. It doesn't
+  cover one that's listed later.
+- `sign` records nothing and exits with 1 if the code fits neither the draft nor the public page, as
+  they and the register are now. Read the note again, since the page or its figures have changed. It
+  does the same if the register can't be read, the record can't be saved, the name is blank, a kept
+  figure isn't in the note, or nothing is left to sign. It exits with 2 for a mistake in its options.
+- A record that's damaged, cut short or unreadable counts for nothing. If the folder is missing or
+  unreadable, no sign-off counts. signoffs.txt in the notes says so, and other pages go out as usual.
+- The folder is as confidential as the notes, and anyone who may write there may sign. Give it a group
+  that the signers and the gate's user share. The `2` in its mode above passes that on to each record.
 
 ## The register
 It's a CSV file, which a spreadsheet can save. Other columns are ignored.
@@ -83,8 +148,8 @@ With a word within 100 bytes, `1 million` and `1m` count wherever `1,000,000` sh
 digits. So they're found for a figure that's listed in thousands, as 982.9.
 
 Pictures, PDFs and other binary files can't be searched, so they wait for every figure in the
-register. So does a text file with an unbroken run of 1,000 or more base64 characters (ASCII letters,
-digits, `+` and `/`), such as a notebook with a picture.
+register, and their notes list those. So does a text file with an unbroken run of 1,000 or more
+base64 characters (ASCII letters, digits, `+` and `/`), such as a notebook with a picture.
 
 ## Limits
 - One digit in another unit is no match, so "$1 billion" passes for a figure listed as 1,234.5, and
@@ -95,6 +160,7 @@ digits, `+` and `/`), such as a notebook with a picture.
   and ¾, such as ⅓ and ⅛, so "4⅛" counts as 4.
 - The gate can't see a figure that has to be worked out, as from "twice last year's".
 - The log names pages, and a name may have a figure in it. So the log is as confidential as the notes.
+- A signer's name is whatever they type. A record's checksum catches damage, and not forgery.
 - A note keeps the permissions that someone gave it, even when it's rewritten.
 - Public pages aren't read again on a timer. So an edit that the kernel doesn't report, and that keeps
   the page's size and time, gets no warning until the register changes.
@@ -106,6 +172,7 @@ digits, `+` and `/`), such as a notebook with a picture.
 | warnings/PAGE.txt | That a public page contains a figure under embargo. The log says so too |
 | STOPPED.txt | What's wrong with the register |
 | unsearched.txt | Which public files couldn't be searched for warnings |
+| signoffs.txt | Which sign-off records count for nothing, or that their folder can't be read |
 
 ## How far it's checked
 **Proved,** with where each proof stops:
@@ -128,25 +195,34 @@ digits, `+` and `/`), such as a notebook with a picture.
   match if the register has it cut off or rounded to two digits or more. It may be listed with a
   scale, or filled out with zeros if it has no decimals.
 - **Waiting.** A page is published only once the clock has reached the release time of every figure
-  that matches in it, and the time that it's held until is the latest of those. A file that's found
-  to be unsearchable is published only once every figure is out.
+  that matches in it and isn't signed off, and the time that it's held until is the latest of those.
+  For a file that's found to be unsearchable, that goes for every figure in the register.
+- **Sign-offs.** A figure counts as signed off only by a record that has the page's name, the SHA-256
+  of its bytes, and that figure. Each record that a page goes out on is read again after the search
+  and before the save. What `sign` saves has the name that it was given, the SHA-256 of the bytes that
+  it read under that name, and just the figures of a list that has the given code, less those kept.
+  That this list is the one that the note showed, that a changed page or list gets another code, that
+  a figure is known by its name, value and words, and telling that a record is damaged are only tested.
 - **The bytes** handed to the save are those that were read from the draft and searched, under the
-  draft's name. The only other code that writes files is that for the notes.
+  draft's name. The only other code that writes files is that for the notes, and that which saves a
+  sign-off. Signing writes by that alone, and the gate never calls it.
 - **The register.** After the search and before each save, the register is read again, and those
   bytes parse to just the figures that were searched for. That the parser gets each row right, and
   refuses a damaged file, is only tested.
 - **Warnings.** A finished sweep has tried each public page that it listed. Each one that could be
-  read has a warning just when it has a match under embargo, and no finding outlives a change of
-  register. The warnings are handed to the notes, which save each one that they haven't saved
-  already, or record that they couldn't. Listing the folder, noticing an edit that keeps a page's
-  size and time, that a sweep finishes, and a warning's words are only tested.
+  read has a warning just when it has a match under embargo that isn't signed off. No finding
+  outlives a change of register, or of its page's sign-offs as they were last read. The warnings are
+  handed to the notes, which save each one that they haven't saved already, or record that they
+  couldn't. Listing the folder, noticing an edit that keeps a page's size and time, that a sweep
+  finishes, and a warning's words are only tested.
 
 The table is stated for the proofs in src/matching.stet.
 
 **Only tested:** everything else, including that clear pages do go out and on time, held pages'
-notes, and waiting for a draft's writer. Tests run the program on a simulated machine, where they
-edit the draft, edit the register or cut the power at each file operation of a publication. Scripts
-run it on real files, with 1,000 figures and 5,000 pages.
+notes, the places that a note shows, and waiting for a draft's writer. Tests run the program on a
+simulated machine, where they edit the draft, edit the register or cut the power at each file
+operation of a publication. They edit the draft, cut the power or sign again at each one of a signing.
+Scripts run it on real files, with 1,000 figures, 5,000 pages and 5,000 sign-offs.
 
-**Checked as it runs:** it can reach only the four places that it's given, and write only to the
-public and notes folders. It refuses to start if one of the four is inside another.
+**Checked as it runs:** it can reach only the places that it's given, and write only to the public,
+notes and sign-offs folders. It refuses to start if one of the places is inside another.
