@@ -1,9 +1,11 @@
 # Notes
 
 ## Open questions
-- **Should a code still work once a colleague has signed part of its note?** It does, if the page and
-  the register are as they were, so that two people can sign from one note. The second is refused
-  only if all that they'd sign is signed already.
+- **Should a stand-in go up if it, or the name that it would get, gives a figure away?** It doesn't,
+  since rules 1 and 10 outrank the three seconds. It's checked as a draft with those bytes and that
+  name would be. So `visitors-78412.html` gives "not found" until that figure is out, and a stand-in
+  with a picture in base64 is of no use. A short number in a name still needs a word in the name or
+  the stand-in, so `cpi-4.7.html` does get one if the figure's only word is "inflation".
 
 ## Rules that must always hold
 1. No page goes public before the latest release time of all the figures in it that aren't signed
@@ -30,6 +32,8 @@
     Every other figure holds a page, and raises a warning, as it would with no sign-off.
 14. Nothing is published on a sign-off that had been withdrawn when the page's check ended.
 15. Signing writes only to the sign-offs folder, and the gate never writes there.
+16. A stand-in never replaces anything that's in the public folder.
+17. A page that has a stand-in goes out just when it would have without one.
 
 ## Other rules
 - A number matches if it's the figure rounded to the nearest or cut off, or if it's more precise and
@@ -62,6 +66,8 @@
   finds both of, are shown as one.
 - A note lists only figures that are under embargo. So it's rewritten when one of them is released,
   and gets a new code. Moving a release time or a row doesn't change the code.
+- A code still works after a colleague has signed part of its note, if the page and the register are
+  as they were. The second signer is refused only if all that they'd sign is signed already.
 - For a sign-off, a value has to stay as it's typed, so `78412` isn't `78,412`. Words may change their
   order and their capitals. Rows with the same name, value and words are one figure.
 - Neither the gate nor `sign` makes the sign-offs folder. If it's missing, the record can't be saved.
@@ -80,6 +86,14 @@
 - A clear draft replaces its public page even if that was edited or removed by hand. To take a page
   down for good, remove its draft too.
 - A draft that's the same as its public page isn't held. If it has a figure, it gets a warning.
+- With `--standin`, a held draft whose name ends in `.html` or `.htm` gets a stand-in within three
+  seconds, if nothing public has its name. A folder or a link counts as something.
+- Stand-ins give way to pages that are due, so a burst of them can take longer than that.
+- No stand-in is put up, or put back, while the register can't be read.
+- A stand-in that has to wait for a figure, or can't be saved, is logged and gets no note. Those lines
+  say `--standin`, so that only one that went up is logged as "stand-in".
+- The gate exits with 2 if the stand-in's file is the register, or is in the notes or sign-offs folder,
+  or is a pipe or a device. It may be in the staging or public folder.
 - Removing a figure from the register releases it at once.
 - The register is read just before each save. A figure that's listed during the save itself comes too
   late to hold the page, and raises a warning.
