@@ -7,6 +7,7 @@ import ./notes { Section, Wanted }
 import ./public { Public }
 import ./register_file { Edition, lists }
 import ./signoff { Signoff }
+import ./standin { Standin }
 import ./tree { Listing }
 import ./verdict { Span }
 import ./wording
@@ -14,6 +15,7 @@ import ./writers { Writers }
 
 pub type Drafts {
   staging: io.Folder,
+  standin: Standin?,
   by_name: Map<Text, Draft> = Map(),
   unreadable_folders: List<Text> = [],
   writers: Writers = Writers.new(),
@@ -38,7 +40,9 @@ pub data RegisterChanged {}
 const settling_time = 1s
 const retry_delay = 10s
 
-pub fn Drafts.open(path: Path) -> Drafts { Drafts { staging: io.Folder.open_to_read(path) } }
+pub fn Drafts.open(path: Path, take standin: Standin?) -> Drafts {
+  Drafts { staging: io.Folder.open_to_read(path), standin }
+}
 
 pub fn Drafts.folder_stat(self) -> Stat? { @staging.stat() }
 

@@ -9,6 +9,7 @@ import ./ledger { Ledger }
 import ./notes { Notes, Section, Wanted }
 import ./public { Public }
 import ./register_file { Edition }
+import ./standin { Standin }
 import ./tree
 import ./wording
 
@@ -38,9 +39,9 @@ pub type Gate {
 
 type RegisterState = not_read | readable(Edition) | unreadable(reason: Text)
 
-pub fn Gate.open(places: Places) -> Gate {
+pub fn Gate.open(places: Places, take standin: Standin? = none) -> Gate {
   Gate {
-    drafts: Drafts.open(places.staging),
+    drafts: Drafts.open(places.staging, standin),
     site: Public.open(places.public),
     notes: Notes.open(places.notes),
     ledger: Ledger(places.signoffs),

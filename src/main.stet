@@ -1,5 +1,6 @@
 // embargo --register FILE --staging FOLDER --public FOLDER --notes FOLDER [--signoffs FOLDER]
-// embargo sign PAGE CODE --by NAME [--keep FIGURE]..., with those five options
+//   [--standin FILE]
+// embargo sign PAGE CODE --by NAME [--keep FIGURE]..., with those options
 //
 // The gate has no saved state, and each file is replaced in one step. So it's safe to stop it at
 // any moment, and it leaves signals to do that.
@@ -13,6 +14,7 @@ import ./ledger
 import ./notes
 import ./public
 import ./signing { Request }
+import ./standin { Standin }
 import ./watches { Watches }
 
 // Nothing is published but through `examine`, whose claims say when it may be.
@@ -42,6 +44,7 @@ data Options {
   public: cli.File,     // where clear pages go
   notes: cli.File,      // where notes and warnings go, which show the figures
   signoffs: cli.File?,  // where sign-offs are kept, which show them too
+  standin: cli.File?,   // a page to put up while a new one is held
   command: Command?,
 }
 
@@ -62,6 +65,7 @@ Options is cli.Cli {
   public as "--public FOLDER"
   notes as "--notes FOLDER"
   signoffs as "--signoffs FOLDER"
+  standin as "--standin FILE"
   command as "COMMAND"
 }
 
@@ -83,6 +87,10 @@ fn check_apart(places: Places) {
       }
     }
   }
+}
+
+fn open_gate(places: Places, standin_file: Path?) -> Gate {
+  Gate.open(places, if standin_file is some(path) { Standin.load(path, places) } else { none })
 }
 
 fn run(edit opened: Gate, edit watching: Watches) {
@@ -116,7 +124,9 @@ fn main() -> u8 {
     return sign(places, Request { page, code, by: signer.by, keep: signer.keep })
   }
 
-  var opened = Gate.open(places) catch e { return io.report(2, "embargo: {e}") }
+  var opened = open_gate(places, options.standin?.path()) catch e {
+    return io.report(2, "embargo: {e}")
+  }
 
   // The watches begin before the first round, so that no change can fall between the two.
   var watching = Watches.start(places) catch e { return io.report(2, "embargo: can't watch {e}") }

@@ -27,7 +27,7 @@ pub fn Edition.is_current(self) -> Bool {
   (read_regular(@path) == @bytes) catch _ { false }
 }
 
-fn read_regular(path: Path) -> List<u8> {
+pub fn read_regular(path: Path) -> List<u8> {
   stat = io.stat(path) else fail io.error(path, :missing)
   if stat.kind is not :file { fail io.error(path, :not_file) }
   io.read(path)
