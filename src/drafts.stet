@@ -7,9 +7,9 @@ import ./notes { Section, Wanted }
 import ./public { Public }
 import ./register_file { Edition, lists }
 import ./signoff { Signoff }
-import ./standin { Standin }
+import ./standin { Attempt, Standin }
 import ./tree { Listing }
-import ./verdict { Span }
+import ./verdict { Cleared, Span }
 import ./wording
 import ./writers { Writers }
 
@@ -31,14 +31,20 @@ type State =
   | stuck(reason: Text, retry_at: MonotonicTime)
 
 // It's checked again when any of its page's sign-offs comes or goes.
-data Held { until: Moment, note: Text, span: Span, signoffs: List<Signoff> }
+data Held {
+  until: Moment,
+  note: Text,
+  span: Span,
+  signoffs: List<Signoff>,
+  standin: Attempt = :due,
+}
 
 // The register is no longer the one that a draft was checked against.
 pub data RegisterChanged {}
 
 // A draft has to stay as it is for this long, in case it's being saved in several goes.
 const settling_time = 1s
-const retry_delay = 10s
+pub const retry_delay = 10s
 
 pub fn Drafts.open(path: Path, take standin: Standin?) -> Drafts {
   Drafts { staging: io.Folder.open_to_read(path), standin }
@@ -74,6 +80,14 @@ pub fn Drafts.next_release(self) -> Moment? {
     .min()
 }
 
+pub fn Drafts.next_standin(self) -> Moment? {
+  @by_name
+    .filter_map((_, draft) => {
+      if draft.state is :held(held) and held.standin is :waiting(until) { until } else { none }
+    })
+    .min()
+}
+
 pub fn Drafts.next_check(self) -> MonotonicTime? {
   @by_name.filter_map((_, draft) => if draft.state is :unchecked(time) { time } else { none }).min()
 }
@@ -99,6 +113,28 @@ pub fn Drafts.update(edit self, edition: Edition, ledger: Ledger, site: Public, 
 
     if draft.state is :published {
       draft.public_stat = site.stat(name) catch _ { none }
+    }
+  }
+}
+
+// Gives a stand-in to each held page that has nothing public under its name.
+pub fn Drafts.put_up_standins(edit self, edition: Edition, ledger: Ledger, site: Public) {
+  page = @standin else return
+  for name, edit draft in @by_name {
+    if draft.public_stat is not none or not standin.is_html(name) { continue }
+    if edit draft.state is :held(held) and held.standin.is_due() {
+      outcome = page.put_up(name, edition, ledger, site) catch io.Error(failure) {
+        :not_yet(held.standin.failed_on(name, "{failure}"))
+      }
+
+      match outcome {
+        :not_yet(attempt) => held.standin = attempt
+        // The gate's own page isn't a change that the draft has to be checked again for.
+        :put_up => {
+          held.standin = :due
+          draft.public_stat = site.stat(name) catch _ { none }
+        }
+      }
     }
   }
 }
@@ -176,6 +212,16 @@ fn read_finished(staging: io.Folder, writers: Writers, name: Str, settled: Stat)
   bytes
 }
 
+// A round can be long, and someone may have withdrawn a sign-off or listed a figure since it began.
+pub fn is_still_clear(cleared: Cleared, edition: Edition, ledger: Ledger) -> Bool {
+  for one in cleared.signoffs {
+    if not ledger.still_has(one) { return false }
+  }
+
+  if not edition.is_current() { fail RegisterChanged {} }
+  true
+}
+
 fn examine(
   staging: io.Folder,
   writers: Writers,
@@ -230,13 +276,7 @@ fn examine(
       :held(Held { until: hold.until, note, span: hold.span, signoffs })
     }
     :cleared(cleared) => {
-      // A round can be long, and someone may have withdrawn a sign-off or listed a figure since it
-      // began.
-      for one in cleared.signoffs {
-        if not ledger.still_has(one) { return settling() }
-      }
-
-      if not edition.is_current() { fail RegisterChanged {} }
+      if not is_still_clear(cleared, edition, ledger) { return settling() }
 
       site.publish(cleared)
       Log.line("published {name}")

@@ -95,6 +95,9 @@ pub fn Gate.run_round(edit self) -> Alarm {
   }
 
   @notes.show(:held, @drafts.notes())
+  @drafts.put_up_standins(edition, @ledger, @site) catch RegisterChanged(_) {
+    return Alarm { after: 0s }
+  }
 
   is_complete = @audit.update(edition.index, @ledger, @site, pages, Clock.now())
   @notes.show(:warnings, @audit.warnings(pages))
@@ -102,7 +105,9 @@ pub fn Gate.run_round(edit self) -> Alarm {
 
   @notes.show(:unsearched, @audit.unsearched(pages))
   until_check = @drafts.next_check().map(time => max(time - Clock.monotonic(), 0s)) else forever
-  release = [@drafts.next_release(), @audit.next_release()].filter_map(it => it).min()
+  release = [@drafts.next_release(), @drafts.next_standin(), @audit.next_release()]
+    .filter_map(it => it)
+    .min()
   Alarm { after: min(until_check, sweep_interval), release }
 }
 

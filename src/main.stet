@@ -17,8 +17,9 @@ import ./signing { Request }
 import ./standin { Standin }
 import ./watches { Watches }
 
-// Nothing is published but through `examine`, whose claims say when it may be.
+// Nothing is published but through `examine` and `put_up`, whose claims say when it may be.
 claim never uses public.Public.publish except [drafts.examine]
+claim never uses public.Public.add except [standin.Standin.put_up]
 
 // Reading a pipe could hang the gate. A Folder's own reads refuse one.
 claim before io.read(path, _) {
@@ -29,6 +30,7 @@ claim never uses files except [
   files.read,
   public.Public.open,
   public.Public.publish,
+  public.Public.add,
   notes.Notes.open,
   notes.Notes.show,
   ledger.save,

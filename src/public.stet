@@ -28,6 +28,12 @@ pub fn Public.publish(self, cleared: Cleared) {
   @folder.save(cleared.name, cleared.bytes)
 }
 
+// Like `publish`, but it fails if anything has that name, however lately it came.
+pub fn Public.add(self, cleared: Cleared) {
+  tree.make_parents(@folder, cleared.name)
+  @folder.save_new(cleared.name, cleared.bytes)
+}
+
 // Returns whether the page is public already, with just these bytes.
 pub fn Public.has(self, name: Str, bytes: [u8]) -> Bool {
   stat = @stat(name) else return false

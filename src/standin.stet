@@ -1,10 +1,18 @@
 // The page that's public in a held draft's place, until the draft goes out.
 import error
 import io
+import system
+import ./drafts
 import ./gate { Places }
-import ./register_file
+import ./ledger { Ledger }
+import ./public { Public }
+import ./register_file { Edition }
+import ./verdict
 
 pub type Standin { pub readonly bytes: List<u8> }
+
+// When a held page's stand-in is next tried, if nothing public has the page's name.
+pub type Attempt = due | waiting(until: Moment) | failed(reason: Text, retry_at: MonotonicTime)
 
 pub fn Standin.load(path: Path, places: Places) -> Standin {
   bytes = register_file.read_regular(path) catch e { fail error.other("can't read --standin: {e}") }
@@ -17,4 +25,53 @@ pub fn Standin.load(path: Path, places: Places) -> Standin {
   }
 
   Standin { bytes }
+}
+
+pub fn is_html(name: Str) -> Bool {
+  lower = name.lower_ascii()
+  lower.ends_with(".html") or lower.ends_with(".htm")
+}
+
+pub fn Attempt.is_due(self) -> Bool {
+  match self {
+    :due => true
+    :waiting(until) => Clock.now() >= until
+    :failed(_, retry_at) => Clock.monotonic() >= retry_at
+  }
+}
+
+// The reason is only logged when it's new.
+pub fn Attempt.failed_on(self, name: Str, reason: Str) -> Attempt {
+  if not (self is :failed(known, _) and known == reason) {
+    Log.line("can't save --standin as {name}: {system.unquoted_line(reason)}")
+  }
+
+  :failed(reason, Clock.monotonic() + drafts.retry_delay)
+}
+
+pub type Outcome = put_up | not_yet(Attempt)
+
+// It's checked as a draft is, since its text or the page's name may give a figure away.
+pub fn Standin.put_up(self, name: Str, edition: Edition, ledger: Ledger, site: Public) -> Outcome {
+  if site.stat(name) is not none { return :not_yet(:due) }
+
+  match verdict.judge(edition.index, ledger.for_page(name), name, @bytes, Clock.now()) {
+    :held(hold) => {
+      reason: LogLine = if hold.page.is_opaque {
+        "it can't be searched"
+      } else {
+        "it or that name has a figure"
+      }
+
+      Log.line("can't use --standin as {name} until {hold.until}: {reason}")
+      :not_yet(:waiting(hold.until))
+    }
+    :cleared(cleared) => {
+      if not drafts.is_still_clear(cleared, edition, ledger) { return :not_yet(:due) }
+
+      site.add(cleared)
+      Log.line("put up a stand-in for {name}")
+      :put_up
+    }
+  }
 }

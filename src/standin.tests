@@ -1,7 +1,12 @@
 // Stand-ins, with the real program on a simulated machine.
-import server/scenarios { CommandResult, main_host, read_file, run_command, write_file }
-import ./scene
-import ./signing_scene { code_in, old_page, only_record, run_sign, sign_note, with_signoffs }
+import server/scenarios {
+  Checkpoint, CommandResult, HostProcess, checkpoint, main_host, read_file, read_file_bytes,
+  remove_file, run_command, set_disk_fault, start_command, wait, write_file,
+}
+import ./scene { figures_in, register_of, wait_until }
+import ./signing_scene {
+  chart, code_in, cpi, old_page, only_record, run_sign, sign_note, with_signoffs,
+}
 
 with scenarios
 
@@ -13,6 +18,16 @@ fn with_standin(steps: fn()) {
     write_file("soon.html", soon)
     steps()
   })
+}
+
+fn start_gate(places: Str = scene.arguments) -> HostProcess {
+  gate = start_command("{places} --standin soon.html")
+  wait(3s)
+  gate
+}
+
+fn standin_lines(since: Checkpoint) -> List<Text> {
+  since.log_lines().filter(line => line.contains("stand-in"))
 }
 
 // Returns the path of each file in the public folder, even a temporary one.
@@ -66,5 +81,200 @@ test "without the option, a held page gets no stand-in" {
     write_file("staging/cpi.html", cpi_page)
     _gate = scene.start_gate()
     expect read_file("notes/held/cpi.html.txt") is not none and public_files().is_empty()
+  })
+}
+
+test "a new page has a stand-in until its release" {
+  with_standin(() => {
+    since = checkpoint()
+    _gate = start_gate()
+    names = ["cpi.html", "prices/march/cpi.HTM"]
+    for name in names { write_file("staging/{name}", cpi_page) }
+    wait(3s)
+    for name in names {
+      expect read_file("public/{name}") == soon
+      expect figures_in("held/{name}") == ["CPI"] and read_file("notes/warnings/{name}.txt") is none
+    }
+
+    wait_until("21:01:59.900")
+    for name in names { expect read_file("public/{name}") == soon }
+    wait_until("21:02:00.300")
+    for name in names {
+      expect read_file("public/{name}") == cpi_page and read_file("notes/held/{name}.txt") is none
+      expect standin_lines(since).count(line => line.contains(name)) == 1
+    }
+
+    expect standin_lines(since).size == 2
+    expect since.log_lines().count(line => line.contains("held ")) == 2
+  })
+}
+
+test "a page that's public already, or is clear, gets no stand-in" {
+  with_standin(() => {
+    since = checkpoint()
+    write_file("public/cpi.html", "Last month's page")
+    write_file("staging/cpi.html", cpi_page)
+    write_file("staging/about.html", "Bula")
+    _gate = start_gate()
+    expect read_file("public/about.html") == "Bula"
+    wait_until("21:01:59.900")
+    expect read_file("public/cpi.html") == "Last month's page"
+    wait(1s)
+    expect read_file("public/cpi.html") == cpi_page and standin_lines(since).is_empty()
+  })
+}
+
+test "other drafts get no stand-in" {
+  with_standin(() => {
+    write_file("staging/chart.png", chart)
+    names = ["cpi.csv", "cpi.html.txt", "cpi.xhtml", "html", "folder.html/cpi"]
+    for name in names { write_file("staging/{name}", "inflation,4.7") }
+    _gate = start_gate()
+    for name in names { expect figures_in("held/{name}") == ["CPI"] }
+    expect figures_in("held/chart.png").has("CPI") and public_files().is_empty()
+  })
+}
+
+test "a draft that keeps changing gets no stand-in until it stops" {
+  with_standin(() => {
+    _gate = start_gate()
+    for size in 1..=8 {
+      write_file("staging/cpi.html", cpi_page.repeat(size))
+      wait(800ms)
+      expect public_files().is_empty()
+    }
+
+    wait(1s)
+    expect read_file("public/cpi.html") == soon
+  })
+}
+
+test "a stand-in outlasts a restart and its draft, and is put back if it's deleted" {
+  with_standin(() => {
+    since = checkpoint()
+    write_file("staging/tourism.html", "78,412 visitors came.")
+    start_gate().signal(:term)
+    write_file("soon.html", "Coming soon")
+    _gate = start_gate()
+    expect read_file("public/tourism.html") == soon
+
+    write_file("soon.html", "This comes too late to be read")
+    remove_file("public/tourism.html")
+    wait(3s)
+    expect read_file("public/tourism.html") == "Coming soon"
+
+    remove_file("staging/tourism.html")
+    wait(3s)
+    expect read_file("notes/held/tourism.html.txt") is none
+    expect read_file("public/tourism.html") == "Coming soon" and standin_lines(since).size == 2
+
+    remove_file("public/tourism.html")
+    wait(15s)
+    expect public_files().is_empty()
+  })
+}
+
+test "a page with a stand-in has the same note, and is signed in the same way" {
+  with_standin(() => {
+    draft = "Inflation in 2019 was 4.7 per cent."
+    write_file("staging/old.html", draft)
+    signing_scene.start_gate().signal(:kill)
+    note = read_file("notes/held/old.html.txt") else panic("it's held")
+    remove_file("notes/held/old.html.txt")
+
+    _gate = start_gate(signing_scene.arguments)
+    expect read_file("public/old.html") == soon and read_file("notes/held/old.html.txt") == note
+    sign_note("held/old.html", "--standin soon.html")
+    expect read_file("public/old.html") == draft
+  })
+}
+
+test "a stand-in is put up byte for byte, even if it's empty" {
+  with_standin(() => {
+    bytes: List<u8> = if each(true, false) { concat(["<p>Bula\r\n&amp;", [u8(0xe9)]]) } else { [] }
+    write_file("soon.html", bytes)
+    write_file("staging/cpi.html", cpi_page)
+    _gate = start_gate()
+    expect read_file_bytes("public/cpi.html") == bytes
+  })
+}
+
+test "a stand-in waits for a figure that's in it, or in the page's name" {
+  with_standin(() => {
+    (name, text) = each(("a.html", cpi_page), ("inflation-4.7.html", soon), ("a.html", chart))
+    since = checkpoint()
+    write_file("register.csv", register_of([cpi, "Visitors,78412,visitor,2027-03-01 21:04"]))
+    write_file("soon.html", text)
+    write_file("staging/{name}", "78,412 visitors came.")
+    _gate = start_gate()
+    wait_until("21:01:59.900")
+    expect public_files().is_empty() and standin_lines(since).is_empty()
+    expect since.log_lines().count(line => line.contains("can't use --standin")) == 1
+
+    // One that can't be searched waits for every figure, so the draft gets there first.
+    wait(3s)
+    expect (read_file("public/{name}") else "none") == if text == chart { "none" } else { text }
+    wait_until("21:04:00.300")
+    expect read_file("public/{name}") == "78,412 visitors came."
+  })
+}
+
+test "a draft that's the same as the stand-in doesn't get out as one" {
+  with_standin(() => {
+    for file in ["soon.html", "staging/cpi.html"] { write_file(file, cpi_page) }
+    _gate = start_gate()
+    wait_until("21:01:59.900")
+    expect public_files().is_empty() and figures_in("held/cpi.html") == ["CPI"]
+  })
+}
+
+test "a stand-in gets a warning for a figure that's listed later, and can be signed off" {
+  with_standin(() => {
+    write_file("soon.html", "Ring 3315822")
+    write_file("staging/cpi.html", cpi_page)
+    _gate = start_gate(signing_scene.arguments)
+    write_file("register.csv", register_of([cpi, "Exports,3315822,export,2027-03-01 21:08"]))
+    wait(3s)
+    expect figures_in("warnings/cpi.html") == ["Exports"]
+
+    is_signed = each(true, false)
+    if is_signed { sign_note("warnings/cpi.html") }
+    remove_file("public/cpi.html")
+    wait(3s)
+    expect (read_file("public/cpi.html") is not none) == is_signed
+    expect figures_in("held/cpi.html") == ["CPI"] and figures_in("warnings/cpi.html").is_empty()
+  })
+}
+
+test "no stand-in is put up, or put back, while the register can't be read" {
+  with_standin(() => {
+    write_file("staging/a.html", cpi_page)
+    _gate = start_gate()
+    remove_file("register.csv")
+    remove_file("public/a.html")
+    write_file("staging/b.html", cpi_page)
+    wait(15s)
+    expect public_files().is_empty()
+
+    write_file("register.csv", register_of([cpi]))
+    wait(3s)
+    expect public_files() == ["a.html", "b.html"]
+  })
+}
+
+test "a stand-in that can't be saved is tried again, and its draft stays held" {
+  with_standin(() => {
+    since = checkpoint()
+    write_file("public/a", "a file where a folder is needed")
+    for name in ["a/cpi.html", "b.html"] { write_file("staging/{name}", cpi_page) }
+    _gate = start_gate()
+    wait(30s)
+    expect public_files() == ["a", "b.html"] and figures_in("held/a/cpi.html") == ["CPI"]
+    expect since.log_lines().count(line => line.contains("can't save --standin")) == 1
+    expect standin_lines(since).size == 1
+
+    remove_file("public/a")
+    wait(20s)
+    expect read_file("public/a/cpi.html") == soon
   })
 }
