@@ -46,6 +46,10 @@ pub data RegisterChanged {}
 const settling_time = 1s
 pub const retry_delay = 10s
 
+// Many stand-ins are saved a few at a time, so that they don't delay a page that's signed or
+// mended.
+const standin_time_per_round = 250ms
+
 pub fn Drafts.open(path: Path, take standin: Standin?) -> Drafts {
   Drafts { staging: io.Folder.open_to_read(path), standin }
 }
@@ -117,12 +121,19 @@ pub fn Drafts.update(edit self, edition: Edition, ledger: Ledger, site: Public, 
   }
 }
 
-// Gives a stand-in to each held page that has nothing public under its name.
-pub fn Drafts.put_up_standins(edit self, edition: Edition, ledger: Ledger, site: Public) {
-  page = @standin else return
+// Gives a stand-in to each held page that has nothing public under its name. Returns false if it
+// gave way to other work, and some are left.
+pub fn Drafts.put_up_standins(edit self, edition: Edition, ledger: Ledger, site: Public) -> Bool {
+  page = @standin else return true
+  release = @next_release()
+  deadline = Clock.monotonic() + standin_time_per_round
   for name, edit draft in @by_name {
     if draft.public_stat is not none or not standin.is_html(name) { continue }
     if edit draft.state is :held(held) and held.standin.is_due() {
+      if Clock.monotonic() >= deadline or (release is some(time) and Clock.now() >= time) {
+        return false
+      }
+
       outcome = page.put_up(name, edition, ledger, site) catch io.Error(failure) {
         :not_yet(held.standin.failed_on(name, "{failure}"))
       }
@@ -137,6 +148,8 @@ pub fn Drafts.put_up_standins(edit self, edition: Edition, ledger: Ledger, site:
       }
     }
   }
+
+  true
 }
 
 // Every draft that isn't public has a note that says why.
@@ -167,13 +180,15 @@ fn Drafts.take_stock(edit self, pages: Listing) {
   @by_name.retain((name, _) => listing.files.has(name))
   for name, stat in listing.files {
     public_stat = pages.files.get(name)
-    if @by_name.get(name) is some(known)
-        and known.stat == stat
-        and known.public_stat == public_stat {
-      continue
+    var state = settling()
+    if @by_name.get(name) is some(known) and known.stat == stat {
+      if known.public_stat == public_stat { continue }
+
+      // Deleting or editing a stand-in mustn't put off its page.
+      if @standin is not none and standin.is_html(name) { state = known.state.prompt_recheck() }
     }
 
-    @by_name[name] = Draft { stat, public_stat, state: settling() }
+    @by_name[name] = Draft { stat, public_stat, state }
   }
 }
 
@@ -192,6 +207,15 @@ fn Draft.has_stale_note(self) -> Bool {
 }
 
 fn settling() -> State { :unchecked(Clock.monotonic() + settling_time) }
+
+// A draft that has settled, or begun to, needn't do so again.
+fn State.prompt_recheck(self) -> State {
+  match self {
+    :held(_) => :unchecked(Clock.monotonic())
+    :unchecked(check_at) => :unchecked(check_at)
+    :published | :stuck(_, _) => settling()
+  }
+}
 
 // The reason is only logged when it's new.
 fn State.stuck_on(self, name: Str, reason: Str) -> State {

@@ -95,13 +95,13 @@ pub fn Gate.run_round(edit self) -> Alarm {
   }
 
   @notes.show(:held, @drafts.notes())
-  @drafts.put_up_standins(edition, @ledger, @site) catch RegisterChanged(_) {
+  are_standins_up = @drafts.put_up_standins(edition, @ledger, @site) catch RegisterChanged(_) {
     return Alarm { after: 0s }
   }
 
   is_complete = @audit.update(edition.index, @ledger, @site, pages, Clock.now())
   @notes.show(:warnings, @audit.warnings(pages))
-  if not is_complete { return Alarm { after: 0s } }
+  if not (is_complete and are_standins_up) { return Alarm { after: 0s } }
 
   @notes.show(:unsearched, @audit.unsearched(pages))
   until_check = @drafts.next_check().map(time => max(time - Clock.monotonic(), 0s)) else forever

@@ -278,3 +278,43 @@ test "a stand-in that can't be saved is tried again, and its draft stays held" {
     expect read_file("public/a/cpi.html") == soon
   })
 }
+
+test "a page goes out on time, whatever happens to its stand-in just before" {
+  with_standin(() => {
+    _gate = start_gate()
+    event = each("put up", "deleted", "edited")
+    if event == "put up" { wait_until("21:01:58.600") }
+    write_file("staging/cpi.html", cpi_page)
+    wait_until("21:01:59.900")
+    expect read_file("public/cpi.html") == soon
+    if event == "deleted" { remove_file("public/cpi.html") }
+    if event == "edited" { write_file("public/cpi.html", "Nearly there") }
+
+    wait_until("21:02:00.300")
+    expect read_file("public/cpi.html") == cpi_page
+  })
+}
+
+test "a page that's due doesn't wait for other pages' stand-ins on a slow disk" {
+  with_standin(() => {
+    others = "abcdefghijklmnopqrstuvwxyz".char_list().map(letter => "{letter}.html")
+    for name in others { write_file("staging/{name}", "78,412 visitors came.") }
+    write_file("staging/cpi.html", cpi_page)
+    _gate = start_gate(signing_scene.arguments)
+    is_signed = each(false, true)
+    if not is_signed { wait_until("21:01:58") }
+
+    // Putting these back takes over five seconds.
+    set_disk_fault(:slow(100ms))
+    for name in others { remove_file("public/{name}") }
+    wait(2s)
+    if is_signed {
+      expect run_sign("cpi.html", code_in("held/cpi.html")).exit_code == 0
+    }
+
+    wait(700ms)
+    expect read_file("public/cpi.html") == cpi_page and 1 < public_files().size < 27
+    wait(15s)
+    for name in others { expect read_file("public/{name}") == soon }
+  })
+}
