@@ -1,8 +1,8 @@
 // Races, crashes and long histories, against the real program on a simulated machine.
 import sim
 import server/scenarios {
-  checkpoint, main_host, power_loss, read_file, remove_file, set_disk_fault, start_command, wait,
-  write_file,
+  HostProcess, checkpoint, main_host, power_loss, read_file, remove_file, set_disk_fault,
+  start_command, wait, write_file,
 }
 import ./scene { arguments, cpi, register_of, start_gate, wait_until, with_machine }
 
@@ -13,7 +13,11 @@ const last_operation = 200
 // Saves a clear draft, and has `interfere` run just before one of the file operations with which
 // the gate then publishes it. Returns false if the gate was done by then.
 fn while_publishing(draft: Str, interfere: concurrent fn()) -> Bool {
-  write_file("staging/a", draft)
+  while_checking("a", draft, interfere)
+}
+
+fn while_checking(name: Str, draft: Str, interfere: concurrent fn()) -> Bool {
+  write_file("staging/{name}", draft)
   wait(500ms)
   operation = each(1..=last_operation)
   (_, ran) = sim.pause_at_file_operation(operation, 1m, () => wait(1s), _ => interfere())
@@ -79,6 +83,52 @@ test "a full disk leaves the old page, and the gate catches up when there's room
   })
 }
 
+fn start_with_standin(text: Str) -> HostProcess {
+  write_file("soon.html", text)
+  gate = start_command("{arguments} --standin soon.html")
+  wait(3s)
+  gate
+}
+
+test "a page that's put there by hand at any point is never replaced by a stand-in" {
+  with_machine(() => {
+    _gate = start_with_standin("Soon")
+    if not while_checking("a.html", "inflation 4.7", () => write_file("public/a.html", "Mine")) {
+      return
+    }
+
+    wait(15s)
+    expect read_file("public/a.html") == "Mine" and scene.figures_in("held/a.html") == ["CPI"]
+  })
+}
+
+test "a figure that's listed at any point either keeps a stand-in down or raises a warning" {
+  with_machine(() => {
+    _gate = start_with_standin("growth 3.2")
+    listed = register_of([cpi, "GDP,3.2%,growth,2027-03-02 10:00"])
+    if not while_checking("a.html", "inflation 4.7", () => write_file("register.csv", listed)) {
+      return
+    }
+
+    wait(3s)
+    expect (read_file("notes/warnings/a.html.txt") is none) == (read_file("public/a.html") is none)
+  })
+}
+
+test "after a power cut at any point, a stand-in is whole, and its page goes out on time" {
+  with_machine(() => {
+    _gate = start_with_standin("Soon")
+    if not while_checking("new/a.html", "inflation 4.7", () => power_loss()) { return }
+
+    expect read_file("public/new/a.html") is none or read_file("public/new/a.html") == "Soon"
+    _again = start_with_standin("Soon")
+    wait_until("21:01:59.900")
+    expect read_file("public/new/a.html") == "Soon"
+    wait_until("21:02:00.300")
+    expect read_file("public/new/a.html") == "inflation 4.7"
+  })
+}
+
 table Wording | text: Str                     | has_cpi: Bool | has_gdp: Bool {
   clear       | "Bula"                        | false         | false
   prices      | "inflation 4.7"               | true          | false
@@ -86,7 +136,11 @@ table Wording | text: Str                     | has_cpi: Bool | has_gdp: Bool {
   both        | "growth 3.19, inflation 4.73" | true          | true
 }
 
-type Name = first | second
+table Name | file: Str    | is_html: Bool {
+  first    | "first.html" | true
+  second   | "second"     | false
+}
+
 type Release = unlisted | passed | pending
 
 type Step =
@@ -100,6 +154,7 @@ type Steps = List<Step> where it.size <= 8
 
 // What the spec says should be where, worked out with none of the program's code.
 type Model {
+  standin: Wording?,
   drafts: Map<Name, Wording> = Map(),
   pages: Map<Name, Wording> = Map(),
   releases: (Release, Release)? = (:pending, :unlisted),
@@ -125,29 +180,37 @@ fn Model.check(edit self) {
         @pages[name] = draft
       }
 
+      is_awaited = name.is_html and @drafts.has(name) and not @pages.has(name)
+      if is_awaited and @standin is some(text) and not is_secret(text, releases) {
+        @pages[name] = text
+      }
+
       is_held = @drafts.has(name) and @drafts.get(name) != @pages.get(name)
       is_leaked = @pages.get(name) is some(page) and is_secret(page, releases)
-      expect (read_file("notes/held/{name.name}.txt") is not none) == is_held
-      expect (read_file("notes/warnings/{name.name}.txt") is not none) == is_leaked
+      expect (read_file("notes/held/{name.file}.txt") is not none) == is_held
+      expect (read_file("notes/warnings/{name.file}.txt") is not none) == is_leaked
     }
   }
 
   for name in Name.all {
-    expect (read_file("public/{name.name}") else "none") == (@pages.get(name)?.text else "none")
+    expect (read_file("public/{name.file}") else "none") == (@pages.get(name)?.text else "none")
   }
 }
 
-test "through any history, the folders match a simple model" (steps: Steps) {
+fn check_history(steps: Steps, standin: Wording?) {
   with_machine(() => {
-    var gate = start_gate(), model = Model {}
+    if standin is some(wording) { write_file("soon.html", wording.text) }
+    command = if standin is none { Text(arguments) } else { "{arguments} --standin soon.html" }
+    var gate = start_command(command), model = Model { standin }
+    wait(3s)
     for step in steps {
       match step {
         :save(name, wording) => {
-          write_file("staging/{name.name}", wording.text)
+          write_file("staging/{name.file}", wording.text)
           model.drafts[name] = wording
         }
         :take_down(name) => if model.pages.swap_remove(name) is not none {
-          remove_file("public/{name.name}")
+          remove_file("public/{name.file}")
         }
         :list(prices, growth) => {
           rows = [row("CPI,4.73%,inflation", prices), row("GDP,3.19%,growth", growth)]
@@ -160,7 +223,7 @@ test "through any history, the folders match a simple model" (steps: Steps) {
         }
         :restart => {
           gate.signal(:kill)
-          gate = start_command(arguments)
+          gate = start_command(command)
         }
       }
 
@@ -168,4 +231,12 @@ test "through any history, the folders match a simple model" (steps: Steps) {
       model.check()
     }
   })
+}
+
+test "through any history, the folders match a simple model" (steps: Steps) {
+  check_history(steps, none)
+}
+
+test "they match it with any stand-in too" (steps: Steps, standin: Wording) {
+  check_history(steps, standin)
 }

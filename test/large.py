@@ -8,6 +8,7 @@ import time
 from pathlib import Path
 
 FIGURES, PUBLIC_PAGES, DRAFTS, TABLE_ROWS, BINARY_MB, RECORDS = 1000, 5000, 300, 200_000, 128, 5000
+STANDINS = 500
 FAR_OFF = "2999-01-01 10:00"
 rng = random.Random(1)
 
@@ -117,6 +118,19 @@ try:
     wait_for("a signed video", Path("public/video.mp4").exists)
     sign("table.csv", "held")
     wait_for("a signed table", Path("public/table.csv").exists)
+
+    # Many new pages get stand-ins, and all go out at their release.
+    gate.kill()
+    gate.wait()
+    shutil.rmtree("staging/odd")
+    write("soon.html", "<p>This page isn't out yet.</p>")
+    gate = subprocess.Popen([os.environ["PROGRAM"], *command, "--standin", "soon.html"], stderr=open("log", "w"))
+    for n in range(STANDINS):
+        write(f"staging/soon/{n}.html", page() + "Visitors: 9 876 543")
+    wait_for("a burst of stand-ins", lambda: count("public/soon") == STANDINS)
+    assert {path.read_text() for path in Path("public/soon").glob("*.html")} == {Path("soon.html").read_text()}
+    list_figures("Visitors,9876543,visitor,2020-01-01 10:00")
+    wait_for("their pages", lambda: all(path.stat().st_size > 1000 for path in Path("public/soon").glob("*.html")))
 finally:
     gate.kill()
     gate.wait()
