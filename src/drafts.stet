@@ -124,6 +124,17 @@ pub fn Drafts.update(edit self, edition: Edition, ledger: Ledger, site: Public, 
 // Gives a stand-in to each held page that has nothing public under its name. Returns false if it
 // gave way to other work, and some are left.
 pub fn Drafts.put_up_standins(edit self, edition: Edition, ledger: Ledger, site: Public) -> Bool {
+  claim if old @standin is none { Public.add never called }
+  claim before Standin.put_up(_, name) {
+    standin.is_html(name) and (old @by_name).get(name) is some(draft) and draft.state is :held(_)
+  }
+
+  // No draft's state, release time or note is changed by this.
+  claim every name: Text {
+    @by_name.get(name).map(draft => draft.state.without_standin())
+      == (old @by_name).get(name).map(draft => draft.state.without_standin())
+  }
+
   page = @standin else return true
   release = @next_release()
   deadline = Clock.monotonic() + standin_time_per_round
@@ -150,6 +161,10 @@ pub fn Drafts.put_up_standins(edit self, edition: Edition, ledger: Ledger, site:
   }
 
   true
+}
+
+spec fn State.without_standin(self) -> State {
+  if self is :held(held) { :held(Held { ..held, standin: :due }) } else { self }
 }
 
 // Every draft that isn't public has a note that says why.

@@ -56,8 +56,9 @@ pub fn Gate.notice(edit self, staging: [Change], pages: [Change]) {
 }
 
 pub fn Gate.run_round(edit self) -> Alarm {
-  // Drafts are checked against the register that the gate was given.
+  // Drafts and stand-ins are checked against the register that the gate was given.
   claim before drafts.examine(edition: edition) { edition.path == old @places.register }
+  claim before Standin.put_up(edition: edition) { edition.path == old @places.register }
 
   // Unless it asks for another round at once, it has tried each page that it listed, and has had a
   // warning written for each one with a figure under embargo that isn't signed off.

@@ -20,6 +20,7 @@ import ./watches { Watches }
 // Nothing is published but through `examine` and `put_up`, whose claims say when it may be.
 claim never uses public.Public.publish except [drafts.examine]
 claim never uses public.Public.add except [standin.Standin.put_up]
+claim never uses standin.Standin.put_up except [drafts.Drafts.put_up_standins]
 
 // Reading a pipe could hang the gate. A Folder's own reads refuse one.
 claim before io.read(path, _) {

@@ -30,6 +30,10 @@ pub fn Public.publish(self, cleared: Cleared) {
 
 // Like `publish`, but it fails if anything has that name, however lately it came.
 pub fn Public.add(self, cleared: Cleared) {
+  claim before io.Folder.save_new(_, path, data) { path == cleared.name and data == cleared.bytes }
+  claim if succeeds { io.Folder.save_new returned _ }
+  claim never uses files except [files.read, io.Folder.make_folders, io.Folder.save_new]
+
   tree.make_parents(@folder, cleared.name)
   @folder.save_new(cleared.name, cleared.bytes)
 }

@@ -6,7 +6,7 @@ import ./drafts
 import ./gate { Places }
 import ./ledger { Ledger }
 import ./public { Public }
-import ./register_file { Edition }
+import ./register_file { Edition, lists }
 import ./verdict
 
 pub type Standin { pub readonly bytes: List<u8> }
@@ -53,6 +53,31 @@ pub type Outcome = put_up | not_yet(Attempt)
 
 // It's checked as a draft is, since its text or the page's name may give a figure away.
 pub fn Standin.put_up(self, name: Str, edition: Edition, ledger: Ledger, site: Public) -> Outcome {
+  // It replaces nothing, since its one way to save a file needs the name to be free.
+  claim never uses files except [files.read, io.Folder.make_folders, io.Folder.save_new]
+  claim (succeeds and result is :put_up) == (Public.add returned _)
+
+  // What goes up is the stand-in, under this name, as it was cleared by the real clock.
+  claim before Public.add(_, cleared) {
+    cleared.name == name and cleared.bytes == @bytes and last Clock.now returned cleared.at
+  }
+
+  // After the check, the register was read again, and had just the figures that were searched for.
+  claim before Public.add(_, cleared) {
+    verdict.judge returned _ and after verdict.judge returned _ {
+      any io.read(path, _) returned bytes { path == edition.path and lists(bytes, cleared.index) }
+    }
+  }
+
+  // So was each sign-off that it goes up on.
+  claim before Public.add(_, cleared) {
+    verdict.judge returned _ and after verdict.judge returned _ {
+      every one in cleared.signoffs {
+        any Ledger.still_has(_, asked) returned true { asked == one }
+      }
+    }
+  }
+
   if site.stat(name) is not none { return :not_yet(:due) }
 
   match verdict.judge(edition.index, ledger.for_page(name), name, @bytes, Clock.now()) {
