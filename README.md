@@ -107,6 +107,32 @@ kill $!
 - The folder is as confidential as the notes, and anyone who may write there may sign. Give it a group
   that the signers and the gate's user share. The `2` in its mode above passes that on to each record.
 
+## A stand-in while a new page waits
+With `--standin FILE`, the link to a held page says that it's coming, and doesn't give "not found".
+Carrying on from above:
+
+```sh
+echo "<p>This page isn't out yet.</p>" > soon.html
+embargo $places --standin soon.html &
+sleep 3
+cat public/tourism.html
+kill $!
+```
+
+```
+<p>This page isn't out yet.</p>
+```
+
+- A draft gets one if it's held until a release time, its name ends in `.html` or `.htm`, in capitals
+  or not, and nothing public has that name. The log has a line with its name and "stand-in". The draft
+  stays held, with the same note and code.
+- From then on it's an ordinary public page. The draft replaces it once that's clear, and it stays up
+  if the draft is removed. If it's deleted while the draft is held, it's put back.
+- FILE is read once, at the start, and the gate exits with 2 if it can't be. Changing it doesn't change
+  the stand-ins that are up. To renew one, restart the gate and delete it. `sign` ignores the option.
+- A stand-in is checked as a draft is, under the page's name. So keep figures out of both, and link to
+  a logo and don't embed it. Otherwise the stand-in waits too, and the log says until when.
+
 ## The register
 It's a CSV file, which a spreadsheet can save. Other columns are ignored.
 
@@ -204,8 +230,13 @@ base64 characters (ASCII letters, digits, `+` and `/`), such as a notebook with 
   That this list is the one that the note showed, that a changed page or list gets another code, that
   a figure is known by its name, value and words, and telling that a record is damaged are only tested.
 - **The bytes** handed to the save are those that were read from the draft and searched, under the
-  draft's name. The only other code that writes files is that for the notes, and that which saves a
-  sign-off. Signing writes by that alone, and the gate never calls it.
+  draft's name. The only other code that writes files is that for stand-ins, that for the notes, and
+  that which saves a sign-off. Signing writes by that alone, and the gate never calls it.
+- **Stand-ins.** One is saved only for a draft that's held, and only by a call that fails if the name
+  is taken. It's searched under the page's name, and what's said here of waiting and of reading the
+  register and sign-offs again holds for it too. Putting one up changes no draft's release time or
+  note. That it has FILE's bytes, which names get one, that it does go up, and that its page then goes
+  out on time are only tested.
 - **The register.** After the search and before each save, the register is read again, and those
   bytes parse to just the figures that were searched for. That the parser gets each row right, and
   refuses a damaged file, is only tested.
@@ -221,8 +252,10 @@ The table is stated for the proofs in src/matching.stet.
 **Only tested:** everything else, including that clear pages do go out and on time, held pages'
 notes, the places that a note shows, and waiting for a draft's writer. Tests run the program on a
 simulated machine, where they edit the draft, edit the register or cut the power at each file
-operation of a publication. They edit the draft, cut the power or sign again at each one of a signing.
-Scripts run it on real files, with 1,000 figures, 5,000 pages and 5,000 sign-offs.
+operation of a publication. They edit the draft, cut the power or sign again at each one of a signing,
+and take the name, edit the register or cut the power at each one of a stand-in. Scripts run it on
+real files, with 1,000 figures, 5,000 pages, 5,000 sign-offs and 500 stand-ins.
 
 **Checked as it runs:** it can reach only the places that it's given, and write only to the public,
-notes and sign-offs folders. It refuses to start if one of the places is inside another.
+notes and sign-offs folders. It refuses to start if one of the places is inside another, though the
+stand-in's file may be in the staging or public folder.
