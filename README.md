@@ -201,51 +201,52 @@ base64 characters (ASCII letters, digits, `+` and `/`), such as a notebook with 
 | signoffs.txt | Which sign-off records count for nothing, or that their folder can't be read |
 
 ## How far it's checked
-**Proved,** with where each proof stops:
-- **Reading numbers.** A page's name and source are among the texts that are searched, unless the
-  file is found to be unsearchable. In each text, a number of up to eighteen digits is read at its
-  value, whether it's plain or in groups of three with `,`, `.`, `'`, `_` or a space, and with a
-  decimal point or comma. That leaves out one that a further dot joins to more digits, as in 4.7.2027
-  or 2026.982,938. Decoding the text, tags, quoted pages, other scripts' digits, other groupings,
-  scales such as `m`, fractions, numbers in words, and telling which files are unsearchable are only
-  tested.
-- **Matching.** Of the numbers that are read, the search finds every figure that the table above
-  calls a match, and no other. That includes each rounding and each carry, a value's zeros, and a
-  fraction as a percentage. Whether a word is on the page or within 100 bytes, and whether a number
-  is in a tag, are only tested.
-- **The table lets no rounding past.** With a word nearby, a number that's worth as much as the
-  figure, cut off or rounded to one digit or more, is a match outside a tag. With two digits or more
-  it's also one in a tag and in the other units, unless it's written as one digit with no scale. A
-  number of three digits or fewer is no match on a page with none of a figure's words, if it has any.
+**Proved,** with where each proof stops. They all share one gap. Turning a file into text is only
+tested, which covers its encoding, tags, escapes and quoted pages, and telling that it can't be
+searched. So is finding a figure's words in that text. A figure that's missed there goes out with no
+warning, and REVIEWS.md has cases where that happens.
+- **Reading numbers.** A page's name is searched, and so is its source unless that can't be. A number
+  of up to eighteen digits is read at its value. It may be plain, or in groups of three with `,`, `.`,
+  `'`, `_` or a space, and may have a decimal point or comma. That leaves out one that a further dot
+  joins to more digits, as in 4.7.2027 or 2026.982,938. Other separators and groupings, other scripts'
+  digits, scales such as `m`, fractions and numbers in words are only tested.
+- **Matching.** Among the numbers that are read, the search finds just the matches that "What counts
+  as a match" describes, with each rounding and each unit. The exception is one digit inside a tag, as
+  in `rate="6"`, which mostly isn't a match (see NOTES.md). Telling tags from text is only tested, so
+  in HTML or XML it isn't proved that a one-digit figure such as 6% is found.
+- **No rounding gets past.** With one of its words nearby, a figure that's cut off or rounded is a
+  match outside a tag, even if only one digit is left. If two or more are left, it's also a match in a
+  tag and in the table's other units, unless it's written as one digit with no scale.
+- **A short number needs a word.** If a figure has words and none is on the page, a number of three
+  digits or fewer isn't a match for it.
 - **A rounded listing still finds the exact figure.** With a word on the page, the exact figure is a
   match if the register has it cut off or rounded to two digits or more. It may be listed with a
   scale, or filled out with zeros if it has no decimals.
 - **Waiting.** A page is published only once the clock has reached the release time of every figure
-  that matches in it and isn't signed off, and the time that it's held until is the latest of those.
-  For a file that's found to be unsearchable, that goes for every figure in the register.
+  that matches in it and isn't signed off. The time that it's held until is the latest of those. A
+  file that can't be searched waits in that way for every figure in the register.
 - **Sign-offs.** A figure counts as signed off only by a record that has the page's name, the SHA-256
-  of its bytes, and that figure. Each record that a page goes out on is read again after the search
-  and before the save. What `sign` saves has the name that it was given, the SHA-256 of the bytes that
-  it read under that name, and just the figures of a list that has the given code, less those kept.
-  That this list is the one that the note showed, that a changed page or list gets another code, that
-  a figure is known by its name, value and words, and telling that a record is damaged are only tested.
-- **The bytes** handed to the save are those that were read from the draft and searched, under the
-  draft's name. The only other code that writes files is that for stand-ins, that for the notes, and
-  that which saves a sign-off. Signing writes by that alone, and the gate never calls it.
-- **Stand-ins.** One is saved only for a draft that's held, and only by a call that fails if the name
-  is taken. It's searched under the page's name, and what's said here of waiting and of reading the
-  register and sign-offs again holds for it too. Putting one up changes no draft's release time or
-  note. That it has FILE's bytes, which names get one, that it does go up, and that its page then goes
-  out on time are only tested.
-- **The register.** After the search and before each save, the register is read again, and those
-  bytes parse to just the figures that were searched for. That the parser gets each row right, and
-  refuses a damaged file, is only tested.
-- **Warnings.** A finished sweep has tried each public page that it listed. Each one that could be
-  read has a warning just when it has a match under embargo that isn't signed off. No finding
-  outlives a change of register, or of its page's sign-offs as they were last read. The warnings are
-  handed to the notes, which save each one that they haven't saved already, or record that they
-  couldn't. Listing the folder, noticing an edit that keeps a page's size and time, that a sweep
-  finishes, and a warning's words are only tested.
+  of its bytes, and that figure. The record is read again just before the page goes out on it. `sign`
+  records the page that was named, the SHA-256 of what it read there, and just the figures that fit
+  the code, less those kept. It's only tested that those are the figures that the note showed, and
+  that a changed page or figure needs a new code and a new sign-off. So are recording who signed, and
+  telling that a record is damaged.
+- **What's published** is the bytes that were read from the draft and searched, under the draft's
+  name. The only other things that are written are stand-ins, notes and sign-offs. Signing writes
+  only its record, and the gate never saves one.
+- **Stand-ins.** One is saved only for a held draft, and never replaces anything. It's searched under
+  the page's name, and the rules here on waiting, sign-offs and the register hold for it too. Putting
+  one up changes no draft's release time or note. That it has FILE's bytes, which names get one, that
+  it does go up, and that its page then goes out on time are only tested.
+- **The register** is read again between a page's search and its save, and has to list just the
+  figures that were searched for. Reading each row rightly, and refusing a damaged file, are only tested.
+- **Warnings.** When the gate finishes a pass over the public folder, each page that it listed and
+  could read has a warning if it has a match that's under embargo and isn't signed off. The warning
+  has been saved, or the gate has noted that it couldn't be. A page is searched again once the gate
+  has seen a change to the register or to its sign-offs. What's inside a picture or a PDF raises no
+  warning, and no pass is made while the register can't be read. Listing the folder, finishing a pass,
+  noticing a changed sign-off or an edit that keeps a page's size and time, a warning's words, and
+  removing an old warning are only tested.
 
 The table is stated for the proofs in src/matching.stet.
 
