@@ -1,8 +1,11 @@
 import file_details
 import system { FileTime }
 import unix { ChangeKind }
-import server/scenarios { consistently, main_host, read_file, wait, write_file }
-import ./scene { cpi, figures_in, register_of, start_gate, wait_until, with_machine }
+import server/scenarios {
+  HostProcess, consistently, main_host, read_file, remove_file, start_command, wait, write_file,
+}
+import ./scene { arguments, cpi, figures_in, register_of, start_gate, wait_until, with_machine }
+import ./tree
 
 with scenarios
 
@@ -36,14 +39,26 @@ fn with_own_account(steps: fn()) {
   })
 }
 
+fn as_user<T>(user: Int, act: fn() -> T) -> T {
+  main_host().edit_disk(disk => { disk.user = user })
+  outcome = act()
+  main_host().edit_disk(disk => { disk.user = gate_user })
+  outcome
+}
+
 // Makes a file in staging as another user, and at once writes this to it.
 fn begin(name: Str, text: Str) -> io.File {
-  main_host().edit_disk(disk => { disk.user = gate_user + 1 })
+  make_parent(name)
+  as_user(gate_user + 1, () => {
+    file = io.open_to_write(staged(name), durable: false)
+    file.resize(0)
+    file.add(text)
+    file
+  })
+}
+
+fn make_parent(name: Str) {
   if name.cut_last('/') is (folder, some(_)) { io.make_folders(staged(folder), durable: false) }
-  file = io.open_to_write(staged(name), durable: false)
-  file.add(text)
-  main_host().edit_disk(disk => { disk.user = gate_user })
-  file
 }
 
 fn staged(name: Str) -> Path { system.any_path("staging/{name}") }
@@ -52,12 +67,10 @@ fn close(take _file: io.File) {}
 
 // As the command does, this opens the file for writing, sets its times and closes it.
 fn touch(name: Str, age: Duration = 0s) {
-  main_host().edit_disk(disk => { disk.user = 0 })
   time = FileTime.of(Clock.now() - age)
   file = io.open_to_write(staged(name), durable: false)
-  file_details.set_metadata(file, modified: time, accessed: time)
+  as_user(0, () => file_details.set_metadata(file, modified: time, accessed: time))
   close(file)
-  main_host().edit_disk(disk => { disk.user = gate_user })
 }
 
 fn stays_private(name: Str, time: Duration) -> Bool {
@@ -92,5 +105,84 @@ test "a finished draft goes out within three seconds, or 35 from a new folder" {
     close(begin(name, "<p>Bula!</p>"))
     wait(time)
     expect read_file("public/{name}") == "<p>Bula!</p>"
+  })
+}
+
+// The ways in which a draft can come to have its name while it's still open.
+type Arrival =
+  | created
+  | rewritten
+  | in_new_folder
+  | renamed
+  | in_renamed_folder
+  | moved_in
+  | before_start
+
+fn arrive(way: Arrival, name: Str, text: Str) -> io.File {
+  first_name = match way {
+    :renamed => "{name}.part"
+    :in_renamed_folder => "new.tmp/{tree.file_name(name)}"
+    :moved_in => "../elsewhere/page"
+    else => Text(name)
+  }
+
+  if way is :rewritten { close(begin(name, "Soon")) }
+  if way is not :in_new_folder {
+    make_parent(first_name)
+    if way is not :in_renamed_folder { make_parent(name) }
+    wait(2s)
+  }
+
+  if way is :rewritten { remove_file("public/{name}") }
+  file = begin(first_name, text)
+  if way is :renamed | :moved_in { io.rename(staged(first_name), staged(name)) }
+  if way is :in_renamed_folder { io.rename(staged("new.tmp"), staged("new")) }
+  file
+}
+
+// What may happen to a draft during its writer's pause.
+type Mishap = touch | backdate | open_and_close | chmod | rewrite_in_place | write_more | restart
+type Mishaps = List<Mishap> where it.size <= 3
+type Pause = Int where 2 <= it <= 9
+
+test "no part of a draft goes out while it's open, and all of it does afterwards" (
+  mishaps: Mishaps,
+  seconds: Pause,
+) {
+  way = each(Arrival.all)
+  with_own_account(() => {
+    name = "new/a.html"
+    var gate: HostProcess? = if way is :before_start { none } else { start_gate() }
+    file = arrive(way, name, "Bula")
+    if gate is none { gate = start_command(arguments) }
+
+    // All of these pauses together are within README.md's 30 seconds.
+    pause = Duration.from_seconds(seconds)
+    expect stays_private(name, 2s)
+    var is_backdated = false
+    for mishap in mishaps {
+      match mishap {
+        :touch => touch(name)
+        :backdate => touch(name, age: 1h)
+        :open_and_close => close(io.open_to_write(staged(name), durable: false))
+        :chmod => as_user(0, () => file_details.chmod(staged(name), 0o664))
+        // To a watch, `touch -m` looks like this.
+        :rewrite_in_place => io.open_to_write(staged(name), durable: false).write_at(0, "B")
+        :write_more => file.add(" again")
+        // A new gate has only the draft's own time to go by.
+        :restart => if not is_backdated {
+          if gate is some(running) { running.signal(:kill) }
+          gate = start_command(arguments)
+        }
+      }
+
+      is_backdated = is_backdated or mishap is :backdate
+      expect stays_private(name, pause)
+    }
+
+    file.add("!")
+    close(file)
+    wait(35s)
+    expect read_file("public/{name}") == read_file("staging/{name}")
   })
 }
