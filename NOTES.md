@@ -10,7 +10,8 @@
 ## Rules that must always hold
 1. No page goes public before the latest release time of all the figures in it that aren't signed
    off for it.
-2. What goes public is exactly what was checked, whole, and never half of a draft.
+2. What goes public is exactly what was checked, whole. No part of a draft goes out while its writer
+   has it open, within the limits that README.md gives.
 3. Nothing is published while the register can't be read, or on the word of an out-of-date one.
 4. Rounding a figure, or writing it with other separators, doesn't get it past the gate, even when
    the rounding carries into the next unit.
@@ -76,9 +77,11 @@
 - Each name at the top of that folder is taken for a record, unless it's one that a draft couldn't
   have. So a copy of a record counts, and an editor's backup doesn't. An edited record is damaged.
 - A record is made so that only the signer's user and its group can read it.
-- A draft is checked once it has been unchanged for a second and nobody has it open for writing. If
-  it's another user's and the gate isn't root, a writer who began before the gate started isn't seen,
-  and one whose file is renamed isn't seen until it writes again.
+- A draft is checked once it has been unchanged for a second and nobody is known to have it open for
+  writing. If the gate can't tell, one with a figure gets its note and its stand-in as usual, and a
+  clear one has a note that its writer may not have finished.
+- The 30 seconds of that wait count from the draft's modification time when the gate first checks it.
+  After that, they start again when its size or time changes.
 - Names that begin with `.` or `~$`, look like `#name#`, or end in `~`, `.tmp`, `.part`, `.filepart`
   or `.crdownload` aren't drafts, and nor is anything in a folder with such a name.
 - Links, pipes and devices are never followed or published. They get a note.

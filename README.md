@@ -42,6 +42,17 @@ The gate logs to standard error, and can be killed and started again at any mome
 if it can't start, and with 1 if the staging, public or notes folder is moved, or a watch fails. It
 trusts the machine's clock, and needs the memory to read its largest file whole.
 
+## Drafts that are still being written
+A draft waits while its writer has it open. Linux says whether it is open if the gate is root or owns
+the draft, on a local disk. Otherwise the gate goes by the writes and closes that it sees:
+
+- A draft that's written and then closed is checked a second later, even if it's then renamed within
+  staging. So to put a page there in one step, write it as `PAGE.part` and rename it.
+- A writer that was seen to write, and not to close, is waited for however long it pauses.
+- Where the gate can't tell, **the draft waits until it has been unchanged for 30 seconds,** even past
+  a release time. That goes for one in a folder that has just been made, one that was moved in or
+  begun before the gate started, and one that was touched, renamed or given a new mode while open.
+
 ## Signing off a false match
 A person can record that a page gives away none of the figures in its note. That needs a fifth
 option, `--signoffs FOLDER`. Carrying on from above:
@@ -178,6 +189,10 @@ register, and their notes list those. So does a text file with an unbroken run o
 base64 characters (ASCII letters, digits, `+` and `/`), such as a notebook with a picture.
 
 ## Limits
+- Where the gate can't tell whether a writer has finished, a pause of over 30 seconds lets out what's
+  been written so far. A shorter one does too if a second program adds to the draft and closes it, or
+  if the draft is backdated or otherwise opened and closed before the gate has noticed the pause. That
+  takes a second, or longer if the gate is busy. None of this applies where Linux says what's open.
 - One digit in another unit is no match, so "$1 billion" passes for a figure listed as 1,234.5, and
   "5%" for one listed as 0.05. So list each figure with its unit, as `$1,234.5 million` or `5.0%`.
 - The end of a decimal isn't joined to what follows it, so "2026.982,938" passes for 982,938.

@@ -11,7 +11,7 @@ import ./standin { Attempt, Standin }
 import ./tree { Listing }
 import ./verdict { Cleared, Span }
 import ./wording
-import ./writers { Writers }
+import ./writers { Writers, Writing }
 
 pub type Drafts {
   staging: io.Folder,
@@ -93,7 +93,13 @@ pub fn Drafts.next_standin(self) -> Moment? {
 }
 
 pub fn Drafts.next_check(self) -> MonotonicTime? {
-  @by_name.filter_map((_, draft) => if draft.state is :unchecked(time) { time } else { none }).min()
+  @by_name
+    .filter_map((_, draft) => if draft.state is :unchecked(time) | :stuck(_, time) {
+      time
+    } else {
+      none
+    })
+    .min()
 }
 
 // Publishes or holds each draft that's new, has changed or is due.
@@ -106,11 +112,22 @@ pub fn Drafts.update(edit self, edition: Edition, ledger: Ledger, site: Public, 
       continue
     }
 
-    draft.state = examine(@staging, @writers, name, draft.stat, edition, ledger, site) catch e {
+    draft.state = examine(
+      @staging,
+      edit @writers,
+      name,
+      draft.stat,
+      edition,
+      ledger,
+      site,
+    ) catch e {
       match e {
         RegisterChanged(changed) => fail changed
         Unfinished(:changed) => settling()
         Unfinished(:open) => draft.state.stuck_on(name, "it's still being written")
+        Unfinished(:unsure(until)) => {
+          draft.state.stuck_on(name, "its writer may not have finished", until - Clock.monotonic())
+        }
         io.Error(failure) => draft.state.stuck_on(name, "{failure}")
       }
     }
@@ -233,22 +250,28 @@ fn State.prompt_recheck(self) -> State {
 }
 
 // The reason is only logged when it's new.
-fn State.stuck_on(self, name: Str, reason: Str) -> State {
+fn State.stuck_on(self, name: Str, reason: Str, delay: Duration = retry_delay) -> State {
   if not (self is :stuck(known, _) and known == reason) {
     Log.line("can't publish {name}: {system.unquoted_line(reason)}")
   }
 
-  :stuck(reason, Clock.monotonic() + retry_delay)
+  :stuck(reason, Clock.monotonic() + delay)
 }
 
-type Unfinished = open | changed
+type Unfinished = open | unsure(until: MonotonicTime) | changed
 
 // The tests come after the read, so that they cover a write that began during it.
-fn read_finished(staging: io.Folder, writers: Writers, name: Str, settled: Stat) -> List<u8> {
+fn read_settled(
+  staging: io.Folder,
+  edit writers: Writers,
+  name: Str,
+  settled: Stat,
+) -> (List<u8>, Writing) {
   bytes = staging.read(name)
-  if writers.has_writer(staging, name, settled) { fail Unfinished.open }
+  writing = writers.check(staging, name, settled)
+  if writing is :open { fail Unfinished.open }
   if staging.stat(name) != settled { fail Unfinished.changed }
-  bytes
+  (bytes, writing)
 }
 
 // A round can be long, and someone may have withdrawn a sign-off or listed a figure since it began.
@@ -263,7 +286,7 @@ pub fn is_still_clear(cleared: Cleared, edition: Edition, ledger: Ledger) -> Boo
 
 fn examine(
   staging: io.Folder,
-  writers: Writers,
+  edit writers: Writers,
   name: Str,
   settled: Stat,
   edition: Edition,
@@ -279,6 +302,11 @@ fn examine(
     any io.Folder.read(folder, path, _) returned bytes {
       folder.name == staging.name and path == name and bytes == cleared.bytes
     }
+  }
+
+  // Its writer was found to have finished.
+  claim before Public.publish(_, _) {
+    any Writers.check(name: asked) returned writing { asked == name and writing is :finished }
   }
 
   // After the check, the register was read again and found to be the one that the check used.
@@ -304,7 +332,7 @@ fn examine(
     }
   }
 
-  bytes = read_finished(staging, writers, name, settled)
+  (bytes, writing) = read_settled(staging, edit writers, name, settled)
   if site.has(name, bytes) { return :published }
 
   signoffs = ledger.for_page(name)
@@ -315,6 +343,8 @@ fn examine(
       :held(Held { until: hold.until, note, span: hold.span, signoffs })
     }
     :cleared(cleared) => {
+      // Only publishing waits for this, so a held draft gets its note and its stand-in at once.
+      if writing is :unsure(until) { fail Unfinished.unsure(until) }
       if not is_still_clear(cleared, edition, ledger) { return settling() }
 
       site.publish(cleared)

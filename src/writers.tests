@@ -1,6 +1,5 @@
 import file_details
 import system { FileTime }
-import unix { ChangeKind }
 import server/scenarios {
   HostProcess, consistently, main_host, read_file, remove_file, start_command, wait, write_file,
 }
@@ -12,7 +11,7 @@ with scenarios
 fn is_open_after(kinds: [ChangeKind], size: Int) -> Bool {
   var writers = Writers.new()
   for kind in kinds { writers.notice(Change { id: 1, kind, name: "a".bytes }) }
-  writers.was_left_open("a", size)
+  writers.by_name.get("a") is some(history) and history.is_open(size)
 }
 
 test "a file is open from its creation or a write, until it's closed or replaced" {
@@ -143,11 +142,11 @@ fn arrive(way: Arrival, name: Str, text: Str) -> io.File {
 // What may happen to a draft during its writer's pause.
 type Mishap = touch | backdate | open_and_close | chmod | rewrite_in_place | write_more | restart
 type Mishaps = List<Mishap> where it.size <= 3
-type Pause = Int where 2 <= it <= 9
+type Seconds = Int where 2 <= it <= 9
 
 test "no part of a draft goes out while it's open, and all of it does afterwards" (
   mishaps: Mishaps,
-  seconds: Pause,
+  seconds: Seconds,
 ) {
   way = each(Arrival.all)
   with_own_account(() => {
@@ -184,5 +183,73 @@ test "no part of a draft goes out while it's open, and all of it does afterwards
     close(file)
     wait(35s)
     expect read_file("public/{name}") == read_file("staging/{name}")
+  })
+}
+
+test "a writer that the watch has seen is waited for, however long it pauses" {
+  with_own_account(() => {
+    _gate = start_gate()
+    file = begin("new/a.html", "Bula")
+    wait(100ms)
+    file.add(" again")
+    expect stays_private("new/a.html", 5m)
+
+    file.add("!")
+    close(file)
+    wait(3s)
+    expect read_file("public/new/a.html") == "Bula again!"
+  })
+}
+
+test "otherwise a draft waits until it has been unchanged for 30 seconds, and its note says why" {
+  with_own_account(() => {
+    _gate = start_gate()
+    _file = begin("new/a.html", "Bula")
+    expect stays_private("new/a.html", 29_900ms)
+    expect read_file("notes/held/new/a.html.txt") is some(note)
+      and note.contains("its writer may not have finished")
+
+    wait(2s)
+    expect read_file("public/new/a.html") == "Bula"
+  })
+}
+
+test "a draft that's closed and then renamed, or that's already old, doesn't wait" {
+  with_own_account(() => {
+    _gate = start_gate()
+    (first_name, age) = each(("a.html.part", 0s), ("../elsewhere/a.html", 30s))
+    close(begin(first_name, "Bula"))
+    wait(age)
+    io.rename(staged(first_name), staged("a.html"))
+    wait(3s)
+    expect read_file("public/a.html") == "Bula"
+  })
+}
+
+test "a draft whose time is far in the future waits no longer than another" {
+  with_own_account(() => {
+    close(begin("a.html", "Bula"))
+    touch("a.html", age: -10_000h)
+    _gate = start_gate()
+    wait(30s)
+    expect read_file("public/a.html") == "Bula"
+  })
+}
+
+test "a finished draft goes out at its release, even just after a touch or a restart" {
+  with_own_account(() => {
+    var gate = start_gate()
+    name = each("cpi.html", "march/cpi.html")
+    close(begin(name, "{first_half}{second_half}"))
+    wait_until("21:01:55")
+    if each(true, false) {
+      touch(name)
+    } else {
+      gate.signal(:kill)
+      gate = start_gate()
+    }
+
+    wait_until("21:02:00.500")
+    expect read_file("public/{name}") is not none
   })
 }
