@@ -308,6 +308,25 @@ test "a word that's on a line of its own in the register's cell is found" {
   expect found_in("Inflation was 4.73%.", "4.73%", "\"inflation\nconsumer price\"") == "4.73"
 }
 
+fn as_cell(text: Str) -> Text { "\"{text.replace("\"", "\"\"")}\"" }
+
+test "punctuation in the register doesn't switch a word off" {
+  words = each(
+    "“inflation”; “consumer price”",
+    "\"inflation\"",
+    "• inflation\n• consumer price",
+    "prices; inflation.",
+    "inflation / prices",
+    "inflation|prices",
+    "inflation\tprices",
+    "inflation\rprices",
+    "N/A",
+  )
+  expect found_in("Inflation was 4.73%.", "4.73%", as_cell(words)) == "4.73"
+  expect (found_in("The wall is 4.73 metres high.", "4.73%", as_cell(words)) is none)
+    == (words != "N/A")
+}
+
 table Joiner | text: Str {
   space      | " "
   hyphen     | "-"
