@@ -327,6 +327,43 @@ test "punctuation in the register doesn't switch a word off" {
     == (words != "N/A")
 }
 
+// Word's bullet is U+F0B7, from its Symbol font.
+const marks = "\"'“”‘’„«»‹›()[]\{}<>•◦▪●‣·*-–—>#.…:!?¿†✓→ \u{a0}\u{200b}\u{f0b7}".char_list()
+
+const partings = [
+  ";",
+  ",",
+  "/",
+  "|",
+  "\t",
+  "\n",
+  "\r",
+  "\r\n",
+  "\u{b}",
+  "\u{c}",
+  "\u{85}",
+  "\u{2028}",
+  "\u{2029}",
+  "\u{ff0f}",
+]
+
+type Marks = List<u8> where it.size <= 3
+data Pasted { before: Marks, after: Marks, parting: u8 }
+
+fn typed(drawn: Marks) -> Text { drawn.map(n => "{marks[Int(n) % marks.size]}").join("") }
+
+test "a list's words are the same whatever is pasted around and between them" (list: [Pasted; 3]) {
+  var cell = ""
+  for at, phrase in ["inflation", "consumer price", "cpi"] {
+    item = list[at]
+    parting = partings[Int(item.parting) % partings.size]
+    cell.add("{typed(item.before)}{phrase}{typed(item.after)}{parting}")
+  }
+
+  plain = index_of(["a,4.73%,inflation;consumer price;cpi"])
+  expect index_of(["a,4.73%,{as_cell(cell)}"]).figures[0].words == plain.figures[0].words
+}
+
 table Joiner | text: Str {
   space      | " "
   hyphen     | "-"
