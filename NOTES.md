@@ -69,8 +69,13 @@
   and gets a new code. Moving a release time or a row doesn't change the code.
 - A code still works after a colleague has signed part of its note, if the page and the register are
   as they were. The second signer is refused only if all that they'd sign is signed already.
+- A currency sign isn't punctuation in the register's words, so `US$` keeps it. Another sign, such as
+  `%`, is a word if it stands by itself between `;`, `,` or LF. A cell of nothing but punctuation
+  lists no words.
 - For a sign-off, a value has to stay as it's typed, so `78412` isn't `78,412`. Words may change their
-  order and their capitals. Rows with the same name, value and words are one figure.
+  order, their capitals and the punctuation that's ignored. A record that has the words with their
+  punctuation counts while they're typed that way. Rows with the same name, value and words are one
+  figure.
 - Neither the gate nor `sign` makes the sign-offs folder. If it's missing, the record can't be saved.
   If the way to it can't be followed, as through a file or a locked folder, neither starts, since
   they can't tell that it's apart from the other places.

@@ -151,8 +151,12 @@ It's a CSV file, which a spreadsheet can save. Other columns are ignored.
 |-|-|
 | figure | A name. It's logged, so leave the value out of it |
 | value | Such as `4.73%`, `-0.4`, `1,234,567` or `$1.2 billion`. List each figure with its unit |
-| words | Words or phrases likely to be around it, with `;` or a line break between them. `price` also finds "Prices", and `non food` finds "non-food" |
+| words | Words or phrases likely to be around it, with `;`, `,`, `/`, `\|`, a tab or any line break between them. `price` also finds "Prices", and `non food` finds "non-food" |
 | release | `2031-04-15 10:00` in Fiji time, or a time with an offset, as in `2031-04-14T22:00Z` |
+
+Quotation marks, bullets and other punctuation at either end of a word or phrase are ignored, so a
+list can be pasted from a document. Take out any numbering, such as `1.` or `a)`. A cell that's empty
+or only `n/a`, in capitals or not, lists no words, and its figure then needs none to match.
 
 The last row has to be `end of register`, which shows that the file wasn't cut short. If that's
 missing, or any row has a mistake, nothing is published until the register is mended.

@@ -4,6 +4,7 @@
 // the whole register unreadable.
 import csv
 import tzdata
+import unicode
 import zone
 import ./number { Number, scale_of }
 import ./plain_text
@@ -13,6 +14,9 @@ pub data Figure {
   value: Value,
   // These are as `plain_text.as_words` leaves them, and none is empty.
   words: List<Text>,
+  // The same with their punctuation, and parted only at `;`, `,` and LF. Older sign-offs have
+  // these.
+  typed_words: List<Text>,
   release: Moment,
 }
 
@@ -107,27 +111,69 @@ fn Columns.figure_in(self, row: [Text]) -> Figure {
   name = row[@figure].trim()
   if name.is_empty() { fail Problem.no_name }
 
+  typed_words = words_as_typed(row[@words])
   Figure {
     name,
     value: parse_value(row[@value]) else fail Problem.bad_value,
-    words: parse_words(row[@words]),
+    words: parse_words(row[@words], typed_words),
+    typed_words,
     release: parse_release(row[@release].trim()) else fail Problem.bad_release,
   }
 }
 
-// A page may close up a phrase's gaps, as in "nonfood prices" or nonFoodPrices.
-fn parse_words(cell: Str) -> List<Text> {
+// Lists are pasted from documents, and a word that kept a bullet or a quotation mark would never be
+// found.
+fn parse_words(cell: Str, typed_words: [Text]) -> List<Text> {
   var words = List<Text>()
-  for phrase in plain_text.simplify(cell.replace("\n", ";")).split_in(ascii_set(";,")) {
-    spaced = plain_text.as_words(phrase)
-    if spaced.is_empty() { continue }
+  if trim_marks(plain_text.simplify(cell)).lower_ascii() == "n/a" { return words }
 
-    words.push_unique(spaced)
-    words.push_unique(plain_text.as_words(phrase.replace("-", "")))
-    words.push_unique(spaced.replace(" ", ""))
+  for line in unicode.split_where(cell, is_tab_or_line_break) {
+    for phrase in plain_text.simplify(line).split_in(ascii_set(";,/|")) {
+      add_phrase(edit words, trim_marks(phrase))
+      add_phrase(edit words, phrase.words().map(trim_marks).join(" "))
+    }
+  }
+
+  // A sign that's listed by itself beside other words, such as %, is meant as a word.
+  if not words.is_empty() {
+    words.extend(typed_words.filter(word => trim_marks(word).is_empty()))
   }
 
   words
+}
+
+fn words_as_typed(cell: Str) -> List<Text> {
+  var words = List<Text>()
+  for phrase in plain_text.simplify(cell.replace("\n", ";")).split_in(ascii_set(";,")) {
+    add_phrase(edit words, phrase)
+  }
+
+  words
+}
+
+// A page may close up a phrase's gaps, as in "nonfood prices" or nonFoodPrices.
+fn add_phrase(edit words: List<Text>, phrase: Str) {
+  spaced = plain_text.as_words(phrase)
+  if spaced.is_empty() { return }
+
+  words.push_unique(spaced)
+  words.push_unique(plain_text.as_words(phrase.replace("-", "")))
+  words.push_unique(spaced.replace(" ", ""))
+}
+
+fn is_tab_or_line_break(char: Char) -> Bool {
+  char is '\t'..='\r' | '\u{85}' | '\u{2028}' | '\u{2029}'
+}
+
+fn trim_marks(text: Str) -> Str { unicode.trim_where(text, is_mark) }
+
+// US$ keeps its sign, or it would be found in "business". Word's bullets are private characters.
+fn is_mark(char: Char) -> Bool {
+  match unicode.category(char) {
+    :currency_symbol => false
+    :private_use | :space_separator => true
+    else => unicode.is_punctuation_or_symbol(char)
+  }
 }
 
 // The sign is dropped, since a page would say "fell by 4.7".

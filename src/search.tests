@@ -364,6 +364,42 @@ test "a list's words are the same whatever is pasted around and between them" (l
   expect index_of(["a,4.73%,{as_cell(cell)}"]).figures[0].words == plain.figures[0].words
 }
 
+test "punctuation inside a phrase may be on the page or not" {
+  (words, paragraph) = each(
+    ("U.S. dollar", "The U.S. dollar rose 4.73%."),
+    ("“core” inflation", "The “core” inflation was 4.73%."),
+    ("“core” inflation", "Core inflation was 4.73%."),
+  )
+  expect found_in(paragraph, "4.73%", words) == "4.73"
+}
+
+test "a sign can be a word, and a cell that has only punctuation lists none" {
+  (words, paragraph, is_found) = each(
+    ("%; inflation", "It was 4.73%.", true),
+    ("%; inflation", "It was 4.73 metres.", false),
+    ("•\tinflation", "• It was 4.73 metres.", false),
+    ("US$", "It was US$4.73.", true),
+    ("US$", "The bus is 4.73 metres long.", false),
+    ("“”", "It was 4.73 metres.", true),
+    (" (n/a) ", "4.73", true),
+  )
+  expect (found_in(paragraph, "4.73%", words) is not none) == is_found
+}
+
+// A word is found by its letters, so any that's part of a typed one is found wherever that would
+// be.
+test "ignoring punctuation never loses a word that a page has as it's typed" (
+  parts: List<(Marks, Syllables?, u8)>,
+) {
+  cell = parts
+    .map(((before, word, parting)) => {
+      "{typed(before)}{joined(word else [])}{partings[Int(parting) % partings.size]}"
+    })
+    .join("")
+  figure = index_of(["a,4.73%,{as_cell(cell)}"]).figures[0]
+  expect figure.words.is_empty() or figure.typed_words.all(word => has_any(word, figure.words))
+}
+
 table Joiner | text: Str {
   space      | " "
   hyphen     | "-"

@@ -18,10 +18,19 @@ pub fn Identity.of(figure: Figure) -> Identity {
   Identity { name: figure.name, value: figure.value.as_listed, words: figure.words.sorted() }
 }
 
+// Records from before punctuation was ignored in the register's words name a figure like this.
+fn Identity.as_typed(figure: Figure) -> Identity {
+  Identity { name: figure.name, value: figure.value.as_listed, words: figure.typed_words.sorted() }
+}
+
+spec fn Signoff.names(self, figure: Figure) -> Bool {
+  @figures.has(Identity.of(figure)) or @figures.has(Identity.as_typed(figure))
+}
+
 // Whether one of these is for this very page and this very figure.
 pub spec fn frees(signoffs: [Signoff], page: Str, bytes: [u8], figure: Figure) -> Bool {
   any one in signoffs {
-    one.page == page and one.sha256 == digest(bytes) and one.figures.has(Identity.of(figure))
+    one.page == page and one.sha256 == digest(bytes) and one.names(figure)
   }
 }
 
@@ -39,7 +48,7 @@ pub fn for_bytes(signoffs: [Signoff], page: Str, bytes: [u8]) -> List<Signoff> {
 }
 
 pub spec fn is_listed(signoffs: [Signoff], figure: Figure) -> Bool {
-  any one in signoffs { one.figures.has(Identity.of(figure)) }
+  any one in signoffs { one.names(figure) }
 }
 
 // Returns the matches whose figures are in none of these sign-offs.
@@ -60,7 +69,9 @@ pub fn used_by(matches: [Match], signoffs: [Signoff]) -> List<Signoff> {
   signoffs.filter(one => matches.any(found => one.lists(found.figure)))
 }
 
-fn Signoff.lists(self, figure: Figure) -> Bool { @figures.has(Identity.of(figure)) }
+fn Signoff.lists(self, figure: Figure) -> Bool {
+  @figures.has(Identity.of(figure)) or @figures.has(Identity.as_typed(figure))
+}
 
 // A record is JSON and then a checksum, since damage could otherwise name another page or figure.
 pub fn Signoff.as_record(self) -> Text {

@@ -34,6 +34,16 @@ test "it doesn't change with a release time, or the order of the rows or the wor
   expect code_of([cpi.replace(was, now)]) == code_of([cpi])
 }
 
+test "a record that has a figure's words with their punctuation still covers it" {
+  figures = [
+    Identity { name: "CPI", value: "4.7%", words: ["cpi price.", "cpiprice.", "“inflation”"] },
+  ]
+  signed = Signoff { page: "a", sha256: digest(""), figures, by: "Records", at: Moment.epoch() }
+  row = cpi.replace("inflation;price", "“inflation”; CPI\tprice.")
+  expect unsigned(listing([row]), [signed]).is_empty()
+  expect unsigned(listing([row.replace("price", "rent")]), [signed]).size == 1
+}
+
 test "a record reads back, whatever its texts hold" (page: Text, name: Text, by: Text) {
   figures = [Identity { name: "{name}{checksum_label}", value: "4.7%", words: [page] }]
   signed = Signoff { page, sha256: digest(page), figures, by, at: Moment.from_ms(1_234) }
