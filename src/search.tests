@@ -89,6 +89,34 @@ test "what only looks like a tag in CDATA doesn't hide the text after it" {
   expect found("4.7%", "<item><![CDATA[Visitors {opening} up about 5%]]></item>") == "5"
 }
 
+test "a style element in an XML file doesn't hide a figure" {
+  source = each(
+    `<kml><Document><Style id="a"/><Placemark><name>Unemployment was 6%</name></Placemark></Document></kml>`,
+    `<Workbook><Styles><Style ss:ID="s1"/></Styles><Row><Cell><Data>Unemployment</Data></Cell><Cell><Data>6</Data></Cell></Row></Workbook>`,
+    `<html><head><style type="text/css"/></head><body><p>Unemployment was 6%.</p></body></html>`,
+    `<record><abstract><style face="normal">Unemployment was 6%.</style></abstract></record>`,
+  )
+  expect index_of(["a,6%,unemployment"]).matches(Page("a", source)).size == 1
+  expect found("78,412", "<doc><style/><p>We had 78,<b>412</b> arrivals.</p></doc>") == "78,412"
+}
+
+test "one digit in a real style sheet isn't a match" {
+  sheet = each(
+    `td { width: 6% }`,
+    `<!-- td { width: 6% } -->`,
+    `/*<![CDATA[*/ td { color: red } /*]]>*/ tr > td { width: 6%; };`,
+    `@media (width < 60em) { td { width: 6% } }`,
+    `@import "6.css";`,
+    `/* 6 columns */`,
+    `td::after { content: "</b>"; width: 6% } tr {}`,
+    `td { width: 6%`,
+  )
+  tag = each("<style>", `<STYLE type="text/css" media="print">`)
+  before = each("<html><head>", "", "<svg><desc>", "<style/>")
+  source = "{before}{tag}{sheet}</style></head><body><h1>Unemployment</h1></body></html>"
+  expect index_of(["a,6%,unemployment"]).matches(Page("a", source)).is_empty()
+}
+
 type Wrapper = feed | cdata | json_file | cautious_json | script | frame | chart_label
 
 fn escaped(text: Str) -> Text {
