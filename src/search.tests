@@ -100,6 +100,35 @@ test "a style element in an XML file doesn't hide a figure" {
   expect found("78,412", "<doc><style/><p>We had 78,<b>412</b> arrivals.</p></doc>") == "78,412"
 }
 
+// HTML has rules of its own for what's in each of these but the first.
+type ElementName = item | style | script | title | textarea | iframe | xmp | noembed | noframes
+type Elements = List<(ElementName, Contents)> where it.size <= 6
+
+table Contents | after_name: Str {
+  closed       | " id='a'/>"
+  empty        | "></NAME>"
+  child        | "><font/></NAME>"
+  sheet        | ">a \{ top: 0 }</NAME>"
+}
+
+test "a figure is found in an XML file, whatever the elements before and around it are called" (
+  earlier: Elements,
+  parent: ElementName,
+  is_upper: Bool,
+) {
+  (value, text) = each(
+    ("6%", "Visitors rose 6%."),
+    ("6%", "\{Note: draft} Visitors rose 6%."),
+    ("6%", "Visitors rose 6% \{note}"),
+    ("6%", "<a>Visitors</a><b>6</b>"),
+    ("78,412", "We had 78,<b>412</b> arrivals."),
+  )
+  others =
+    earlier.map(((name, contents)) => "<NAME{contents.after_name}".replace("NAME", name.name))
+  source = "<doc>{others.join("")}<{parent.name} face='normal'>{text}</{parent.name}></doc>"
+  expect found(value, if is_upper { source.upper_ascii() } else { source }) is not none
+}
+
 test "one digit in a real style sheet isn't a match" {
   sheet = each(
     `td { width: 6% }`,
