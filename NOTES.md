@@ -56,6 +56,9 @@
   attribute whose name ends in `value`, in capitals or not, such as SDMX's `OBS_VALUE`.
 - A word in a tag, a comment or a script is near a number beside it in the page, and the other way
   round. A word that has a number in it, such as M2, isn't near if it's in a class or a link.
+- A style element is a style sheet if it has no tags in it, and is blank, ends with a block such as
+  `{ width: 6% }`, or has no block and begins with `@`. A number in a sheet counts as one in a tag
+  does. Any other is searched as text, and so is what follows an empty `<style/>` or `<script/>`.
 - A page that's quoted in another file is searched as a page, down to two layers of quoting.
 - A text file waits as a picture does if it has control characters, a base64 data URL, or a part
   that's labeled as base64 or quoted-printable, as in a saved mail.

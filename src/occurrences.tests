@@ -83,6 +83,14 @@ test "wherever the figure is in a page, each place is shown just once" (parts: P
   }
 }
 
+test "a file that's read both as HTML and as XML shows each place once" {
+  source = each(
+    "<kml><name>Inflation 4.7</name><Style id='a'/><name>Then 4.7 too</name></kml>",
+    "<doc><p>Inflation 4.7</p><style face='normal'>Then 4.7 too</style></doc>",
+  )
+  expect written("4.7%", source) == ["4.7", "4.7"]
+}
+
 test "a page that's quoted in a feed or a JSON file has the same places" {
   source = each(
     "<rss>&lt;p&gt;Inflation 4.7&lt;/p&gt;&lt;p&gt;Then &lt;b&gt;4.7&lt;/b&gt;&lt;/p&gt;</rss>",

@@ -2,6 +2,7 @@
 import html
 import unicode
 import ./plain_text { block_edge, non_letters }
+import ./raw_text
 import ./spelled
 
 pub type Page {
@@ -125,11 +126,17 @@ const quoting_marks = ascii_set(`<&%\`)
 // The tokenizer takes CDATA for a comment that ends at the first `>`. What's in it may be a page or
 // plain text, so it's also read as each of those.
 fn Page.add_html(edit self, source: Str, layers: Int) {
-  @add_tokens(source, layers)
+  @add_markup(source, layers)
   if source.contains("<![CDATA[") {
-    @add_tokens(source.replace("<![CDATA[", "").replace("]]>", ""), layers)
+    @add_markup(source.replace("<![CDATA[", "").replace("]]>", ""), layers)
     for part in source.split_text("<![CDATA[").list()[1..] { @add(part.cut_text("]]>").0) }
   }
+}
+
+// Nothing says for sure whether a file is HTML or XML, so it's read as both where they differ.
+fn Page.add_markup(edit self, source: Str, layers: Int) {
+  @add_tokens(source, layers)
+  if raw_text.cut_short(source) is some(as_xml) { @add_tokens(as_xml, layers) }
 }
 
 // The visible text is added by itself. It's then added with the tags, descriptions, comments and

@@ -89,7 +89,8 @@ try:
     # Each of these would take hours if any step were quadratic.
     shapes = ["1", "111 ", "1.", "1,", "one ", "one point ", "<b>", "&", "%25", "<!--", "visitor 3 ",
               "&amp;lt;", "\\", "<i title='&lt;/b>'>", "<!--</b>-->", "<![CDATA[</b>",
-              "4 ½", "1 and a quarter ", "three quarters of a ", "<o a_value=3>"]
+              "4 ½", "1 and a quarter ", "three quarters of a ", "<o a_value=3>",
+              "<style>", "<style/>", "<style>{a</style>"]
     for n, shape in enumerate(shapes):
         write(f"staging/odd/{chr(ord('a') + n)}.html", shape * (500_000 // len(shape)))
     # The first is searched too, but it's a run of base64 characters, so it waits.
