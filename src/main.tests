@@ -54,6 +54,24 @@ test "a notebook with a picture waits for the release time, and its note says wh
   })
 }
 
+test "a UTF-16 export with a row added in ASCII is held, or raises a warning" {
+  with_machine(() => {
+    write_file("register.csv", register_of([visitors.replace("1,234,567", "78,412")]))
+    rows = "month,visitors\r\nFeb,61003\r\n"
+    export = concat([[u8(0xff), 0xfe], rows.bytes.flat_map(byte => [byte, 0])])
+    write_file("staging/arrivals.csv", export)
+    _gate = start_gate()
+    expect read_file_bytes("public/arrivals.csv") == export
+
+    longer = concat([export, "Mar,78412", each("\r\n", "\n")])
+    for path in ["staging/arrivals.csv", "public/by-hand.csv"] { write_file(path, longer) }
+    wait(3s)
+    expect read_file_bytes("public/arrivals.csv") == export
+    expect scene.figures_in("held/arrivals.csv") == ["Visitors"]
+    expect scene.figures_in("warnings/by-hand.csv") == ["Visitors"]
+  })
+}
+
 test "the old page stays up while its draft is held, and a mended draft goes out" {
   with_machine(() => {
     write_file("public/a", "old")
