@@ -186,6 +186,53 @@ test "a bullet in a Windows-1252 file keeps two numbers apart" {
   expect index_of(["a,982938,visitor"]).matches(Page("a", bytes)).size == 1
 }
 
+type Encoding = utf16_le | utf16_be | utf8
+
+fn Encoding.encode(self, text: Str) -> List<u8> {
+  match self {
+    :utf16_le => text.char_list().flat_map(char => u16(Int(char)).le_bytes())
+    :utf16_be => text.char_list().flat_map(char => u16(Int(char)).be_bytes())
+    :utf8 => copy text.bytes
+  }
+}
+
+table Row | text: Str {
+  blank   | ""
+  even    | "Feb,61003"
+  odd     | "Jan,9900"
+  quoted  | "“Fiji’s” – …"
+  hindi   | "शेष दश, श"
+  chinese | "游客人数"
+}
+
+type Rows = List<(Row, Encoding)> where it.size <= 3
+
+test "a figure in any row of a UTF-16 file is found, however each row is encoded" (
+  before: Rows,
+  after: Rows,
+  is_big_endian: Bool,
+) {
+  (value, row) =
+    each(("78,412", "Mar,78412"), ("78,412", "78,<b>412</b>"), ("6%", "Mar\t6"), ("6%", "6"))
+  line_end = each("\r\n", "\n")
+  first: Encoding = if is_big_endian { :utf16_be } else { :utf16_le }
+  bytes = concat([
+    first.encode("\u{feff}visitors{line_end}"),
+    before.flat_map(((other, encoding)) => encoding.encode("{other.text}{line_end}")),
+    each(Encoding.all).encode("{row}{line_end}"),
+    after.flat_map(((other, encoding)) => encoding.encode("{other.text}{line_end}")),
+  ])
+  page = Page("a", bytes)
+  expect page.is_opaque or index_of(["a,\"{value}\",visitor"]).matches(page).size == 1
+}
+
+// In UTF-16, one byte of श is a 6.
+test "a file that's all UTF-16 and has no figure is clear" (rows: List<Row>) {
+  text = "\u{feff}visitors\n{rows.map(row => row.text).join(each(" ", "\n", "\r\n"))}\n"
+  page = Page("a", each(Encoding.utf16_le, :utf16_be).encode(text))
+  expect not page.is_opaque and index_of(["a,6%,visitor"]).matches(page).is_empty()
+}
+
 test "a figure with smaller decimals is found beside its year" {
   card = "<div>Visitors <span>2027</span><span>47<small>.31</small></span></div>"
   expect found("47.31", card) == "47.31"
