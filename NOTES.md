@@ -60,6 +60,8 @@
   `{ width: 6% }`, or has no block and begins with `@`. A number in a sheet counts as one in a tag
   does. Any other is searched as text, and so is what follows an empty `<style/>` or `<script/>`.
 - A page that's quoted in another file is searched as a page, down to two layers of quoting.
+- A UTF-16 file is also searched with whatever looks like 8-bit text in it read as that. Chinese and
+  some other scripts look so too, and now and then give a false match for one digit.
 - A text file waits as a picture does if it has control characters, a base64 data URL, or a part
   that's labeled as base64 or quoted-printable, as in a saved mail.
 - A run of base64 characters counts both as the file has it and with its escapes undone, since JSON

@@ -26,23 +26,31 @@ pub fn Page.new(name: Str, bytes: [u8]) -> Page {
 
   var page = Page {}
   if readable_text(bytes) is some(source) {
-    is_markup = source.trim_prefix("\u{feff}").trim_start().starts_with("<")
-    if source.has('<') { page.add_html(source, max_layers) }
-    if not is_markup { page.add_quoted(source, max_layers) }
-
-    // The source has whatever a browser would drop, such as a repeated attribute.
-    unescaped = html.unescape(source)
-    page.add(unescaped, is_markup)
     page.is_opaque = source.find_in(control_characters) is not none
-      or page.passages.any(passage => has_encoded_data(passage.text))
-      or has_base64_run(source)
-      or has_base64_run(plain_text.unescape(unescaped))
+    page.add_source(source)
+    if plain_text.decode_as_mixed(bytes) is some(mixed) and mixed != source {
+      page.add_source(mixed)
+    }
   } else {
     page.is_opaque = true
   }
 
   page.add(name)
   page
+}
+
+fn Page.add_source(edit self, source: Str) {
+  is_markup = source.trim_prefix("\u{feff}").trim_start().starts_with("<")
+  if source.has('<') { @add_html(source, max_layers) }
+  if not is_markup { @add_quoted(source, max_layers) }
+
+  // The source has whatever a browser would drop, such as a repeated attribute.
+  unescaped = html.unescape(source)
+  @add(unescaped, is_markup)
+  @is_opaque = @is_opaque
+    or @passages.any(passage => has_encoded_data(passage.text))
+    or has_base64_run(source)
+    or has_base64_run(plain_text.unescape(unescaped))
 }
 
 // The start of a video is enough to show that it's binary, and decoding the rest would take

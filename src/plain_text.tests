@@ -5,6 +5,20 @@ test "UTF-16 is read in either order" {
   expect decode([0xfe, 0xff, 0, '4', 0x20, 0x2f, 0, '7']) == "4\u{202f}7"
 }
 
+test "UTF-16 in an alphabet has no second reading" {
+  units = "“16%” शेष – ٧٨ шесть café 78\u{202f}412…\r\nश".to_utf16()
+  bytes = each(
+    concat([[u8(0xff), 0xfe], units.flat_map(unit => unit.le_bytes())]),
+    concat([[u8(0xfe), 0xff], units.flat_map(unit => unit.be_bytes())]),
+  )
+  expect decode_as_mixed(bytes) == decode(bytes)
+}
+
+test "any bytes can be read as mixed, and that gives no zeros" (bytes: List<u8>) {
+  marked = concat([each([u8(0xff), 0xfe], [u8(0xfe), 0xff]), bytes])
+  expect decode_as_mixed(marked) is some(text) and not text.has('\0')
+}
+
 test "a stray byte doesn't spoil the UTF-8 around it" {
   expect decode(['1', 0xa0, '2', 0xc2, 0xa0, '3', 0x92, '4']) == "1\u{a0}2\u{a0}3’4"
 }
