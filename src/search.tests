@@ -249,6 +249,18 @@ test "a figure is found with tags at any of its separators, whatever numbers it 
     and number.starts_with("1,234,567.8")
 }
 
+test "a figure that's parted by LaTeX, RTF, Markdown or an Arabic comma needs no word" {
+  written = each(`78\,412`, `78{,}412`, `78\~412`, "78,**412**", "٧٨،٤١٢")
+  expect found("78,412", "We had {written} arrivals.") is not none
+  expect found("78,412", "We had 78 ships and 412 boats.") is none
+}
+
+test "nor does one that's parted by its scales" {
+  written = "1 million 234 thousand 567"
+  expect found("1,234,567", "We had {written} arrivals.") == written
+  expect found("1,234,567", "We had 1 million arrivals.") is none
+}
+
 test "other numbers aren't matches" {
   written = each("4.6", "4.8", "4.72", "4.74", "3", "6", "47", "473", "14.73", "4.2")
   expect found("4.73%", "Visitors rose {written} per cent.") is none
