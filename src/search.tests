@@ -261,6 +261,53 @@ test "nor does one that's parted by its scales" {
   expect found("1,234,567", "We had 1 million arrivals.") is none
 }
 
+// What LaTeX, RTF, Markdown and Arabic may have between a number's groups, by what each shows as.
+const shown_as_comma = [
+  ",",
+  "،",
+  `{,}`,
+  `,\!`,
+  ",**",
+  "**,",
+  "**,**",
+  ",*",
+  ",_",
+  "__,",
+  ",`",
+  ",~~",
+]
+
+const shown_as_space = [" ", `\,`, `\;`, `\:`, `\ `, `\~`, "~", `{\,}`, " **", "** **"]
+const shown_as_point = [".", `{.}`, `\.`, ".**", "*."]
+
+type Tenths = Int where 100_000 <= it <= 9_999_999_999
+type Choices = [u8; 3]
+
+fn choose(choices: [Str], n: u8) -> Str { choices[Int(n) % choices.size] }
+
+test "a figure is read in full whatever marks are at each separator, in any kind of file" (
+  value: Tenths,
+  picks: Choices,
+) {
+  separators = each(shown_as_comma[..], shown_as_space[..])
+  var number = ""
+  for at, group in (value / 10).with_commas().split(',') {
+    if at > 0 { number.add(choose(separators, picks[at - 1])) }
+    number.add(group)
+  }
+
+  number.add("{choose(shown_as_point, picks[2])}{value % 10}")
+  source = each(number, "<p>{number}</p>", quoted(number))
+  expect found("{value / 10}.{value % 10}", source) is some(written)
+    and written.bytes.filter(byte => byte.is_digit()) == "{value}".bytes
+}
+
+test "marks that stand between two numbers don't join them" {
+  source =
+    each("78*412", "78 * 412", "* 78\n* 412", `\frac{78}{412}`, "**78** | **412**", `78\\ 412`)
+  expect found("78,412", source) is none
+}
+
 test "other numbers aren't matches" {
   written = each("4.6", "4.8", "4.72", "4.74", "3", "6", "47", "473", "14.73", "4.2")
   expect found("4.73%", "Visitors rose {written} per cent.") is none

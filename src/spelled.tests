@@ -60,6 +60,40 @@ test "so is a large number" (groups: [Group; 5], says_and: Bool) {
   expect can_be(in_words(n, if says_and { " and " } else { " " }, after_scale), "{n}e0")
 }
 
+test "a large number is read with any of its groups in digits" (
+  groups: [Group; 5],
+  is_in_digits: [Bool; 5],
+) {
+  var n = 0, parts = List<Text>()
+  for at, scale in [" trillion", " billion", " million", " thousand", ""] {
+    group = groups[at]
+    n = n * 1000 + group
+    if group == 0 { continue }
+
+    parts.push("{if is_in_digits[at] { "{group}" } else { in_words(group, " and ", " ") }}{scale}")
+  }
+
+  // One group in digits is an ordinary numeral.
+  if parts.size < 2 { return }
+
+  expect can_be("up {parts.join(each(" ", " and ", ", ", ", and ", "-"))} now", "{n}e0")
+}
+
+test "so is one with short scales, Indian ones or a comma for its thousands" {
+  text = each(
+    "1m 234k 567",
+    "12 lakh 34 thousand 567",
+    "1 million 234,567",
+    "a million 234 thousand 567",
+  )
+  expect can_be(text, "1234567e0")
+}
+
+test "digits that aren't a smaller part aren't added" {
+  text = each("1 million", "1 million 2027", "1.2 million 300", "1 million: 234")
+  expect readings_in(text).is_empty()
+}
+
 fn has_value(text: Str, value: Number) -> Bool {
   readings_in(text).any(reading => {
     exponent = min(reading.number.exponent, value.exponent)
@@ -210,6 +244,8 @@ table Piece | text: Str {
   of_a      | "of a "
   point     | "point "
   joiner    | "and "
+  digits    | "999 "
+  grouped   | "999,"
   accent    | "é"
 }
 
