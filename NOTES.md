@@ -49,6 +49,9 @@
   "of a" and hyphens. "One half", "one quarter" and a bare "half" or "quarter" count too, so "two and
   a half million" also counts as half a million. After a whole number, in words or digits, and "and",
   they add .5, .25 and .75. Elsewhere they aren't numbers, but for the 0.5 of "half a".
+- After a scale word, up to three digits may carry the number on, so "78 thousand 412" is 78,412, and
+  also two numbers. Such parts may be mixed with ones in words. Decimals in them aren't read.
+- With no separator beside it, only `**` joins digits. So `78*412` is two numbers.
 - "4 ½" is read as 4½, and also as two numbers. So are ¼ and ¾, after any space but the edge of a
   cell or a block.
 - One digit inside a tag, as in `colspan=5`, isn't a match, unless rule 8 makes it one, as it does

@@ -163,11 +163,16 @@ missing, or any row has a mistake, nothing is published until the register is me
 
 ## What counts as a match
 1,234,567 is also found as `1.234.567`, `1 234 567`, `12,34,567`, `1,235,000`, `1.2m`, `1.23E+06`,
-`one point two million`, and the `1,235` of a table in thousands. It's found in other scripts' digits,
-across tags, in comments, attributes, scripts and the file's name, and in a page that's quoted in a
-feed or a JSON file. A rounding may carry into the next unit, so 982,938 is found as `1 million`, and
-`$1 billion` as `$987.6 million`. Each of those shares one digit. Halves and quarters are read too,
-as in `4 ½`, `four and a quarter`, `a half-million` and `a quarter of a million`.
+`one point two million`, `1 million 234 thousand 567`, and the `1,235` of a table in thousands. It's
+found in other scripts' digits, across tags, in comments, attributes, scripts and the file's name, and
+in a page that's quoted in a feed or a JSON file. A rounding may carry into the next unit, so 982,938
+is found as `1 million`, and `$1 billion` as `$987.6 million`. Each of those shares one digit. Halves
+and quarters are read too, as in `4 ½`, `four and a quarter`, `a half-million` and
+`a quarter of a million`.
+
+Digits may also be parted by an Arabic comma, by LaTeX's `\,`, `\;`, `\:`, `\ `, `~`, `{,}` or `{.}`,
+or by RTF's `\~`. Markdown's marks for bold, italics and code are passed over beside a separator, as
+in `78,**412**`.
 
 A value that has no decimals and ends in zeros may have been rounded. So it's also tried as rounded
 at its last digit that isn't zero, keeping at least two digits. 86,000 also matches all that
@@ -201,6 +206,8 @@ base64 characters (ASCII letters, digits, `+` and `/`), such as a notebook with 
   "5%" for one listed as 0.05. So list each figure with its unit, as `$1,234.5 million` or `5.0%`.
 - The end of a decimal isn't joined to what follows it, so "2026.982,938" passes for 982,938.
 - Parts in two cells or on two lines, as in `<td>4</td><td>.73</td>` or `1,234,<br>567`, aren't joined.
+- Other markup between digits, such as LaTeX's `78\thinspace412` or RTF's `78,{\b 412}`, parts them
+  into two numbers.
 - Other fractions in words, such as "a third of a million", aren't read. Nor are signs other than ¼, ½
   and ¾, such as ⅓ and ⅛, so "4⅛" counts as 4.
 - The gate can't see a figure that has to be worked out, as from "twice last year's".

@@ -123,7 +123,7 @@ fn unquoted(text: Str) -> Text {
     for mark in cdata_marks { plain = plain.replace(mark, "") }
   }
 
-  plain
+  plain_text.without_marks(plain) else plain
 }
 
 // This is given what follows a `<`.

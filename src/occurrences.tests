@@ -17,6 +17,7 @@ test "each place is shown once, most shared digits first" {
   source = "<p>Inflation was 5%, or 4<b>.</b>7%, or 4.73%, or four point seven per cent.</p>"
   expect written("4.73%", source) == ["4.73", "4.7", "four point seven", "5"]
   expect written("1,234,567", "<p>Inflation: 1,234,567</p>") == ["1,234,567"]
+  expect written("78,412", `Inflation: 78\,412, or 78,**412**`) == ["78 412", "78,412"]
   expect places_of("4.7%", "Inflation: 4.7", name: "up-4.7.html").shown.size == 2
 }
 

@@ -111,10 +111,17 @@ fn Page.add(edit self, text: Str, is_markup: Bool = false) {
 
 // "4 ½" may be one number or two, so that's kept in both forms too.
 fn Page.add_simplified(edit self, text: Str, is_markup: Bool) {
-  @passages.push(Passage { text: plain_text.simplify(text), is_markup })
+  @add_passage(plain_text.simplify(text), is_markup)
   if plain_text.close_up_fractions(text) is some(closed) {
-    @passages.push(Passage { text: plain_text.simplify(closed), is_markup })
+    @add_passage(plain_text.simplify(closed), is_markup)
   }
+}
+
+// So is "78~412", which may be LaTeX or a range.
+fn Page.add_passage(edit self, take simple: Text, is_markup: Bool) {
+  unmarked = plain_text.without_marks(simple)
+  @passages.push(Passage { text: simple, is_markup })
+  if take unmarked is some(text) { @passages.push(Passage { text, is_markup }) }
 }
 
 // A feed, a JSON file, a script or an attribute may quote a page that has its own tags and escapes.

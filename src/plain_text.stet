@@ -164,6 +164,60 @@ pub fn close_up_fractions(text: Str) -> Text? {
   if closed.size < text.size { closed } else { none }
 }
 
+const digits = ascii_set("0123456789")
+
+fn is_mark(char: Char) -> Bool { char is '\\' | '{' | '}' | '~' | '*' | '_' | '`' | '\u{60c}' }
+
+fn is_in_gap(char: Char) -> Bool {
+  is_mark(char) or char is ',' | '.' | '\'' | ' ' | ';' | ':' | '!'
+}
+
+// Turns LaTeX's 78{,}412 and Markdown's 78,**412** into 78,412. Returns none if the simplified text
+// has nothing like that.
+pub fn without_marks(simple: Str) -> Text? {
+  var plain = "", copied: Size = 0, end: Size = 0
+  while simple.bytes[end..].find_in(digits) is some(offset) {
+    start = simple.skip(end + offset, digits)
+    gap = unicode.split_prefix_where(simple[start..], is_in_gap).0
+    end = start + gap.size
+    if simple.get(end) is not some('0'..='9') or not gap.chars.any(is_mark) { continue }
+
+    separator = separator_in(gap) else continue
+    plain.add("{simple[copied..start]}{separator}")
+    copied = end
+  }
+
+  if copied == 0 { none } else { plain + simple[copied..] }
+}
+
+// The marks of LaTeX, RTF and Markdown, and Arabic's comma, with what each shows as. The longer
+// ones come first.
+const shown_as: List<(Text, Text)> = [
+  (`{\,}`, " "),
+  (`{,}`, ","),
+  (`{.}`, "."),
+  (`\,`, " "),
+  (`\;`, " "),
+  (`\:`, " "),
+  (`\ `, " "),
+  (`\~`, " "),
+  (`\.`, "."),
+  (`\!`, ""),
+  ("~~", ""),
+  ("~", " "),
+  ("*", ""),
+  ("_", ""),
+  ("`", ""),
+  ("\u{60c}", ","),
+]
+
+// With no separator, only bold joins digits, since 78*412 is a product.
+fn separator_in(gap: Str) -> Text? {
+  var shown = Text(gap)
+  for (mark, text) in shown_as { shown = shown.replace(mark, text) }
+  if shown is "," | ", " | "." | " " | "'" or gap == "**" { shown } else { none }
+}
+
 pub const non_letters = ascii_set_where(c => c is not 'a'..='z' | 'A'..='Z')
 
 const joiners = ascii_set(" -_")

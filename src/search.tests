@@ -304,7 +304,7 @@ test "a figure is read in full whatever marks are at each separator, in any kind
 
 test "marks that stand between two numbers don't join them" {
   source =
-    each("78*412", "78 * 412", "* 78\n* 412", `\frac{78}{412}`, "**78** | **412**", `78\\ 412`)
+    each("78*412", "78 * 412", "* 78\n* 412", `\frac{78}{412}`, "**78** | **412**", `78 \\ 412`)
   expect found("78,412", source) is none
 }
 

@@ -5,6 +5,7 @@ import ./number { Number, scale_of }
 import ./numerals { Reading }
 
 const letters = ascii_set_where(c => c is 'a'..='z')
+const digits = ascii_set("0123456789")
 
 data Word { text: Str, end: Size }
 
@@ -25,7 +26,13 @@ pub fn readings_in(text: Str) -> List<Reading> {
       _ = read_decimals(text, Reading { number: Number {}, start, end: start }, word, edit readings)
     }
 
+    if digits_before(text, start) is some(first) and scale_of(word.text) is not none {
+      read_parts(text, first, edit readings)
+    }
+
     if value_of(word.text) is none and word.text != "a" { continue }
+
+    read_parts(text, start, edit readings)
 
     // The seven of "four point seven" isn't a number of its own, but that of "at one point seven
     // ships" is.
@@ -88,6 +95,66 @@ fn read_whole(text: Str, start: Size, edit readings: List<Reading>) -> Size? {
   }
 
   none
+}
+
+// Returns where the whole number that's just before this word starts.
+fn digits_before(text: [u8], word_start: Size) -> Size? {
+  end = if text.get(word_start - 1) is some(' ' | '-') { word_start - 1 } else { word_start }
+  var start = end
+  while is_digit_at(text, start - 1) { start -= 1 }
+  is_decimals = text.get(start - 1) == '.' and is_digit_at(text, start - 2)
+  if start == end or is_decimals { none } else { start }
+}
+
+fn is_digit_at(text: [u8], at: Int) -> Bool { text.get(at) is some('0'..='9') }
+
+// Reads "1 million 234 thousand 567", where some of the parts may be in words. A number that's all
+// in words, or that ends at its first scale, is read elsewhere.
+fn read_parts(text: Str, start: Size, edit readings: List<Reading>) {
+  var sum = Sum {}, part = part_at(text, start), has_digits = false
+  if part.text == "a" {
+    sum.rest = 1
+    part = next_part(text, part.end)
+  }
+
+  loop {
+    follows_scale = sum.last_power is not none
+    if is_digit_at(part.text, 0) {
+      if not sum.add_digits(part.text) { return }
+      has_digits = true
+    } else if not sum.add(part.text) {
+      return
+    }
+
+    if has_digits and follows_scale {
+      readings.push(Reading {
+        number: Number { digits: sum.scaled + sum.rest },
+        start,
+        end: part.end,
+      })
+    }
+
+    var end = part.end
+    if text.get(end) == ',' {
+      // The comma of "1 million 234,567" stands for a thousand.
+      is_group =
+        follows_scale and is_digit_at(text, end - 1) and text.skip(end + 1, digits) == end + 4
+      if sum.ends_in_scale() or (is_group and sum.add("thousand")) { end += 1 }
+    }
+
+    part = next_part(text, end)
+    if part.text == "and" { part = next_part(text, part.end) }
+  }
+}
+
+// A part is a word or a run of digits. It's empty if neither starts here.
+fn part_at(text: Str, start: Size) -> Word {
+  end = text.skip(start, if is_digit_at(text, start) { digits } else { letters })
+  Word { text: text[start..end], end }
+}
+
+fn next_part(text: Str, end: Size) -> Word {
+  part_at(text, if text.get(end) is some(' ' | '-') { end + 1 } else { end })
 }
 
 // Reads the "two million" of "one point two million", and returns where the digits end. That's none
@@ -217,6 +284,14 @@ fn Sum.add(edit self, word: Str) -> Bool {
   }
 
   true
+}
+
+// Returns false unless these digits are one group, which comes first or after a scale.
+fn Sum.add_digits(edit self, group: Str) -> Bool {
+  if @is_zero or @rest != 0 or group.size > 3 { return false }
+
+  @rest = group.to_int() else panic("it's one to three digits")
+  @rest > 0
 }
 
 fn Sum.ends_in_scale(self) -> Bool { @last_power is not none and @rest == 0 }
