@@ -1,17 +1,17 @@
 # Notes
 
 ## Open questions
-- **Should a stand-in go up if it, or the name that it would get, gives a figure away?** It doesn't,
-  since rules 1 and 10 outrank the three seconds. It's checked as a draft with those bytes and that
-  name would be. So `visitors-78412.html` gives "not found" until that figure is out, and a stand-in
-  with a picture in base64 is of no use. A short number in a name still needs a word in the name or
-  the stand-in, so `cpi-4.7.html` does get one if the figure's only word is "inflation".
+- **Should a draft that's moved into staging, or that's there when the gate starts, wait 30 seconds
+  too?** It does, if Linux won't say whether it's open, since the gate can't tell that its writer has
+  finished. One that was last changed over 30 seconds ago doesn't wait.
 
 ## Rules that must always hold
+README.md lists the known exceptions under "Limits".
+
 1. No page goes public before the latest release time of all the figures in it that aren't signed
    off for it.
 2. What goes public is exactly what was checked, whole. No part of a draft goes out while its writer
-   has it open, within the limits that README.md gives.
+   has it open.
 3. Nothing is published while the register can't be read, or on the word of an out-of-date one.
 4. Rounding a figure, or writing it with other separators, doesn't get it past the gate, even when
    the rounding carries into the next unit.
@@ -104,6 +104,8 @@
 - A draft that's the same as its public page isn't held. If it has a figure, it gets a warning.
 - With `--standin`, a held draft whose name ends in `.html` or `.htm` gets a stand-in within three
   seconds, if nothing public has its name. A folder or a link counts as something.
+- A stand-in waits if it or the name that it would get gives a figure away. It's checked as a draft
+  with those bytes and that name would be, so `visitors-78412.html` gives "not found" until then.
 - Stand-ins give way to pages that are due, so a burst of them can take longer than that.
 - No stand-in is put up, or put back, while the register can't be read.
 - A stand-in that has to wait for a figure, or can't be saved, is logged and gets no note. Those lines

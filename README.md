@@ -1,7 +1,8 @@
 # Figures Under Embargo
 A publishing gate for Linux. It watches a staging folder, searches each draft for the confidential
 figures in a register, and copies clear pages to the public folder. A page that contains a figure is
-held, with a note that shows the match, and goes out by itself at the release time.
+held, with a note that shows the match, and goes out by itself at the release time. [Limits](#limits)
+lists the known ways in which a figure can still get out, or a release or a warning can be late.
 
 ## Try it
 Build it with `stet release -o out/embargo`. Then, in an empty folder and with `embargo` on your PATH:
@@ -92,9 +93,10 @@ Still counts: nothing
 Record:       signoffs/2027-01-07-old.html-9b53ecaf40e0ea49.txt
 ```
 
-Within three seconds old.html is public, with no warning, and the log says who signed. The record is
-plain text, with the page, its SHA-256, the figures, who signed and when. Deleting it withdraws the
-sign-off, so a draft waits again, and a public page stays up and gets its warning:
+Unless the gate is busy, old.html is public within three seconds. It has no warning, and the log says
+who signed. The record is plain text, with the page, its SHA-256, the figures, who signed and when.
+Deleting it withdraws the sign-off, so a draft waits again, and a public page stays up and gets its
+warning:
 
 ```sh
 rm signoffs/*-old.html-*.txt
@@ -116,7 +118,8 @@ kill $!
 - A record that's damaged, cut short or unreadable counts for nothing. If the folder is missing or
   unreadable, no sign-off counts. signoffs.txt in the notes says so, and other pages go out as usual.
 - The folder is as confidential as the notes, and anyone who may write there may sign. Give it a group
-  that the signers and the gate's user share. The `2` in its mode above passes that on to each record.
+  that the signers and the gate's user share. The `2` in its mode above passes that on to each record,
+  but a signer's umask has to let the group read.
 
 ## A stand-in while a new page waits
 With `--standin FILE`, the link to a held page says that it's coming, and doesn't give "not found".
@@ -142,7 +145,8 @@ kill $!
 - FILE is read once, at the start, and the gate exits with 2 if it can't be. Changing it doesn't change
   the stand-ins that are up. To renew one, restart the gate and delete it. `sign` ignores the option.
 - A stand-in is checked as a draft is, under the page's name. So keep figures out of both, and link to
-  a logo and don't embed it. Otherwise the stand-in waits too, and the log says until when.
+  a logo and don't embed it. If either is a match, the stand-in waits too, and the log says until when.
+  A quarter or a month can be one, as the 4 of inflation-q4.html is for 4.73%.
 
 ## The register
 It's a CSV file, which a spreadsheet can save. Other columns are ignored.
@@ -167,8 +171,8 @@ missing, or any row has a mistake, nothing is published until the register is me
 found in other scripts' digits, across tags, in comments, attributes, scripts and the file's name, and
 in a page that's quoted in a feed or a JSON file. A rounding may carry into the next unit, so 982,938
 is found as `1 million`, and `$1 billion` as `$987.6 million`. Each of those shares one digit. Halves
-and quarters are read too, as in `4 ½`, `four and a quarter`, `a half-million` and
-`a quarter of a million`.
+and quarters are read if they're in words or are one sign, as in `4 ½`, `four and a quarter`,
+`a half-million` and `a quarter of a million`.
 
 Digits may also be parted by an Arabic comma, by LaTeX's `\,`, `\;`, `\:`, `\ `, `~`, `{,}` or `{.}`,
 or by RTF's `\~`. Markdown's marks for bold, italics and code are passed over beside a separator, as
@@ -193,29 +197,60 @@ The fewer digits a number shares with a figure, the more it needs one of the fig
 With a word within 100 bytes, `1 million` and `1m` count wherever `1,000,000` shares two or more
 digits. So they're found for a figure that's listed in thousands, as 982.9.
 
-Pictures, PDFs and other binary files can't be searched, so they wait for every figure in the
+Binary files, such as PDFs and most pictures, can't be searched, so they wait for every figure in the
 register, and their notes list those. So does a text file with an unbroken run of 1,000 or more
 base64 characters (ASCII letters, digits, `+` and `/`), such as a notebook with a picture.
 
 ## Limits
+**Half of a draft can go out** in these cases:
 - Where the gate can't tell whether a writer has finished, a pause of over 30 seconds lets out what's
-  been written so far. A shorter one does too if a second program adds to the draft and closes it, or
-  if the draft is backdated or otherwise opened and closed before the gate has noticed the pause. That
-  takes a second, or longer if the gate is busy. None of this applies where Linux says what's open.
+  been written so far.
+- Where Linux won't say what's open, someone else's close can be taken for the writer's. That happens
+  if a second program adds to the draft, or if it backdates the draft or opens and closes it, as
+  `touch -m` does, before the gate has noticed the pause. That takes a second, or more if it's busy.
+- An upload that breaks off and closes its file looks finished.
+
+**A figure can go out with no warning** in these:
 - One digit in another unit is no match, so "$1 billion" passes for a figure listed as 1,234.5, and
   "5%" for one listed as 0.05. So list each figure with its unit, as `$1,234.5 million` or `5.0%`.
+- One digit in most attributes, as in `<obs name="unemployment" rate="6"/>`, is no match. Nor is one
+  in a style sheet, or in an XML style element whose text looks like one.
 - The end of a decimal isn't joined to what follows it, so "2026.982,938" passes for 982,938.
 - Parts in two cells or on two lines, as in `<td>4</td><td>.73</td>` or `1,234,<br>567`, aren't joined.
 - Other markup between digits, such as LaTeX's `78\thinspace412` or RTF's `78,{\b 412}`, parts them
-  into two numbers.
-- Other fractions in words, such as "a third of a million", aren't read. Nor are signs other than ¼, ½
-  and ¾, such as ⅓ and ⅛, so "4⅛" counts as 4.
+  into two numbers. Markdown's marks also part a phrase, so `Consumer **prices**` isn't found.
+- Fractions with a slash, as in "1 1/4 million" or "3/4 of a million", aren't read, and nor are other
+  fractions in words, such as "a third of a million". Nor are signs other than ¼, ½ and ¾, such as ⅓
+  and ⅛, so "4⅛" counts as 4.
+- Some scales aren't read, as in "$1 bln", "10 लाख", "the million mark", "7.8412 × 10⁴" and "473 basis
+  points".
+- A number that's only close is no match. So "nearly 79,000" passes for 78,412, and so does
+  4.699999809265137, which is 4.7 as a 32-bit float, for 4.73.
+- A picture or data that's stored as text is taken for text, and doesn't wait. That goes for an SVG
+  whose labels are outlines, a picture in lines of hex or base64, and a chart's data in under 1,000
+  characters of base64.
+- Text that has a NUL byte, or is UTF-16 with no byte-order mark, isn't searched. A draft of it waits,
+  but its note shows no match, so look at it before signing. A public one is only in unsearched.txt.
+- A short number in a stand-in's name needs a word, as it does anywhere. So the name cpi-4.73.html goes
+  public if neither it nor the stand-in has one of the figure's words.
 - The gate can't see a figure that has to be worked out, as from "twice last year's".
+
+**A release or a warning can be late** in these:
+- Nothing else is done while one file is searched. With many figures, a data file of 100 MB can make a
+  release a minute or two late, and one of 10 MB ten seconds.
+- Programs that keep making many small writes in staging can hold up releases until they stop.
+- While a public file of several megabytes keeps changing, the pages after it may get no warning.
+- Where Linux won't say what's open, setting only a draft's modification time, as `touch -c -m` does,
+  leaves it "still being written". It waits until it's saved again or the gate is restarted.
+- A record that's signed with a umask such as 077 can't be read by a gate that has its own account. The
+  page stays held, and signoffs.txt says why.
+- Public pages aren't read again on a timer. So an edit that the kernel doesn't report, and that keeps
+  the page's size and time, gets no warning until the register changes.
+
+**Also:**
 - The log names pages, and a name may have a figure in it. So the log is as confidential as the notes.
 - A signer's name is whatever they type. A record's checksum catches damage, and not forgery.
 - A note keeps the permissions that someone gave it, even when it's rewritten.
-- Public pages aren't read again on a timer. So an edit that the kernel doesn't report, and that keeps
-  the page's size and time, gets no warning until the register changes.
 
 ## The notes folder
 | Path | What it says |
@@ -230,12 +265,12 @@ base64 characters (ASCII letters, digits, `+` and `/`), such as a notebook with 
 **Proved,** with where each proof stops. They all share one gap. Turning a file into text is only
 tested, which covers its encoding, tags, escapes and quoted pages, and telling that it can't be
 searched. So is finding a figure's words in that text. A figure that's missed there goes out with no
-warning, and REVIEWS.md has cases where that happens.
+warning, and "Limits" has the known cases.
 - **Reading numbers.** A page's name is searched, and so is its source unless that can't be. A number
   of up to eighteen digits is read at its value. It may be plain, or in groups of three with `,`, `.`,
   `'`, `_` or a space, and may have a decimal point or comma. That leaves out one that a further dot
   joins to more digits, as in 4.7.2027 or 2026.982,938. Other separators and groupings, other scripts'
-  digits, scales such as `m`, fractions and numbers in words are only tested.
+  digits, markup between digits, scales such as `m`, fractions and numbers in words are only tested.
 - **Matching.** Among the numbers that are read, the search finds just the matches that "What counts
   as a match" describes, with each rounding and each unit. The exception is one digit inside a tag, as
   in `rate="6"`, which mostly isn't a match (see NOTES.md). Telling tags from text is only tested, so
@@ -259,7 +294,8 @@ warning, and REVIEWS.md has cases where that happens.
   telling that a record is damaged.
 - **What's published** is the bytes that were read from the draft and searched, under the draft's
   name. The only other things that are written are stand-ins, notes and sign-offs. Signing writes
-  only its record, and the gate never saves one.
+  only its record, and the gate never saves one. A draft is published only after the check for its
+  writer has answered "finished". That the answer is right, and the 30 seconds, are only tested.
 - **Stand-ins.** One is saved only for a held draft, and never replaces anything. It's searched under
   the page's name, and the rules here on waiting, sign-offs and the register hold for it too. Putting
   one up changes no draft's release time or note. That it has FILE's bytes, which names get one, that
@@ -281,7 +317,8 @@ notes, the places that a note shows, and waiting for a draft's writer. Tests run
 simulated machine, where they edit the draft, edit the register or cut the power at each file
 operation of a publication. They edit the draft, cut the power or sign again at each one of a signing,
 and take the name, edit the register or cut the power at each one of a stand-in. Scripts run it on
-real files, with 1,000 figures, 5,000 pages, 5,000 sign-offs and 500 stand-ins.
+real files, with 1,000 figures, 5,000 pages, 5,000 sign-offs and 500 stand-ins, and with no privileges
+on another user's drafts.
 
 **Checked as it runs:** it can reach only the places that it's given, and write only to the public,
 notes and sign-offs folders. It refuses to start if one of the places is inside another, though the

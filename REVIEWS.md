@@ -1,4 +1,7 @@
 # Reviews
+Of the first review's bugs, 1, 3 and 4 are fixed. Of the second's, 1 and 2 are, and punctuation in the
+register's words is now ignored. The owner has settled the other questions as built. README.md's
+limits give those and the other bugs.
 
 ## 2027-01-07, of commit 8d2b8c2
 I ran the built program on real files, as root only, so locked files and other users weren't tried.
