@@ -98,8 +98,8 @@ pub proof fn no_rounding_gets_past(value: Value, rounded: Number, written: Numbe
   both_round_to_the_shorter(value.number, rounded, written)
 }
 
-// Rule 8: if it keeps two digits, the same goes in any unit and in a tag, unless it's then spelled
-// as one digit with no scale.
+// Rule 4: a rounding that keeps two digits is also held in any unit and in a tag, unless it's then
+// spelled as one digit with no scale.
 pub proof fn no_spelling_gets_past(
   value: Value,
   scaled: Number,
@@ -126,7 +126,7 @@ pub proof fn no_spelling_gets_past(
   }
 }
 
-// Rule 9: with none of a figure's words around, a short number doesn't hold up a page.
+// Rule 5: with none of a figure's words around, a short number doesn't hold up a page.
 pub proof fn short_numbers_need_a_word(value: Value, written: Number, is_markup: Bool) {
   require written.digits < 1_000
 
@@ -134,7 +134,7 @@ pub proof fn short_numbers_need_a_word(value: Value, written: Number, is_markup:
   claim not gives_away(written, alone, value)
 }
 
-// Rule 12: with one of its words on the page, the exact figure is a match, even if the register has
+// Rule 4: with one of its words on the page, the exact figure is a match, even if the register has
 // rounded it to two digits or more, and then written it out with zeros.
 pub proof fn exact_figure_is_held(value: Value, exact: Number, rounded: Number, is_markup: Bool) {
   require is_rounded(exact, rounded, 2), rounded.exponent <= 1_000_000
