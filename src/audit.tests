@@ -1,6 +1,8 @@
 import server/scenarios { checkpoint, move_clock, read_file, remove_file, wait, write_file }
 import ./signing_scene { archive, old_page, only_record, sign_note, with_signoffs }
-import ./scene { cpi, figures_in, register_of, start_gate, wait_until, with_machine }
+import ./scene {
+  cpi, figures_in, register_of, signoffs_option, start_gate, wait_until, with_machine,
+}
 
 with scenarios
 
@@ -117,10 +119,10 @@ test "a page that goes out on a sign-off has no warning, until that's withdrawn"
   with_signoffs(() => {
     since = checkpoint()
     write_file("staging/old.html", old_page)
-    gate = signing_scene.start_gate()
+    gate = start_gate(signoffs_option)
     sign_note("held/old.html")
     gate.signal(:kill)
-    _again = signing_scene.start_gate()
+    _again = start_gate(signoffs_option)
     expect figures_in("held/old.html").is_empty() and figures_in("warnings/old.html").is_empty()
     expect not since.was_logged("WARNING")
 
@@ -133,18 +135,18 @@ test "a page that goes out on a sign-off has no warning, until that's withdrawn"
 test "a sign-off covers just its bytes, and a figure while only its release time changes" {
   with_signoffs(() => {
     write_file("staging/old.html", old_page)
-    _gate = signing_scene.start_gate()
+    _gate = start_gate(signoffs_option)
     sign_note("held/old.html")
     write_file("staging/old.html", "{old_page}Bula!")
     wait(3s)
     expect figures_in("held/old.html") == ["CPI"] and figures_in("warnings/old.html").is_empty()
 
-    moved = signing_scene.cpi.replace("03-01", "03-02")
+    moved = cpi.replace("03-01", "03-02")
     write_file("register.csv", register_of([moved]))
     wait(3s)
     expect figures_in("warnings/old.html").is_empty()
 
-    (was, now) = each(("4.7%", "4.71%"), ("inflation", "inflation;price"), ("CPI", "Prices"))
+    (was, now) = each(("4.73%", "4.71%"), ("inflation", "inflation;price"), ("CPI", "Prices"))
     write_file("register.csv", register_of([moved.replace(was, now)]))
     wait(3s)
     expect figures_in("warnings/old.html").size == 1 and read_file("public/old.html") == old_page
@@ -154,7 +156,7 @@ test "a sign-off covers just its bytes, and a figure while only its release time
 test "a warning lists only what isn't signed off, and sign-offs add up" {
   with_signoffs(() => {
     write_file("public/archive.html", archive)
-    _gate = signing_scene.start_gate()
+    _gate = start_gate(signoffs_option)
     expect figures_in("warnings/archive.html") == ["CPI", "GDP"]
     sign_note("warnings/archive.html", "--keep GDP")
     expect figures_in("warnings/archive.html") == ["GDP"]

@@ -1,10 +1,9 @@
 // What a sign-off does to a draft.
 import server/scenarios { checkpoint, read_file, remove_file, set_disk_fault, wait, write_file }
-import ./scene { figures_in, register_of, wait_until }
-import ./signing_scene {
-  archive, chart, code_in, cpi, gdp, old_page, only_record, records, run_sign, sign_note,
-  start_gate, visitors, with_signoffs,
+import ./scene {
+  cpi, figures_in, gdp, register_of, signoffs_option, start_gate, visitors, wait_until,
 }
+import ./signing_scene { archive, chart, code_in, old_page, only_record, sign_note, with_signoffs }
 
 with scenarios
 
@@ -12,7 +11,7 @@ test "a signed page goes out within three seconds, and the log says who signed" 
   with_signoffs(() => {
     since = checkpoint()
     for name in ["old.html", "copy.html"] { write_file("staging/{name}", old_page) }
-    _gate = start_gate()
+    _gate = start_gate(signoffs_option)
     code = code_in("held/old.html")
     sign_note("held/old.html")
     expect read_file("public/old.html") == old_page and read_file("notes/held/old.html.txt") is none
@@ -25,7 +24,7 @@ test "a signed page goes out within three seconds, and the log says who signed" 
 test "a chart that's signed but for its own figure goes out with that figure" {
   with_signoffs(() => {
     write_file("staging/chart.png", chart)
-    _gate = start_gate()
+    _gate = start_gate(signoffs_option)
     expect figures_in("held/chart.png") == ["CPI", "GDP", "Visitors"]
     sign_note("held/chart.png", "--keep CPI")
     expect figures_in("held/chart.png") == ["CPI"]
@@ -51,7 +50,7 @@ test "a chart that's signed but for its own figure goes out with that figure" {
 test "a draft waits again once its sign-off is withdrawn" {
   with_signoffs(() => {
     write_file("staging/a", archive)
-    _gate = start_gate()
+    _gate = start_gate(signoffs_option)
     sign_note("held/a", "--keep CPI")
     remove_file(only_record())
     wait(3s)
@@ -64,7 +63,7 @@ test "a draft waits again once its sign-off is withdrawn" {
 test "a note's code can be signed after one of its figures is released" {
   with_signoffs(() => {
     write_file("staging/chart.png", chart)
-    _gate = start_gate()
+    _gate = start_gate(signoffs_option)
     wait_until("21:02:02")
     sign_note("held/chart.png")
     expect read_file("public/chart.png") == chart
@@ -74,7 +73,7 @@ test "a note's code can be signed after one of its figures is released" {
 test "a record that was made while the gate was stopped counts, unless it's cut short" {
   with_signoffs(() => {
     write_file("staging/old.html", old_page)
-    start_gate().signal(:kill)
+    start_gate(signoffs_option).signal(:kill)
     sign_note("held/old.html")
     path = only_record()
     record = read_file(path) else panic("it was saved")
@@ -82,7 +81,7 @@ test "a record that was made while the gate was stopped counts, unless it's cut 
     if not is_whole { write_file(path, record.first_bytes(record.size / 2)) }
 
     write_file("staging/clear", "Bula")
-    _gate = start_gate()
+    _gate = start_gate(signoffs_option)
     expect read_file("public/clear") == "Bula"
     expect (read_file("public/old.html") is not none) == is_whole
     expect (read_file("notes/signoffs.txt") else "").contains(tree.file_name(path)) == not is_whole
@@ -92,12 +91,12 @@ test "a record that was made while the gate was stopped counts, unless it's cut 
 test "a sign-off that's withdrawn during the page's check doesn't let it out" {
   with_signoffs(() => {
     write_file("staging/old.html", old_page)
-    start_gate().signal(:kill)
+    start_gate(signoffs_option).signal(:kill)
     sign_note("held/old.html")
     path = only_record()
     record = read_file(path) else panic("it was saved")
     remove_file(path)
-    _gate = start_gate()
+    _gate = start_gate(signoffs_option)
 
     // The gate reads the record, and then hangs on the draft.
     set_disk_fault(:stalled("staging/old.html"))

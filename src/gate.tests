@@ -1,35 +1,26 @@
 // Races, crashes and long histories, against the real program on a simulated machine.
-import sim
 import server/scenarios {
-  HostProcess, checkpoint, main_host, power_loss, read_file, remove_file, set_disk_fault,
-  start_command, wait, write_file,
+  checkpoint, main_host, power_loss, read_file, remove_file, set_disk_fault, start_command, wait,
+  write_file,
 }
-import ./scene { arguments, cpi, register_of, start_gate, wait_until, with_machine }
+import ./scene {
+  arguments, cpi, interrupt, register_of, standin_option, start_gate, wait_until, with_machine,
+}
 
 with scenarios
 
-const last_operation = 200
-
-// Saves a clear draft, and has `interfere` run just before one of the file operations with which
-// the gate then publishes it. Returns false if the gate was done by then.
-fn while_publishing(draft: Str, interfere: concurrent fn()) -> Bool {
-  while_checking("a", draft, interfere)
-}
-
+// Saves a draft, and has `interfere` run just before one of the file operations with which the gate
+// then deals with it. Returns false if the gate was done by then.
 fn while_checking(name: Str, draft: Str, interfere: concurrent fn()) -> Bool {
   write_file("staging/{name}", draft)
   wait(500ms)
-  operation = each(1..=last_operation)
-  (_, ran) = sim.pause_at_file_operation(operation, 1m, () => wait(1s), _ => interfere())
-  if operation == 1 { expect ran is not none }
-  if operation == last_operation { expect ran is none }  // So no operation was left out.
-  ran is not none
+  interrupt(200, () => wait(1s), interfere) is not none
 }
 
 test "a figure that's typed into a draft at any point of its check never gets out" {
   with_machine(() => {
     _gate = start_gate()
-    if not while_publishing("inflation TBC", () => write_file("staging/a", "inflation 4.7")) {
+    if not while_checking("a", "inflation TBC", () => write_file("staging/a", "inflation 4.7")) {
       return
     }
 
@@ -43,7 +34,7 @@ test "a figure that's listed at any point of a check either holds the page or ra
   with_machine(() => {
     _gate = start_gate()
     listed = register_of(["GDP,3.2%,growth,2027-03-02 10:00"])
-    if not while_publishing("growth 3.2", () => write_file("register.csv", listed)) { return }
+    if not while_checking("a", "growth 3.2", () => write_file("register.csv", listed)) { return }
 
     wait(3s)
     is_public = read_file("public/a") is not none
@@ -57,7 +48,7 @@ test "after a power cut at any point, a page is whole, and the next run finishes
     write_file("public/a", "old")
     write_file("staging/held", "inflation 4.7")
     _gate = start_gate()
-    if not while_publishing("new", () => power_loss()) { return }
+    if not while_checking("a", "new", () => power_loss()) { return }
 
     expect read_file("public/a") == "old" or read_file("public/a") == "new"
     _again = start_gate()
@@ -83,16 +74,10 @@ test "a full disk leaves the old page, and the gate catches up when there's room
   })
 }
 
-fn start_with_standin(text: Str) -> HostProcess {
-  write_file("soon.html", text)
-  gate = start_command("{arguments} --standin soon.html")
-  wait(3s)
-  gate
-}
-
 test "a page that's put there by hand at any point is never replaced by a stand-in" {
   with_machine(() => {
-    _gate = start_with_standin("Soon")
+    write_file("soon.html", "Soon")
+    _gate = start_gate(standin_option)
     if not while_checking("a.html", "inflation 4.7", () => write_file("public/a.html", "Mine")) {
       return
     }
@@ -104,7 +89,8 @@ test "a page that's put there by hand at any point is never replaced by a stand-
 
 test "a figure that's listed at any point either keeps a stand-in down or raises a warning" {
   with_machine(() => {
-    _gate = start_with_standin("growth 3.2")
+    write_file("soon.html", "growth 3.2")
+    _gate = start_gate(standin_option)
     listed = register_of([cpi, "GDP,3.2%,growth,2027-03-02 10:00"])
     if not while_checking("a.html", "inflation 4.7", () => write_file("register.csv", listed)) {
       return
@@ -117,11 +103,12 @@ test "a figure that's listed at any point either keeps a stand-in down or raises
 
 test "after a power cut at any point, a stand-in is whole, and its page goes out on time" {
   with_machine(() => {
-    _gate = start_with_standin("Soon")
+    write_file("soon.html", "Soon")
+    _gate = start_gate(standin_option)
     if not while_checking("new/a.html", "inflation 4.7", () => power_loss()) { return }
 
     expect read_file("public/new/a.html") is none or read_file("public/new/a.html") == "Soon"
-    _again = start_with_standin("Soon")
+    _again = start_gate(standin_option)
     wait_until("21:01:59.900")
     expect read_file("public/new/a.html") == "Soon"
     wait_until("21:02:00.300")
@@ -200,7 +187,7 @@ fn Model.check(edit self) {
 fn check_history(steps: Steps, standin: Wording?) {
   with_machine(() => {
     if standin is some(wording) { write_file("soon.html", wording.text) }
-    command = if standin is none { Text(arguments) } else { "{arguments} --standin soon.html" }
+    command = if standin is none { Text(arguments) } else { "{arguments} {standin_option}" }
     var gate = start_command(command), model = Model { standin }
     wait(3s)
     for step in steps {

@@ -2,10 +2,10 @@ import file_details
 import server/scenarios {
   CommandResult, main_host, read_file, remove_file, run_command, start_command, wait, write_file,
 }
-import ./scene { figures_in, register_of }
+import ./scene { figures_in, register_of, signoffs_option, start_gate }
 import ./signing_scene {
-  archive, arguments, chart, code_in, old_page, only_record, records, run_sign, sign_note,
-  start_gate, with_signoffs,
+  archive, chart, code_in, old_page, only_record, records, run_sign, sign_note, signing_arguments,
+  with_signoffs,
 }
 
 with scenarios
@@ -16,12 +16,12 @@ test "each note that lists figures ends with its own code, which survives a rest
     write_file("staging/chart.png", chart)
     write_file("public/archive.html", archive)
     notes = ["held/old.html", "held/copy.html", "held/chart.png", "warnings/archive.html"]
-    gate = start_gate()
+    gate = start_gate(signoffs_option)
     codes = notes.map(note => code_in(note))
     expect Set.of(codes).size == notes.size
 
     gate.signal(:kill)
-    _again = start_gate()
+    _again = start_gate(signoffs_option)
     expect notes.map(note => code_in(note)) == codes
   })
 }
@@ -29,16 +29,16 @@ test "each note that lists figures ends with its own code, which survives a rest
 test "the folder is kept apart from the other places" {
   with_signoffs(() => {
     outer = each("staging", "public", "notes")
-    expect run_command(arguments.replace("signoffs signoffs", "signoffs {outer}/s"))
+    expect run_command(signing_arguments.replace("signoffs signoffs", "signoffs {outer}/s"))
       == CommandResult { exit_code: 2, stderr: "embargo: --signoffs can't be inside --{outer}\n" }
-    expect run_command(arguments.replace(" {outer}", " signoffs/{outer}"))
+    expect run_command(signing_arguments.replace(" {outer}", " signoffs/{outer}"))
       == CommandResult { exit_code: 2, stderr: "embargo: --{outer} can't be inside --signoffs\n" }
   })
 }
 
 test "a note names each record that's damaged or can't be read, for as long as it's there" {
   with_signoffs(() => {
-    _gate = start_gate()
+    _gate = start_gate(signoffs_option)
     for name in ["cut.txt", "backup.txt~", "folder/a"] { write_file("signoffs/{name}", "\{") }
     write_file("staging/clear", "Bula")
     wait(3s)
@@ -60,8 +60,7 @@ test "a note names each record that's damaged or can't be read, for as long as i
 test "a note says when the folder is missing, and other pages go out as usual" {
   with_signoffs(() => {
     write_file("staging/clear", "Bula")
-    _gate = start_command(arguments.replace("signoffs signoffs", "signoffs later"))
-    wait(3s)
+    _gate = start_gate("--signoffs later")
     expect read_file("public/clear") == "Bula"
     expect read_file("notes/signoffs.txt") is some(note) and note.contains("No sign-off counts")
 
@@ -74,7 +73,7 @@ test "a note says when the folder is missing, and other pages go out as usual" {
 test "a sign-off doesn't count while its record or its folder can't be read" {
   with_signoffs(() => {
     write_file("public/a", archive)
-    gate = start_gate()
+    gate = start_gate(signoffs_option)
     sign_note("warnings/a")
     record = only_record()
     file = tree.file_name(record)
@@ -82,7 +81,7 @@ test "a sign-off doesn't count while its record or its folder can't be read" {
     main_host().run_function(() => file_details.chmod(locked, 0) catch e { panic("{e}") })
     if each(false, true) {
       gate.signal(:kill)
-      _ = start_command(arguments)
+      _ = start_command(signing_arguments)
     }
 
     write_file("staging/clear", "Bula")
@@ -119,7 +118,7 @@ type Steps = List<Step> where it.size <= 10
 // Each figure comes with whether it had its revised value.
 data Signing { path: Text, name: Name, version: Version, figures: List<(Listed, Bool)> }
 
-// What the ticket says should be where, worked out with none of the program's code.
+// What README.md says should be where, worked out with none of the program's code.
 type Model {
   drafts: Map<Name, Version> =
     Map.of_pairs([(Name.first, Version.both), (Name.second, Version.picture)]),
@@ -197,7 +196,7 @@ test "through any history of signing, the folders match a simple model" (steps: 
     var model = Model {}
     model.write_register()
     for name, version in model.drafts { write_file("staging/{name.name}", version.text) }
-    var gate = start_gate()
+    var gate = start_gate(signoffs_option)
     for step in steps {
       match step {
         :save(name, version) => {
@@ -219,7 +218,7 @@ test "through any history of signing, the folders match a simple model" (steps: 
         }
         :restart => {
           gate.signal(:kill)
-          gate = start_command(arguments)
+          gate = start_command(signing_arguments)
         }
       }
 

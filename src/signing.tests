@@ -1,12 +1,10 @@
-import sim
 import server/scenarios {
   CommandResult, checkpoint, main_host, power_loss, read_file, run_command, set_disk_fault,
-  start_command, wait, write_file,
+  write_file,
 }
-import ./scene { register_of, wait_until }
+import ./scene { arguments, cpi, gdp, interrupt, register_of, signoffs_option, start_gate }
 import ./signing_scene {
-  archive, arguments, chart, code_in, cpi, gdp, old_page, only_record, records, run_sign,
-  start_gate, with_signoffs,
+  archive, chart, code_in, old_page, only_record, records, run_sign, with_signoffs,
 }
 
 with scenarios
@@ -14,7 +12,7 @@ with scenarios
 // Saves a draft, and returns its code. The gate is stopped again.
 fn code_for_draft(name: Str, contents: Str) -> Text {
   write_file("staging/{name}", contents)
-  start_gate().signal(:kill)
+  start_gate(signoffs_option).signal(:kill)
   code_in("held/{name}")
 }
 
@@ -41,13 +39,13 @@ test "signing leaves one record, and says what was signed and what still counts"
     saved = Signoff.parse(read_file(only_record()) else "") else panic("the record is whole")
     expect saved.page == "charts/cpi.png" and saved.by == "Mere Tui" and at <= saved.at < at + 1s
     expect saved.sha256 == signoff.digest(chart)
-    expect saved.figures.map(it => "{it.name} {it.value}") == ["Visitors 78,412", "GDP 3.2%"]
+    expect saved.figures.map(it => "{it.name} {it.value}") == ["Visitors 1,234,567", "GDP 3.2%"]
   })
 }
 
 test "a kept name leaves out all figures of that name" {
   with_signoffs(() => {
-    write_file("register.csv", register_of([cpi, gdp, cpi.replace("4.7", "1.9")]))
+    write_file("register.csv", register_of([cpi, gdp, cpi.replace("4.73", "1.9")]))
     result = run_sign("chart.png", code_for_draft("chart.png", chart), "--by A --keep CPI")
     expect result.stdout.contains("Signed:       GDP\nStill counts: CPI; CPI\n")
   })
@@ -78,7 +76,7 @@ test "a code is refused once its page or its figures have changed, and for any o
     (path, contents) = each(
       ("staging/old.html", old_page.replace("too.", "too!")),
       ("register.csv", register_of([cpi, "Year,2011,,2027-03-01 21:01"])),
-      ("register.csv", register_of([cpi.replace("4.7", "4.71")])),
+      ("register.csv", register_of([cpi.replace("4.73", "4.71")])),
     )
     write_file(path, contents)
     expect_refused(run_sign("old.html", code), "fits neither")
@@ -88,7 +86,7 @@ test "a code is refused once its page or its figures have changed, and for any o
 test "nothing is recorded if the register can't be read, or the record can't be saved" {
   with_signoffs(() => {
     code = code_for_draft("old.html", old_page)
-    elsewhere = arguments.replace("signoffs signoffs", "signoffs missing")
+    elsewhere = "{arguments} --signoffs missing"
     expect_refused(run_command("sign old.html {code} --by A {elsewhere}"), "can't save")
 
     set_disk_fault(each(:full, :error, :error_after(1)))
@@ -103,7 +101,7 @@ test "signing needs the folder, apart from the other places" {
   with_signoffs(() => {
     code = code_for_draft("old.html", old_page)
     for option in ["", "--signoffs staging/s", "--signoffs public/s", "--signoffs public"] {
-      expect run_command("sign old.html {code} --by A {scene.arguments} {option}").exit_code == 2
+      expect run_command("sign old.html {code} --by A {arguments} {option}").exit_code == 2
     }
   })
 }
@@ -126,17 +124,10 @@ test "two people can sign from one note, while there's something left to sign" {
   })
 }
 
-const last_operation = 80
-
 // Runs `sign`, and has `interfere` run just before one of its file operations. Returns its exit
 // code, or none if it was done by then.
 fn while_signing(code: Str, options: Str, interfere: concurrent fn()) -> Int? {
-  operation = each(1..=last_operation)
-  (result, ran) =
-    sim.pause_at_file_operation(operation, 1m, () => run_sign("a", code, options), _ => interfere())
-  if operation == 1 { expect ran is not none }
-  if operation == last_operation { expect ran is none }  // So no operation was left out.
-  if ran is none { none } else { result.exit_code }
+  interrupt(80, () => run_sign("a", code, options).exit_code, interfere)
 }
 
 test "two people who sign at the same moment both get their record" {
@@ -149,7 +140,7 @@ test "two people who sign at the same moment both get their record" {
     expect exit_code == 0 and records().size == 2
 
     since = checkpoint()
-    _gate = start_gate()
+    _gate = start_gate(signoffs_option)
     expect read_file("public/a") == archive
     expect since.was_logged("sign-off by A") and since.was_logged("sign-off by B")
   })
@@ -160,7 +151,7 @@ test "a draft that's edited at any point of a signing isn't covered by it" {
     code = code_for_draft("a", old_page)
     _ = while_signing(code, "--by A", () => write_file("staging/a", "Inflation is 4.7%"))
       else return
-    _gate = start_gate()
+    _gate = start_gate(signoffs_option)
     expect read_file("public/a") is none
   })
 }
@@ -173,7 +164,7 @@ test "a power cut at any point of a signing leaves a whole record or none" {
       expect records().size == 1
     }
 
-    _gate = start_gate()
+    _gate = start_gate(signoffs_option)
     expect read_file("notes/signoffs.txt") is none
     is_signed = records().any(path => path.ends_with(".txt"))
     expect (read_file("public/a") is not none) == is_signed

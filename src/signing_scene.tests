@@ -1,14 +1,8 @@
 // Helpers for tests of sign-offs, on a simulated machine.
-import server/scenarios {
-  CommandResult, HostProcess, main_host, read_file, run_command, start_command, wait, write_file,
-}
-import ./scene { register_of, with_machine }
+import server/scenarios { CommandResult, main_host, read_file, run_command, wait, write_file }
+import ./scene { arguments, cpi, gdp, register_of, signoffs_option, visitors, with_machine }
 
-pub const arguments = "{scene.arguments} --signoffs signoffs"
-
-pub const cpi = "CPI,4.7%,inflation,2027-03-01 21:02"
-pub const visitors = "Visitors,\"78,412\",visitor,2027-03-01 21:04"
-pub const gdp = "GDP,3.2%,GDP,2027-03-01 21:06"
+pub const signing_arguments = "{arguments} {signoffs_option}"
 
 pub const old_page =
   "Inflation in 2019 was 4.7 per cent.{" ".repeat(300)}Inflation in 2011 was 4.7 per cent too."
@@ -24,12 +18,6 @@ pub fn with_signoffs(steps: fn()) {
   })
 }
 
-pub fn start_gate() -> HostProcess {
-  gate = start_command(arguments)
-  wait(3s)
-  gate
-}
-
 // Returns the code on the last line of a note, such as held/a.
 pub fn code_in(note: Str) -> Text {
   text = read_file("notes/{note}.txt") else panic("{note} has a note")
@@ -37,7 +25,7 @@ pub fn code_in(note: Str) -> Text {
 }
 
 pub fn run_sign(page: Str, code: Str, options: Str = "--by Records") -> CommandResult {
-  run_command("sign {page} {code} {options} {arguments}")
+  run_command("sign {page} {code} {options} {signing_arguments}")
 }
 
 // Returns the path of each file that signing has left, even a temporary one.

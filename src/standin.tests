@@ -1,15 +1,19 @@
 // Stand-ins, with the real program on a simulated machine.
 import server/scenarios {
-  Checkpoint, CommandResult, HostProcess, checkpoint, main_host, read_file, read_file_bytes,
-  remove_file, run_command, set_disk_fault, start_command, wait, write_file,
+  Checkpoint, CommandResult, checkpoint, main_host, read_file, read_file_bytes, remove_file,
+  run_command, set_disk_fault, wait, write_file,
 }
-import ./scene { figures_in, register_of, wait_until }
+import ./scene {
+  arguments, cpi, figures_in, register_of, signoffs_option, standin_option, start_gate, visitors,
+  wait_until,
+}
 import ./signing_scene {
-  chart, code_in, cpi, old_page, only_record, run_sign, sign_note, with_signoffs,
+  chart, code_in, old_page, only_record, run_sign, sign_note, signing_arguments, with_signoffs,
 }
 
 with scenarios
 
+const both_options = "{signoffs_option} {standin_option}"
 const soon = "<p>This page isn't out yet.</p>"
 const cpi_page = "<p>Inflation was 4.7 per cent.</p>"
 
@@ -18,12 +22,6 @@ fn with_standin(steps: fn()) {
     write_file("soon.html", soon)
     steps()
   })
-}
-
-fn start_gate(places: Str = scene.arguments) -> HostProcess {
-  gate = start_command("{places} --standin soon.html")
-  wait(3s)
-  gate
 }
 
 fn standin_lines(since: Checkpoint) -> List<Text> {
@@ -42,12 +40,12 @@ fn public_files() -> List<Text> {
 test "the gate doesn't start if it can't read the stand-in" {
   with_standin(() => {
     write_file("staging/about.html", "Bula")
-    expect run_command("{scene.arguments} --standin missing.html") == CommandResult {
+    expect run_command("{arguments} --standin missing.html") == CommandResult {
       exit_code: 2,
       stderr: "embargo: can't read --standin: \"missing.html\": no such file or folder\n",
     }
 
-    expect run_command("{scene.arguments} --standin staging").exit_code == 2
+    expect run_command("{arguments} --standin staging").exit_code == 2
     expect public_files().is_empty()
   })
 }
@@ -55,10 +53,10 @@ test "the gate doesn't start if it can't read the stand-in" {
 test "the register, a note or a sign-off can't be the stand-in" {
   with_standin(() => {
     write_file("staging/old.html", old_page)
-    signing_scene.start_gate().signal(:kill)
+    start_gate(signoffs_option).signal(:kill)
     sign_note("held/old.html")
     for file in ["register.csv", "./notes/held/old.html.txt", only_record()[..]] {
-      expect run_command("{signing_scene.arguments} --standin {file}") == CommandResult {
+      expect run_command("{signing_arguments} --standin {file}") == CommandResult {
         exit_code: 2,
         stderr: "embargo: --standin can't be the register, or inside --notes or --signoffs\n",
       }
@@ -69,7 +67,7 @@ test "the register, a note or a sign-off can't be the stand-in" {
 test "sign ignores the option" {
   with_standin(() => {
     write_file("staging/old.html", old_page)
-    _gate = signing_scene.start_gate()
+    _gate = start_gate(signoffs_option)
     file = each("missing.html", "register.csv")
     expect run_sign("old.html", code_in("held/old.html"), "--by Records --standin {file}").exit_code
       == 0
@@ -79,7 +77,7 @@ test "sign ignores the option" {
 test "without the option, a held page gets no stand-in" {
   with_standin(() => {
     write_file("staging/cpi.html", cpi_page)
-    _gate = scene.start_gate()
+    _gate = start_gate()
     expect read_file("notes/held/cpi.html.txt") is not none and public_files().is_empty()
   })
 }
@@ -87,7 +85,7 @@ test "without the option, a held page gets no stand-in" {
 test "a new page has a stand-in until its release" {
   with_standin(() => {
     since = checkpoint()
-    _gate = start_gate()
+    _gate = start_gate(standin_option)
     names = ["cpi.html", "prices/march/cpi.HTM"]
     for name in names { write_file("staging/{name}", cpi_page) }
     wait(3s)
@@ -115,7 +113,7 @@ test "a page that's public already, or is clear, gets no stand-in" {
     write_file("public/cpi.html", "Last month's page")
     write_file("staging/cpi.html", cpi_page)
     write_file("staging/about.html", "Bula")
-    _gate = start_gate()
+    _gate = start_gate(standin_option)
     expect read_file("public/about.html") == "Bula"
     wait_until("21:01:59.900")
     expect read_file("public/cpi.html") == "Last month's page"
@@ -129,7 +127,7 @@ test "other drafts get no stand-in" {
     write_file("staging/chart.png", chart)
     names = ["cpi.csv", "cpi.html.txt", "cpi.xhtml", "html", "folder.html/cpi"]
     for name in names { write_file("staging/{name}", "inflation,4.7") }
-    _gate = start_gate()
+    _gate = start_gate(standin_option)
     for name in names { expect figures_in("held/{name}") == ["CPI"] }
     expect figures_in("held/chart.png").has("CPI") and public_files().is_empty()
   })
@@ -137,7 +135,7 @@ test "other drafts get no stand-in" {
 
 test "a draft that keeps changing gets no stand-in until it stops" {
   with_standin(() => {
-    _gate = start_gate()
+    _gate = start_gate(standin_option)
     for size in 1..=8 {
       write_file("staging/cpi.html", cpi_page.repeat(size))
       wait(800ms)
@@ -152,10 +150,10 @@ test "a draft that keeps changing gets no stand-in until it stops" {
 test "a stand-in outlasts a restart and its draft, and is put back if it's deleted" {
   with_standin(() => {
     since = checkpoint()
-    write_file("staging/tourism.html", "78,412 visitors came.")
-    start_gate().signal(:term)
+    write_file("staging/tourism.html", "1,234,567 visitors came.")
+    start_gate(standin_option).signal(:term)
     write_file("soon.html", "Coming soon")
-    _gate = start_gate()
+    _gate = start_gate(standin_option)
     expect read_file("public/tourism.html") == soon
 
     write_file("soon.html", "This comes too late to be read")
@@ -178,13 +176,13 @@ test "a page with a stand-in has the same note, and is signed in the same way" {
   with_standin(() => {
     draft = "Inflation in 2019 was 4.7 per cent."
     write_file("staging/old.html", draft)
-    signing_scene.start_gate().signal(:kill)
+    start_gate(signoffs_option).signal(:kill)
     note = read_file("notes/held/old.html.txt") else panic("it's held")
     remove_file("notes/held/old.html.txt")
 
-    _gate = start_gate(signing_scene.arguments)
+    _gate = start_gate(both_options)
     expect read_file("public/old.html") == soon and read_file("notes/held/old.html.txt") == note
-    sign_note("held/old.html", "--standin soon.html")
+    sign_note("held/old.html", standin_option)
     expect read_file("public/old.html") == draft
   })
 }
@@ -194,7 +192,7 @@ test "a stand-in is put up byte for byte, even if it's empty" {
     bytes: List<u8> = if each(true, false) { concat(["<p>Bula\r\n&amp;", [u8(0xe9)]]) } else { [] }
     write_file("soon.html", bytes)
     write_file("staging/cpi.html", cpi_page)
-    _gate = start_gate()
+    _gate = start_gate(standin_option)
     expect read_file_bytes("public/cpi.html") == bytes
   })
 }
@@ -203,10 +201,10 @@ test "a stand-in waits for a figure that's in it, or in the page's name" {
   with_standin(() => {
     (name, text) = each(("a.html", cpi_page), ("inflation-4.7.html", soon), ("a.html", chart))
     since = checkpoint()
-    write_file("register.csv", register_of([cpi, "Visitors,78412,visitor,2027-03-01 21:04"]))
+    write_file("register.csv", register_of([cpi, visitors]))
     write_file("soon.html", text)
-    write_file("staging/{name}", "78,412 visitors came.")
-    _gate = start_gate()
+    write_file("staging/{name}", "1,234,567 visitors came.")
+    _gate = start_gate(standin_option)
     wait_until("21:01:59.900")
     expect public_files().is_empty() and standin_lines(since).is_empty()
     expect since.log_lines().count(line => line.contains("can't use --standin")) == 1
@@ -215,14 +213,14 @@ test "a stand-in waits for a figure that's in it, or in the page's name" {
     wait(3s)
     expect (read_file("public/{name}") else "none") == if text == chart { "none" } else { text }
     wait_until("21:04:00.300")
-    expect read_file("public/{name}") == "78,412 visitors came."
+    expect read_file("public/{name}") == "1,234,567 visitors came."
   })
 }
 
 test "a draft that's the same as the stand-in doesn't get out as one" {
   with_standin(() => {
     for file in ["soon.html", "staging/cpi.html"] { write_file(file, cpi_page) }
-    _gate = start_gate()
+    _gate = start_gate(standin_option)
     wait_until("21:01:59.900")
     expect public_files().is_empty() and figures_in("held/cpi.html") == ["CPI"]
   })
@@ -232,7 +230,7 @@ test "a stand-in gets a warning for a figure that's listed later, and can be sig
   with_standin(() => {
     write_file("soon.html", "Ring 3315822")
     write_file("staging/cpi.html", cpi_page)
-    _gate = start_gate(signing_scene.arguments)
+    _gate = start_gate(both_options)
     write_file("register.csv", register_of([cpi, "Exports,3315822,export,2027-03-01 21:08"]))
     wait(3s)
     expect figures_in("warnings/cpi.html") == ["Exports"]
@@ -249,7 +247,7 @@ test "a stand-in gets a warning for a figure that's listed later, and can be sig
 test "no stand-in is put up, or put back, while the register can't be read" {
   with_standin(() => {
     write_file("staging/a.html", cpi_page)
-    _gate = start_gate()
+    _gate = start_gate(standin_option)
     remove_file("register.csv")
     remove_file("public/a.html")
     write_file("staging/b.html", cpi_page)
@@ -267,7 +265,7 @@ test "a stand-in that can't be saved is tried again, and its draft stays held" {
     since = checkpoint()
     write_file("public/a", "a file where a folder is needed")
     for name in ["a/cpi.html", "b.html"] { write_file("staging/{name}", cpi_page) }
-    _gate = start_gate()
+    _gate = start_gate(standin_option)
     wait(30s)
     expect public_files() == ["a", "b.html"] and figures_in("held/a/cpi.html") == ["CPI"]
     expect since.log_lines().count(line => line.contains("can't save --standin")) == 1
@@ -281,7 +279,7 @@ test "a stand-in that can't be saved is tried again, and its draft stays held" {
 
 test "a page goes out on time, whatever happens to its stand-in just before" {
   with_standin(() => {
-    _gate = start_gate()
+    _gate = start_gate(standin_option)
     event = each("put up", "deleted", "edited")
     if event == "put up" { wait_until("21:01:58.600") }
     write_file("staging/cpi.html", cpi_page)
@@ -298,9 +296,9 @@ test "a page goes out on time, whatever happens to its stand-in just before" {
 test "a page that's due doesn't wait for other pages' stand-ins on a slow disk" {
   with_standin(() => {
     others = "abcdefghijklmnopqrstuvwxyz".char_list().map(letter => "{letter}.html")
-    for name in others { write_file("staging/{name}", "78,412 visitors came.") }
+    for name in others { write_file("staging/{name}", "1,234,567 visitors came.") }
     write_file("staging/cpi.html", cpi_page)
-    _gate = start_gate(signing_scene.arguments)
+    _gate = start_gate(both_options)
     is_signed = each(false, true)
     if not is_signed { wait_until("21:01:58") }
 
