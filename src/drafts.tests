@@ -1,111 +1,59 @@
-// What a sign-off does to a draft.
-import server/scenarios { checkpoint, read_file, remove_file, set_disk_fault, wait, write_file }
-import ./scene {
-  cpi, figures_in, gdp, register_of, signoffs_option, start_gate, visitors, wait_until,
-}
-import ./signing_scene { archive, chart, code_in, old_page, only_record, sign_note, with_signoffs }
+// Which files are drafts, and when each is checked. signed_drafts.tests has those with sign-offs.
+import server/scenarios { read_file, remove_file, wait, write_file }
+import ./scene { start_gate, with_machine }
 
 with scenarios
 
-test "a signed page goes out within three seconds, and the log says who signed" {
-  with_signoffs(() => {
-    since = checkpoint()
-    for name in ["old.html", "copy.html"] { write_file("staging/{name}", old_page) }
-    _gate = start_gate(signoffs_option)
-    code = code_in("held/old.html")
-    sign_note("held/old.html")
-    expect read_file("public/old.html") == old_page and read_file("notes/held/old.html.txt") is none
-    expect read_file("public/copy.html") is none
-    expect since.was_logged("old.html went out on a sign-off by Records")
-    expect not since.was_logged("4.7") and not since.was_logged(code)
+test "editors' files aren't published, and removing a draft leaves its page" {
+  with_machine(() => {
+    names = [".a.swp", "a~", "#a#", "a.part", ".git/config"]
+    for name in names { write_file("staging/{name}", "Bula") }
+    write_file("staging/a", "Bula")
+    _gate = start_gate()
+    remove_file("staging/a")
+    wait(3s)
+    expect read_file("public/a") == "Bula"
+    for name in names { expect read_file("public/{name}") is none }
   })
 }
 
-test "a chart that's signed but for its own figure goes out with that figure" {
-  with_signoffs(() => {
-    write_file("staging/chart.png", chart)
-    _gate = start_gate(signoffs_option)
-    expect figures_in("held/chart.png") == ["CPI", "GDP", "Visitors"]
-    sign_note("held/chart.png", "--keep CPI")
-    expect figures_in("held/chart.png") == ["CPI"]
-
-    if each(false, true) {
-      exports = "Exports,$212.6 million,export,2027-03-01 21:08"
-      write_file("register.csv", register_of([cpi, visitors, gdp, exports]))
-      wait(3s)
-      expect figures_in("held/chart.png") == ["CPI", "Exports"]
-      expect read_file("notes/held/chart.png.txt") is some(note)
-        and note.contains("until 2027-03-01 21:08")
-      sign_note("held/chart.png", "--keep CPI")
+test "a draft that keeps changing isn't published until it stops" {
+  with_machine(() => {
+    _gate = start_gate()
+    for size in 1..=8 {
+      write_file("staging/a", "x".repeat(size))
+      wait(800ms)
+      expect read_file("public/a") is none
     }
 
-    wait_until("21:01:59.900")
-    expect read_file("public/chart.png") is none
-    wait_until("21:02:01")
-    expect read_file("public/chart.png") == chart
-    expect read_file("notes/unsearched.txt") is some(note) and note.lines().has("chart.png")
-  })
-}
-
-test "a draft waits again once its sign-off is withdrawn" {
-  with_signoffs(() => {
-    write_file("staging/a", archive)
-    _gate = start_gate(signoffs_option)
-    sign_note("held/a", "--keep CPI")
-    remove_file(only_record())
-    wait(3s)
-    expect figures_in("held/a") == ["CPI", "GDP"]
-    wait_until("21:05:59")
-    expect read_file("public/a") is none
-  })
-}
-
-test "a note's code can be signed after one of its figures is released" {
-  with_signoffs(() => {
-    write_file("staging/chart.png", chart)
-    _gate = start_gate(signoffs_option)
-    wait_until("21:02:02")
-    sign_note("held/chart.png")
-    expect read_file("public/chart.png") == chart
-  })
-}
-
-test "a record that was made while the gate was stopped counts, unless it's cut short" {
-  with_signoffs(() => {
-    write_file("staging/old.html", old_page)
-    start_gate(signoffs_option).signal(:kill)
-    sign_note("held/old.html")
-    path = only_record()
-    record = read_file(path) else panic("it was saved")
-    is_whole = each(true, false)
-    if not is_whole { write_file(path, record.first_bytes(record.size / 2)) }
-
-    write_file("staging/clear", "Bula")
-    _gate = start_gate(signoffs_option)
-    expect read_file("public/clear") == "Bula"
-    expect (read_file("public/old.html") is not none) == is_whole
-    expect (read_file("notes/signoffs.txt") else "").contains(tree.file_name(path)) == not is_whole
-  })
-}
-
-test "a sign-off that's withdrawn during the page's check doesn't let it out" {
-  with_signoffs(() => {
-    write_file("staging/old.html", old_page)
-    start_gate(signoffs_option).signal(:kill)
-    sign_note("held/old.html")
-    path = only_record()
-    record = read_file(path) else panic("it was saved")
-    remove_file(path)
-    _gate = start_gate(signoffs_option)
-
-    // The gate reads the record, and then hangs on the draft.
-    set_disk_fault(:stalled("staging/old.html"))
-    write_file(path, record)
     wait(1s)
-    is_withdrawn = each(true, false)
-    if is_withdrawn { remove_file(path) }
-    set_disk_fault(:ok)
+    expect read_file("public/a") == "xxxxxxxx"
+  })
+}
+
+test "the old page stays up while its draft is held, and a mended draft goes out" {
+  with_machine(() => {
+    write_file("public/a", "old")
+    write_file("staging/a", "inflation 4.7")
+    _gate = start_gate()
+    expect read_file("public/a") == "old"
+
+    write_file("staging/a", "inflation TBC")
     wait(3s)
-    expect (read_file("public/old.html") is none) == is_withdrawn
+    expect read_file("public/a") == "inflation TBC"
+  })
+}
+
+test "a page that can't be written doesn't hold up the others, and is tried again" {
+  with_machine(() => {
+    write_file("public/a", "a file where a folder is needed")
+    write_file("staging/a/index.html", "first")
+    write_file("staging/b", "second")
+    _gate = start_gate()
+    expect read_file("public/b") == "second"
+
+    remove_file("public/a")
+    wait(25s)
+    expect read_file("public/a/index.html") == "first"
   })
 }

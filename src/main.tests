@@ -72,19 +72,6 @@ test "a UTF-16 export with a row added in ASCII is held, or raises a warning" {
   })
 }
 
-test "the old page stays up while its draft is held, and a mended draft goes out" {
-  with_machine(() => {
-    write_file("public/a", "old")
-    write_file("staging/a", "inflation 4.7")
-    _gate = start_gate()
-    expect read_file("public/a") == "old"
-
-    write_file("staging/a", "inflation TBC")
-    wait(3s)
-    expect read_file("public/a") == "inflation TBC"
-  })
-}
-
 test "a release can be put off, or brought forward" {
   with_machine(() => {
     write_file("staging/a", "inflation 4.7")
@@ -120,33 +107,6 @@ test "an unreadable register stops all publishing until it's mended" {
   })
 }
 
-test "editors' files aren't published, and removing a draft leaves its page" {
-  with_machine(() => {
-    names = [".a.swp", "a~", "#a#", "a.part", ".git/config"]
-    for name in names { write_file("staging/{name}", "Bula") }
-    write_file("staging/a", "Bula")
-    _gate = start_gate()
-    remove_file("staging/a")
-    wait(3s)
-    expect read_file("public/a") == "Bula"
-    for name in names { expect read_file("public/{name}") is none }
-  })
-}
-
-test "a page that can't be written doesn't hold up the others, and is tried again" {
-  with_machine(() => {
-    write_file("public/a", "a file where a folder is needed")
-    write_file("staging/a/index.html", "first")
-    write_file("staging/b", "second")
-    _gate = start_gate()
-    expect read_file("public/b") == "second"
-
-    remove_file("public/a")
-    wait(25s)
-    expect read_file("public/a/index.html") == "first"
-  })
-}
-
 test "it refuses places that overlap or are missing, and a second gate" {
   with_machine(() => {
     expect run_command(arguments.replace("notes notes", "notes public/notes"))
@@ -179,20 +139,6 @@ test "putting the clock back keeps a page held" {
     move_clock(-1h)
     wait(3m)
     expect read_file("public/a") is none
-  })
-}
-
-test "a draft that keeps changing isn't published until it stops" {
-  with_machine(() => {
-    _gate = start_gate()
-    for size in 1..=8 {
-      write_file("staging/a", "x".repeat(size))
-      wait(800ms)
-      expect read_file("public/a") is none
-    }
-
-    wait(1s)
-    expect read_file("public/a") == "xxxxxxxx"
   })
 }
 

@@ -1,6 +1,7 @@
 // Files and folders that the gate may not read. These tests run its rounds themselves, on a fake
 // disk whose modes they can change.
 import file_details
+import io
 import system { FakeDisk }
 import tasks
 import ./gate { Gate, Places }
