@@ -1,6 +1,6 @@
 // Which files are drafts, and when each is checked. signed_drafts.tests has those with sign-offs.
 import server/scenarios { read_file, remove_file, wait, write_file }
-import ./scene { start_gate, with_machine }
+import ./scene { files_in, start_gate, with_machine }
 
 with scenarios
 
@@ -14,6 +14,15 @@ test "editors' files aren't published, and removing a draft leaves its page" {
     wait(3s)
     expect read_file("public/a") == "Bula"
     for name in names { expect read_file("public/{name}") is none }
+  })
+}
+
+test "temporary files and folders aren't drafts, and get no note" {
+  with_machine(() => {
+    names = ["~$report.html", "a.tmp", "a.filepart", "a.crdownload", "old.tmp/a.html", "a.tmp.html"]
+    for name in names { write_file("staging/{name}", "<p>Bula!</p>") }
+    _gate = start_gate()
+    expect files_in("public") == ["a.tmp.html"] and files_in("notes").is_empty()
   })
 }
 

@@ -1,8 +1,11 @@
 import file_details
 import server/scenarios {
-  CommandResult, main_host, read_file, remove_file, run_command, start_command, wait, write_file,
+  CommandResult, checkpoint, main_host, read_file, remove_file, run_command, start_command, wait,
+  write_file,
 }
-import ./scene { figures_in, register_of, signoffs_option, start_gate }
+import ./scene {
+  arguments, cpi_page, distant_cpi, figures_in, files_in, register_of, signoffs_option, start_gate,
+}
 import ./signing_scene {
   archive, chart, code_in, old_page, only_record, records, run_sign, sign_note, signing_arguments,
   with_signoffs,
@@ -33,6 +36,42 @@ test "the folder is kept apart from the other places" {
       == CommandResult { exit_code: 2, stderr: "embargo: --signoffs can't be inside --{outer}\n" }
     expect run_command(signing_arguments.replace(" {outer}", " signoffs/{outer}"))
       == CommandResult { exit_code: 2, stderr: "embargo: --{outer} can't be inside --signoffs\n" }
+  })
+}
+
+test "neither the gate nor sign starts if the way to the folder goes through a file" {
+  with_signoffs(() => {
+    write_file("plain", "an ordinary file")
+    write_file("staging/clear", "Bula")
+    for command in ["", "sign cpi.html 0123 --by Records"] {
+      expect run_command("{command} {arguments} --signoffs plain/signoffs").exit_code == 2
+    }
+
+    expect files_in("public").is_empty()
+  })
+}
+
+test "a copy of a record counts, and an editor's backup doesn't" {
+  with_signoffs(() => {
+    since = checkpoint()
+    write_file("register.csv", register_of([distant_cpi]))
+    write_file("staging/cpi.html", cpi_page)
+    _gate = start_gate(signoffs_option)
+    sign_note("held/cpi.html")
+    original = only_record()
+    write_file("signoffs/copy.txt", read_file(original) else panic("it was saved"))
+    remove_file(original)
+    wait(3s)
+    expect read_file("public/cpi.html") == cpi_page and not since.was_logged("WARNING")
+    expect files_in("notes").is_empty()
+
+    main_host().run_function(() => {
+      io.rename("signoffs/copy.txt", "signoffs/copy.txt~") catch e { panic("{e}") }
+    })
+
+    wait(3s)
+    expect read_file("public/cpi.html") == cpi_page and figures_in("warnings/cpi.html") == ["CPI"]
+    expect read_file("notes/signoffs.txt") is none
   })
 }
 

@@ -1,8 +1,10 @@
 import server/scenarios {
-  CommandResult, checkpoint, move_clock, read_file, read_file_bytes, remove_file, run_command,
-  start_command, wait, write_file,
+  CommandResult, checkpoint, main_host, move_clock, read_file, read_file_bytes, remove_file,
+  run_command, start_command, wait, write_file,
 }
-import ./scene { arguments, cpi, register_of, start_gate, visitors, wait_until, with_machine }
+import ./scene {
+  arguments, cpi, files_in, register_of, start_gate, visitors, wait_until, with_machine,
+}
 
 with scenarios
 
@@ -107,6 +109,21 @@ test "an unreadable register stops all publishing until it's mended" {
   })
 }
 
+test "a lone carriage return in a cell stops publishing, until the cell is in quotation marks" {
+  with_machine(() => {
+    listed = "figure,value,words,release\r\nCPI,4.73%,WORDS,2031-04-15 10:00\r\nend of register\r\n"
+    write_file("register.csv", listed.replace("WORDS", "inflation\rprices"))
+    write_file("staging/clear", "Bula")
+    _gate = start_gate()
+    expect read_file("notes/STOPPED.txt") is some(note) and note.contains("line 2:")
+    expect read_file("public/clear") is none
+
+    write_file("register.csv", listed.replace("WORDS", "\"inflation\rprices\""))
+    wait(3s)
+    expect read_file("public/clear") == "Bula" and read_file("notes/STOPPED.txt") is none
+  })
+}
+
 test "it refuses places that overlap or are missing, and a second gate" {
   with_machine(() => {
     expect run_command(arguments.replace("notes notes", "notes public/notes"))
@@ -119,6 +136,24 @@ test "it refuses places that overlap or are missing, and a second gate" {
     _gate = start_gate()
     expect run_command(arguments)
       == CommandResult { exit_code: 2, stderr: "embargo: another gate is publishing to public\n" }
+  })
+}
+
+test "it stops if the public or the notes folder is replaced, and publishes to neither copy" {
+  with_machine(() => {
+    since = checkpoint()
+    gate = start_gate()
+    name = each("public", "notes")
+    folder: Path = "./{name}"
+    main_host().run_function(() => {
+      io.rename(folder, "away") catch e { panic("{e}") }
+      io.make_folders(folder) catch e { panic("{e}") }
+    })
+
+    write_file("staging/clear", "Bula")
+    expect gate.wait_for_exit(3s) == 1
+    expect since.was_logged("{name} was moved or replaced")
+    expect files_in("public").is_empty() and files_in("away").is_empty()
   })
 }
 

@@ -1,5 +1,10 @@
-import server/scenarios { checkpoint, move_clock, read_file, remove_file, wait, write_file }
-import ./scene { cpi, figures_in, register_of, start_gate, wait_until, with_machine }
+import file_details
+import server/scenarios {
+  checkpoint, main_host, move_clock, read_file, remove_file, wait, write_file,
+}
+import ./scene {
+  cpi, cpi_page, distant_cpi, figures_in, register_of, start_gate, wait_until, with_machine,
+}
 
 with scenarios
 
@@ -54,6 +59,23 @@ test "a note follows its draft and the register, and comes back if it's removed"
     remove_file("staging/a")
     wait(3s)
     expect read_file("notes/held/a.txt") is none
+  })
+}
+
+test "a note that's rewritten keeps the mode that someone gave it" {
+  with_machine(() => {
+    write_file("register.csv", register_of([distant_cpi]))
+    write_file("staging/cpi.html", cpi_page)
+    _gate = start_gate()
+    path: Path = "notes/held/cpi.html.txt"
+    main_host().run_function(() => file_details.chmod(path, 0o600) catch e { panic("{e}") })
+
+    write_file("register.csv", register_of([distant_cpi.replace("04-15", "04-16")]))
+    wait(3s)
+    expect read_file(path.display()) is some(note) and note.contains("until 2031-04-16 10:00")
+    details =
+      main_host().run_function(() => file_details.metadata(path, true) catch e { panic("{e}") })
+    expect details?.mode == 0o600
   })
 }
 

@@ -1,7 +1,7 @@
 // Helpers for tests that run the real program on a simulated machine.
 import sim
 import time
-import server/scenarios { HostProcess, checkpoint, read_file, start_command, wait }
+import server/scenarios { HostProcess, checkpoint, main_host, read_file, start_command, wait }
 import ./main
 
 pub const arguments = "--register register.csv --staging staging --public public --notes notes"
@@ -12,6 +12,10 @@ pub const standin_option = "--standin soon.html"
 pub const cpi = "CPI,4.73%,inflation,2027-03-01 21:02"
 pub const visitors = "Visitors,\"1,234,567\",visitor;tourism,2027-03-01 21:04"
 pub const gdp = "GDP,3.2%,GDP,2027-03-01 21:06"
+
+// This is CPI with a release that no scene reaches.
+pub const distant_cpi = "CPI,4.73%,inflation,2031-04-15 10:00"
+pub const cpi_page = "<p>Inflation was 4.73%.</p>"
 
 pub fn register_of(rows: [Str]) -> Text {
   "figure,value,words,release\n{rows.join("\n")}\nend of register\n"
@@ -34,6 +38,15 @@ pub fn start_gate(options: Str = "") -> HostProcess {
 pub fn wait_until(time_of_day: Str) {
   moment = time.parse("2027-03-01T{time_of_day}+12:00") else panic("that's a time")
   wait(moment - Moment.from_ms(checkpoint().at))
+}
+
+// Returns the path below this folder of each file that's been put there, even a temporary one.
+pub fn files_in(folder: Str) -> List<Text> {
+  paths = main_host().edit_disk(disk => disk.files.keys())
+  paths
+    .filter_map(path => Text(try path.strip_prefix("{folder}/")))
+    .filter(it => it != ".keep")
+    .sorted()
 }
 
 // Returns the names of the figures in this note, such as held/a. There are none if it's missing.

@@ -1,9 +1,12 @@
 // What a sign-off does to a draft.
 import server/scenarios { checkpoint, read_file, remove_file, set_disk_fault, wait, write_file }
 import ./scene {
-  cpi, figures_in, gdp, register_of, signoffs_option, start_gate, visitors, wait_until,
+  cpi, cpi_page, distant_cpi, figures_in, gdp, register_of, signoffs_option, start_gate, visitors,
+  wait_until,
 }
-import ./signing_scene { archive, chart, code_in, old_page, only_record, sign_note, with_signoffs }
+import ./signing_scene {
+  archive, chart, code_in, old_page, only_record, run_sign, sign_note, with_signoffs,
+}
 import ./tree
 
 with scenarios
@@ -45,6 +48,21 @@ test "a chart that's signed but for its own figure goes out with that figure" {
     wait_until("21:02:01")
     expect read_file("public/chart.png") == chart
     expect read_file("notes/unsearched.txt") is some(note) and note.lines().has("chart.png")
+  })
+}
+
+test "a figure that's listed twice holds a page until the later time, and is signed once" {
+  with_signoffs(() => {
+    write_file("register.csv", register_of([distant_cpi, distant_cpi.replace("04-15", "05-15")]))
+    write_file("staging/cpi.html", cpi_page)
+    _gate = start_gate(signoffs_option)
+    expect read_file("notes/held/cpi.html.txt") is some(note)
+      and note.starts_with("cpi.html is held until 2031-05-15 10:00")
+
+    result = run_sign("cpi.html", code_in("held/cpi.html"))
+    expect result.exit_code == 0 and result.stdout.contains("Still counts: nothing\n")
+    wait(3s)
+    expect read_file("public/cpi.html") == cpi_page
   })
 }
 

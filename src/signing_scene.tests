@@ -1,6 +1,8 @@
 // Helpers for tests of sign-offs, on a simulated machine.
-import server/scenarios { CommandResult, main_host, read_file, run_command, wait, write_file }
-import ./scene { arguments, cpi, gdp, register_of, signoffs_option, visitors, with_machine }
+import server/scenarios { CommandResult, read_file, run_command, wait, write_file }
+import ./scene {
+  arguments, cpi, files_in, gdp, register_of, signoffs_option, visitors, with_machine,
+}
 
 pub const signing_arguments = "{arguments} {signoffs_option}"
 
@@ -29,10 +31,7 @@ pub fn run_sign(page: Str, code: Str, options: Str = "--by Records") -> CommandR
 }
 
 // Returns the path of each file that signing has left, even a temporary one.
-pub fn records() -> List<Text> {
-  paths = main_host().edit_disk(disk => disk.files.keys())
-  paths.filter(path => path.starts_with("signoffs/") and path != "signoffs/.keep")
-}
+pub fn records() -> List<Text> { files_in("signoffs").map(file => "signoffs/{file}") }
 
 pub fn only_record() -> Text {
   [path] = records() else panic("there's one record")

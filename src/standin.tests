@@ -1,11 +1,11 @@
 // Stand-ins, with the real program on a simulated machine.
 import server/scenarios {
-  Checkpoint, CommandResult, checkpoint, main_host, read_file, read_file_bytes, remove_file,
-  run_command, set_disk_fault, wait, write_file,
+  Checkpoint, CommandResult, checkpoint, read_file, read_file_bytes, remove_file, run_command,
+  set_disk_fault, wait, write_file,
 }
 import ./scene {
-  arguments, cpi, figures_in, register_of, signoffs_option, standin_option, start_gate, visitors,
-  wait_until,
+  arguments, cpi, cpi_page, distant_cpi, figures_in, files_in, register_of, signoffs_option,
+  standin_option, start_gate, visitors, wait_until, with_machine,
 }
 import ./signing_scene {
   chart, code_in, old_page, only_record, run_sign, sign_note, signing_arguments, with_signoffs,
@@ -15,7 +15,6 @@ with scenarios
 
 const both_options = "{signoffs_option} {standin_option}"
 const soon = "<p>This page isn't out yet.</p>"
-const cpi_page = "<p>Inflation was 4.7 per cent.</p>"
 
 fn with_standin(steps: fn()) {
   with_signoffs(() => {
@@ -28,15 +27,6 @@ fn standin_lines(since: Checkpoint) -> List<Text> {
   since.log_lines().filter(line => line.contains("stand-in"))
 }
 
-// Returns the path of each file in the public folder, even a temporary one.
-fn public_files() -> List<Text> {
-  paths = main_host().edit_disk(disk => disk.files.keys())
-  paths
-    .filter_map(path => Text(try path.strip_prefix("public/")))
-    .filter(it => it != ".keep")
-    .sorted()
-}
-
 test "the gate doesn't start if it can't read the stand-in" {
   with_standin(() => {
     write_file("staging/about.html", "Bula")
@@ -46,7 +36,7 @@ test "the gate doesn't start if it can't read the stand-in" {
     }
 
     expect run_command("{arguments} --standin staging").exit_code == 2
-    expect public_files().is_empty()
+    expect files_in("public").is_empty()
   })
 }
 
@@ -78,7 +68,7 @@ test "without the option, a held page gets no stand-in" {
   with_standin(() => {
     write_file("staging/cpi.html", cpi_page)
     _gate = start_gate()
-    expect read_file("notes/held/cpi.html.txt") is not none and public_files().is_empty()
+    expect read_file("notes/held/cpi.html.txt") is not none and files_in("public").is_empty()
   })
 }
 
@@ -129,7 +119,7 @@ test "other drafts get no stand-in" {
     for name in names { write_file("staging/{name}", "inflation,4.7") }
     _gate = start_gate(standin_option)
     for name in names { expect figures_in("held/{name}") == ["CPI"] }
-    expect figures_in("held/chart.png").has("CPI") and public_files().is_empty()
+    expect figures_in("held/chart.png").has("CPI") and files_in("public").is_empty()
   })
 }
 
@@ -139,7 +129,7 @@ test "a draft that keeps changing gets no stand-in until it stops" {
     for size in 1..=8 {
       write_file("staging/cpi.html", cpi_page.repeat(size))
       wait(800ms)
-      expect public_files().is_empty()
+      expect files_in("public").is_empty()
     }
 
     wait(1s)
@@ -168,7 +158,7 @@ test "a stand-in outlasts a restart and its draft, and is put back if it's delet
 
     remove_file("public/tourism.html")
     wait(15s)
-    expect public_files().is_empty()
+    expect files_in("public").is_empty()
   })
 }
 
@@ -184,6 +174,17 @@ test "a page with a stand-in has the same note, and is signed in the same way" {
     expect read_file("public/old.html") == soon and read_file("notes/held/old.html.txt") == note
     sign_note("held/old.html", standin_option)
     expect read_file("public/old.html") == draft
+  })
+}
+
+test "the stand-in's file may be a draft itself" {
+  with_machine(() => {
+    write_file("register.csv", register_of([distant_cpi]))
+    write_file("staging/soon.html", "<p>Soon</p>")
+    write_file("staging/cpi.html", cpi_page)
+    _gate = start_gate("--standin staging/soon.html")
+    for name in ["soon.html", "cpi.html"] { expect read_file("public/{name}") == "<p>Soon</p>" }
+    expect figures_in("held/cpi.html") == ["CPI"]
   })
 }
 
@@ -206,7 +207,7 @@ test "a stand-in waits for a figure that's in it, or in the page's name" {
     write_file("staging/{name}", "1,234,567 visitors came.")
     _gate = start_gate(standin_option)
     wait_until("21:01:59.900")
-    expect public_files().is_empty() and standin_lines(since).is_empty()
+    expect files_in("public").is_empty() and standin_lines(since).is_empty()
     expect since.log_lines().count(line => line.contains("can't use --standin")) == 1
 
     // One that can't be searched waits for every figure, so the draft gets there first.
@@ -222,7 +223,7 @@ test "a draft that's the same as the stand-in doesn't get out as one" {
     for file in ["soon.html", "staging/cpi.html"] { write_file(file, cpi_page) }
     _gate = start_gate(standin_option)
     wait_until("21:01:59.900")
-    expect public_files().is_empty() and figures_in("held/cpi.html") == ["CPI"]
+    expect files_in("public").is_empty() and figures_in("held/cpi.html") == ["CPI"]
   })
 }
 
@@ -252,11 +253,11 @@ test "no stand-in is put up, or put back, while the register can't be read" {
     remove_file("public/a.html")
     write_file("staging/b.html", cpi_page)
     wait(15s)
-    expect public_files().is_empty()
+    expect files_in("public").is_empty()
 
     write_file("register.csv", register_of([cpi]))
     wait(3s)
-    expect public_files() == ["a.html", "b.html"]
+    expect files_in("public") == ["a.html", "b.html"]
   })
 }
 
@@ -267,7 +268,7 @@ test "a stand-in that can't be saved is tried again, and its draft stays held" {
     for name in ["a/cpi.html", "b.html"] { write_file("staging/{name}", cpi_page) }
     _gate = start_gate(standin_option)
     wait(30s)
-    expect public_files() == ["a", "b.html"] and figures_in("held/a/cpi.html") == ["CPI"]
+    expect files_in("public") == ["a", "b.html"] and figures_in("held/a/cpi.html") == ["CPI"]
     expect since.log_lines().count(line => line.contains("can't save --standin")) == 1
     expect standin_lines(since).size == 1
 
@@ -311,7 +312,7 @@ test "a page that's due doesn't wait for other pages' stand-ins on a slow disk" 
     }
 
     wait(700ms)
-    expect read_file("public/cpi.html") == cpi_page and 1 < public_files().size < 27
+    expect read_file("public/cpi.html") == cpi_page and 1 < files_in("public").size < 27
     wait(15s)
     for name in others { expect read_file("public/{name}") == soon }
   })
