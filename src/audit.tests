@@ -1,8 +1,7 @@
 import server/scenarios { checkpoint, move_clock, read_file, remove_file, wait, write_file }
 import ./signing_scene { archive, old_page, only_record, sign_note, with_signoffs }
-import ./scene {
-  cpi, figures_in, register_of, signoffs_option, start_gate, wait_until, with_machine,
-}
+import ./samples { register_of }
+import ./scene { cpi, figures_in, signoffs_option, start_gate, wait_until, with_machine }
 
 with scenarios
 

@@ -4,9 +4,8 @@ import server/scenarios {
   checkpoint, main_host, power_loss, read_file, remove_file, set_disk_fault, start_command, wait,
   write_file,
 }
-import ./scene {
-  arguments, cpi, interrupt, register_of, standin_option, start_gate, wait_until, with_machine,
-}
+import ./samples { register_of }
+import ./scene { arguments, cpi, interrupt, standin_option, start_gate, wait_until, with_machine }
 
 with scenarios
 

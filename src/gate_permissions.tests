@@ -5,14 +5,12 @@ import io
 import system { FakeDisk }
 import tasks
 import ./gate { Gate, Places }
+import ./samples { register_of }
 
 with Fs, Disk, FileInfo, FileControl = FakeDisk.new()
 
 fn list_cpi(release: Str) {
-  io.save(
-    "register.csv",
-    "figure,value,words,release\nCPI,4.73%,inflation,{release}\nend of register",
-  )
+  io.save("register.csv", register_of(["CPI,4.73%,inflation,{release}"]))
 }
 
 fn gate_with_leak() -> Gate {

@@ -3,8 +3,9 @@ import server/scenarios {
   CommandResult, checkpoint, main_host, read_file, remove_file, run_command, start_command, wait,
   write_file,
 }
+import ./samples { register_of }
 import ./scene {
-  arguments, cpi_page, distant_cpi, figures_in, files_in, register_of, signoffs_option, start_gate,
+  arguments, cpi_page, distant_cpi, figures_in, files_in, signoffs_option, start_gate,
 }
 import ./signing_scene {
   archive, chart, code_in, old_page, only_record, records, run_sign, sign_note, signing_arguments,

@@ -2,9 +2,8 @@ import server/scenarios {
   CommandResult, checkpoint, main_host, move_clock, read_file, read_file_bytes, remove_file,
   run_command, start_command, wait, write_file,
 }
-import ./scene {
-  arguments, cpi, files_in, register_of, start_gate, visitors, wait_until, with_machine,
-}
+import ./samples { Encoding, register_of }
+import ./scene { arguments, cpi, files_in, start_gate, visitors, wait_until, with_machine }
 
 with scenarios
 
@@ -60,7 +59,7 @@ test "a UTF-16 export with a row added in ASCII is held, or raises a warning" {
   with_machine(() => {
     write_file("register.csv", register_of([visitors.replace("1,234,567", "78,412")]))
     rows = "month,visitors\r\nFeb,61003\r\n"
-    export = concat([[u8(0xff), 0xfe], rows.bytes.flat_map(byte => [byte, 0])])
+    export = Encoding.utf16_le.file_of(rows)
     write_file("staging/arrivals.csv", export)
     _gate = start_gate()
     expect read_file_bytes("public/arrivals.csv") == export

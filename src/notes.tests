@@ -2,9 +2,8 @@ import file_details
 import server/scenarios {
   checkpoint, main_host, move_clock, read_file, remove_file, wait, write_file,
 }
-import ./scene {
-  cpi, cpi_page, distant_cpi, figures_in, register_of, start_gate, wait_until, with_machine,
-}
+import ./samples { register_of }
+import ./scene { cpi, cpi_page, distant_cpi, figures_in, start_gate, wait_until, with_machine }
 
 with scenarios
 

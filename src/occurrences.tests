@@ -1,9 +1,7 @@
-import ./register
-import ./search { Index }
+import ./samples { index_of }
 
 fn places_of(value: Str, source: Str, name: Str = "a") -> Occurrences {
-  listed = "figure,value,words,release\na,\"{value}\",inflation,2027-03-15 10:00\nend of register"
-  index = Index(register.parse(listed) catch e { panic("{e}") })
+  index = index_of(["a,\"{value}\",inflation"])
   page = Page(name, source)
   var locator = Locator(page)
   locator.locate(index.matches(page).first()?.hits else Hits.new())

@@ -1,3 +1,5 @@
+import ./samples { Encoding }
+
 // The passages of the page's contents, without its markup and its name.
 fn prose(source: Str) -> Text {
   passages = Page("a", source).passages.filter(passage => not passage.is_markup)
@@ -93,7 +95,7 @@ test "such a run counts wherever it is, and however it's encoded or escaped" {
     "<a href='?picture={run.replace("/", "%2F")}'>",
     "<picture>{run.replace("+", "&#43;")}</picture>",
   )
-  in_utf16 = concat([[u8(0xff), 0xfe], source.bytes.flat_map(byte => [byte, 0])])
+  in_utf16 = Encoding.utf16_le.file_of(source)
   for bytes in [source.bytes, in_utf16[..]] { expect Page("a", bytes).is_opaque == (size == 1_000) }
 }
 

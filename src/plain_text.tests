@@ -1,4 +1,5 @@
 import html
+import ./samples { Encoding }
 
 test "UTF-16 is read in either order" {
   expect decode([0xff, 0xfe, '4', 0, 0xb7, 0, '7', 0]) == "4·7"
@@ -6,16 +7,13 @@ test "UTF-16 is read in either order" {
 }
 
 test "UTF-16 in an alphabet has no second reading" {
-  units = "“16%” शेष – ٧٨ шесть café 78\u{202f}412…\r\nश".to_utf16()
-  bytes = each(
-    concat([[u8(0xff), 0xfe], units.flat_map(unit => unit.le_bytes())]),
-    concat([[u8(0xfe), 0xff], units.flat_map(unit => unit.be_bytes())]),
-  )
+  text = "“16%” शेष – ٧٨ шесть café 78\u{202f}412…\r\nश"
+  bytes = each(Encoding.utf16_le, :utf16_be).file_of(text)
   expect decode_as_mixed(bytes) == decode(bytes)
 }
 
 test "any bytes can be read as mixed, and that gives no zeros" (bytes: List<u8>) {
-  marked = concat([each([u8(0xff), 0xfe], [u8(0xfe), 0xff]), bytes])
+  marked = concat([each(Encoding.utf16_le, :utf16_be).file_of(""), bytes])
   expect decode_as_mixed(marked) is some(text) and not text.has('\0')
 }
 

@@ -1,6 +1,8 @@
+import ./samples { register_of }
+
 const header = "figure,value,words,release\n"
 
-fn with_row(row: Str) -> List<Figure> { parse("{header}{row}\nend of register\n") }
+fn with_row(row: Str) -> List<Figure> { parse(register_of([row])) }
 
 test "a row gives a figure" {
   [figure] = with_row("March CPI, -4.70% ,Inflation; consumer  prices;,2027-03-15 10:00")

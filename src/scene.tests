@@ -3,6 +3,7 @@ import sim
 import time
 import server/scenarios { HostProcess, checkpoint, main_host, read_file, start_command, wait }
 import ./main
+import ./samples { register_of }
 
 pub const arguments = "--register register.csv --staging staging --public public --notes notes"
 pub const signoffs_option = "--signoffs signoffs"
@@ -16,10 +17,6 @@ pub const gdp = "GDP,3.2%,GDP,2027-03-01 21:06"
 // This is CPI with a release that no scene reaches.
 pub const distant_cpi = "CPI,4.73%,inflation,2031-04-15 10:00"
 pub const cpi_page = "<p>Inflation was 4.73%.</p>"
-
-pub fn register_of(rows: [Str]) -> Text {
-  "figure,value,words,release\n{rows.join("\n")}\nend of register\n"
-}
 
 pub fn with_machine(scene: fn()) {
   listed = register_of([cpi, visitors])

@@ -1,12 +1,5 @@
 import ./occurrences { Locator, Occurrence }
-import ./register
-
-fn index_of(rows: [Text]) -> Index {
-  lines = rows.map(row => "{row},2027-03-15 10:00\n").join("")
-  Index(register.parse("figure,value,words,release\n{lines}end of register") catch e {
-    panic("{e}")
-  })
-}
+import ./samples { Encoding, index_of }
 
 fn Match.closest(self, page: Page) -> Occurrence {
   var locator = Locator(page)
@@ -186,16 +179,6 @@ test "a bullet in a Windows-1252 file keeps two numbers apart" {
   expect index_of(["a,982938,visitor"]).matches(Page("a", bytes)).size == 1
 }
 
-type Encoding = utf16_le | utf16_be | utf8
-
-fn Encoding.encode(self, text: Str) -> List<u8> {
-  match self {
-    :utf16_le => text.char_list().flat_map(char => u16(Int(char)).le_bytes())
-    :utf16_be => text.char_list().flat_map(char => u16(Int(char)).be_bytes())
-    :utf8 => copy text.bytes
-  }
-}
-
 table Row | text: Str {
   blank   | ""
   even    | "Feb,61003"
@@ -217,7 +200,7 @@ test "a figure in any row of a UTF-16 file is found, however each row is encoded
   line_end = each("\r\n", "\n")
   first: Encoding = if is_big_endian { :utf16_be } else { :utf16_le }
   bytes = concat([
-    first.encode("\u{feff}visitors{line_end}"),
+    first.file_of("visitors{line_end}"),
     before.flat_map(((other, encoding)) => encoding.encode("{other.text}{line_end}")),
     each(Encoding.all).encode("{row}{line_end}"),
     after.flat_map(((other, encoding)) => encoding.encode("{other.text}{line_end}")),
@@ -228,8 +211,8 @@ test "a figure in any row of a UTF-16 file is found, however each row is encoded
 
 // In UTF-16, one byte of श is a 6.
 test "a file that's all UTF-16 and has no figure is clear" (rows: List<Row>) {
-  text = "\u{feff}visitors\n{rows.map(row => row.text).join(each(" ", "\n", "\r\n"))}\n"
-  page = Page("a", each(Encoding.utf16_le, :utf16_be).encode(text))
+  text = "visitors\n{rows.map(row => row.text).join(each(" ", "\n", "\r\n"))}\n"
+  page = Page("a", each(Encoding.utf16_le, :utf16_be).file_of(text))
   expect not page.is_opaque and index_of(["a,6%,visitor"]).matches(page).is_empty()
 }
 

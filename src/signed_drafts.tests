@@ -1,8 +1,8 @@
 // What a sign-off does to a draft.
 import server/scenarios { checkpoint, read_file, remove_file, set_disk_fault, wait, write_file }
+import ./samples { register_of }
 import ./scene {
-  cpi, cpi_page, distant_cpi, figures_in, gdp, register_of, signoffs_option, start_gate, visitors,
-  wait_until,
+  cpi, cpi_page, distant_cpi, figures_in, gdp, signoffs_option, start_gate, visitors, wait_until,
 }
 import ./signing_scene {
   archive, chart, code_in, old_page, only_record, run_sign, sign_note, with_signoffs,

@@ -2,7 +2,8 @@ import server/scenarios {
   CommandResult, checkpoint, main_host, power_loss, read_file, run_command, set_disk_fault,
   write_file,
 }
-import ./scene { arguments, cpi, gdp, interrupt, register_of, signoffs_option, start_gate }
+import ./samples { register_of }
+import ./scene { arguments, cpi, gdp, interrupt, signoffs_option, start_gate }
 import ./signing_scene {
   archive, chart, code_in, old_page, only_record, records, run_sign, with_signoffs,
 }

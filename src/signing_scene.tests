@@ -1,8 +1,7 @@
 // Helpers for tests of sign-offs, on a simulated machine.
 import server/scenarios { CommandResult, read_file, run_command, wait, write_file }
-import ./scene {
-  arguments, cpi, files_in, gdp, register_of, signoffs_option, visitors, with_machine,
-}
+import ./samples { register_of }
+import ./scene { arguments, cpi, files_in, gdp, signoffs_option, visitors, with_machine }
 
 pub const signing_arguments = "{arguments} {signoffs_option}"
 

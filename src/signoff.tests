@@ -1,17 +1,11 @@
 import ./occurrences { Hits }
-import ./register
+import ./samples { figures_of }
 
 const cpi = "CPI,4.7%,inflation;price,2027-03-15 10:00"
 const gdp = "GDP,3.2%,growth,2027-03-16 10:00"
 
 fn listing(rows: [Str]) -> List<Match> {
-  figures = register.parse(
-    "figure,value,words,release\n{rows.join("\n")}\nend of register"
-  ) catch e {
-    panic("{e}")
-  }
-
-  figures.map(figure => Match { figure, hits: Hits.new() })
+  figures_of(rows).map(figure => Match { figure, hits: Hits.new() })
 }
 
 fn code_of(rows: [Str], page: Str = "a", bytes: Str = "Bula") -> Text {

@@ -3,9 +3,10 @@ import server/scenarios {
   Checkpoint, CommandResult, checkpoint, read_file, read_file_bytes, remove_file, run_command,
   set_disk_fault, wait, write_file,
 }
+import ./samples { register_of }
 import ./scene {
-  arguments, cpi, cpi_page, distant_cpi, figures_in, files_in, register_of, signoffs_option,
-  standin_option, start_gate, visitors, wait_until, with_machine,
+  arguments, cpi, cpi_page, distant_cpi, figures_in, files_in, signoffs_option, standin_option,
+  start_gate, visitors, wait_until, with_machine,
 }
 import ./signing_scene {
   chart, code_in, old_page, only_record, run_sign, sign_note, signing_arguments, with_signoffs,

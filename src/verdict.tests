@@ -1,19 +1,17 @@
 import time
-import ./register
+import ./samples { figures_of }
 
-const listed = """
-  figure,value,words,release
-  GDP,3.2%,growth,2027-03-16 10:00Z
-  CPI,4.7%,inflation,2027-03-15 10:00Z
-  Wages,6.1%,wages,2027-03-15 10:00Z
-  Census,912345,people,9999-01-01 00:00Z
-  end of register
-  """
+const rows = [
+  "GDP,3.2%,growth,2027-03-16 10:00Z",
+  "CPI,4.7%,inflation,2027-03-15 10:00Z",
+  "Wages,6.1%,wages,2027-03-15 10:00Z",
+  "Census,912345,people,9999-01-01 00:00Z",
+]
 
 fn at(text: Str) -> Moment { time.parse("{text}Z") else panic("that's a time") }
 
 fn held_until(source: Str, now: Moment) -> Moment? {
-  index = Index(register.parse(listed) catch e { panic("{e}") })
+  index = Index(figures_of(rows))
   if judge(index, [], "a", source, now) is :held(hold) { hold.until } else { none }
 }
 

@@ -3,7 +3,8 @@ import system { FileTime }
 import server/scenarios {
   HostProcess, consistently, main_host, read_file, remove_file, start_command, wait, write_file,
 }
-import ./scene { arguments, cpi, figures_in, register_of, start_gate, wait_until, with_machine }
+import ./samples { register_of }
+import ./scene { arguments, cpi, figures_in, start_gate, wait_until, with_machine }
 import ./tree
 
 with scenarios
