@@ -6,12 +6,15 @@ fn Match.closest(self, page: Page) -> Occurrence {
   locator.locate(@hits).shown[0]
 }
 
-// Returns how the page writes a figure with this value, whose words are "visitor" and "tourism".
-fn found(value: Str, source: Str, name: Str = "a") -> Text? {
+// Returns how a page writes the register's one figure, if it has it.
+fn found(value: Str, source: Str, words: Str = "visitor;tourism", name: Str = "a") -> Text? {
   page = Page(name, source)
-  matches = index_of(["a,\"{value}\",visitor;tourism"]).matches(page)
+  matches = index_of(["a,\"{value}\",{words}"]).matches(page)
   (try matches.first()).closest(page).written
 }
+
+// With the word so far off, it takes two digits to match.
+fn far_from_word(source: Str) -> Text { "Tourism {"x ".repeat(100)} {source}" }
 
 test "a figure is found however it's written" {
   written = each(
@@ -48,7 +51,7 @@ test "so is one with decimals or a half, as people say them" {
     ("4.5%", "four-and-a-half"),
     ("1,512,000", "a million and a half"),
   )
-  expect found(value, "Tourism {"x ".repeat(100)} {written}") == written
+  expect found(value, far_from_word(written)) == written
 }
 
 test "the idiom \"at one point\" doesn't hide the number after it" {
@@ -389,44 +392,40 @@ test "a figure's words are found just where a plain search finds them" (
   expect index.mentioned_in(Page(joined(name), joined(body))) == expected
 }
 
-// Returns how a paragraph writes the register's one figure, if it has it.
-fn found_in(paragraph: Str, value: Str, word: Str) -> Text? {
-  page = Page("a", "<p>{paragraph}</p>")
-  matches = index_of(["a,\"{value}\",{word}"]).matches(page)
-  (try matches.first()).closest(page).written
-}
-
 test "a rounding that carries into the next unit matches" {
-  expect found_in("Fiji welcomed nearly 1 million visitors.", "982,938", "visitor") == "1 million"
-  expect found_in("Nearly 1m visitors", "982,938", "visitor") == "1m"
-  expect found_in("Nearly 1e6 visitors", "982,938", "visitor") == "1e6"
-  expect found_in("1 million visitors", "950,000", "visitor") == "1 million"
-  expect found_in("Remittances neared $1 billion.", "$987.6 million", "remittance") == "1 billion"
-  expect found_in("Remittances neared $1bn.", "$987.6 million", "remittance") == "1bn"
-  expect found_in("Exports were $0.1 billion.", "$98.7 million", "export") == "0.1 billion"
-  expect found_in("1 lakh tonnes of cane", "98,100", "cane") == "1 lakh"
-  expect found_in("About 1k permits", "968", "permit") == "1k"
+  expect found("982,938", "<p>Fiji welcomed nearly 1 million visitors.</p>", "visitor")
+    == "1 million"
+  expect found("982,938", "<p>Nearly 1m visitors</p>", "visitor") == "1m"
+  expect found("982,938", "<p>Nearly 1e6 visitors</p>", "visitor") == "1e6"
+  expect found("950,000", "<p>1 million visitors</p>", "visitor") == "1 million"
+  expect found("$987.6 million", "<p>Remittances neared $1 billion.</p>", "remittance")
+    == "1 billion"
+  expect found("$987.6 million", "<p>Remittances neared $1bn.</p>", "remittance") == "1bn"
+  expect found("$98.7 million", "<p>Exports were $0.1 billion.</p>", "export") == "0.1 billion"
+  expect found("98,100", "<p>1 lakh tonnes of cane</p>", "cane") == "1 lakh"
+  expect found("968", "<p>About 1k permits</p>", "permit") == "1k"
 }
 
 test "a page that carries up to the register's round figure matches" {
-  expect found_in("Remittances were $987.6 million.", "$1 billion", "remittance") == "987.6 million"
-  expect found_in("Remittances were $940 million.", "$1 billion", "remittance") is none
+  expect found("$1 billion", "<p>Remittances were $987.6 million.</p>", "remittance")
+    == "987.6 million"
+  expect found("$1 billion", "<p>Remittances were $940 million.</p>", "remittance") is none
 }
 
 test "a carry goes no further, and needs a word nearby" {
-  expect found_in("1 million visitors", "949,999", "visitor") is none
+  expect found("949,999", "<p>1 million visitors</p>", "visitor") is none
   paragraph = each(
     "The bridge cost $1 million.",
     "Table 1: Visitors",
     "2 million visitors",
     "Visitors {"x ".repeat(200)} 1 million",
   )
-  expect found_in(paragraph, "982,938", "visitor") is none
+  expect found("982,938", "<p>{paragraph}</p>", "visitor") is none
 }
 
 test "a scale counts as its zeros do, in another unit and in a tag" {
-  expect found_in("Remittances neared $1 billion.", "987.6", "remittance") == "1 billion"
-  expect found_in("Remittances passed $2bn.", "2,034.5", "remittance") == "2bn"
+  expect found("987.6", "<p>Remittances neared $1 billion.</p>", "remittance") == "1 billion"
+  expect found("2,034.5", "<p>Remittances passed $2bn.</p>", "remittance") == "2bn"
   expect found("982,938", "<p>Visitors</p><img alt='Nearly 1 million'>") == "1 million"
   expect found("982,938", "<a href='/news/1m-visitors.html'>More</a>") == "1m"
 }
@@ -446,12 +445,12 @@ test "a phrase is found however its words are joined" {
 
 test "a phrase that has both a hyphen and a space is found as it's listed" {
   paragraph = "Year-on-year inflation was 4.73%."
-  expect found_in(paragraph, "4.73%", "year-on-year inflation") == "4.73"
-  expect found_in("Nonfood prices rose 4.73%.", "4.73%", "non-food prices") == "4.73"
+  expect found("4.73%", "<p>{paragraph}</p>", "year-on-year inflation") == "4.73"
+  expect found("4.73%", "<p>Nonfood prices rose 4.73%.</p>", "non-food prices") == "4.73"
 }
 
 test "a word that's on a line of its own in the register's cell is found" {
-  expect found_in("Inflation was 4.73%.", "4.73%", "\"inflation\nconsumer price\"") == "4.73"
+  expect found("4.73%", "<p>Inflation was 4.73%.</p>", "\"inflation\nconsumer price\"") == "4.73"
 }
 
 fn as_cell(text: Str) -> Text { "\"{text.replace("\"", "\"\"")}\"" }
@@ -468,8 +467,8 @@ test "punctuation in the register doesn't switch a word off" {
     "inflation\rprices",
     "N/A",
   )
-  expect found_in("Inflation was 4.73%.", "4.73%", as_cell(words)) == "4.73"
-  expect (found_in("The wall is 4.73 metres high.", "4.73%", as_cell(words)) is none)
+  expect found("4.73%", "<p>Inflation was 4.73%.</p>", as_cell(words)) == "4.73"
+  expect (found("4.73%", "<p>The wall is 4.73 metres high.</p>", as_cell(words)) is none)
     == (words != "N/A")
 }
 
@@ -516,7 +515,7 @@ test "punctuation inside a phrase may be on the page or not" {
     ("“core” inflation", "The “core” inflation was 4.73%."),
     ("“core” inflation", "Core inflation was 4.73%."),
   )
-  expect found_in(paragraph, "4.73%", words) == "4.73"
+  expect found("4.73%", "<p>{paragraph}</p>", words) == "4.73"
 }
 
 test "a sign can be a word, and a cell that has only punctuation lists none" {
@@ -529,7 +528,7 @@ test "a sign can be a word, and a cell that has only punctuation lists none" {
     ("“”", "It was 4.73 metres.", true),
     (" (n/a) ", "4.73", true),
   )
-  expect (found_in(paragraph, "4.73%", words) is not none) == is_found
+  expect (found("4.73%", "<p>{paragraph}</p>", words) is not none) == is_found
 }
 
 // A word is found by its letters, so any that's part of a typed one is found wherever that would
@@ -565,8 +564,8 @@ test "a phrase is found whatever joins each of its words, wherever it is in its 
   written = phrase.map(part => "{joined(part.word)}{part.on_page.text}").join("")
   between = each(";", ", ", "\n", "\r\n")
   cell = "\"first{between}{listed}end{between}last\""
-  expect found_in("{written}end: 5", "4.73%", cell) == "5"
-  expect found_in("{written}other: 5", "4.73%", cell) is none
+  expect found("4.73%", "<p>{written}end: 5</p>", cell) == "5"
+  expect found("4.73%", "<p>{written}other: 5</p>", cell) is none
 }
 
 test "a figure with no words needs none" {
@@ -749,7 +748,7 @@ test "a figure that's listed with zeros may have been rounded" {
     ("5,000", "permit", "4980 permits", "4980"),
     ("$210 million", "export", "Exports were $207.3 million", "207.3 million"),
   )
-  expect found_in(paragraph, value, word) == written
+  expect found(value, "<p>{paragraph}</p>", word) == written
 }
 
 test "its zeros don't match what rounds otherwise, or stand in for a word" {
@@ -761,7 +760,7 @@ test "its zeros don't match what rounds otherwise, or stand in for a word" {
     ("86,000.0", "visitor", "85,712 visitors"),
     ("1.20 million", "visitor", "1,234,567 visitors"),
   )
-  expect found_in(paragraph, value, word) is none
+  expect found(value, "<p>{paragraph}</p>", word) is none
 }
 
 type Dropping = Int where 0 <= it <= 4
@@ -814,14 +813,14 @@ test "a value with zeros matches just what it does as exact, and what it does as
 }
 
 test "a rate that's listed as a fraction is found as a percentage" {
-  expect found_in("Inflation was 4.73%", "0.0473", "inflation") == "4.73"
-  expect found_in("Inflation was 4.7 per cent", "0.0473", "inflation") == "4.7"
+  expect found("0.0473", "<p>Inflation was 4.73%</p>", "inflation") == "4.73"
+  expect found("0.0473", "<p>Inflation was 4.7 per cent</p>", "inflation") == "4.7"
 }
 
 test "that's another unit, so it needs a word and two digits" {
-  expect found_in("Rainfall rose 4.73%", "0.0473", "inflation") is none
-  expect found_in("Inflation was 5%", "0.0473", "inflation") is none
-  expect found_in("GDP covers 40 industries", "-0.4", "GDP") is none
+  expect found("0.0473", "<p>Rainfall rose 4.73%</p>", "inflation") is none
+  expect found("0.0473", "<p>Inflation was 5%</p>", "inflation") is none
+  expect found("-0.4", "<p>GDP covers 40 industries</p>", "GDP") is none
 }
 
 type BasisPoints = Int where 100 <= it <= 9_999
@@ -842,7 +841,7 @@ test "a rate is found in either form and rounded to two digits, whichever form i
       // One digit is no match in another unit.
       if written.size == 2 { continue }
 
-      expect found_far_from_word(listed, written) is not none
+      expect found(listed, far_from_word(written)) is not none
     }
   }
 }
@@ -899,20 +898,20 @@ test "a figure that's said in quarters is found" {
     ("251,300", "a quarter-million"),
     ("748,900", "Three quarters of a million"),
   )
-  expect found_in("{written} visitors", value, "visitor") == written
+  expect found(value, "<p>{written} visitors</p>", "visitor") == written
   expect found("4.25%", "<h1>Tourism</h1>{"x ".repeat(100)}It grew by four and a quarter per cent.")
     == "four and a quarter"
 }
 
 test "a figure that's said as a half is found" {
-  expect found_in("a half-million visitors", "502,000", "visitor") == "a half-million"
-  expect found_in("half of a million visitors", "502,000", "visitor") == "half of a million"
-  expect found_in("Visitors rose in the first half", "502,000", "visitor") is none
+  expect found("502,000", "<p>a half-million visitors</p>", "visitor") == "a half-million"
+  expect found("502,000", "<p>half of a million visitors</p>", "visitor") == "half of a million"
+  expect found("502,000", "<p>Visitors rose in the first half</p>", "visitor") is none
 }
 
 test "the year's quarters aren't numbers" {
-  expect found_in("Visitors rose for three quarters", "748,900", "visitor") is none
-  expect found_in("Visitors rose in a quarter of the year", "251,300", "visitor") is none
+  expect found("748,900", "<p>Visitors rose for three quarters</p>", "visitor") is none
+  expect found("251,300", "<p>Visitors rose in a quarter of the year</p>", "visitor") is none
 }
 
 table Said       | words: Str       | decimals: Str {
@@ -929,17 +928,12 @@ test "a fraction in words is added to a whole number in digits" (whole: Whole, s
   spaced = "{whole.with_commas()}{scale_before} and {said.words}{scale_after}"
   written = each(spaced, spaced.replace(" ", "-"))
   listed = "{whole}{said.decimals}{scale_before}{scale_after}"
-  expect found_far_from_word(listed, written) == written
+  expect found(listed, far_from_word(written)) == written
 }
 
 test "a fraction sign is found after a space" {
   source = "<h1>GDP</h1>{"x ".repeat(100)}<p>It grew by 4 ½ per cent.</p>"
   expect index_of(["a,4.5%,GDP"]).matches(Page("a", source)).size == 1
-}
-
-// With the word so far off, it takes two digits to match.
-fn found_far_from_word(value: Str, source: Str) -> Text? {
-  found(value, "Tourism {"x ".repeat(100)} {source}")
 }
 
 test "a fraction sign joins its number across any space, however each is typed" {
@@ -953,13 +947,13 @@ test "a fraction sign joins its number across any space, however each is typed" 
   )
   gap = each("", " ", "  ", "\n ", "&nbsp;", "\u{202f}", " \u{200b}", "%20", "</b> ")
   whole = each("4", "४")
-  expect found_far_from_word("4{decimals}%", "<b>{whole}{gap}{sign}%") == "4{decimals}"
-  expect found_far_from_word("4{decimals} million", "{whole}{gap}{sign} million") is not none
+  expect found("4{decimals}%", far_from_word("<b>{whole}{gap}{sign}%")) == "4{decimals}"
+  expect found("4{decimals} million", far_from_word("{whole}{gap}{sign} million")) is not none
 }
 
 test "the number and the sign still count apart" {
-  expect found_far_from_word("0.25%", "In 2026 ¼ per cent") == ".25"
-  expect found_far_from_word("1,234,567", "1.234.567 ½") == "1.234.567"
+  expect found("0.25%", far_from_word("In 2026 ¼ per cent")) == ".25"
+  expect found("1,234,567", far_from_word("1.234.567 ½")) == "1.234.567"
 }
 
 test "parts in two cells, on two lines or after a decimal aren't joined" {
@@ -971,6 +965,6 @@ test "parts in two cells, on two lines or after a decimal aren't joined" {
     ("4.73%", "<td>4</td><td>.73</td>"),
     ("982,938", "2026.982,938"),
   )
-  expect found_far_from_word(value, source) is none
-  expect found_far_from_word("1,234,567", "1,234,<br>567") == "1,234"  // That's in thousands.
+  expect found(value, far_from_word(source)) is none
+  expect found("1,234,567", far_from_word("1,234,<br>567")) == "1,234"  // That's in thousands.
 }
