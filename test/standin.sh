@@ -1,26 +1,14 @@
 #!/bin/sh
 # Puts up stand-ins with the built program, $PROGRAM, on real files. It starts in an empty folder.
 set -eu
-
-# soon TEST...: waits for the test to pass. This allows for a slow machine, but not for the gate's
-# ten-second sweep.
-soon() {
-  for _ in $(seq 60); do
-    if "$@"; then return; fi
-    sleep 0.1
-  done
-  echo "still not true: $*"
-  cat log
-  exit 1
-}
+. "$(dirname "$0")/helpers.sh"
 
 places='--register register.csv --staging staging --public public --notes notes --signoffs signoffs'
 held() { grep -qs 'is held until' "notes/held/$1.txt"; }
 stands_in() { cmp -s public/soon.html "public/$1"; }
 
 mkdir staging public signoffs private
-printf '%s\n' figure,value,words,release 'CPI,4.7%,inflation,2999-01-01 10:00' 'end of register' \
-  > register.csv
+list 'CPI,4.7%,inflation,2999-01-01 10:00'
 echo 'Inflation was 4.7 per cent.' > page
 echo Bula > staging/about.html
 
@@ -46,10 +34,10 @@ echo "This page isn't out yet." > public/soon.html
 gate=$!
 trap 'kill $gate 2> /dev/null || true' EXIT
 
-soon stands_in cpi.html
-for name in cpi.html folder.html link.html; do soon held $name; done
-soon grep -qs 'symbolic link' notes/held/trap/a.html.txt
-soon test -e public/about.html
+within 6 stands_in cpi.html
+for name in cpi.html folder.html link.html; do within 6 held $name; done
+within 6 grep -qs 'symbolic link' notes/held/trap/a.html.txt
+within 6 test -e public/about.html
 test "$(stat -c %a public/cpi.html)" = "$(stat -c %a public/about.html)"
 test -d public/folder.html
 test "$(readlink public/link.html)" = nowhere
@@ -58,17 +46,17 @@ test ! -e private/a.html
 
 rmdir public/folder.html
 rm public/link.html public/cpi.html
-for name in cpi.html folder.html link.html; do soon stands_in $name; done
+for name in cpi.html folder.html link.html; do within 6 stands_in $name; done
 
 # A draft has none until its writer is done.
 exec 3> staging/slow.html
 cat page >&3
-soon grep -qs 'still being written' notes/held/slow.html.txt
+within 6 grep -qs 'still being written' notes/held/slow.html.txt
 test ! -e public/slow.html
 exec 3>&-
-soon stands_in slow.html
+within 6 stands_in slow.html
 
-code=$(sed -n 's/^Code: //p' notes/held/cpi.html.txt)
+code=$(code_in held/cpi.html)
 "$PROGRAM" sign cpi.html "$code" --by Records $places --standin missing.html
-soon cmp -s page public/cpi.html
+within 6 cmp -s page public/cpi.html
 test "$(grep -c stand-in log)" = 5

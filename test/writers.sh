@@ -2,6 +2,7 @@
 # Runs the built program, $PROGRAM, with no privileges, on another user's drafts. The kernel then
 # won't say whether they're open. It starts in an empty folder.
 set -eu
+. "$(dirname "$0")/helpers.sh"
 
 unprivileged='setpriv --bounding-set=-all --inh-caps=-all'
 touch probe
@@ -10,23 +11,9 @@ if ! { chown 54321 probe && $unprivileged true; } 2> /dev/null; then
   exit 0
 fi
 
-# within SECONDS TEST...: waits that long for the test to pass.
-within() {
-  tries=$(($1 * 10))
-  shift
-  for _ in $(seq $tries); do
-    if "$@"; then return; fi
-    sleep 0.1
-  done
-  echo "still not true: $*"
-  cat log
-  exit 1
-}
-
 umask 022
 mkdir staging public
-printf '%s\n' figure,value,words,release 'CPI,4.73%,inflation,2999-01-01 10:00' \
-  'end of register' > register.csv
+list 'CPI,4.73%,inflation,2999-01-01 10:00'
 $unprivileged "$PROGRAM" --register register.csv --staging staging --public public \
   --notes notes 2> log &
 gate=$!
