@@ -6,6 +6,7 @@ import ./ledger { Ledger }
 import ./notes { Section, Wanted }
 import ./page { Page }
 import ./public { Public }
+import ./retry { retry_delay }
 import ./search { Index }
 import ./signoff { Signoff, frees }
 import ./tree { Listing }
@@ -70,7 +71,6 @@ pub spec fn Audit.warns_of(self, name: Str) -> Bool {
 
 // A large site is searched a little at a time, so that it doesn't delay a release.
 const time_per_round = 500ms
-const retry_delay = 10s
 
 pub fn Audit.new() -> Audit { Audit {} }
 

@@ -5,11 +5,13 @@ import unix { Change }
 import ./ledger { Ledger }
 import ./notes { Section, Wanted }
 import ./public { Public }
+import ./recheck { RegisterChanged }
 import ./register_file { Edition, lists }
+import ./retry { Retry, retry_delay }
 import ./signoff { Signoff }
 import ./standin { Attempt, Standin }
 import ./tree { Listing }
-import ./verdict { Cleared, Span }
+import ./verdict { Span }
 import ./wording
 import ./writers { Writers, Writing }
 
@@ -24,11 +26,7 @@ pub type Drafts {
 // What was decided, which stands while the draft and its public page stay as they were.
 data Draft { stat: Stat, public_stat: Stat?, state: State }
 
-type State =
-  | unchecked(check_at: MonotonicTime)
-  | published
-  | held(Held)
-  | stuck(reason: Text, retry_at: MonotonicTime)
+type State = unchecked(check_at: MonotonicTime) | published | held(Held) | stuck(Retry)
 
 // It's checked again when any of its page's sign-offs comes or goes.
 data Held {
@@ -39,12 +37,8 @@ data Held {
   standin: Attempt = :due,
 }
 
-// The register is no longer the one that a draft was checked against.
-pub data RegisterChanged {}
-
 // A draft has to stay as it is for this long, in case it's being saved in several goes.
 const settling_time = 1s
-pub const retry_delay = 10s
 
 // Many stand-ins are saved a few at a time, so that they don't delay a page that's signed or
 // mended.
@@ -55,15 +49,6 @@ pub fn Drafts.open(path: Path, take standin: Standin?) -> Drafts {
 }
 
 pub fn Drafts.folder_stat(self) -> Stat? { @staging.stat() }
-
-// Editors and upload tools use such names for files that aren't meant to be pages.
-pub fn is_ignored(path: Str) -> Bool {
-  name = tree.file_name(path)
-  name.starts_with(".")
-    or name.starts_with("~$")
-    or (name.starts_with("#") and name.ends_with("#"))
-    or ["~", ".tmp", ".part", ".filepart", ".crdownload"].any(ending => name.ends_with(ending))
-}
 
 // A published draft needs nothing, since its bytes are out whatever the register now says.
 pub fn Drafts.register_changed(edit self) {
@@ -94,10 +79,10 @@ pub fn Drafts.next_standin(self) -> Moment? {
 
 pub fn Drafts.next_check(self) -> MonotonicTime? {
   @by_name
-    .filter_map((_, draft) => if draft.state is :unchecked(time) | :stuck(_, time) {
-      time
-    } else {
-      none
+    .filter_map((_, draft) => match draft.state {
+      :unchecked(check_at) => some(check_at)
+      :stuck(retry) => some(retry.at)
+      :published | :held(_) => none
     })
     .min()
 }
@@ -192,7 +177,7 @@ pub fn Drafts.notes(self) -> Wanted {
       :published => continue
       :unchecked(_) => none
       :held(held) => held.note
-      :stuck(reason, _) => wording.stuck(name, reason)
+      :stuck(retry) => wording.stuck(name, retry.reason)
     }
 
     notes.want(edit wanted, Section.held.path_for(name), text)
@@ -207,7 +192,7 @@ pub fn Drafts.notes(self) -> Wanted {
 }
 
 fn Drafts.take_stock(edit self, pages: Listing) {
-  listing = tree.list(@staging, is_ignored)
+  listing = tree.list(@staging, tree.is_ignored)
   @unreadable_folders = listing.unreadable_folders
   @by_name.retain((name, _) => listing.files.has(name))
   for name, stat in listing.files {
@@ -229,7 +214,7 @@ fn Draft.is_due(self, name: Str, ledger: Ledger) -> Bool {
     :unchecked(check_at) => Clock.monotonic() >= check_at
     :published => false
     :held(held) => Clock.now() >= held.until or held.signoffs != ledger.for_page(name)
-    :stuck(_, retry_at) => Clock.monotonic() >= retry_at
+    :stuck(retry) => Clock.monotonic() >= retry.at
   }
 }
 
@@ -245,17 +230,13 @@ fn State.prompt_recheck(self) -> State {
   match self {
     :held(_) => :unchecked(Clock.monotonic())
     :unchecked(check_at) => :unchecked(check_at)
-    :published | :stuck(_, _) => settling()
+    :published | :stuck(_) => settling()
   }
 }
 
-// The reason is only logged when it's new.
 fn State.stuck_on(self, name: Str, reason: Str, delay: Duration = retry_delay) -> State {
-  if not (self is :stuck(known, _) and known == reason) {
-    Log.line("can't publish {name}: {system.unquoted_line(reason)}")
-  }
-
-  :stuck(reason, Clock.monotonic() + delay)
+  earlier: Retry? = if self is :stuck(retry) { retry } else { none }
+  :stuck(Retry.after(earlier, "publish {name}", reason, delay))
 }
 
 type Unfinished = open | unsure(until: MonotonicTime) | changed
@@ -272,16 +253,6 @@ fn read_settled(
   if writing is :open { fail Unfinished.open }
   if staging.stat(name) != settled { fail Unfinished.changed }
   (bytes, writing)
-}
-
-// A round can be long, and someone may have withdrawn a sign-off or listed a figure since it began.
-pub fn is_still_clear(cleared: Cleared, edition: Edition, ledger: Ledger) -> Bool {
-  for one in cleared.signoffs {
-    if not ledger.still_has(one) { return false }
-  }
-
-  if not edition.is_current() { fail RegisterChanged {} }
-  true
 }
 
 fn examine(
@@ -345,7 +316,7 @@ fn examine(
     :cleared(cleared) => {
       // Only publishing waits for this, so a held draft gets its note and its stand-in at once.
       if writing is :unsure(until) { fail Unfinished.unsure(until) }
-      if not is_still_clear(cleared, edition, ledger) { return settling() }
+      if not recheck.is_still_clear(cleared, edition, ledger) { return settling() }
 
       site.publish(cleared)
       Log.line("published {name}")

@@ -4,16 +4,16 @@ import io
 import system
 import unix { Change }
 import ./audit { Audit }
-import ./drafts { Drafts, RegisterChanged }
+import ./drafts { Drafts }
 import ./ledger { Ledger }
 import ./notes { Notes, Section, Wanted }
+import ./places { Places }
 import ./public { Public }
+import ./recheck { RegisterChanged }
 import ./register_file { Edition }
 import ./standin { Standin }
 import ./tree
 import ./wording
-
-pub data Places { register: Path, staging: Path, public: Path, notes: Path, signoffs: Path? = none }
 
 // When the next round is due, if nothing changes first.
 pub data Alarm { after: Duration, release: Moment? = none }

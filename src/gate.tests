@@ -1,8 +1,7 @@
 // Races, crashes and long histories, against the real program on a simulated machine.
 // gate_permissions.tests has the files that it may not read.
 import server/scenarios {
-  checkpoint, main_host, power_loss, read_file, remove_file, set_disk_fault, start_command, wait,
-  write_file,
+  checkpoint, power_loss, read_file, remove_file, set_disk_fault, start_command, wait, write_file,
 }
 import ./samples { register_of }
 import ./scene { arguments, cpi, interrupt, standin_option, start_gate, wait_until, with_machine }

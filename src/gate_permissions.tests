@@ -4,8 +4,9 @@ import file_details
 import io
 import system { FakeDisk }
 import tasks
-import ./gate { Gate, Places }
+import ./gate { Gate }
 import ./samples { register_of }
+import ./places { Places }
 
 with Fs, Disk, FileInfo, FileControl = FakeDisk.new()
 

@@ -2,7 +2,6 @@
 import codec
 import io
 import time
-import ./drafts
 import ./notes { Section, Wanted }
 import ./search { Match }
 import ./signoff { Signoff }
@@ -52,7 +51,7 @@ fn read_contents(path: Path) -> Contents {
   var contents = Contents {}
   for file in folder.list_names() {
     // Otherwise an editor's backup would keep a sign-off alive after its record was deleted.
-    if drafts.is_ignored(file) { continue }
+    if tree.is_ignored(file) { continue }
 
     contents.files[file] = folder.read(file) catch e {
       if e.reason is not :missing { contents.unreadable_files.push("{e}") }

@@ -9,9 +9,10 @@ import error
 import io
 import tasks
 import ./drafts
-import ./gate { Gate, Places }
+import ./gate { Gate }
 import ./ledger
 import ./notes
+import ./places { Places }
 import ./public
 import ./signing { Request }
 import ./standin { Standin }

@@ -2,9 +2,9 @@
 import error
 import io
 import unicode
-import ./gate { Places }
 import ./ledger { Ledger }
 import ./page { Page }
+import ./places { Places }
 import ./register_file { Edition }
 import ./search { Index, Match }
 import ./signoff { Identity, Signoff }

@@ -1,18 +1,18 @@
 // The page that's public in a held draft's place, until the draft goes out.
 import error
 import io
-import system
-import ./drafts
-import ./gate { Places }
 import ./ledger { Ledger }
+import ./places { Places }
 import ./public { Public }
+import ./recheck
 import ./register_file { Edition, lists }
+import ./retry { Retry }
 import ./verdict
 
 pub type Standin { pub readonly bytes: List<u8> }
 
 // When a held page's stand-in is next tried, if nothing public has the page's name.
-pub type Attempt = due | waiting(until: Moment) | failed(reason: Text, retry_at: MonotonicTime)
+pub type Attempt = due | waiting(until: Moment) | failed(Retry)
 
 pub fn Standin.load(path: Path, places: Places) -> Standin {
   bytes = register_file.read_regular(path) catch e { fail error.other("can't read --standin: {e}") }
@@ -36,17 +36,13 @@ pub fn Attempt.is_due(self) -> Bool {
   match self {
     :due => true
     :waiting(until) => Clock.now() >= until
-    :failed(_, retry_at) => Clock.monotonic() >= retry_at
+    :failed(retry) => Clock.monotonic() >= retry.at
   }
 }
 
-// The reason is only logged when it's new.
 pub fn Attempt.failed_on(self, name: Str, reason: Str) -> Attempt {
-  if not (self is :failed(known, _) and known == reason) {
-    Log.line("can't save --standin as {name}: {system.unquoted_line(reason)}")
-  }
-
-  :failed(reason, Clock.monotonic() + drafts.retry_delay)
+  earlier: Retry? = if self is :failed(retry) { retry } else { none }
+  :failed(Retry.after(earlier, "save --standin as {name}", reason))
 }
 
 pub type Outcome = put_up | not_yet(Attempt)
@@ -92,7 +88,7 @@ pub fn Standin.put_up(self, name: Str, edition: Edition, ledger: Ledger, site: P
       :not_yet(:waiting(hold.until))
     }
     :cleared(cleared) => {
-      if not drafts.is_still_clear(cleared, edition, ledger) { return :not_yet(:due) }
+      if not recheck.is_still_clear(cleared, edition, ledger) { return :not_yet(:due) }
 
       site.add(cleared)
       Log.line("put up a stand-in for {name}")

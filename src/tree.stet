@@ -31,6 +31,15 @@ pub fn moved(top: Str) -> error.Error {
 
 pub fn file_name(path: Str) -> Str { path.cut_last('/').1 else path }
 
+// Editors and upload tools use such names for files that aren't meant to be pages.
+pub fn is_ignored(path: Str) -> Bool {
+  name = file_name(path)
+  name.starts_with(".")
+    or name.starts_with("~$")
+    or (name.starts_with("#") and name.ends_with("#"))
+    or ["~", ".tmp", ".part", ".filepart", ".crdownload"].any(ending => name.ends_with(ending))
+}
+
 // Makes the folders that `path` is in.
 pub fn make_parents(top: io.Folder, path: Str, mode: Int? = none) {
   require if mode is some(bits) { 0 <= bits <= 0x1ff }

@@ -5,7 +5,8 @@ import file_watch { TreeWatch }
 import io
 import tasks
 import unix { Change, Watcher }
-import ./gate { Alarm, Places }
+import ./gate { Alarm }
+import ./places { Places }
 import ./tree
 
 pub data Changes { staging: List<Change>, public: List<Change> }
