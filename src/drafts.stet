@@ -5,7 +5,7 @@ import unix { Change }
 import ./ledger { Ledger }
 import ./notes { Section, Wanted }
 import ./public { Public }
-import ./recheck { RegisterChanged }
+import ./recheck
 import ./register_file { Edition, lists }
 import ./retry { Retry, retry_delay }
 import ./signoff { Signoff }
@@ -13,7 +13,7 @@ import ./standin { Attempt, Standin }
 import ./tree { Listing }
 import ./verdict { Span }
 import ./wording
-import ./writers { Writers, Writing }
+import ./writers { Writers }
 
 pub type Drafts {
   staging: io.Folder,
@@ -101,20 +101,12 @@ pub fn Drafts.update(edit self, edition: Edition, ledger: Ledger, site: Public, 
       @staging,
       edit @writers,
       name,
-      draft.stat,
+      draft,
       edition,
       ledger,
       site,
-    ) catch e {
-      match e {
-        RegisterChanged(changed) => fail changed
-        Unfinished(:changed) => settling()
-        Unfinished(:open) => draft.state.stuck_on(name, "it's still being written")
-        Unfinished(:unsure(until)) => {
-          draft.state.stuck_on(name, "its writer may not have finished", until - Clock.monotonic())
-        }
-        io.Error(failure) => draft.state.stuck_on(name, "{failure}")
-      }
+    ) catch io.Error(failure) {
+      draft.state.stuck_on(name, "{failure}")
     }
 
     if draft.state is :published {
@@ -239,27 +231,12 @@ fn State.stuck_on(self, name: Str, reason: Str, delay: Duration = retry_delay) -
   :stuck(Retry.after(earlier, "publish {name}", reason, delay))
 }
 
-type Unfinished = open | unsure(until: MonotonicTime) | changed
-
-// The tests come after the read, so that they cover a write that began during it.
-fn read_settled(
-  staging: io.Folder,
-  edit writers: Writers,
-  name: Str,
-  settled: Stat,
-) -> (List<u8>, Writing) {
-  bytes = staging.read(name)
-  writing = writers.check(staging, name, settled)
-  if writing is :open { fail Unfinished.open }
-  if staging.stat(name) != settled { fail Unfinished.changed }
-  (bytes, writing)
-}
-
+// Publishes the draft if it may go out, and returns its new state.
 fn examine(
   staging: io.Folder,
   edit writers: Writers,
   name: Str,
-  settled: Stat,
+  draft: Draft,
   edition: Edition,
   ledger: Ledger,
   site: Public,
@@ -303,7 +280,14 @@ fn examine(
     }
   }
 
-  (bytes, writing) = read_settled(staging, edit writers, name, settled)
+  // The tests come after the read, so that they cover a write that began during it.
+  bytes = staging.read(name)
+  writing = writers.check(staging, name, draft.stat)
+  if writing is :open {
+    return draft.state.stuck_on(name, "it's still being written")
+  }
+
+  if staging.stat(name) != draft.stat { return settling() }
   if site.has(name, bytes) { return :published }
 
   signoffs = ledger.for_page(name)
@@ -315,7 +299,11 @@ fn examine(
     }
     :cleared(cleared) => {
       // Only publishing waits for this, so a held draft gets its note and its stand-in at once.
-      if writing is :unsure(until) { fail Unfinished.unsure(until) }
+      if writing is :unsure(until) {
+        delay = until - Clock.monotonic()
+        return draft.state.stuck_on(name, "its writer may not have finished", delay)
+      }
+
       if not recheck.is_still_clear(cleared, edition, ledger) { return settling() }
 
       site.publish(cleared)
