@@ -9,7 +9,6 @@ import ./recheck
 import ./register_file { Edition, lists }
 import ./retry { Retry, retry_delay }
 import ./signoff { Signoff }
-import ./standin { Attempt, Standin }
 import ./tree { Listing }
 import ./verdict { Span }
 import ./wording
@@ -17,36 +16,32 @@ import ./writers { Writers }
 
 pub type Drafts {
   staging: io.Folder,
-  standin: Standin?,
   by_name: Map<Text, Draft> = Map(),
   unreadable_folders: List<Text> = [],
   writers: Writers = Writers.new(),
+  checks_made: Int = 0,
 }
 
 // What was decided, which stands while the draft and its public page stay as they were.
-data Draft { stat: Stat, public_stat: Stat?, state: State }
+data Draft {
+  stat: Stat,
+  public_stat: Stat?,
+  state: State,
+  check: Int = 0,  // the number of its last check, among those of all drafts
+}
 
 type State = unchecked(check_at: MonotonicTime) | published | held(Held) | stuck(Retry)
 
 // It's checked again when any of its page's sign-offs comes or goes.
-data Held {
-  until: Moment,
-  note: Text,
-  span: Span,
-  signoffs: List<Signoff>,
-  standin: Attempt = :due,
-}
+data Held { until: Moment, note: Text, span: Span, signoffs: List<Signoff> }
+
+// A held draft that has nothing public under its name. Each check that holds it gives a new one.
+pub data Vacancy { name: Text, check: Int }
 
 // A draft has to stay as it is for this long, in case it's being saved in several goes.
 const settling_time = 1s
 
-// Many stand-ins are saved a few at a time, so that they don't delay a page that's signed or
-// mended.
-const standin_time_per_round = 250ms
-
-pub fn Drafts.open(path: Path, take standin: Standin?) -> Drafts {
-  Drafts { staging: io.Folder.open_to_read(path), standin }
-}
+pub fn Drafts.open(path: Path) -> Drafts { Drafts { staging: io.Folder.open_to_read(path) } }
 
 pub fn Drafts.folder_stat(self) -> Stat? { @staging.stat() }
 
@@ -66,14 +61,6 @@ pub fn Drafts.notice(edit self, change: Change) {
 pub fn Drafts.next_release(self) -> Moment? {
   @by_name
     .filter_map((_, draft) => if draft.state is :held(held) { held.span.until } else { none })
-    .min()
-}
-
-pub fn Drafts.next_standin(self) -> Moment? {
-  @by_name
-    .filter_map((_, draft) => {
-      if draft.state is :held(held) and held.standin is :waiting(until) { until } else { none }
-    })
     .min()
 }
 
@@ -97,6 +84,8 @@ pub fn Drafts.update(edit self, edition: Edition, ledger: Ledger, site: Public, 
       continue
     }
 
+    @checks_made += 1
+    draft.check = @checks_made
     draft.state = examine(
       @staging,
       edit @writers,
@@ -115,50 +104,45 @@ pub fn Drafts.update(edit self, edition: Edition, ledger: Ledger, site: Public, 
   }
 }
 
-// Gives a stand-in to each held page that has nothing public under its name. Returns false if it
-// gave way to other work, and some are left.
-pub fn Drafts.put_up_standins(edit self, edition: Edition, ledger: Ledger, site: Public) -> Bool {
-  claim if old @standin is none { Public.add never called }
-  claim before Standin.put_up(_, name) {
-    standin.is_html(name) and (old @by_name).get(name) is some(draft) and draft.state is :held(_)
-  }
-
-  // No draft's state, release time or note is changed by this.
-  claim every name: Text {
-    @by_name.get(name).map(draft => draft.state.without_standin())
-      == (old @by_name).get(name).map(draft => draft.state.without_standin())
-  }
-
-  page = @standin else return true
-  release = @next_release()
-  deadline = Clock.monotonic() + standin_time_per_round
+// If the public page of one of these drafts has changed, the next update checks the draft without
+// waiting for it to settle again.
+pub fn Drafts.recheck_promptly(edit self, pages: Listing, applies_to: fn(Str) -> Bool) {
   for name, edit draft in @by_name {
-    if draft.public_stat is not none or not standin.is_html(name) { continue }
-    if edit draft.state is :held(held) and held.standin.is_due() {
-      if Clock.monotonic() >= deadline or (release is some(time) and Clock.now() >= time) {
-        return false
-      }
+    public_stat = pages.files.get(name)
+    if draft.public_stat == public_stat or not applies_to(name) { continue }
 
-      outcome = page.put_up(name, edition, ledger, site) catch io.Error(failure) {
-        :not_yet(held.standin.failed_on(name, "{failure}"))
-      }
-
-      match outcome {
-        :not_yet(attempt) => held.standin = attempt
-        // The gate's own page isn't a change that the draft has to be checked again for.
-        :put_up => {
-          held.standin = :due
-          draft.public_stat = site.stat(name) catch _ { none }
-        }
-      }
-    }
+    draft.public_stat = public_stat
+    draft.state = draft.state.prompt_recheck()
   }
-
-  true
 }
 
-spec fn State.without_standin(self) -> State {
-  if self is :held(held) { :held(Held { ..held, standin: :due }) } else { self }
+pub fn Drafts.vacancies(self) -> List<Vacancy> {
+  claim every vacancy in result { @holds(vacancy.name) }
+
+  @by_name.filter_map((name, draft) => draft.vacancy(name))
+}
+
+pub fn Drafts.has(self, vacancy: Vacancy) -> Bool {
+  @by_name.get(vacancy.name)?.vacancy(vacancy.name) == vacancy
+}
+
+// The gate's own page isn't a change that the draft has to be checked again for.
+pub fn Drafts.note_filled(edit self, vacancy: Vacancy, public_stat: Stat?) {
+  claim @has_states_of(old self)
+
+  if edit @by_name.get(vacancy.name) is some(draft) { draft.public_stat = public_stat }
+}
+
+pub spec fn Drafts.holds(self, name: Str) -> Bool {
+  @by_name.get(name) is some(draft) and draft.state is :held(_)
+}
+
+// A held draft's state includes its release time and its note.
+pub spec fn Drafts.has_states_of(self, other: Drafts) -> Bool {
+  every name: Text {
+    @by_name.get(name).map(draft => draft.state)
+      == other.by_name.get(name).map(draft => draft.state)
+  }
 }
 
 // Every draft that isn't public has a note that says why.
@@ -189,16 +173,18 @@ fn Drafts.take_stock(edit self, pages: Listing) {
   @by_name.retain((name, _) => listing.files.has(name))
   for name, stat in listing.files {
     public_stat = pages.files.get(name)
-    var state = settling()
-    if @by_name.get(name) is some(known) and known.stat == stat {
-      if known.public_stat == public_stat { continue }
-
-      // Deleting or editing a stand-in mustn't put off its page.
-      if @standin is not none and standin.is_html(name) { state = known.state.prompt_recheck() }
+    if @by_name.get(name) is some(known)
+        and known.stat == stat
+        and known.public_stat == public_stat {
+      continue
     }
 
-    @by_name[name] = Draft { stat, public_stat, state }
+    @by_name[name] = Draft { stat, public_stat, state: settling() }
   }
+}
+
+fn Draft.vacancy(self, name: Str) -> Vacancy? {
+  if @state is :held(_) and @public_stat is none { Vacancy { name, check: @check } } else { none }
 }
 
 fn Draft.is_due(self, name: Str, ledger: Ledger) -> Bool {

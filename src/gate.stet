@@ -12,6 +12,7 @@ import ./public { Public }
 import ./recheck { RegisterChanged }
 import ./register_file { Edition }
 import ./standin { Standin }
+import ./standin_schedule { StandinSchedule }
 import ./tree
 import ./wording
 
@@ -27,6 +28,7 @@ const stopped_interval = 1s
 pub type Gate {
   places: Places,
   drafts: Drafts,
+  standins: StandinSchedule?,
   site: Public,
   notes: Notes,
   ledger: Ledger,
@@ -41,7 +43,8 @@ type RegisterState = not_read | readable(Edition) | unreadable(reason: Text)
 
 pub fn Gate.open(places: Places, take standin: Standin? = none) -> Gate {
   Gate {
-    drafts: Drafts.open(places.staging, standin),
+    drafts: Drafts.open(places.staging),
+    standins: if take standin is some(page) { StandinSchedule(page) } else { none },
     site: Public.open(places.public),
     notes: Notes.open(places.notes),
     ledger: Ledger(places.signoffs),
@@ -59,6 +62,7 @@ pub fn Gate.run_round(edit self) -> Alarm {
   // Drafts and stand-ins are checked against the register that the gate was given.
   claim before drafts.examine(edition: edition) { edition.path == old @places.register }
   claim before Standin.put_up(edition: edition) { edition.path == old @places.register }
+  claim if old @standins is none { Public.add never called }
 
   // Unless it asks for another round at once, it has tried each page that it listed, and has had a
   // warning written for each one with a figure under embargo that isn't signed off.
@@ -91,13 +95,24 @@ pub fn Gate.run_round(edit self) -> Alarm {
 
   :readable(edition) = @register else return Alarm { after: stopped_interval }
   pages = @site.list()
+
+  // Deleting or editing a stand-in mustn't put off its page.
+  if @standins is not none { @drafts.recheck_promptly(pages, standin_schedule.is_html) }
   @drafts.update(edition, @ledger, @site, pages) catch RegisterChanged(_) {
     return Alarm { after: 0s }
   }
 
   @notes.show(:held, @drafts.notes())
-  are_standins_up = @drafts.put_up_standins(edition, @ledger, @site) catch RegisterChanged(_) {
-    return Alarm { after: 0s }
+  var are_standins_up = true
+  if edit @standins is some(schedule) {
+    are_standins_up = schedule.update(
+      edit @drafts,
+      edition,
+      @ledger,
+      @site,
+    ) catch RegisterChanged(_) {
+      return Alarm { after: 0s }
+    }
   }
 
   is_complete = @audit.update(edition.index, @ledger, @site, pages, Clock.now())
@@ -106,7 +121,7 @@ pub fn Gate.run_round(edit self) -> Alarm {
 
   @notes.show(:unsearched, @audit.unsearched(pages))
   until_check = @drafts.next_check().map(time => max(time - Clock.monotonic(), 0s)) else forever
-  release = [@drafts.next_release(), @drafts.next_standin(), @audit.next_release()]
+  release = [@drafts.next_release(), @standins?.next_release(), @audit.next_release()]
     .filter_map(it => it)
     .min()
   Alarm { after: min(until_check, sweep_interval), release }

@@ -16,12 +16,13 @@ import ./places { Places }
 import ./public
 import ./signing { Request }
 import ./standin { Standin }
+import ./standin_schedule
 import ./watches { Watches }
 
 // Nothing is published but through `examine` and `put_up`, whose claims say when it may be.
 claim never uses public.Public.publish except [drafts.examine]
 claim never uses public.Public.add except [standin.Standin.put_up]
-claim never uses standin.Standin.put_up except [drafts.Drafts.put_up_standins]
+claim never uses standin.Standin.put_up except [standin_schedule.StandinSchedule.update]
 
 // Reading a pipe could hang the gate. A Folder's own reads refuse one.
 claim before io.read(path, _) {

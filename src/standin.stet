@@ -6,13 +6,9 @@ import ./places { Places }
 import ./public { Public }
 import ./recheck
 import ./register_file { Edition, lists }
-import ./retry { Retry }
 import ./verdict
 
 pub type Standin { pub readonly bytes: List<u8> }
-
-// When a held page's stand-in is next tried, if nothing public has the page's name.
-pub type Attempt = due | waiting(until: Moment) | failed(Retry)
 
 pub fn Standin.load(path: Path, places: Places) -> Standin {
   bytes = register_file.read_regular(path) catch e { fail error.other("can't read --standin: {e}") }
@@ -27,25 +23,7 @@ pub fn Standin.load(path: Path, places: Places) -> Standin {
   Standin { bytes }
 }
 
-pub fn is_html(name: Str) -> Bool {
-  lower = name.lower_ascii()
-  lower.ends_with(".html") or lower.ends_with(".htm")
-}
-
-pub fn Attempt.is_due(self) -> Bool {
-  match self {
-    :due => true
-    :waiting(until) => Clock.now() >= until
-    :failed(retry) => Clock.monotonic() >= retry.at
-  }
-}
-
-pub fn Attempt.failed_on(self, name: Str, reason: Str) -> Attempt {
-  earlier: Retry? = if self is :failed(retry) { retry } else { none }
-  :failed(Retry.after(earlier, "save --standin as {name}", reason))
-}
-
-pub type Outcome = put_up | not_yet(Attempt)
+pub type Outcome = put_up | try_again | waiting(until: Moment)
 
 // It's checked as a draft is, since its text or the page's name may give a figure away.
 pub fn Standin.put_up(self, name: Str, edition: Edition, ledger: Ledger, site: Public) -> Outcome {
@@ -74,7 +52,7 @@ pub fn Standin.put_up(self, name: Str, edition: Edition, ledger: Ledger, site: P
     }
   }
 
-  if site.stat(name) is not none { return :not_yet(:due) }
+  if site.stat(name) is not none { return :try_again }
 
   match verdict.judge(edition.index, ledger.for_page(name), name, @bytes, Clock.now()) {
     :held(hold) => {
@@ -85,10 +63,10 @@ pub fn Standin.put_up(self, name: Str, edition: Edition, ledger: Ledger, site: P
       }
 
       Log.line("can't use --standin as {name} until {hold.until}: {reason}")
-      :not_yet(:waiting(hold.until))
+      :waiting(hold.until)
     }
     :cleared(cleared) => {
-      if not recheck.is_still_clear(cleared, edition, ledger) { return :not_yet(:due) }
+      if not recheck.is_still_clear(cleared, edition, ledger) { return :try_again }
 
       site.add(cleared)
       Log.line("put up a stand-in for {name}")
