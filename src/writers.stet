@@ -2,8 +2,8 @@
 // the words that would have held it are in the other half.
 //
 // The kernel only answers for the gate's own user's files, or for root. Otherwise the watch has to
-// tell. It doesn't say who closed a file, and may not have seen the writer at all, so a draft only
-// counts as finished if it was seen to be written and then closed, or has long been unchanged.
+// tell. It doesn't say who closed a file, and may not have seen the writer at all. `History.after`
+// follows what it reports, and `History.check` applies README.md's three rules to that.
 import io
 import system { Stat }
 import unix { Change, ChangeKind }
@@ -15,22 +15,23 @@ pub type Writers {
   last_moved: (Int, History)? = none,  // with the id that both halves of a rename have
 }
 
-data History {
-  progress: Progress = :unknown,
-  is_touched: Bool = false,  // Its times or its mode have been set since it was last written.
-  pause: Pause? = none,
+// What's known of a draft's writer. A case has a Pause if a check has made the draft wait since it
+// was created or last passed.
+type History =
+  | unknown(Pause?)           // Nothing shows whether it has a writer.
+  | unclosed(Writer, Pause?)  // It was created or written, and no close has followed.
+  | closed(Pause?)            // It was created or written, and then closed.
+  | left_alone(Pause)         // Its last check couldn't tell, and nothing has happened since.
+  | passed(size: Int)         // It counted as finished, and no write has been seen since.
+
+data Writer {
+  last_step: Step,
+  is_touched: Bool = false,  // The draft's times or its mode have been set since it was written.
 }
 
-type Progress =
-  | unknown
-  | created
-  | written
-  | renamed_unclosed
-  | closed
-  | unsure  // That's what its last check found, and nothing has happened since.
-  | finished(size: Int)
+type Step = created | written | renamed
 
-// How the draft stood at its last check, if that didn't find it finished.
+// How the draft stood at its last check, and when it will have been quiet for long enough.
 data Pause { stat: Stat, quiet_at: MonotonicTime }
 
 // If nothing shows that a draft's writer has finished, it has to stay as it is for this long.
@@ -49,7 +50,7 @@ pub fn Writers.notice(edit self, change: Change) {
       @by_name.retain((path, _) => not path.starts_with(folder))
     }
   } else {
-    var history = @by_name.swap_remove(name) else History {}
+    var history: History = @by_name.swap_remove(name) else :unknown(none)
 
     // For a file that it finds in a new folder, the watch makes up a write and a close.
     if change.was_listed or change.kind is :removed { return }
@@ -62,36 +63,40 @@ pub fn Writers.notice(edit self, change: Change) {
       history = if @last_moved is some((id, moved)) and id == change.move_id {
         moved
       } else {
-        History {}
+        :unknown(none)
       }
     }
 
-    history.follow(change.kind, Clock.monotonic())
-    @by_name[name] = history
+    @by_name[name] = history.after(change.kind, Clock.monotonic())
   }
 }
 
-fn History.follow(edit self, kind: ChangeKind, monotonic: MonotonicTime) {
-  // A held draft isn't checked when its quiet time ends, and a later `touch` mustn't delay it.
-  if @progress is :unsure and @pause is some(pause) and monotonic >= pause.quiet_at {
-    self = History { progress: :finished(pause.stat.size) }
-  }
+fn History.after(self, event: ChangeKind, monotonic: MonotonicTime) -> History {
+  match (event, self) {
+    (:created, _) => :unclosed(Writer { last_step: :created }, none)
 
-  if @progress is :unsure { @progress = :unknown }
-
-  is_unclosed = @progress is :created | :written | :renamed_unclosed
-  match kind {
-    :created => self = History { progress: :created }
-    :written => (@progress, @is_touched) = (:written, false)
-    :metadata_changed => @is_touched = true
-    // Setting just a file's modification time looks like a write, and no close follows. Some tools
-    // do that before they rename it, so the close isn't awaited for ever.
-    :moved_here => if is_unclosed { @progress = :renamed_unclosed }
-    // `touch` opens a file, sets its times and closes it, whoever else has it open.
-    :closed_after_write => if is_unclosed {
-      @progress = if @is_touched { :unknown } else { :closed }
+    // Once a pause has run its course, a write begins afresh, as it does after a pass.
+    (:written, :left_alone(pause)) if pause.is_over(monotonic) => {
+      :unclosed(Writer { last_step: :written }, none)
     }
-    :removed | :moved_away | :events_lost | :watch_ended | :unreadable => {}
+    (:written, _) => :unclosed(Writer { last_step: :written }, @pause())
+
+    (:metadata_changed, :unclosed(writer, pause)) => {
+      :unclosed(Writer { ..writer, is_touched: true }, pause)
+    }
+    (:moved_here, :unclosed(writer, pause)) => {
+      :unclosed(Writer { ..writer, last_step: :renamed }, pause)
+    }
+
+    // `touch` opens a file, sets its times and closes it, whoever else has it open.
+    (:closed_after_write, :unclosed(writer, pause)) if writer.is_touched => :unknown(pause)
+    (:closed_after_write, :unclosed(_, pause)) => :closed(pause)
+
+    // A held draft isn't checked when its pause ends, and a later `touch` mustn't delay it.
+    (_, :left_alone(pause)) if pause.is_over(monotonic) => :passed(pause.stat.size)
+    (_, :left_alone(pause)) => :unknown(pause)
+
+    else => self
   }
 }
 
@@ -100,41 +105,73 @@ pub fn Writers.check(edit self, staging: io.Folder, name: Str, stat: Stat) -> Wr
     return if is_open { :open } else { :finished }
   }
 
-  @by_name.get_or_insert(name, History {}).check(stat, Clock.now(), Clock.monotonic())
+  @by_name.get_or_insert(name, :unknown(none)).check(stat, Clock.now(), Clock.monotonic())
 }
 
 fn History.check(edit self, stat: Stat, now: Moment, monotonic: MonotonicTime) -> Writing {
-  quiet_at = match @pause {
-    some(pause) if pause.stat == stat => pause.quiet_at
+  pause = @pause_for(stat, now, monotonic)
+
+  // A draft that was written and then closed is finished.
+  if @was_closed_by_writer(stat.size) {
+    self = :passed(stat.size)
+    return :finished
+  }
+
+  // A writer that was seen to write, and not to close, is waited for however long it pauses.
+  if self is :unclosed(writer, _) and writer.is_awaited(stat.size) {
+    self = :unclosed(writer, pause)
+    return :open
+  }
+
+  // Otherwise the gate can't tell, and the draft waits until it has been unchanged for long enough.
+  if pause.is_over(monotonic) {
+    self = :passed(stat.size)
+    return :finished
+  }
+
+  self = :left_alone(pause)
+  :unsure(pause.quiet_at)
+}
+
+fn History.was_closed_by_writer(self, size: Int) -> Bool {
+  match self {
+    // A close that ends a pause and adds nothing may be someone else's, as that of `touch -m` is.
+    :closed(pause) => pause?.stat.size != size
+    // On a network disk, it may have been written again with no report.
+    :passed(known) => known == size
+    :unknown(_) | :unclosed(_, _) | :left_alone(_) => false
+  }
+}
+
+fn Writer.is_awaited(self, size: Int) -> Bool {
+  match @last_step {
+    :written => true
+    // A new hard link has contents, and is never closed.
+    :created => size == 0
+    // Setting just a file's modification time looks like a write, and no close follows. Some tools
+    // do that before they rename it, so the close isn't awaited for ever.
+    :renamed => false
+  }
+}
+
+fn History.pause(self) -> Pause? {
+  match self {
+    :unknown(pause) | :unclosed(_, pause) | :closed(pause) => pause
+    :left_alone(pause) => pause
+    :passed(_) => none
+  }
+}
+
+// The wait starts again whenever the draft has changed.
+fn History.pause_for(self, stat: Stat, now: Moment, monotonic: MonotonicTime) -> Pause {
+  quiet_at = match @pause() {
+    some(earlier) if earlier.stat == stat => earlier.quiet_at
     some(_) => monotonic + quiet_time
     // Only a first check goes by the file's own time, since anyone may put that back.
     none => monotonic + quiet_time - max(now - stat.modified.moment(), 0s)
   }
 
-  is_open = @is_open(stat.size)
-  if not is_open and (@was_closed_by_writer(stat.size) or monotonic >= quiet_at) {
-    self = History { progress: :finished(stat.size) }
-    return :finished
-  }
-
-  @pause = Pause { stat, quiet_at }
-  if is_open { return :open }
-
-  @progress = :unsure
-  :unsure(quiet_at)
+  Pause { stat, quiet_at }
 }
 
-// A new hard link has contents, and is never closed.
-fn History.is_open(self, size: Int) -> Bool {
-  @progress is :written or (@progress is :created and size == 0)
-}
-
-fn History.was_closed_by_writer(self, size: Int) -> Bool {
-  match @progress {
-    // A close that ends a pause and adds nothing may be someone else's, as that of `touch -m` is.
-    :closed => @pause?.stat.size != size
-    // On a network disk, it may have been written again with no report.
-    :finished(known) => known == size
-    :unknown | :created | :written | :renamed_unclosed | :unsure => false
-  }
-}
+fn Pause.is_over(self, monotonic: MonotonicTime) -> Bool { monotonic >= @quiet_at }

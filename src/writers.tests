@@ -12,7 +12,7 @@ with scenarios
 fn is_open_after(kinds: [ChangeKind], size: Int) -> Bool {
   var writers = Writers.new()
   for kind in kinds { writers.notice(Change { id: 1, kind, name: "a".bytes }) }
-  writers.by_name.get("a") is some(history) and history.is_open(size)
+  writers.by_name.get("a") is some(:unclosed(writer, _)) and writer.is_awaited(size)
 }
 
 test "a file is open from its creation or a write, until it's closed or replaced" {
