@@ -3,6 +3,9 @@
 // A page is searched in several forms, so most places are found more than once. A passage doesn't
 // record where its text came from, so places are told apart by the text around them.
 import html
+import ./ascii
+import ./digit_markup
+import ./escapes
 import ./numerals { Reading }
 import ./page { Page }
 import ./plain_text
@@ -108,28 +111,28 @@ fn Context.contains(self, part: Context) -> Bool {
   @is_in_tag == part.is_in_tag and @before.ends_with(part.before) and @after.starts_with(part.after)
 }
 
-const escape_marks = ascii_set(`&%\`)
+const escape_starts = ascii_set(`&%\`)
 
 // The tokenizer takes CDATA for a comment.
-const cdata_marks = ["<![cdata[", "<!--[cdata[", "]]>", "]]-->"]
+const cdata_edges = ["<![cdata[", "<!--[cdata[", "]]>", "]]-->"]
 
 fn unquoted(text: Str) -> Text {
   var plain = text.lower_ascii()
-  if text.bytes.find_in(escape_marks) is not none {
-    plain = plain_text.simplify(html.unescape(plain_text.unescape(text))).lower_ascii()
+  if text.bytes.find_in(escape_starts) is not none {
+    plain = plain_text.simplify(html.unescape(escapes.unescape(text))).lower_ascii()
   }
 
   if plain.has('[') or plain.has(']') {
-    for mark in cdata_marks { plain = plain.replace(mark, "") }
+    for edge in cdata_edges { plain = plain.replace(edge, "") }
   }
 
-  plain_text.without_marks(plain) else plain
+  digit_markup.remove(plain) else plain
 }
 
 // This is given what follows a `<`.
 fn is_tag(text: Str) -> Bool { text.get(0) is some('a'..='z' | '/' | '!' | '?') }
 
-fn letters_of(text: Str) -> Text { text.split_in(plain_text.non_letters).join("") }
+fn letters_of(text: Str) -> Text { text.split_in(ascii.non_letters).join("") }
 
 // Drops the tags and the spaces. A `>` is left at each edge of what isn't visible, such as a
 // script.

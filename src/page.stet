@@ -1,7 +1,11 @@
 // Turns a file into the passages of text that anyone who fetches it could read.
 import html
 import unicode
-import ./plain_text { block_edge, non_letters }
+import ./ascii { non_letters }
+import ./digit_markup
+import ./encoding
+import ./escapes
+import ./plain_text { block_edge }
 import ./raw_text
 import ./spelled
 
@@ -22,15 +26,13 @@ const max_layers = 2
 // A page's name is public too, so it's one of the passages.
 pub fn Page.new(name: Str, bytes: [u8]) -> Page {
   claim result.has_text(name)
-  claim result.is_opaque or result.has_text(html.unescape(plain_text.decode(bytes)))
+  claim result.is_opaque or result.has_text(html.unescape(encoding.decode(bytes)))
 
   var page = Page {}
   if readable_text(bytes) is some(source) {
     page.is_opaque = source.find_in(control_characters) is not none
     page.add_source(source)
-    if plain_text.decode_as_mixed(bytes) is some(mixed) and mixed != source {
-      page.add_source(mixed)
-    }
+    if encoding.decode_as_mixed(bytes) is some(mixed) and mixed != source { page.add_source(mixed) }
   } else {
     page.is_opaque = true
   }
@@ -50,7 +52,7 @@ fn Page.add_source(edit self, source: Str) {
   @is_opaque = @is_opaque
     or @passages.any(passage => has_encoded_data(passage.text))
     or has_base64_run(source)
-    or has_base64_run(plain_text.unescape(unescaped))
+    or has_base64_run(escapes.unescape(unescaped))
 }
 
 // The start of a video is enough to show that it's binary, and decoding the rest would take
@@ -58,9 +60,9 @@ fn Page.add_source(edit self, source: Str) {
 const head_bytes = 65_536
 
 fn readable_text(bytes: [u8]) -> Text? {
-  if bytes.size > head_bytes and is_binary(plain_text.decode(bytes[..head_bytes])) { return none }
+  if bytes.size > head_bytes and is_binary(encoding.decode(bytes[..head_bytes])) { return none }
 
-  source = plain_text.decode(bytes)
+  source = encoding.decode(bytes)
   if is_binary(source) { none } else { source }
 }
 
@@ -104,7 +106,7 @@ fn has_base64_run(text: [u8]) -> Bool {
 fn Page.add(edit self, text: Str, is_markup: Bool = false) {
   @add_simplified(text, is_markup)
   if text.has('%') or text.has('\\') {
-    unescaped = plain_text.unescape(text)
+    unescaped = escapes.unescape(text)
     if unescaped != text { @add_simplified(unescaped, is_markup) }
   }
 }
@@ -119,24 +121,24 @@ fn Page.add_simplified(edit self, text: Str, is_markup: Bool) {
 
 // So is "78~412", which may be LaTeX or a range.
 fn Page.add_passage(edit self, take simple: Text, is_markup: Bool) {
-  unmarked = plain_text.without_marks(simple)
+  unmarked = digit_markup.remove(simple)
   @passages.push(Passage { text: simple, is_markup })
   if take unmarked is some(text) { @passages.push(Passage { text, is_markup }) }
 }
 
 // A feed, a JSON file, a script or an attribute may quote a page that has its own tags and escapes.
 fn Page.add_quoted(edit self, text: Str, layers: Int) {
-  if layers <= 0 or text.find_in(quoting_marks) is none { return }
+  if layers <= 0 or text.find_in(tag_or_escape_starts) is none { return }
 
-  inner = plain_text.unescape(text)
+  inner = escapes.unescape(text)
   if inner.contains("</") or html.unescape(inner) != inner { @add_html(inner, layers - 1) }
-  if plain_text.unescape(inner) != inner {
+  if escapes.unescape(inner) != inner {
     @add(inner)
     @add_quoted(inner, layers - 1)
   }
 }
 
-const quoting_marks = ascii_set(`<&%\`)
+const tag_or_escape_starts = ascii_set(`<&%\`)
 
 // The tokenizer takes CDATA for a comment that ends at the first `>`. What's in it may be a page or
 // plain text, so it's also read as each of those.

@@ -6,13 +6,15 @@ import csv
 import tzdata
 import unicode
 import zone
+import ./encoding
 import ./number { Number, scale_of }
+import ./phrases
 import ./plain_text
 
 pub data Figure {
   name: Text,
   value: Value,
-  // These are as `plain_text.as_words` leaves them, and none is empty.
+  // These are as `phrases.as_words` leaves them, and none is empty.
   words: List<Text>,
   // The same with their punctuation, and parted only at `;`, `,` and LF. Older sign-offs have
   // these.
@@ -52,7 +54,7 @@ pub fn in_fiji(moment: Moment) -> Text { fiji.format("%Y-%m-%d %H:%M:%S Fiji tim
 
 // A register that was cut short between two rows would look fine, so it has to say where it ends.
 pub fn parse(bytes: [u8]) -> List<Figure> {
-  text = plain_text.decode(bytes)
+  text = encoding.decode(bytes)
   var reader = csv.reader(text, ','), figures = List<Figure>()
   _ = next_row(edit reader)
   header = reader.row.map(cell => cell.trim().lower_ascii())
@@ -125,18 +127,18 @@ fn Columns.figure_in(self, row: [Text]) -> Figure {
 // found.
 fn parse_words(cell: Str, typed_words: [Text]) -> List<Text> {
   var words = List<Text>()
-  if trim_marks(plain_text.simplify(cell)).lower_ascii() == "n/a" { return words }
+  if trim_punctuation(plain_text.simplify(cell)).lower_ascii() == "n/a" { return words }
 
   for line in unicode.split_where(cell, is_tab_or_line_break) {
     for phrase in plain_text.simplify(line).split_in(ascii_set(";,/|")) {
-      add_phrase(edit words, trim_marks(phrase))
-      add_phrase(edit words, phrase.words().map(trim_marks).join(" "))
+      add_phrase(edit words, trim_punctuation(phrase))
+      add_phrase(edit words, phrase.words().map(trim_punctuation).join(" "))
     }
   }
 
   // A sign that's listed by itself beside other words, such as %, is meant as a word.
   if not words.is_empty() {
-    words.extend(typed_words.filter(word => trim_marks(word).is_empty()))
+    words.extend(typed_words.filter(word => trim_punctuation(word).is_empty()))
   }
 
   words
@@ -153,11 +155,11 @@ fn words_as_typed(cell: Str) -> List<Text> {
 
 // A page may close up a phrase's gaps, as in "nonfood prices" or nonFoodPrices.
 fn add_phrase(edit words: List<Text>, phrase: Str) {
-  spaced = plain_text.as_words(phrase)
+  spaced = phrases.as_words(phrase)
   if spaced.is_empty() { return }
 
   words.push_unique(spaced)
-  words.push_unique(plain_text.as_words(phrase.replace("-", "")))
+  words.push_unique(phrases.as_words(phrase.replace("-", "")))
   words.push_unique(spaced.replace(" ", ""))
 }
 
@@ -165,10 +167,10 @@ fn is_tab_or_line_break(char: Char) -> Bool {
   char is '\t'..='\r' | '\u{85}' | '\u{2028}' | '\u{2029}'
 }
 
-fn trim_marks(text: Str) -> Str { unicode.trim_where(text, is_mark) }
+fn trim_punctuation(text: Str) -> Str { unicode.trim_where(text, is_punctuation) }
 
 // US$ keeps its sign, or it would be found in "business". Word's bullets are private characters.
-fn is_mark(char: Char) -> Bool {
+fn is_punctuation(char: Char) -> Bool {
   match unicode.category(char) {
     :currency_symbol => false
     :private_use | :space_separator => true

@@ -2,11 +2,11 @@
 import extra/multi_search
 import ./lookup { Entries, Entry }
 import ./matching { Sighting, Surroundings }
-import ./number { Number, Rounding }
+import ./number { Rounding }
 import ./numerals { Reading }
 import ./occurrences { Hit, Hits }
 import ./page { Page, Passage }
-import ./plain_text
+import ./phrases
 import ./register { Figure }
 import ./spelled
 
@@ -135,7 +135,7 @@ pub fn Index.matches(self, page: Page) -> List<Match> {
 fn Index.mentioned_in(self, page: Page) -> List<Bool> {
   var mentioned = List.filled(@figures.size, false)
   for passage in page.passages {
-    text = plain_text.as_words(passage.text)
+    text = phrases.as_words(passage.text)
     @words.each_end(text, (_, word) => { mentioned[@figure_of_word[word]] = true })
   }
 
@@ -256,7 +256,7 @@ fn Search.counts(
 }
 
 fn words_around(text: Str, reading: Reading) -> Text {
-  plain_text.as_words(reading.with_margin(text, nearby_bytes))
+  phrases.as_words(reading.with_margin(text, nearby_bytes))
 }
 
 fn has_any(window: Str, words: [Text]) -> Bool { words.any(word => window.contains(word)) }
