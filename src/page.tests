@@ -79,8 +79,8 @@ test "a text file is opaque just when it has a run of 1,000 base64 characters" (
 test "such a run counts at every distance from the file's start" {
   for offset in 0..=2_000 {
     before = " ".repeat(offset)
-    expect has_base64_run("{before}{"A".repeat(1_000)}")
-    expect not has_base64_run("{before}{"A".repeat(999)}")
+    expect opaque.has_base64_run("{before}{"A".repeat(1_000)}")
+    expect not opaque.has_base64_run("{before}{"A".repeat(999)}")
   }
 }
 

@@ -112,6 +112,11 @@ test "such an attribute's digits don't push a word away from a number" {
   expect found("4.7%", "<img alt='Visitors'>{tag}{":".repeat(75)}5") == "5"
 }
 
+test "nor do they hide the number in a plain `value`, which is a description" {
+  tag = "<obs OBS_VALUE=\"{"8".repeat(200)}\"/>"
+  expect found("4.7%", "<img alt='Visitors'>{tag}<input value='5'>") == "5"
+}
+
 test "a figure is found in a news feed's copy of a page, and after a script's line break" {
   feed = "<rss><description>&lt;p&gt;1&amp;nbsp;234&amp;nbsp;567&lt;/p&gt;</description></rss>"
   expect found("1,234,567", feed) == "1 234 567"
