@@ -20,6 +20,14 @@ pub fn unescape(text: [u8]) -> Text {
   encoding.decode(bytes)
 }
 
+// Returns none if that would change nothing.
+pub fn unescape_if_any(text: Str) -> Text? {
+  if not text.has('%') and not text.has('\\') { return none }
+
+  unescaped = unescape(text)
+  if unescaped == text { none } else { unescaped }
+}
+
 fn script_escape(text: [u8], at: Size) -> (Char, Int)? {
   letter = try text.get(at + 1)
   size = match letter {

@@ -1,4 +1,14 @@
 // Turns a file into the passages of text that anyone who fetches it could read.
+//
+// Where there are two ways to take a text, a wrong guess would let a figure out, so both forms are
+// searched. These are the steps that give a file its forms:
+// 1. `Page.new` decodes the file, and a UTF-16 one also as if 8-bit text had been added to it.
+// 2. `add_source_and_contents` takes each decoding as markup, as a quoted page and as it stands.
+// 3. `add_html_and_xml` takes markup with its CDATA closed and open, and as HTML and as XML.
+//    `Document.forms` then gives its text without the tags and with them. `add_quoted_pages`
+//    repeats this step for a page that's quoted inside.
+// 4. `add_typed_and_meant` turns each text from those steps into passages, with and without its
+//    escapes, the spaces before its fraction signs, and the markup between its digits.
 import html
 import ./digit_markup
 import ./encoding
@@ -30,90 +40,101 @@ pub fn Page.new(name: Str, bytes: [u8]) -> Page {
   var page = Page {}
   if opaque.readable_text(bytes) is some(source) {
     page.is_opaque = opaque.has_control_characters(source)
-    page.add_source(source)
-    if encoding.decode_as_mixed(bytes) is some(mixed) and mixed != source { page.add_source(mixed) }
+    page.add_source_and_contents(source)
+    if encoding.decode_as_mixed(bytes) is some(mixed) and mixed != source {
+      page.add_source_and_contents(mixed)
+    }
   } else {
     page.is_opaque = true
   }
 
-  page.add(name)
+  page.add_typed_and_meant(name)
   page
-}
-
-fn Page.add_source(edit self, source: Str) {
-  is_markup = source.trim_prefix("\u{feff}").trim_start().starts_with("<")
-  if source.has('<') { @add_html(source, max_layers) }
-  if not is_markup { @add_quoted(source, max_layers) }
-
-  // The source has whatever a browser would drop, such as a repeated attribute.
-  unescaped = html.unescape(source)
-  @add(unescaped, is_markup)
-  @is_opaque = @is_opaque
-    or @passages.any(passage => opaque.has_encoded_data(passage.text))
-    or opaque.has_base64_run(source)
-    or opaque.has_base64_run(escapes.unescape(unescaped))
 }
 
 spec fn Page.has_text(self, text: Str) -> Bool {
   any passage in @passages { passage.text == plain_text.simplify(text) }
 }
 
-// What looks like an escape may not be one, as in "4.7%2027", so both forms are kept.
-fn Page.add(edit self, text: Str, is_markup: Bool = false) {
-  @add_simplified(text, is_markup)
-  if text.has('%') or text.has('\\') {
-    unescaped = escapes.unescape(text)
-    if unescaped != text { @add_simplified(unescaped, is_markup) }
+fn Page.add_source_and_contents(edit self, source: Str) {
+  is_markup = source.trim_prefix("\u{feff}").trim_start().starts_with("<")
+  if source.has('<') { @add_html_and_xml(source, max_layers) }
+  if not is_markup { @add_quoted_pages(source, max_layers) }
+
+  // The source has whatever a browser would drop, such as a repeated attribute.
+  unescaped = html.unescape(source)
+  @add_typed_and_meant(unescaped, is_markup)
+  @is_opaque = @is_opaque
+    or @passages.any(passage => opaque.has_encoded_data(passage.text))
+    or opaque.has_base64_run(source)
+    or opaque.has_base64_run(escapes.unescape(unescaped))
+}
+
+fn Page.add_html_and_xml(edit self, source: Str, layers: Int) {
+  // The tokenizer takes CDATA for a comment that ends at the first `>`, though it may hold a page.
+  opened = with_cdata_opened(source)
+  for as_html in forms(source, opened) {
+    // Nothing says for sure whether a file is HTML or XML.
+    as_xml = raw_text.cut_short(as_html)
+    for markup in forms(as_html, as_xml) {
+      document = Document(markup)
+      for text in document.forms() { @add_typed_and_meant(text) }
+      for text in document.quotable_parts() { @add_quoted_pages(text, layers) }
+    }
+  }
+
+  // CDATA may also hold plain text, in which a `<` starts no tag.
+  if opened is none { return }
+  for part in source.split_text("<![CDATA[").list()[1..] {
+    @add_typed_and_meant(part.cut_text("]]>").0)
   }
 }
 
-// "4 ½" may be one number or two, so that's kept in both forms too.
-fn Page.add_simplified(edit self, text: Str, is_markup: Bool) {
-  @add_passage(plain_text.simplify(text), is_markup)
-  if plain_text.close_up_fractions(text) is some(closed) {
-    @add_passage(plain_text.simplify(closed), is_markup)
-  }
-}
-
-// So is "78~412", which may be LaTeX or a range.
-fn Page.add_passage(edit self, take simple: Text, is_markup: Bool) {
-  unmarked = digit_markup.remove(simple)
-  @passages.push(Passage { text: simple, is_markup })
-  if take unmarked is some(text) { @passages.push(Passage { text, is_markup }) }
-}
-
-// A feed, a JSON file, a script or an attribute may quote a page that has its own tags and escapes.
-fn Page.add_quoted(edit self, text: Str, layers: Int) {
-  if layers <= 0 or text.find_in(tag_or_escape_starts) is none { return }
-
-  inner = escapes.unescape(text)
-  if inner.contains("</") or html.unescape(inner) != inner { @add_html(inner, layers - 1) }
-  if escapes.unescape(inner) != inner {
-    @add(inner)
-    @add_quoted(inner, layers - 1)
-  }
+// Returns none if it has no CDATA.
+fn with_cdata_opened(source: Str) -> Text? {
+  if not source.contains("<![CDATA[") { return none }
+  source.replace("<![CDATA[", "").replace("]]>", "")
 }
 
 const tag_or_escape_starts = ascii_set(`<&%\`)
 
-// The tokenizer takes CDATA for a comment that ends at the first `>`. What's in it may be a page or
-// plain text, so it's also read as each of those.
-fn Page.add_html(edit self, source: Str, layers: Int) {
-  @add_markup(source, layers)
-  if source.contains("<![CDATA[") {
-    @add_markup(source.replace("<![CDATA[", "").replace("]]>", ""), layers)
-    for part in source.split_text("<![CDATA[").list()[1..] { @add(part.cut_text("]]>").0) }
+// A feed, a JSON file, a script or an attribute may quote a page that has its own tags and escapes.
+fn Page.add_quoted_pages(edit self, text: Str, layers: Int) {
+  if layers <= 0 or text.find_in(tag_or_escape_starts) is none { return }
+
+  inner = escapes.unescape(text)
+  if inner.contains("</") or html.unescape(inner) != inner { @add_html_and_xml(inner, layers - 1) }
+  if escapes.unescape(inner) != inner {
+    @add_typed_and_meant(inner)
+    @add_quoted_pages(inner, layers - 1)
   }
 }
 
-// Nothing says for sure whether a file is HTML or XML, so it's read as both where they differ.
-fn Page.add_markup(edit self, source: Str, layers: Int) {
-  @add_tokens(source, layers)
-  if raw_text.cut_short(source) is some(as_xml) { @add_tokens(as_xml, layers) }
+fn Page.add_typed_and_meant(edit self, text: Str, is_markup: Bool = false) {
+  claim (old @passages).is_prefix_of(@passages) and @has_text(text)
+
+  // What looks like an escape may not be one, as in "4.7%2027".
+  unescaped = escapes.unescape_if_any(text)
+  for outer, spaced in forms(text, unescaped) {
+    invariant (old @passages).is_prefix_of(@passages) and (outer == 0 or @has_text(text))
+
+    // "4 ½" may be one number or two.
+    closed_up = plain_text.close_up_fractions(spaced)
+    for inner, form in forms(spaced, closed_up) {
+      invariant (old @passages).is_prefix_of(@passages) and (outer + inner == 0 or @has_text(text))
+
+      // "78~412" may be LaTeX or a range.
+      simple = plain_text.simplify(form)
+      joined = digit_markup.remove(simple)
+      @passages.push(Passage { text: simple, is_markup })
+      if take joined is some(other) { @passages.push(Passage { text: other, is_markup }) }
+    }
+  }
 }
 
-fn Page.add_tokens(edit self, source: Str, layers: Int) {
-  document = Document(source)
-  for text in document.forms() { @add(text) }
-  for text in document.quotable_parts() { @add_quoted(text, layers) }
+// Returns a text, and then its other form if it has one.
+fn forms(text: Str, other: Str?) -> List<Str> {
+  claim result.first() == text
+
+  if other is some(second) { [text, second] } else { [text] }
 }
