@@ -2,21 +2,12 @@
 //
 // "1,234" may be a thousand and more, a little over one, or two cells of a CSV file. Guessing wrong
 // would let a figure out, so this reports every reading.
-import ./number { Number, scale_of }
-import ./spelled
+import ./ascii { digits, is_digit_at }
+import ./fractions
+import ./number { Number }
+import ./reading { Reading }
+import ./words { scale_word_at }
 
-// One way to read the bytes from `start` up to `end`.
-pub data Reading { number: Number, start: Size, end: Size }
-
-// Returns the reading's text, with up to `margin` bytes on each side.
-pub fn Reading.with_margin(self, text: Str, margin: Size) -> Str {
-  before = text[..@start].last_bytes(margin)
-  after = text[@end..].first_bytes(margin)
-  text[@start - before.size..@end + after.size]
-}
-
-const digits = ascii_set("0123456789")
-const letters = ascii_set_where(c => c is 'a'..='z')
 const group_separators = ascii_set(",. '_")
 
 // A Number is full after this many groups. Stopping there keeps a long row of cells from taking
@@ -67,8 +58,6 @@ pub fn readings_at(text: [u8], start: Size) -> List<Reading> {
   readings
 }
 
-fn is_digit_at(text: [u8], at: Int) -> Bool { text.get(at) is some(byte) and byte.is_digit() }
-
 fn is_dot_between_digits(text: [u8], at: Int) -> Bool {
   text.get(at) == '.' and is_digit_at(text, at - 1) and is_digit_at(text, at + 1)
 }
@@ -85,8 +74,8 @@ fn is_decimal_point(text: [u8], at: Int) -> Bool {
 
 // Reads on up to `end`, past any separator.
 fn with_whole_digits(text: [u8], whole: Reading, end: Size) -> Reading {
-  proved require whole.is_whole(text) and whole.end <= end <= text.size
-  claim result.is_whole(text) and result.start == whole.start and result.end == end
+  proved require is_whole(whole, text) and whole.end <= end <= text.size
+  claim is_whole(result, text) and result.start == whole.start and result.end == end
 
   var number = whole.number
   for at in whole.end..end {
@@ -98,7 +87,7 @@ fn with_whole_digits(text: [u8], whole: Reading, end: Size) -> Reading {
 
 // Reads on through groups of three digits. Groups of two may come first, as in India's 12,34,567.
 fn read_groups(text: [u8], first: Reading, edit readings: List<Reading>) {
-  proved require first.is_whole(text) and first.end == text.skip(first.start, digits)
+  proved require is_whole(first, text) and first.end == text.skip(first.start, digits)
   claim (old readings).is_prefix_of(readings)
   claim every groups in 1..=5 {
     if has_groups(text, first.start, groups) {
@@ -113,7 +102,7 @@ fn read_groups(text: [u8], first: Reading, edit readings: List<Reading>) {
   gap = if text[first.end..].starts_with(", ") { 2 } else { 1 }
   var reading = first, allows_pairs = true
   for next in 1..max_groups {
-    invariant reading.is_whole(text) and reading.start == first.start
+    invariant is_whole(reading, text) and reading.start == first.start
     invariant if has_groups(text, first.start, next - 1) {
       reading.end == first.end + 4 * (next - 1)
     }
@@ -145,7 +134,7 @@ fn read_groups(text: [u8], first: Reading, edit readings: List<Reading>) {
 
 // Reports a whole number as it stands, and with any decimals that follow it.
 fn read_ending(text: [u8], whole: Reading, separator: u8?, edit readings: List<Reading>) {
-  proved require whole.is_whole(text)
+  proved require is_whole(whole, text)
   claim (old readings).is_prefix_of(readings)
   claim has_number(readings, text, whole.start, whole.end, separator)
 
@@ -161,21 +150,21 @@ fn read_ending(text: [u8], whole: Reading, separator: u8?, edit readings: List<R
 // Reads "4 and a quarter", and "2 million and a quarter".
 fn with_spelled_fraction(text: [u8], whole: Reading) -> List<Reading> {
   (power, end) = scale_word_at(text, whole.end) else (0, whole.end)
-  spelled.with_fraction(text, Reading { ..whole, number: whole.number.scaled(power), end })
+  fractions.with_fraction(text, Reading { ..whole, number: whole.number.scaled(power), end })
 }
 
 // The decimal mark is at `whole.end`.
 fn read_decimals(text: [u8], whole: Reading, edit readings: List<Reading>) {
   require whole.end < text.size
   claim (old readings).is_prefix_of(readings)
-  claim if whole.is_whole(text) and not text[whole.end].is_digit() {
+  claim if is_whole(whole, text) and not text[whole.end].is_digit() {
     last = text.skip(whole.end + 1, digits)
     has_value(readings, text, whole.start, last, last - whole.end - 1)
   }
 
   var reading = Reading { ..whole, end: text.skip(whole.end + 1, digits) }
   for at in whole.end + 1..reading.end {
-    invariant if whole.is_whole(text) and not text[whole.end].is_digit() {
+    invariant if is_whole(whole, text) and not text[whole.end].is_digit() {
       spells(text[whole.start..at], reading.number, at - whole.end - 1)
     }
 
@@ -207,13 +196,6 @@ fn exponent_at(text: [u8], at: Size) -> (Int, Size)? {
   end = text.skip(first_digit, digits)
   if end - first_digit > 3 { return none }  // It's part of a hash or an id.
   (try text[at + 1..end].to_int(), end)
-}
-
-// Reads the " million" of 1.2 million, and returns its power of ten and its end.
-pub fn scale_word_at(text: [u8], at: Size) -> (Int, Size)? {
-  start = if text.get(at) is some(' ' | '-') { at + 1 } else { at }
-  end = text.skip(start, letters)
-  (try scale_of(try text[start..end].utf8()), end)
 }
 
 // What some bytes' digits spell, leaving out whatever stands between them.
@@ -266,6 +248,7 @@ spec fn spells(bytes: [u8], number: Number, decimals: Int) -> Bool {
     or (number.digits == value_of(bytes) and number.exponent == -decimals)
 }
 
-spec fn Reading.is_whole(self, text: [u8]) -> Bool {
-  @start <= @end <= text.size and spells(text[@start..@end], @number, 0)
+spec fn is_whole(reading: Reading, text: [u8]) -> Bool {
+  reading.start <= reading.end <= text.size
+    and spells(text[reading.start..reading.end], reading.number, 0)
 }

@@ -6,9 +6,9 @@ import html
 import ./ascii
 import ./digit_markup
 import ./escapes
-import ./numerals { Reading }
 import ./page { Page }
 import ./plain_text
+import ./reading { Reading }
 
 pub data Occurrence {
   written: Text,  // the number as the page has it

@@ -3,10 +3,11 @@ import extra/multi_search
 import ./lookup { Entries, Entry }
 import ./matching { Sighting, Surroundings }
 import ./number { Rounding }
-import ./numerals { Reading }
+import ./numerals
 import ./occurrences { Hit, Hits }
 import ./page { Page, Passage }
 import ./phrases
+import ./reading { Reading }
 import ./register { Figure }
 import ./spelled
 
