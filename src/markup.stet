@@ -3,7 +3,7 @@ import html
 import unicode
 import ./ascii { non_letters }
 import ./plain_text { block_edge }
-import ./spelled
+import ./sums
 
 pub type Document {
   visible: Visible,
@@ -140,7 +140,7 @@ fn write_tag(edit text: Text, name: Str, attributes: [(Text, Text)], keeps: fn(R
 
 fn add_without_numbers(edit text: Text, markup: Str) {
   for word in markup.split_in(non_letters) {
-    if word.is_empty() or spelled.number_word(word.lower_ascii()) is not none { continue }
+    if word.is_empty() or sums.number_word(word.lower_ascii()) is not none { continue }
     if not text.ends_with("<") { text.push(' ') }
     text.add(word)
   }
