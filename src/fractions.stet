@@ -3,21 +3,18 @@ import ./number { Number }
 import ./reading { Reading }
 import ./words { Word, push_with_scale, scale_after, skip_words }
 
-// Reads "half a million", and passes over the half of "the first half".
-pub fn read_half(text: Str, start: Size, end: Size, edit readings: List<Reading>) {
-  if skip_words(text, end, ["a"]) is some(article_end) {
-    half = Number { digits: 5, exponent: -1 }
-    push_with_scale(text, Reading { number: half, start, end: article_end }, edit readings)
-  }
-}
-
-table Fraction   | count: Str | noun: Str  | decimals: Str {
-  half           | "a"        | "half"     | "5"
-  one_half       | "one"      | "half"     | "5"
-  quarter        | "a"        | "quarter"  | "25"
-  one_quarter    | "one"      | "quarter"  | "25"
-  three_quarters | "three"    | "quarters" | "75"
-  three_quarter  | "three"    | "quarter"  | "75"
+// Each way to say a fraction. The first row that fits is the one that's read. Most need a scale to
+// be a number by themselves, since "the first half" and "three quarters" may be parts of the year.
+table Fraction   | count: Str? | noun: Str  | ending: Str? | decimals: Str | needs_scale: Bool {
+  half_a         | none        | "half"     | "a"          | "5"           | false
+  a_half         | "a"         | "half"     | none         | "5"           | true
+  one_half       | "one"       | "half"     | none         | "5"           | true
+  half           | none        | "half"     | none         | "5"           | true
+  a_quarter      | "a"         | "quarter"  | none         | "25"          | true
+  one_quarter    | "one"       | "quarter"  | none         | "25"          | true
+  three_quarters | "three"     | "quarters" | none         | "75"          | true
+  three_quarter  | "three"     | "quarter"  | none         | "75"          | true
+  quarter        | none        | "quarter"  | none         | "25"          | true
 }
 
 fn Fraction.added_to(self, whole: Number) -> Number {
@@ -26,21 +23,29 @@ fn Fraction.added_to(self, whole: Number) -> Number {
   number
 }
 
-// Reads "three quarters of a million" and "the half-million mark". With no scale, these words are
-// parts of the year.
+// Reads "half a million", "three quarters of a million" and "the half-million mark".
 pub fn read_fraction(text: Str, previous: Word, noun: Word, edit readings: List<Reading>) {
-  if scale_after(text, noun.end) is none { return }
+  has_scale = scale_after(text, noun.end) is not none
+  for fraction in Fraction.all {
+    if fraction.needs_scale and not has_scale { continue }
 
-  counted = Fraction.all.first_where(
-    it => it.count == previous.text and skip_words(text, previous.end, [it.noun]) == noun.end
-  )
-  bare = Fraction.all.first_where(it => it.count == "a" and it.noun == noun.text)
-  fraction = counted else bare else return
+    push_with_scale(text, fraction.around(text, previous, noun) else continue, edit readings)
+    return
+  }
+}
 
-  first = if counted is none { noun } else { previous }
-  number = fraction.added_to(Number {})
-  start = first.end - first.text.size
-  push_with_scale(text, Reading { number, start, end: noun.end }, edit readings)
+// Returns none unless this fraction's words are there.
+fn Fraction.around(self, text: Str, previous: Word, noun: Word) -> Reading? {
+  if noun.text != @noun { return none }
+
+  var first = noun
+  if @count is some(count) {
+    if previous.text != count or skip_words(text, previous.end, [@noun]) != noun.end { return none }
+    first = previous
+  }
+
+  end = if @ending is some(word) { try skip_words(text, noun.end, [word]) } else { noun.end }
+  Reading { number: @added_to(Number {}), start: first.end - first.text.size, end }
 }
 
 // Returns the readings of a whole number with the "and a quarter" that follows it, if one does. The
@@ -49,7 +54,8 @@ pub fn with_fraction(text: [u8], whole: Reading) -> List<Reading> {
   var readings = List<Reading>()
   after_and = skip_words(text, whole.end, ["and"]) else return readings
   for fraction in Fraction.all {
-    end = skip_words(text, after_and, [fraction.count, fraction.noun]) else continue
+    count = fraction.count else continue
+    end = skip_words(text, after_and, [count, fraction.noun]) else continue
     number = fraction.added_to(whole.number)
     push_with_scale(text, Reading { ..whole, number, end }, edit readings)
   }

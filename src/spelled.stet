@@ -16,7 +16,6 @@ pub fn readings_in(text: Str) -> List<Reading> {
     start = at + gap
     word = word_at(text, start)
     at = word.end
-    if word.text == "half" { fractions.read_half(text, start, word.end, edit readings) }
     if word.text is "half" | "quarter" | "quarters" {
       fractions.read_fraction(text, previous, word, edit readings)
     }
