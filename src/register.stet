@@ -4,7 +4,6 @@
 // the whole register unreadable.
 import csv
 import tzdata
-import unicode
 import zone
 import ./encoding
 import ./number { Number, scale_of }
@@ -14,11 +13,10 @@ import ./plain_text
 pub data Figure {
   name: Text,
   value: Value,
-  // These are as `phrases.as_words` leaves them, and none is empty.
+  // What pages are searched for. These are as `phrases.as_words` leaves them, and none is empty.
   words: List<Text>,
-  // The same with their punctuation, and parted only at `;`, `,` and LF. Older sign-offs have
-  // these.
-  typed_words: List<Text>,
+  // These only tell whether an older sign-off is for this figure, and play no part in a search.
+  old_record_words: List<Text>,
   release: Moment,
 }
 
@@ -113,68 +111,12 @@ fn Columns.figure_in(self, row: [Text]) -> Figure {
   name = row[@figure].trim()
   if name.is_empty() { fail Problem.no_name }
 
-  typed_words = words_as_typed(row[@words])
   Figure {
     name,
     value: parse_value(row[@value]) else fail Problem.bad_value,
-    words: parse_words(row[@words], typed_words),
-    typed_words,
+    words: phrases.parse(row[@words]),
+    old_record_words: phrases.as_in_old_records(row[@words]),
     release: parse_release(row[@release].trim()) else fail Problem.bad_release,
-  }
-}
-
-// Lists are pasted from documents, and a word that kept a bullet or a quotation mark would never be
-// found.
-fn parse_words(cell: Str, typed_words: [Text]) -> List<Text> {
-  var words = List<Text>()
-  if trim_punctuation(plain_text.simplify(cell)).lower_ascii() == "n/a" { return words }
-
-  for line in unicode.split_where(cell, is_tab_or_line_break) {
-    for phrase in plain_text.simplify(line).split_in(ascii_set(";,/|")) {
-      add_phrase(edit words, trim_punctuation(phrase))
-      add_phrase(edit words, phrase.words().map(trim_punctuation).join(" "))
-    }
-  }
-
-  // A sign that's listed by itself beside other words, such as %, is meant as a word.
-  if not words.is_empty() {
-    words.extend(typed_words.filter(word => trim_punctuation(word).is_empty()))
-  }
-
-  words
-}
-
-fn words_as_typed(cell: Str) -> List<Text> {
-  var words = List<Text>()
-  for phrase in plain_text.simplify(cell.replace("\n", ";")).split_in(ascii_set(";,")) {
-    add_phrase(edit words, phrase)
-  }
-
-  words
-}
-
-// A page may close up a phrase's gaps, as in "nonfood prices" or nonFoodPrices.
-fn add_phrase(edit words: List<Text>, phrase: Str) {
-  spaced = phrases.as_words(phrase)
-  if spaced.is_empty() { return }
-
-  words.push_unique(spaced)
-  words.push_unique(phrases.as_words(phrase.replace("-", "")))
-  words.push_unique(spaced.replace(" ", ""))
-}
-
-fn is_tab_or_line_break(char: Char) -> Bool {
-  char is '\t'..='\r' | '\u{85}' | '\u{2028}' | '\u{2029}'
-}
-
-fn trim_punctuation(text: Str) -> Str { unicode.trim_where(text, is_punctuation) }
-
-// US$ keeps its sign, or it would be found in "business". Word's bullets are private characters.
-fn is_punctuation(char: Char) -> Bool {
-  match unicode.category(char) {
-    :currency_symbol => false
-    :private_use | :space_separator => true
-    else => unicode.is_punctuation_or_symbol(char)
   }
 }
 

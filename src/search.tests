@@ -225,5 +225,5 @@ test "ignoring punctuation never loses a word that a page has as it's typed" (
     })
     .join("")
   figure = index_of(["a,4.73%,{as_cell(cell)}"]).figures[0]
-  expect figure.words.is_empty() or figure.typed_words.all(word => has_any(word, figure.words))
+  expect figure.words.is_empty() or figure.old_record_words.all(word => has_any(word, figure.words))
 }

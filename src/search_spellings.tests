@@ -141,6 +141,10 @@ test "so is one with decimals or a half, as people say them" {
   expect found(value, far_from_word(written)) == written
 }
 
+test "a number in both words and digits is shown whole, even if its first part matches too" {
+  expect found("1 million", "Visitors: one million 200") == "one million 200"
+}
+
 test "the idiom \"at one point\" doesn't hide the number after it" {
   expect found("512", "At one point five hundred visitors waited.") is not none
 }

@@ -19,12 +19,16 @@ pub fn Identity.of(figure: Figure) -> Identity {
 }
 
 // Records from before punctuation was ignored in the register's words name a figure like this.
-fn Identity.as_typed(figure: Figure) -> Identity {
-  Identity { name: figure.name, value: figure.value.as_listed, words: figure.typed_words.sorted() }
+fn Identity.in_old_records(figure: Figure) -> Identity {
+  Identity {
+    name: figure.name,
+    value: figure.value.as_listed,
+    words: figure.old_record_words.sorted(),
+  }
 }
 
 spec fn Signoff.names(self, figure: Figure) -> Bool {
-  @figures.has(Identity.of(figure)) or @figures.has(Identity.as_typed(figure))
+  @figures.has(Identity.of(figure)) or @figures.has(Identity.in_old_records(figure))
 }
 
 // Whether one of these is for this very page and this very figure.
@@ -70,7 +74,7 @@ pub fn used_by(matches: [Match], signoffs: [Signoff]) -> List<Signoff> {
 }
 
 fn Signoff.lists(self, figure: Figure) -> Bool {
-  @figures.has(Identity.of(figure)) or @figures.has(Identity.as_typed(figure))
+  @figures.has(Identity.of(figure)) or @figures.has(Identity.in_old_records(figure))
 }
 
 // A record is JSON and then a checksum, since damage could otherwise name another page or figure.
