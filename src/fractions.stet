@@ -5,6 +5,7 @@ import ./words { Word, push_with_scale, scale_after, skip_words }
 
 // Each way to say a fraction. The first row that fits is the one that's read. Most need a scale to
 // be a number by themselves, since "the first half" and "three quarters" may be parts of the year.
+// Those come last.
 table Fraction   | count: Str? | noun: Str  | ending: Str? | decimals: Str | needs_scale: Bool {
   half_a         | none        | "half"     | "a"          | "5"           | false
   a_half         | "a"         | "half"     | none         | "5"           | true
@@ -27,7 +28,7 @@ fn Fraction.added_to(self, whole: Number) -> Number {
 pub fn read_fraction(text: Str, previous: Word, noun: Word, edit readings: List<Reading>) {
   has_scale = scale_after(text, noun.end) is not none
   for fraction in Fraction.all {
-    if fraction.needs_scale and not has_scale { continue }
+    if fraction.needs_scale and not has_scale { return }
 
     push_with_scale(text, fraction.around(text, previous, noun) else continue, edit readings)
     return

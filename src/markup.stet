@@ -45,22 +45,20 @@ pub fn Document.new(source: Str) -> Document {
   Document { visible, in_place, hidden }
 }
 
-// Returns the visible text by itself, and then with the tags, descriptions, comments and scripts in
-// their places, since a word in one may be near a number in another.
-pub fn Document.forms(self) -> List<Str> {
-  var forms: List<Str> = [@visible.joined]
-  if @visible.digits_apart.size != @visible.joined.size { forms.push(@visible.digits_apart) }
-  if not is_same_text(@visible.apart, @visible.joined) { forms.push(@visible.apart) }
-  forms.push(@in_place.whole)
-  if @in_place.without_values is some(text) { forms.push(text) }
-  forms
+// Passes on the visible text by itself, and then with the tags, descriptions, comments and scripts
+// in their places, since a word in one may be near a number in another.
+pub fn Document.each_form(self, add: fn(Str)) {
+  add(@visible.joined)
+  if @visible.digits_apart.size != @visible.joined.size { add(@visible.digits_apart) }
+  if not is_same_text(@visible.apart, @visible.joined) { add(@visible.apart) }
+  add(@in_place.whole)
+  if @in_place.without_values is some(text) { add(text) }
 }
 
-// Returns the parts in which another page may be quoted.
-pub fn Document.quotable_parts(self) -> List<Str> {
-  var parts: List<Str> = [@visible.joined]
-  for text in @hidden { parts.push(text) }
-  parts
+// Passes on the parts in which another page may be quoted.
+pub fn Document.each_quotable_part(self, add: fn(Str)) {
+  add(@visible.joined)
+  for text in @hidden { add(text) }
 }
 
 fn is_same_text(a: Str, b: Str) -> Bool {

@@ -5,7 +5,7 @@
 // 1. `Page.new` decodes the file, and a UTF-16 one also as if 8-bit text had been added to it.
 // 2. `add_source_and_contents` takes each decoding as markup, as a quoted page and as it stands.
 // 3. `add_html_and_xml` takes markup with its CDATA closed and open, and as HTML and as XML.
-//    `Document.forms` then gives its text without the tags and with them. `add_quoted_pages`
+//    `Document.each_form` then gives its text without the tags and with them. `add_quoted_pages`
 //    repeats this step for a page that's quoted inside.
 // 4. `add_typed_and_meant` turns each text from those steps into passages, with and without its
 //    escapes, the spaces before its fraction signs, and the markup between its digits.
@@ -73,15 +73,14 @@ fn Page.add_source_and_contents(edit self, source: Str) {
 fn Page.add_html_and_xml(edit self, source: Str, layers: Int) {
   // The tokenizer takes CDATA for a comment that ends at the first `>`, though it may hold a page.
   opened = with_cdata_opened(source)
-  for as_html in forms(source, opened) {
+  in_both_forms(source, opened, as_html => {
     // Nothing says for sure whether a file is HTML or XML.
-    as_xml = raw_text.cut_short(as_html)
-    for markup in forms(as_html, as_xml) {
+    in_both_forms(as_html, raw_text.cut_short(as_html), markup => {
       document = Document(markup)
-      for text in document.forms() { @add_typed_and_meant(text) }
-      for text in document.quotable_parts() { @add_quoted_pages(text, layers) }
-    }
-  }
+      document.each_form(text => @add_typed_and_meant(text))
+      document.each_quotable_part(text => @add_quoted_pages(text, layers))
+    })
+  })
 
   // CDATA may also hold plain text, in which a `<` starts no tag.
   if opened is none { return }
@@ -111,30 +110,21 @@ fn Page.add_quoted_pages(edit self, text: Str, layers: Int) {
 }
 
 fn Page.add_typed_and_meant(edit self, text: Str, is_markup: Bool = false) {
-  claim (old @passages).is_prefix_of(@passages) and @has_text(text)
-
   // What looks like an escape may not be one, as in "4.7%2027".
-  unescaped = escapes.unescape_if_any(text)
-  for outer, spaced in forms(text, unescaped) {
-    invariant (old @passages).is_prefix_of(@passages) and (outer == 0 or @has_text(text))
-
+  in_both_forms(text, escapes.unescape_if_any(text), spaced => {
     // "4 ½" may be one number or two.
-    closed_up = plain_text.close_up_fractions(spaced)
-    for inner, form in forms(spaced, closed_up) {
-      invariant (old @passages).is_prefix_of(@passages) and (outer + inner == 0 or @has_text(text))
-
+    in_both_forms(spaced, plain_text.close_up_fractions(spaced), form => {
       // "78~412" may be LaTeX or a range.
       simple = plain_text.simplify(form)
       joined = digit_markup.remove(simple)
       @passages.push(Passage { text: simple, is_markup })
       if take joined is some(other) { @passages.push(Passage { text: other, is_markup }) }
-    }
-  }
+    })
+  })
 }
 
-// Returns a text, and then its other form if it has one.
-fn forms(text: Str, other: Str?) -> List<Str> {
-  claim result.first() == text
-
-  if other is some(second) { [text, second] } else { [text] }
+// Passes on a text, and then its other form if it has one.
+fn in_both_forms(text: Str, other: Str?, add: fn(Str)) {
+  add(text)
+  if other is some(second) { add(second) }
 }

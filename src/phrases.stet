@@ -28,8 +28,10 @@ pub fn parse(cell: Str) -> List<Text> {
 
   for line in unicode.split_where(cell, is_tab_or_line_break) {
     for phrase in plain_text.simplify(line).split_in(ascii_set(";,/|")) {
-      add_phrase(edit words, trim_punctuation(phrase))
-      add_phrase(edit words, phrase.words().map(trim_punctuation).join(" "))
+      trimmed = trim_punctuation(phrase)
+      add_phrase(edit words, trimmed)
+      each_word_trimmed = phrase.words().map(trim_punctuation).join(" ")
+      if each_word_trimmed != trimmed { add_phrase(edit words, each_word_trimmed) }
     }
   }
 

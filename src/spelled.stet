@@ -48,14 +48,14 @@ fn read_number(text: Str, start: Size, edit readings: List<Reading>) -> Size? {
   // The longer readings of a mixed number come first, so that a note shows one of those in a tie.
   for total in totals {
     if total.is_mixed {
-      readings.push(Reading { number: total.number, start, end: total.end })
+      readings.push(Reading { number: total.number(), start, end: total.end })
     }
   }
 
   for total in totals {
     if not total.is_in_words { break }
 
-    whole = Reading { number: total.number, start, end: total.end }
+    whole = Reading { number: total.number(), start, end: total.end }
     if next_word(text, whole.end) is some(word)
         and word.text == "point"
         and read_point(text, whole, word, edit readings) is some(end) {
@@ -64,7 +64,7 @@ fn read_number(text: Str, start: Size, edit readings: List<Reading>) -> Size? {
 
     readings.push(whole)
     readings.append(with_fraction(text, whole))
-    if total.in_last_scale is some(number) {
+    if total.in_last_scale() is some(number) {
       readings.append(with_fraction(text, Reading { ..whole, number }))
     }
   }

@@ -4,18 +4,28 @@ import ./number { Number, scale_of }
 import ./words { Word }
 
 // The number so far, after the part that ends at `end`.
-pub data Total {
-  number: Number,
-  in_last_scale: Number?,  // the same in units of its last part, if that's a scale
-  end: Size,
-  is_in_words: Bool,  // Each part is a word, with a space or a hyphen before the next.
-  is_mixed: Bool,     // It has digits, and goes on past its first scale, unlike a numeral.
+pub type Total {
+  sum: Sum,
+  pub end: Size,
+  pub is_in_words: Bool,  // Each part is a word, with a space or a hyphen before the next.
+  pub is_mixed: Bool,     // It has digits, and goes on past its first scale, unlike a numeral.
+}
+
+pub fn Total.number(self) -> Number { Number { digits: @sum.scaled + @sum.rest } }
+
+// The half of "a million and a half" may be half a million.
+pub fn Total.in_last_scale(self) -> Number? {
+  if @sum.rest != 0 { return none }
+
+  power = try @sum.last_power
+  Number { digits: @sum.scaled / 10.pow(power), exponent: power }
 }
 
 // Returns a total for each part of the number that starts here.
 pub fn running_totals(text: Str, start: Size) -> List<Total> {
   var totals = List<Total>(), sum = Sum {}, part = part_at(text, start)
   var has_digits = false, is_spaced = true
+  totals.reserve(8)
   if part.text == "a" {
     sum.rest = 1  // This only counts before a scale, as in "a million".
     part = next_part(text, part.end)
@@ -29,8 +39,7 @@ pub fn running_totals(text: Str, start: Size) -> List<Total> {
 
     has_digits = has_digits or is_digits
     totals.push(Total {
-      number: Number { digits: sum.scaled + sum.rest },
-      in_last_scale: sum.in_last_scale(),
+      sum,
       end: part.end,
       is_in_words: is_spaced and not has_digits,
       is_mixed: has_digits and follows_scale,
@@ -101,14 +110,6 @@ fn Sum.add_digits(edit self, group: Str) -> Bool {
 }
 
 fn Sum.ends_in_scale(self) -> Bool { @last_power is not none and @rest == 0 }
-
-// The half of "a million and a half" may be half a million.
-fn Sum.in_last_scale(self) -> Number? {
-  if @rest != 0 { return none }
-
-  power = try @last_power
-  Number { digits: @scaled / 10.pow(power), exponent: power }
-}
 
 pub table number_word(word: Str) -> Int? {
   "zero" or "nought" => 0
