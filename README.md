@@ -1,11 +1,23 @@
 # Figures Under Embargo
-A publishing gate for Linux. It watches a staging folder, searches each draft for the confidential
-figures in a register, and copies clear pages to the public folder. A page that contains a figure is
-held, with a note that shows the match, and goes out by itself at the release time. [Limits](#limits)
-lists the known ways in which a figure can still get out, or a release or a warning can be late.
+Statistics staff prepare web pages days before the figures in them may be made public. This program,
+which runs on Linux, is a gate that keeps those pages back until then.
+
+You list each confidential figure and its release time in a register, and save drafts in a staging
+folder. The gate searches each draft for the figures, even rounded or written another way, and copies
+clear pages to the public folder. A page that contains a figure is held, with a note that shows the
+match, and goes out by itself at the release time. If a page that's already public contains one, the
+gate writes a warning.
+
+It can't catch everything. [Limits](#limits) lists the known ways in which a figure can still get out,
+or a release or a warning can be late. [How far it's checked](#how-far-its-checked) says what is proved
+and what is only tested.
 
 ## Try it
-Build it with `stet release -o out/embargo`. Then, in an empty folder and with `embargo` on your PATH:
+Build it with `stet release -o out/embargo`, and put the folder out/ on your PATH. The examples on this
+page follow on from one another, so run them in order, in one `sh` or `bash` and in an empty folder.
+
+The first makes a register and two drafts, and runs the gate for three seconds. In real use you leave
+it running. It makes the notes folder itself.
 
 ```sh
 mkdir staging public
@@ -93,10 +105,17 @@ Still counts: nothing
 Record:       signoffs/2027-01-07-old.html-9b53ecaf40e0ea49.txt
 ```
 
-Unless the gate is busy, old.html is public within three seconds. It has no warning, and the log says
-who signed. The record is plain text, with the page, its SHA-256, the figures, who signed and when.
-Deleting it withdraws the sign-off, so a draft waits again, and a public page stays up and gets its
-warning:
+Your record will have another name, since that's made from the date and a random number. It's plain
+text, with the page, its SHA-256, the figures, who signed and when. Unless the gate is busy, old.html
+is public within three seconds. It has no warning, and the log says who signed.
+
+```sh
+sleep 3
+cat public/old.html
+```
+
+Deleting the record withdraws the sign-off. A draft then waits again, and a page that's already public
+stays up and gets its warning:
 
 ```sh
 rm signoffs/*-old.html-*.txt
@@ -247,7 +266,7 @@ base64 characters (ASCII letters, digits, `+` and `/`), such as a notebook with 
 - Public pages aren't read again on a timer. So an edit that the kernel doesn't report, and that keeps
   the page's size and time, gets no warning until the register changes.
 
-**Also:**
+**There are three more things to know:**
 - The log names pages, and a name may have a figure in it. So the log is as confidential as the notes.
 - A signer's name is whatever they type. A record's checksum catches damage, and not forgery.
 - A note keeps the permissions that someone gave it, even when it's rewritten.
@@ -262,10 +281,22 @@ base64 characters (ASCII letters, digits, `+` and `/`), such as a notebook with 
 | signoffs.txt | Which sign-off records count for nothing, or that their folder can't be read |
 
 ## How far it's checked
-**Proved,** with where each proof stops. They all share one gap. Turning a file into text is only
-tested, which covers its encoding, tags, escapes and quoted pages, and telling that it can't be
-searched. So is finding a figure's words in that text. A figure that's missed there goes out with no
-warning, and "Limits" has the known cases.
+In short, the decisions are proved, and the reading that they rest on is mostly only tested.
+
+It's proved that a page in which the search finds a figure isn't published before that figure's
+release, unless someone has signed it off for those exact bytes. It's also proved that what goes out
+is what was searched, that ordinary numbers in digits are read at their value, and that in plain text a
+rounded figure is still a match when one of its words is nearby.
+
+It's only tested that a file is turned into the right text, that a figure's words are found there, and
+that the register's rows are read rightly. So is telling that a draft's writer has finished, and that
+clear pages do go out, and on time. The rest of this section says just where each proof stops.
+
+### What is proved
+All of these proofs share one gap. Turning a file into text is only tested, which covers its encoding,
+tags, escapes and quoted pages, and telling that it can't be searched. So is finding a figure's words
+in that text. A figure that's missed there goes out with no warning, and "Limits" has the known cases.
+
 - **Reading numbers.** A page's name is searched, and so is its source unless that can't be. A number
   of up to eighteen digits is read at its value. It may be plain, or in groups of three with `,`, `.`,
   `'`, `_` or a space, and may have a decimal point or comma. That leaves out one that a further dot
@@ -310,16 +341,19 @@ warning, and "Limits" has the known cases.
   noticing a changed sign-off or an edit that keeps a page's size and time, a warning's words, and
   removing an old warning are only tested.
 
-The table is stated for the proofs in src/matching.stet.
+The table in "What counts as a match" is stated for the proofs in src/matching.stet.
 
-**Only tested:** everything else, including that clear pages do go out and on time, held pages'
-notes, the places that a note shows, and waiting for a draft's writer. Tests run the program on a
-simulated machine, where they edit the draft, edit the register or cut the power at each file
-operation of a publication. They edit the draft, cut the power or sign again at each one of a signing,
-and take the name, edit the register or cut the power at each one of a stand-in. Scripts run it on
-real files, with 1,000 figures, 5,000 pages, 5,000 sign-offs and 500 stand-ins, and with no privileges
-on another user's drafts.
+### What is only tested
+Everything else is only tested, including that clear pages do go out and on time, held pages' notes,
+the places that a note shows, and waiting for a draft's writer.
 
-**Checked as it runs:** it can reach only the places that it's given, and write only to the public,
-notes and sign-offs folders. It refuses to start if one of the places is inside another, though the
-stand-in's file may be in the staging or public folder.
+Tests run the program on a simulated machine, and interfere at each of its file operations in turn.
+During a publication they edit the draft, edit the register or cut the power. During a signing they
+edit the draft, cut the power or sign again. While a stand-in goes up they take its name, edit the
+register or cut the power. Scripts also run it on real files, with 1,000 figures, 5,000 pages, 5,000
+sign-offs and 500 stand-ins, and with no privileges on another user's drafts.
+
+### What is checked as it runs
+The program can reach only the places that it's given, and can write only to the public, notes and
+sign-offs folders. It refuses to start if one of the places is inside another, though the stand-in's
+file may be in the staging or public folder.
